@@ -1,0 +1,34 @@
+import ./acts { Act }
+import ./temper { Habit, Reaction, Temper }
+
+pub fn temper_of(habit: Habit, reactions: [Reaction]) -> Temper {
+  var temper = Temper(habit)
+  for reaction in reactions { temper.learn(reaction) }
+
+  temper
+}
+
+// The dog sets off the toddler, who sets off Grandpa. Left alone, their twelve seconds go like
+// this.
+//
+//     second    0     1     2     3     4     5     6     7     8     9     10    11
+//     dog       bark  bark  .     .     .     .     .     .     .     .     .     .
+//     toddler   .     .     wail  wail  .     .     .     .     blink blink .     .
+//     Grandpa   .     .     .     clown clown .     snore snore .     .     .     .
+//
+// The toddler also laughs from 6 to 8 at Grandpa's clowning, though the blink hides the end of it.
+pub fn three_tempers() -> List<Temper> {
+  [
+    temper_of(Habit { act: :bark, period: 12, first: 0 }, [
+      Reaction { cause: :bump, delay: 1, act: :bark },
+    ]),
+    temper_of(Habit { act: :blink, period: 12, first: 8 }, [
+      Reaction { cause: :bark, delay: 2, act: :wail },
+      Reaction { cause: :clown, delay: 3, act: :laugh },
+    ]),
+    temper_of(Habit { act: :snore, period: 12, first: 6 }, [
+      Reaction { cause: :wail, delay: 1, act: :clown },
+      Reaction { cause: :bump, delay: 3, act: :laugh },
+    ]),
+  ]
+}

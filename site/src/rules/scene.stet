@@ -1,0 +1,116 @@
+// Who does what, and when. Nothing here is random, and nothing is stepped along: any second of the
+// past or the future follows from the relatives' tempers and the photographer's landings.
+import ./acts { Act, Look, Pose, look_of }
+import ./temper { Reaction, Temper }
+
+// Relatives are numbered from the left. Gap 0 is left of relative 0, and gap 1 is to their right.
+pub data Landing { second: Size, gap: Size }
+
+pub data Scene { tempers: List<Temper>, landings: List<Landing> = [] }
+
+// Whether a relative begins an act at exactly this second.
+pub fn Scene.begins(self, who: Size, act: Act, second: Int) -> Bool {
+  require who < @tempers.size
+  decreases (Int(act), 0)
+
+  if second < 0 { return false }  // The family hasn't arrived yet.
+  temper = @tempers[who]
+  if temper.habit.act == act and temper.habit.begins_at(second) { return true }
+  temper.reactions.any(it => it.act == act and @disturbs(who, it.cause, second - it.delay))
+}
+
+// Whether an act begins next to a relative at exactly this second.
+pub fn Scene.disturbs(self, who: Size, cause: Act, second: Int) -> Bool {
+  require who < @tempers.size
+  decreases (Int(cause), 1)
+
+  if cause == :bump {
+    return @landings.any(it => it.second == second and it.is_beside(who))
+  }
+
+  (who > 0 and @begins(who - 1, cause, second))
+    or (who + 1 < @tempers.size and @begins(who + 1, cause, second))
+}
+
+pub fn Landing.is_beside(self, who: Size) -> Bool { @gap == who or @gap == who + 1 }
+
+pub fn Scene.is_doing(self, who: Size, act: Act, second: Size) -> Bool {
+  require who < @tempers.size
+
+  for ago in 0..act.seconds {
+    if @begins(who, act, second - ago) { return true }
+  }
+
+  false
+}
+
+// Acts can overlap, since being busy never stops a relative from reacting.
+pub fn Scene.acts(self, who: Size, second: Size) -> List<Act> {
+  require who < @tempers.size
+
+  Act.all.filter(act => @is_doing(who, act, second))
+}
+
+// A fidget hides a smile.
+pub fn Scene.pose(self, who: Size, second: Size) -> Pose {
+  require who < @tempers.size
+  claim if result is some(act) { @is_doing(who, act, second) }
+  claim (result is none) == (every act: Act { not @is_doing(who, act, second) })
+  claim (look_of(result) == :spoiled)
+    == (any act: Act { act.look == :spoiled and @is_doing(who, act, second) })
+
+  acts = @acts(who, second)
+  acts.first_where(act => act.look == :spoiled) else acts.first()
+}
+
+pub fn Scene.poses(self, second: Size) -> List<Pose> {
+  claim result.size == @tempers.size
+  claim every who in 0..@tempers.size { result[who] == @pose(who, second) }
+
+  List.filled_by(@tempers.size, who => @pose(who, second))
+}
+
+// The same disturbance always draws the same reaction from a relative, after the same delay,
+// whatever the time and whatever else is going on.
+pub proof fn reacts_every_time(scene: Scene, who: Size, reaction: Reaction, second: Size) {
+  require who < scene.tempers.size and scene.tempers[who].reactions.has(reaction)
+  require scene.disturbs(who, reaction.cause, second - reaction.delay)
+  claim scene.begins(who, reaction.act, second)
+}
+
+// Nobody does anything that the player couldn't have predicted from their habit and reactions.
+pub proof fn never_acts_without_cause(scene: Scene, who: Size, act: Act, second: Size) {
+  require who < scene.tempers.size and scene.begins(who, act, second)
+
+  spec temper = scene.tempers[who]
+  spec is_habit =
+    temper.habit.act == act and (second - temper.habit.first) % temper.habit.period == 0
+  claim is_habit or any reaction in temper.reactions {
+    reaction.act == act and scene.disturbs(who, reaction.cause, second - reaction.delay)
+  }
+}
+
+// What has begun by some second doesn't depend on any landing from that second on.
+pub proof fn ignores_later_landings(one: Scene, other: Scene, who: Size, act: Act, second: Size) {
+  require identical(one.tempers, other.tempers) and who < one.tempers.size
+  require every it in one.landings { it.second >= second or other.landings.has(it) }
+  require one.begins(who, act, second)
+  claim other.begins(who, act, second)
+  decreases Int(act)
+
+  reactions = one.tempers[who].reactions
+  if reactions.first_where(it => it.act == act and one.disturbs(who, it.cause, second - it.delay))
+      is some(reaction) {
+    (cause, earlier) = (reaction.cause, second - reaction.delay)
+    if earlier >= 0 and who > 0 and one.begins(who - 1, cause, earlier) {
+      ignores_later_landings(one, other, who - 1, cause, earlier)
+    }
+
+    if earlier >= 0 and who + 1 < one.tempers.size and one.begins(who + 1, cause, earlier) {
+      ignores_later_landings(one, other, who + 1, cause, earlier)
+    }
+
+    prove other.disturbs(who, cause, earlier)
+    reacts_every_time(other, who, reaction, second)
+  }
+}
