@@ -1,4 +1,5 @@
 import ./acts { Act }
+import ./sitting { Sitting }
 import ./temper { Habit, Reaction, Temper }
 
 pub fn temper_of(habit: Habit, reactions: [Reaction]) -> Temper {
@@ -31,4 +32,10 @@ pub fn three_tempers() -> List<Temper> {
       Reaction { cause: :bump, delay: 3, act: :laugh },
     ]),
   ]
+}
+
+// Presses the button at once, and waits for the picture.
+pub fn shoot(edit sitting: Sitting, gap: Size) {
+  sitting.press(gap)
+  for _ in 0..10 { sitting.tick() }
 }

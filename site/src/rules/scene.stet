@@ -3,6 +3,10 @@
 import ./acts { Act, Look, Pose, look_of }
 import ./temper { Reaction, Temper }
 
+// The longest chain of reactions has played out this long after it began. It's a whole number of
+// cycles, so waiting for it brings the family's habits back to the same point.
+pub const settling_seconds = 36
+
 // Relatives are numbered from the left. Gap 0 is left of relative 0, and gap 1 is to their right.
 pub data Landing { second: Size, gap: Size }
 
@@ -112,5 +116,32 @@ pub proof fn ignores_later_landings(one: Scene, other: Scene, who: Size, act: Ac
 
     prove other.disturbs(who, cause, earlier)
     reacts_every_time(other, who, reaction, second)
+  }
+}
+
+// So the photographer's next run can't alter a picture that has been taken.
+pub proof fn keeps_poses(plain: Scene, bumped: Scene, landing: Landing, second: Size) {
+  require identical(plain.tempers, bumped.tempers)
+  require bumped.landings == plain.landings + [landing] and second <= landing.second
+  claim bumped.poses(second) == plain.poses(second)
+
+  prove every who in 0..plain.tempers.size {
+    bumped.pose(who, second) == plain.pose(who, second)
+  } by {
+    prove every act: Act {
+      bumped.is_doing(who, act, second) == plain.is_doing(who, act, second)
+    } by {
+      prove every ago in 0..act.seconds {
+        bumped.begins(who, act, second - ago) == plain.begins(who, act, second - ago)
+      } by {
+        if ago <= second and plain.begins(who, act, second - ago) {
+          ignores_later_landings(plain, bumped, who, act, second - ago)
+        }
+
+        if ago <= second and bumped.begins(who, act, second - ago) {
+          ignores_later_landings(bumped, plain, who, act, second - ago)
+        }
+      }
+    }
   }
 }

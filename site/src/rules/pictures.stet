@@ -1,0 +1,40 @@
+// Pictures, and what the family wants from them.
+import ./acts { Look, Pose, look_of }
+import ./scene { Landing }
+
+pub const run_seconds = 5
+pub const timer_seconds = 10
+
+// A press of the shutter button, and the gap that the photographer then runs for.
+pub data Press { second: Size, gap: Size }
+
+pub fn Press.landing(self) -> Landing { Landing { second: @second + run_seconds, gap: @gap } }
+pub fn Press.shutter_second(self) -> Size { @second + timer_seconds }
+
+pub data Picture { press: Press, poses: List<Pose> }
+
+pub type Request = well(who: Size) | together(one: Size, other: Size)
+
+// Someone who isn't in a picture doesn't look good in it.
+pub fn Picture.look(self, who: Size) -> Look {
+  if who < @poses.size { look_of(@poses[who]) } else { :spoiled }
+}
+
+pub fn Picture.meets(self, request: Request) -> Bool {
+  claim result == match request {
+    :well(who) => who < @poses.size and @poses[who] is none | some(:smile | :laugh)
+    :together(one, other) => one < @poses.size
+      and other < @poses.size
+      and @poses[one] is some(:smile | :laugh)
+      and @poses[other] is some(:smile | :laugh)
+  }
+
+  match request {
+    :well(who) => @look(who) != :spoiled
+    :together(one, other) => @look(one) == :smiling and @look(other) == :smiling
+  }
+}
+
+pub fn is_met(request: Request, pictures: [Picture]) -> Bool {
+  pictures.any(picture => picture.meets(request))
+}

@@ -1,0 +1,65 @@
+import ./acts { Act, Pose }
+import ./helpers { shoot, three_tempers }
+
+const requests: List<Request> = [:well(0), :well(1), :well(2), :together(1, 2)]
+
+fn sitting_after(wait: Int) -> Sitting {
+  var sitting = Sitting(three_tempers(), requests)
+  for _ in 0..wait { sitting.tick() }
+
+  sitting
+}
+
+test "the shutter fires ten seconds after the press, and not before" {
+  var sitting = sitting_after(0)
+  sitting.press(3)
+  for _ in 0..9 { sitting.tick() }
+
+  expect sitting.pictures.is_empty()
+  sitting.tick()
+
+  // Grandpa was bumped at 5, and laughs from 8 to 10.
+  expected: List<Pose> = [none, none, Act.laugh]
+  expect sitting.pictures.map(picture => picture.poses) == [expected]
+  expect sitting.unmet() == [Request.together(1, 2)]
+}
+
+test "a pair has to smile in the same picture" {
+  var sitting = sitting_after(0)
+  shoot(edit sitting, 3)
+  sitting.go_on()
+  for _ in 0..10 { sitting.tick() }
+
+  shoot(edit sitting, 2)
+  expect sitting.pictures[0].look(2) == :smiling and sitting.pictures[1].look(1) == :smiling
+  expect sitting.unmet() == [Request.together(1, 2)]
+}
+
+test "a second press doesn't restart the timer or bump anyone else" {
+  var sitting = sitting_after(0)
+  sitting.press(3)
+  sitting.tick()
+  before = sitting
+  sitting.press(0)
+  expect sitting == before
+}
+
+test "the sitting ends with the fourth exposure" {
+  var sitting = sitting_after(0)
+  for _ in 0..4 {
+    expect sitting.stage == :aiming
+    shoot(edit sitting, 0)
+    sitting.go_on()
+  }
+
+  shoot(edit sitting, 0)
+  expect sitting.stage == :finished and sitting.pictures.size == 4
+}
+
+test "the sitting ends early once every request is met" {
+  var sitting = Sitting(three_tempers(), requests[..3])
+  shoot(edit sitting, 3)
+  expect sitting.stage == :reviewing
+  sitting.go_on()
+  expect sitting.stage == :finished
+}
