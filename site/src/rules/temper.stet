@@ -31,3 +31,7 @@ pub fn Temper.reaction_to(self, cause: Act) -> Reaction? {
 }
 
 pub fn Habit.begins_at(self, second: Int) -> Bool { second.floor_mod(@period) == @first }
+
+pub fn Temper.can_do(self, act: Act) -> Bool {
+  @habit.act == act or @reactions.any(reaction => reaction.act == act)
+}

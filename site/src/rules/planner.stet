@@ -1,0 +1,55 @@
+// Finds a way to meet the requests. The generator uses it to refuse families that can't be pleased,
+// and it's where hints come from.
+import ./pictures { Picture, Press, Request }
+import ./scene { Scene, settling_seconds }
+import ./temper { Temper, cycle_seconds }
+
+// Every picture that one press can take of a family that has settled down.
+pub fn possible_pictures(tempers: [Temper]) -> List<Picture> {
+  var pictures = List<Picture>()
+  for wait in 0..cycle_seconds {
+    for gap in 0..=tempers.size {
+      press = Press { second: settling_seconds + wait, gap }
+      scene = Scene { tempers: copy tempers, landings: [press.landing()] }
+      pictures.push(Picture { press, poses: scene.poses(press.shutter_second()) })
+    }
+  }
+
+  pictures
+}
+
+// The shortest list of presses that meets all the requests, if there is one. This is a
+// breadth-first search, in which a set of requests is a number with a bit for each.
+pub fn shortest_plan(choices: [Picture], requests: [Request]) -> List<Press>? {
+  require requests.size < 32
+
+  moves = Map.of(choices, picture => (bits_met(picture, requests), picture.press))
+  goal = (1 << requests.size) - 1
+  var seen = Set<Int>(), queue = Deque<(Int, List<Press>)>()
+  queue.push_back((0, []))
+  while queue.pop_front() is some((met, plan)) {
+    if met == goal { return plan }
+    for bits, press in moves {
+      if seen.has(met | bits) { continue }
+      seen.add(met | bits)
+      queue.push_back((met | bits, plan + [press]))
+    }
+  }
+
+  none
+}
+
+fn bits_met(picture: Picture, requests: [Request]) -> Int {
+  var bits = 0
+  for at, request in requests {
+    if picture.meets(request) { bits |= 1 << at }
+  }
+
+  bits
+}
+
+// How long to wait from `now` to make a planned press. The wait is long enough for the ripples of
+// earlier runs to die down, since the plan didn't count on them.
+pub fn wait_for(press: Press, now: Size) -> Size {
+  settling_seconds + (press.second - now).floor_mod(cycle_seconds)
+}
