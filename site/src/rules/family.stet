@@ -2,7 +2,7 @@
 import random { Rng }
 import ./acts { Act }
 import ./occasions { FamilyNumber, Occasion }
-import ./pictures { Picture, Press, Request }
+import ./pictures { Picture, Press, Request, is_met }
 import ./planner { possible_pictures, shortest_plan }
 import ./roles { Role }
 import ./scene { Scene, settling_seconds }
@@ -92,12 +92,16 @@ fn can_hear(tempers: [Temper], who: Size, cause: Act) -> Bool {
 fn choose_requests(edit rng: Rng, tempers: [Temper], occasion: Occasion) -> List<Request>? {
   if tempers.any(temper => temper.reactions.size < 2) { return none }
   if tempers.count(temper => temper.can_do(:laugh) or temper.can_do(:smile)) < 3 { return none }
+  undisturbed = undisturbed_pictures(tempers)
+  if not everyone_gets_some_peace(undisturbed, tempers.size) { return none }
   choices = possible_pictures(tempers)
   pairs = all_pairs(tempers.size).filter(pair => is_fair_challenge(pair, choices))
   if pairs.size < occasion.pairs { return none }
   requests =
     rng.sample(pairs, occasion.pairs) + List.filled_by(tempers.size, who => Request.well(who))
-  if not requests.any(request => needs_the_run(request, tempers)) { return none }
+
+  // The photographer's run has to matter.
+  if requests.all(request => is_met(request, undisturbed)) { return none }
   plan = try shortest_plan(choices, requests)
   if plan.size == occasion.par { requests } else { none }
 }
@@ -116,12 +120,19 @@ fn is_fair_challenge(pair: Request, choices: [Picture]) -> Bool {
   2 <= choices.count(picture => picture.meets(pair)) <= choices.size / 6
 }
 
-// Whether the family would never meet this request if the photographer left them alone.
-fn needs_the_run(request: Request, tempers: [Temper]) -> Bool {
+// A picture for each second of the cycle, as if the photographer stayed behind the camera.
+fn undisturbed_pictures(tempers: [Temper]) -> List<Picture> {
   scene = Scene { tempers }
-  for wait in 0..cycle_seconds {
+  List.filled_by(cycle_seconds, wait => {
     press = Press { second: settling_seconds + wait, gap: 0 }
-    if Picture { press, poses: scene.poses(press.shutter_second()) }.meets(request) { return false }
+    Picture { press, poses: scene.poses(press.shutter_second()) }
+  })
+}
+
+// A family that fidgets more than half of the time is too hard to read.
+fn everyone_gets_some_peace(pictures: [Picture], size: Size) -> Bool {
+  for who in 0..size {
+    if pictures.count(picture => picture.meets(:well(who))) * 2 < pictures.size { return false }
   }
 
   true

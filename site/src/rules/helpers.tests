@@ -1,4 +1,3 @@
-import ./acts { Act }
 import ./sitting { Sitting }
 import ./temper { Habit, Reaction, Temper }
 
