@@ -65,7 +65,7 @@ pub view Mouth(pose: Pose) {
       <path class="tongue" d="M-8 20v9a8 8 0 0 0 16 0v-9"/>
       <path class="line" d="M-15 20q7-4 15 0t15-2M0 21v8"/>
     }
-    some(:sneeze) => <ellipse class="throat" cy="23" rx="9" ry="8"/>
+    some(:sneeze | :bump) => <ellipse class="throat" cy="23" rx="9" ry="8"/>
     some(:snore) => <ellipse class="throat" cx="2" cy="23" rx="5" ry="6"/>
     some(:shush) => <ellipse class="throat" cy="22" rx="8" ry="4"/>
     some(:sulk) => <path class="line" d="M-10 25q10-9 20 0"/>

@@ -10,7 +10,7 @@ fn arm(pose: Pose, build: Build, is_right: Bool) -> Arm {
   match pose {
     some(:clown) => Arm { elbow: (66.0, 44.0), hand: (48.0, 0.0) }
     some(:wail) => Arm { elbow: (50.0, 62.0), hand: (48.0, 34.0) }
-    some(:sneeze) => Arm { elbow: (44.0, 52.0), hand: (56.0, 66.0) }
+    some(:sneeze | :bump) => Arm { elbow: (44.0, 52.0), hand: (56.0, 66.0) }
     some(:laugh) => Arm { elbow: (56.0, 70.0), hand: (18.0, 30.0 + build.torso * 0.85) }
     some(:sulk) => Arm { elbow: (50.0, 82.0), hand: (-16.0, if is_right { 66.0 } else { 74.0 }) }
     some(:phone) => Arm { elbow: (46.0, 86.0), hand: (13.0, 62.0) }

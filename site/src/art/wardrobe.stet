@@ -12,6 +12,7 @@ pub table Hair | back: Str                   | front: Str {
   bunches      | "M-30-22q-26-14-28 22q20 4 28-22zM30-22q26-14 28 22q-20 4-28-22z" | "M-35-4q-3-37 35-37t35 37q-10-18-35-25q-25 7-35 25z"
   tuft         | ""                          | "M-10-33q-6-14 6-16q-2 6 3 8q4-10 14-6q-7 5-4 14q-9 5-19 0z"
   bald         | ""                          | "M-34 0q-12-16 4-28q4 14-4 28zM34 0q12-16-4-28q-4 14 4 28z"
+  cap          | ""                          | "M-35-12q0-32 35-32t35 32q18 0 20-6q-2-8-24-6q-30-6-62 0z"
 }
 
 table hairstyles(role: Role) -> List<Hair> {

@@ -24,3 +24,10 @@ pub fn describe(family: Family, poses: [Pose]) -> Text {
     .filled_by(poses.size, who => "{family.relatives[who].name} is {doing(poses[who])}.")
     .join(" ")
 }
+
+pub fn gap_name(family: Family, gap: Size) -> Text {
+  names = family.relatives.map(relative => relative.name)
+  if gap == 0 { return "Left of {names[0]}" }
+  if gap == names.size { return "Right of {names[gap - 1]}" }
+  "Between {names[gap - 1]} and {names[gap]}"
+}

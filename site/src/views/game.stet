@@ -1,21 +1,46 @@
 // One sitting, with the clock that drives it.
 import ../rules/family { Family }
 import ../rules/sitting { Sitting }
+import ./camera { Camera }
 import ./stage { Stage }
 
 pub view Game(family: Family) {
   var sitting = Sitting(family.tempers(), family.requests)
+  var gap: Size = family.relatives.size
+  var is_paused = false
 
+  // A pause is for thinking before a press, and doesn't hold up the timer.
   task run_clock {
+    run while @sitting.stage is :counting(_) or (@sitting.stage == :aiming and not @is_paused)
+    restart on @sitting.stage  // A press starts a fresh second, so the timer takes ten whole ones.
+
     loop {
       await sleep(1s)
       @sitting.tick()
     }
   }
 
+  fn use_shutter_button() {
+    if @sitting.stage == :aiming { @sitting.press(@gap) } else { @sitting.go_on() }
+  }
+
+  fn step() {
+    @is_paused = true
+    @sitting.tick()
+  }
+
   <main class="game" style.--lanes={family.relatives.size + 1}>
     <section class="board" aria-label="The family">
-      <Stage family={family} sitting={@sitting}/>
+      <Stage family={family} sitting={@sitting} gap={edit @gap}/>
     </section>
+    <aside>
+      <Camera
+        sitting={@sitting}
+        is_paused={@is_paused}
+        on.shutter={use_shutter_button()}
+        on.pause={@is_paused = not @is_paused}
+        on.step={step()}
+      />
+    </aside>
   </main>
 }

@@ -6,3 +6,24 @@
 .bubble text { fill: var(--on-act, #fff); font-size: 16px; font-weight: 800; text-anchor: middle }
 
 @keyframes pop { from { scale: .4; opacity: 0 } }
+
+.gaps { position: absolute; inset: 0; display: flex; flex-direction: row; gap: 0; min-width: 0; padding: 0; border: 0 }
+.gaps label { position: relative; flex: 1; display: flex; align-items: end; justify-content: center; min-width: 0; padding-bottom: .3rem }
+.gaps input { position: absolute; inset: 0; z-index: 1; width: 100%; height: 100%; margin: 0; opacity: 0; cursor: pointer }
+.gaps:disabled input { cursor: default }
+
+.mark {
+  display: flex; align-items: center; gap: .2rem; padding: .3rem;
+  border: 2px dashed #33261f99; border-radius: 2rem; background: #ffffffb0;
+  color: var(--ink); font-size: .8rem; line-height: 1; transition: translate .15s, opacity .2s;
+}
+.mark b { display: none }
+input:hover + .mark { translate: 0 -3px; background: #fff }
+input:checked + .mark { padding-inline: .5rem; border: 2px solid #fff; background: var(--primary); color: #fff; box-shadow: 0 2px 6px #0005 }
+input:checked + .mark b { display: inline }
+input:focus-visible + .mark { outline: 3px solid var(--ink); outline-offset: 1px }
+.gaps:disabled input:not(:checked) + .mark { opacity: 0 }
+
+.flash { position: absolute; inset: 0; background: #fff; opacity: 0; pointer-events: none; animation: flash .7s ease-out }
+
+@keyframes flash { from { opacity: 1 } }

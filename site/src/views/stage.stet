@@ -1,13 +1,18 @@
 // The view through the lens.
+import icons { Icon }
 import ../art/group { Group, frame_height, frame_width, ground_y, relative_x }
 import ../art/wardrobe
 import ../rules/acts { Act, Pose }
 import ../rules/family { Family }
 import ../rules/sitting { Sitting }
-import ../rules/words { describe }
+import ../rules/words { describe, gap_name }
+import ../rules/pictures { run_seconds }
+import ../art/photographer { Photographer, Runner }
 
-pub view Stage(family: Family, sitting: Sitting) {
+pub view Stage(family: Family, sitting: Sitting, edit gap: Size) {
   live poses = sitting.scene.poses(sitting.now)
+  live press = sitting.current_press()
+  live elapsed = if @press is some(press) { sitting.now - press.second } else { 0 }
 
   <div class="stage">
     <svg
@@ -16,6 +21,9 @@ pub view Stage(family: Family, sitting: Sitting) {
       role="img"
       aria-label={describe(family, @poses)}
     >
+      if @elapsed >= run_seconds {
+        <Photographer gap={@gap} is_bumping={@elapsed == run_seconds}/>
+      }
       <Group family={family} poses={@poses}/>
       for who, relative in family.relatives key who {
         build = wardrobe.build(relative.role)
@@ -24,8 +32,36 @@ pub view Stage(family: Family, sitting: Sitting) {
           <Bubble act={act} x={relative_x(who)} y={top - 25.0 * F64(at)}/>
         }
       }
+      if @elapsed < run_seconds {
+        // A transition takes a second to get the runner there, so this is the next second's place.
+        <Runner
+          from_x={frame_width(family) / 2}
+          gap={@gap}
+          seconds={if @press is none { 0 } else { @elapsed + 1 }}
+        />
+      }
     </svg>
+    <Gaps family={family} is_open={sitting.stage == :aiming} gap={edit @gap}/>
+    if sitting.stage == :reviewing { <div class="flash"></div> }
   </div>
+}
+
+// Each choice is as tall as the stage, so a click anywhere picks the nearest gap.
+view Gaps(family: Family, is_open: Bool, edit gap: Size) {
+  <fieldset class="lanes gaps" aria-label="Where to run" disabled={not is_open}>
+    for choice in 0..=family.relatives.size {
+      <label>
+        <input
+          type="radio"
+          name="gap"
+          aria-label={gap_name(family, choice)}
+          checked={@gap == choice}
+          on.change={@gap = choice}
+        />
+        <span class="mark"><Icon name={icons.footprints}/><b>"You"</b></span>
+      </label>
+    }
+  </fieldset>
 }
 
 view Bubble(act: Act, x: Int, y: F64) {

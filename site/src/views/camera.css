@@ -1,0 +1,29 @@
+.camera {
+  display: grid; gap: .7rem; padding: .9rem; border-radius: 16px;
+  background: linear-gradient(#45362e, #2b211c); color: #fff6e6;
+  box-shadow: inset 0 1px #ffffff30, 0 4px 14px #33261f40;
+}
+
+.display { display: flex; align-items: center; gap: .7rem; padding: .35rem .8rem; border-radius: 9px; background: #17110e }
+.lamp { flex: none; width: .85rem; height: .85rem; border-radius: 50%; background: #5a2a20 }
+.counting .lamp { animation: lamp 1s infinite }
+.hurry .lamp { animation-duration: .34s }
+.seconds { min-width: 3.4rem; color: var(--gold); font: 700 2.1rem/1.15 ui-monospace, Menlo, Consolas, monospace }
+.seconds small { color: inherit; font-size: .9rem }
+.film { margin-left: auto; font-size: .9rem }
+
+.shutter {
+  display: block; padding: .8rem .5rem; border-radius: 2rem; background: #d8432a; color: #fff;
+  font-size: 1.15rem; font-weight: 700; text-align: center; cursor: pointer;
+  box-shadow: inset 0 2px #ffffff40, 0 4px 0 #86220f; transition: translate .08s, box-shadow .08s;
+}
+.shutter:hover { background: #c73a22 }
+.shutter:focus-visible { outline: 2px solid var(--gold); outline-offset: 3px }
+.shutter:active, .counting .shutter { translate: 0 3px; box-shadow: 0 1px 0 #86220f }
+.counting .shutter { background: #86220f; opacity: 1; cursor: default }
+
+.tools { display: flex; gap: .4rem; margin-top: .25rem }
+.tools button { flex: 1 1 0; gap: .3rem; padding-inline: .3rem; border-color: #ffffff30; background: #ffffff14; color: inherit; font-size: .85rem; white-space: nowrap }
+.tools button:hover:enabled { background: #ffffff2a }
+
+@keyframes lamp { 0%, 35% { background: #ff5a3c; box-shadow: 0 0 12px 3px #ff5a3c } }

@@ -1,0 +1,53 @@
+// The camera's display and buttons.
+import icons { Icon }
+import ../rules/pictures { timer_seconds }
+import ../rules/sitting { Sitting, exposures }
+
+pub view Camera(sitting: Sitting, is_paused: Bool, on.shutter, on.pause, on.step) {
+  live is_aiming = sitting.stage == :aiming
+  live is_counting = sitting.stage is :counting(_)
+  live seconds_left = if sitting.current_press() is some(press) {
+    press.shutter_second() - sitting.now
+  } else {
+    timer_seconds
+  }
+
+  <section
+    class="camera"
+    class.counting={@is_counting}
+    class.hurry={@is_counting and @seconds_left <= 3}
+    aria-label="Camera"
+  >
+    <div class="display">
+      <span class="lamp"></span>
+      <span class="seconds" role="timer">{@seconds_left}<small>"s"</small></span>
+      <span class="film">
+        "{(exposures - sitting.pictures.size).with_noun("exposure", "exposures")} left"
+      </span>
+    </div>
+    // The one button stays put and keeps the focus, so Space can play a whole sitting.
+    <button class="shutter plain" autofocus aria-disabled={@is_counting} on.click={on.shutter()}>
+      {shutter_label(sitting)}
+    </button>
+    <div class="tools">
+      <button disabled={not @is_aiming} on.click={on.pause()}>
+        if is_paused {
+          <Icon name={icons.play}/>"Resume"
+        } else {
+          <Icon name={icons.pause}/>"Pause"
+        }
+      </button>
+      <button disabled={not @is_aiming} on.click={on.step()}>
+        <Icon name={icons.step_forward}/>"Wait 1 s"
+      </button>
+    </div>
+  </section>
+}
+
+fn shutter_label(sitting: Sitting) -> Str {
+  match sitting.stage {
+    :aiming => "Start the timer"
+    :counting(_) => "Say cheese…"
+    else => if sitting.is_over() { "Open the album" } else { "Wind the film on" }
+  }
+}
