@@ -1,0 +1,88 @@
+// What the chart shows: the ten seconds from a press to its picture, as far as they can be
+// foreseen. Its seconds count from the press.
+import ./acts { Act }
+import ./pictures { Press, run_seconds, timer_seconds }
+import ./scene { Scene }
+
+// An act that began this long ago can still set off a reaction.
+const lookback_seconds = 3
+
+// An act in a relative's column. Acts that overlap share the column, in `tracks` side by side.
+// `is_from_run` means that it only happens because of this press.
+pub data Mark {
+  who: Size,
+  act: Act,
+  second: Int,
+  is_from_run: Bool,
+  track: Size = 0,
+  tracks: Size = 1,
+}
+
+pub fn Mark.end(self) -> Int { @second + @act.seconds }
+
+// With no `from`, the cause is the photographer's landing.
+pub data Link { from: Mark?, to: Mark }
+
+pub data Forecast { marks: List<Mark>, links: List<Link> }
+
+// Habits are shown for all ten seconds, and reactions only if they begin by `clear_until`.
+pub fn Forecast.new(scene: Scene, press: Press, clear_until: Size) -> Forecast {
+  earlier = scene.landings.filter(landing => landing.second < press.second)
+  without_run = Scene { tempers: scene.tempers, landings: earlier }
+  with_run = Scene { tempers: scene.tempers, landings: earlier + [press.landing()] }
+  var marks = List<Mark>()
+  for who, temper in scene.tempers {
+    var column = List<Mark>()
+    for second in -lookback_seconds..=timer_seconds {
+      at = press.second + second
+      for act in Act.all {
+        is_habit = temper.habit.act == act and temper.habit.begins_at(at)
+        if is_habit or (second <= clear_until and with_run.begins(who, act, at)) {
+          column.push(Mark { who, act, second, is_from_run: not without_run.begins(who, act, at) })
+        }
+      }
+    }
+
+    assign_tracks(edit column)
+    marks.append(column)
+  }
+
+  reactions = marks.filter(mark => 0 <= mark.second <= clear_until)
+  Forecast { links: reactions.flat_map(mark => links_to(mark, marks, scene, press)), marks }
+}
+
+// Lays out a column as a calendar does, where the marks are in order of when they begin.
+fn assign_tracks(edit column: [Mark]) {
+  var group_start = 0, track_ends = List<Int>()
+  for at in 0..column.size {
+    (second, end) = (column[at].second, column[at].end())
+    if track_ends.all(track_end => track_end <= second) {
+      group_start = at
+      track_ends.clear()
+    }
+
+    track = track_ends.find_where(track_end => track_end <= second) else track_ends.size
+    if track == track_ends.size { track_ends.push(end) } else { track_ends[track] = end }
+    column[at].track = track
+    for member in group_start..=at { column[member].tracks = track_ends.size }
+  }
+}
+
+fn links_to(to: Mark, marks: [Mark], scene: Scene, press: Press) -> List<Link> {
+  var links = List<Link>()
+  for reaction in scene.tempers[to.who].reactions {
+    if reaction.act != to.act { continue }
+    second = to.second - reaction.delay
+    if reaction.cause == :bump and second == run_seconds and press.landing().is_beside(to.who) {
+      links.push(Link { from: none, to })
+    }
+
+    for from in marks {
+      if from.act == reaction.cause and from.second == second and (from.who - to.who).abs() == 1 {
+        links.push(Link { from, to })
+      }
+    }
+  }
+
+  links
+}
