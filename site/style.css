@@ -14,12 +14,12 @@
   --font-heading: "Iowan Old Style", "Palatino Linotype", Palatino, Georgia, serif;
 }
 
-body { background: var(--paper); color: var(--ink) }
+html, body { background: var(--paper) }
 
-.app { max-width: 88rem; margin: 0 auto; padding: 0 1.25rem 1.25rem }
+.app { max-width: 88rem; margin: 0 auto; padding: 0 1.25rem 1.25rem; background: none; color: var(--ink) }
 
 /* The stage, the cards and the chart all have this width, so each relative has one column. */
-.lanes { width: min(100%, calc(var(--lanes) * 9.25rem)); margin-inline: auto }
+.lanes { width: min(100%, var(--frame-width) * .066rem); margin-inline: auto }
 
 /* An act has the same color in a bubble, on a card and in the chart. The good ones are yellow. */
 .act-bump { --act: #33261f }

@@ -5,13 +5,17 @@ import ./dog { Dog }
 import ./person { Person }
 import ./wardrobe { Outfit }
 
-pub const lane_width = 140
 pub const ground_y = 286
 pub const frame_height = 310
 
-pub fn frame_width(family: Family) -> Int { lane_width * (family.relatives.size + 1) }
-pub fn relative_x(who: Size) -> Int { lane_width * (who + 1) }
-pub fn gap_x(gap: Size) -> Int { relative_x(gap) - lane_width / 2 }
+// A small family spreads out, which gives their cards and columns more room.
+fn lane_width(family: Family) -> Int {
+  if family.relatives.size <= 4 { 170 } else { 140 }
+}
+
+pub fn frame_width(family: Family) -> Int { lane_width(family) * (family.relatives.size + 1) }
+pub fn relative_x(family: Family, who: Size) -> Int { lane_width(family) * (who + 1) }
+pub fn gap_x(family: Family, gap: Size) -> Int { relative_x(family, gap) - lane_width(family) / 2 }
 
 pub fn outfit_of(family: Family, who: Size) -> Outfit {
   relative = family.relatives[who]
@@ -20,7 +24,7 @@ pub fn outfit_of(family: Family, who: Size) -> Outfit {
 
 pub view Group(family: Family, poses: [Pose]) {
   for who, pose in poses key who {
-    <g transform="translate({relative_x(who)} {ground_y})">
+    <g transform="translate({relative_x(family, who)} {ground_y})">
       <ellipse class="shadow" rx="48" ry="8"/>
       <Figure outfit={outfit_of(family, who)} pose={pose}/>
     </g>

@@ -1,6 +1,6 @@
 // The player: seen from behind while running, and from the front after landing.
 import ../rules/acts { Act }
-import ./group { Figure, gap_x, ground_y }
+import ./group { Figure, ground_y }
 import ./wardrobe { Outfit }
 
 const outfit = Outfit {
@@ -19,15 +19,15 @@ const landed_y = F64(ground_y) - 8.0
 // How much of the run is done after each second. Things move fastest close to the lens.
 const progress = [0.0, 0.42, 0.64, 0.8, 0.92, 1.0]
 
-pub view Photographer(gap: Size, is_bumping: Bool = false) {
-  <g class="photographer" transform="translate({gap_x(gap)} {landed_y}) scale({landed_scale})">
+pub view Photographer(x: Int, is_bumping: Bool = false) {
+  <g class="photographer" transform="translate({x} {landed_y}) scale({landed_scale})">
     <Figure outfit={outfit} pose={if is_bumping { some(Act.bump) } else { none }}/>
   </g>
 }
 
-pub view Runner(from_x: Int, gap: Size, seconds: Int) {
+pub view Runner(from_x: Int, to_x: Int, seconds: Int) {
   live to_go = 1.0 - progress[seconds]
-  live x = F64(gap_x(gap)) + F64(from_x - gap_x(gap)) * @to_go
+  live x = F64(to_x) + F64(from_x - to_x) * @to_go
 
   <g
     class="runner"

@@ -1,7 +1,10 @@
 // One sitting, with the clock that drives it.
+import ../art/group { frame_width }
 import ../rules/family { Family }
 import ../rules/sitting { Sitting }
 import ./camera { Camera }
+import ./cards { Cards }
+import ./chart { Chart }
 import ./stage { Stage }
 
 pub view Game(family: Family) {
@@ -29,9 +32,15 @@ pub view Game(family: Family) {
     @sitting.tick()
   }
 
-  <main class="game" style.--lanes={family.relatives.size + 1}>
+  <main
+    class="game"
+    style.--lanes={family.relatives.size + 1}
+    style.--frame-width={frame_width(family)}
+  >
     <section class="board" aria-label="The family">
       <Stage family={family} sitting={@sitting} gap={edit @gap}/>
+      <Cards family={family}/>
+      <Chart family={family} sitting={@sitting} gap={@gap} foresight={family.occasion.foresight}/>
     </section>
     <aside>
       <Camera

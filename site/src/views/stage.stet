@@ -1,6 +1,6 @@
 // The view through the lens.
 import icons { Icon }
-import ../art/group { Group, frame_height, frame_width, ground_y, relative_x }
+import ../art/group { Group, frame_height, frame_width, gap_x, ground_y, relative_x }
 import ../art/wardrobe
 import ../rules/acts { Act, Pose }
 import ../rules/family { Family }
@@ -22,21 +22,21 @@ pub view Stage(family: Family, sitting: Sitting, edit gap: Size) {
       aria-label={describe(family, @poses)}
     >
       if @elapsed >= run_seconds {
-        <Photographer gap={@gap} is_bumping={@elapsed == run_seconds}/>
+        <Photographer x={gap_x(family, @gap)} is_bumping={@elapsed == run_seconds}/>
       }
       <Group family={family} poses={@poses}/>
       for who, relative in family.relatives key who {
         build = wardrobe.build(relative.role)
         top = F64(ground_y) - build.scale * (build.head_height() + 66.0)
         for at, act in sitting.scene.acts(who, sitting.now) key act {
-          <Bubble act={act} x={relative_x(who)} y={top - 25.0 * F64(at)}/>
+          <Bubble act={act} x={relative_x(family, who)} y={top - 25.0 * F64(at)}/>
         }
       }
       if @elapsed < run_seconds {
         // A transition takes a second to get the runner there, so this is the next second's place.
         <Runner
           from_x={frame_width(family) / 2}
-          gap={@gap}
+          to_x={gap_x(family, @gap)}
           seconds={if @press is none { 0 } else { @elapsed + 1 }}
         />
       }

@@ -1,0 +1,24 @@
+/* There's half a lane to spare at each end, as on the stage. */
+.cards { display: flex; justify-content: center }
+.traits { container: card / inline-size; width: calc(100% / var(--lanes)); padding-block: .4rem .5rem; text-align: center }
+.traits + .traits { box-shadow: -1px 0 var(--rule) }
+
+h2 { margin: 0; font: 700 clamp(.62rem, 21cqi, 1.05rem) / 1.3rem var(--font-heading); letter-spacing: 0; white-space: nowrap }
+.habit { display: flex; align-items: center; justify-content: center; gap: .3em; margin: .1rem 0 .3rem; color: var(--faded-ink); font-size: .75rem }
+
+ul { display: grid; gap: .2rem; margin: 0; padding: 0 4cqi; list-style: none }
+li { display: grid; grid-template-columns: 1fr auto 1fr; align-items: center; gap: 1px; margin: 0 }
+
+/* The delay is written on an arrow. */
+.delay {
+  padding: .15em .65em .15em .2em; background: var(--rule); font-size: .7rem; font-weight: 700; line-height: 1.1;
+  clip-path: polygon(0 0, calc(100% - .5em) 0, 100% 50%, calc(100% - .5em) 100%, 0 100%);
+}
+
+@container card (width <= 4.9rem) {
+  .every, .unit { position: absolute; width: 1px; height: 1px; overflow: hidden; clip-path: inset(50%) }
+  .habit { font-size: .65rem }
+  ul { padding: 0 1px }
+  li { grid-template-columns: auto auto auto; justify-content: center; gap: 0 }
+  .delay { padding-inline: .1em .35em }
+}

@@ -1,0 +1,43 @@
+.chart { --row: clamp(1.3rem, (100dvh - 33rem) / 11, 1.9rem); position: relative; overflow: hidden }
+
+.second {
+  display: flex; align-items: center; justify-content: space-between; height: var(--row); padding-inline: .45rem;
+  border-top: 1px solid var(--rule); color: var(--faded-ink); font-size: .7rem; line-height: 1; font-variant-numeric: tabular-nums;
+  transition: background-color .3s;
+}
+.note { display: flex; align-items: center; gap: .25em; letter-spacing: .04em; text-transform: uppercase }
+.fog { border-color: #cfd3d8; background: repeating-linear-gradient(135deg, #dfe3e8 0 7px, #eceef0 7px 14px) }
+.now { background-color: #fbe9c8; color: var(--ink); font-weight: 700 }
+.click { border-top: 0; box-shadow: inset 0 0 0 2px var(--ink); border-radius: 0 0 16px 16px; color: var(--ink); font-weight: 800; padding-inline: .7rem }
+
+.plot, .layer, .layer > svg { position: absolute; inset: 0 }
+.layer > svg { width: 100%; height: 100%; overflow: visible }
+.sliding { color: #6f5e52; animation: slide .3s ease-out }
+.from-run { color: #d8432a }
+
+line { stroke: currentColor; stroke-width: 1.5; marker-end: url(#tip-habit) }
+.from-run line { stroke-width: 2; marker-end: url(#tip-run) }
+marker { fill: currentColor }
+
+.bar {
+  container: bar / inline-size; position: absolute; border: 1.5px solid var(--print); border-radius: 7px;
+  background: var(--act); color: var(--on-act, #fff);
+}
+.from-run .bar { outline: 2px solid #d8432a; outline-offset: -2px; box-shadow: inset 0 0 0 2px var(--print) }
+.label { display: flex; align-items: center; justify-content: center; gap: .1em .25em; height: 100%; font-size: .78rem; font-weight: 700; line-height: 1 }
+
+@container bar (width < 4.2rem) {
+  .label { flex-direction: column; font-size: .7rem }
+  .one-row .word { display: none }
+}
+@container bar (width < 2.4rem) { .word { display: none } }
+
+.run { position: absolute; top: 0; margin-left: -1px; border-left: 2px dashed #d8432a; transition: left .15s }
+.run span {
+  position: absolute; bottom: 0; left: -1px; z-index: 1; display: grid; place-items: center; width: 1.5rem; height: 1.5rem;
+  border-radius: 50%; background: var(--ink); color: #fff; font-size: .8rem; translate: -50% 50%;
+}
+
+@keyframes slide { from { translate: 0 var(--row) } }
+
+@media (width < 40rem) { .note span { display: none } .second { padding-inline: .2rem } .click { padding-inline: .4rem } }
