@@ -108,3 +108,27 @@ test "an arrow joins each reaction to its cause" {
   ends = ["x1", "y1", "y2"].map(name => tab.attribute(css(".from-run line"), name) else "")
   expect ends[0] == "87.5%" and ends[1].starts_with("50") and ends[2].starts_with("59.09")
 }
+
+test "each occasion has a larger family, and choosing one starts afresh" {
+  tab = open_tab("/")
+  tab.click("Start the timer")
+  wait(9500ms)
+  tab.click(css("nav a", showing: "Wedding"))
+  wait(2s)
+  expect tab.count(css(".traits")) == 6 and tab.is_visible("4 exposures left")
+  expect tab.count(css(".fog")) == 4
+}
+
+test "a new family has an address that brings it back" {
+  tab = open_tab("/?occasion=beach")
+  first = tab.texts(css(".traits"))
+  tab.click("New family")
+  second = tab.texts(css(".traits"))
+  expect second != first and second.size == 5
+  expect open_tab(tab.address(), browser: "a friend's").texts(css(".traits")) == second
+}
+
+test "a mistyped address still leads to a game" {
+  tab = open_tab(each("/?family=0", "/?family=1000", "/?occasion=mars"))
+  expect tab.count(css(".traits")) == 3
+}

@@ -1,4 +1,4 @@
-.stage { position: relative; overflow: hidden; background: #cfe9f5 }
+.stage { position: relative; overflow: hidden }
 .stage > svg { display: block; overflow: visible }
 
 .bubble { animation: pop .2s ease-out }

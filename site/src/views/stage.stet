@@ -1,5 +1,6 @@
 // The view through the lens.
 import icons { Icon }
+import ../art/backdrop { Backdrop }
 import ../art/group { Group, frame_height, frame_width, gap_x, ground_y, relative_x }
 import ../art/wardrobe
 import ../rules/acts { Act, Pose }
@@ -21,6 +22,7 @@ pub view Stage(family: Family, sitting: Sitting, edit gap: Size) {
       role="img"
       aria-label={describe(family, @poses)}
     >
+      <Backdrop occasion={family.occasion} center_x={frame_width(family) / 2}/>
       if @elapsed >= run_seconds {
         <Photographer x={gap_x(family, @gap)} is_bumping={@elapsed == run_seconds}/>
       }

@@ -1,0 +1,13 @@
+.masthead { display: flex; flex-wrap: wrap; align-items: center; gap: .3rem 1.5rem; padding-block: .55rem }
+h1 { margin: 0; font-size: 1.6rem; white-space: nowrap }
+h1 em { color: #c8402a }
+
+nav { display: flex; flex: 1; gap: .2rem }
+nav a {
+  display: grid; justify-items: center; padding: .25rem .7rem; border-radius: 9px;
+  color: var(--faded-ink); font-size: .85rem; font-weight: 600; line-height: 1.25; text-decoration: none; white-space: nowrap;
+}
+nav a:hover { background: var(--rule) }
+nav a[aria-current] { background: var(--print); box-shadow: 0 0 0 1px var(--rule); color: var(--ink) }
+
+.actions { display: flex; margin-left: auto }

@@ -1,0 +1,1 @@
+.dots { stroke-linecap: round }
