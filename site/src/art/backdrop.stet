@@ -174,7 +174,7 @@ view Winter() {
   for flake in 0..60 {
     <circle
       cx={flake * 379 % 1400 - 700}
-      cy={flake * 137 % 300 - 70}
+      cy={flake * flake * 37 % 300 - 70}
       r={2 + flake % 3}
       fill="#fff"
     />

@@ -71,7 +71,7 @@ pub view Mouth(pose: Pose) {
     some(:sulk) => <path class="line" d="M-10 25q10-9 20 0"/>
     some(:blink) => <path class="line" d="M-9 22q4-4 9 0t9-1"/>
     some(:phone) => <path class="line" d="M-6 22h12"/>
-    else => <path class="line" d="M-8 20q8 4 16 0"/>
+    else => <path class="line" d="M-9 19q9 7 18 0"/>
   }
 }
 

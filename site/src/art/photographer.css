@@ -10,4 +10,4 @@
 
 @keyframes bob { to { translate: 0 -6px } }
 @keyframes kick { to { scale: 1 .55 } }
-@keyframes pump { to { scale: 1.1 .3 } }
+@keyframes pump { to { translate: 0 -12px; scale: .85 1 } }

@@ -43,6 +43,9 @@ pub fn Forecast.new(scene: Scene, press: Press, clear_until: Size) -> Forecast {
       }
     }
 
+    // What has already ended is only kept for the arrows that come from it.
+    marks.append(column.filter(mark => mark.end() <= 0))
+    column.retain(mark => mark.end() > 0)
     assign_tracks(edit column)
     marks.append(column)
   }

@@ -27,7 +27,7 @@ marker { fill: currentColor }
 .label { display: flex; align-items: center; justify-content: center; gap: .1em .25em; height: 100%; font-size: .78rem; font-weight: 700; line-height: 1 }
 
 @container bar (width < 4.2rem) {
-  .label { flex-direction: column; font-size: .7rem }
+  .label { flex-direction: column; justify-content: end; padding-bottom: .25rem; font-size: .7rem }
   .one-row .word { display: none }
 }
 @container bar (width < 2.4rem) { .word { display: none } }

@@ -29,10 +29,10 @@ pub view Stage(family: Family, sitting: Sitting, edit gap: Size) {
       <Group family={family} poses={@poses}/>
       for who, relative in family.relatives key who {
         build = wardrobe.build(relative.role)
-        top = F64(ground_y) - build.scale * (build.head_height() + 66.0)
-        for at, act in sitting.scene.acts(who, sitting.now) key act {
-          <Bubble act={act} x={relative_x(family, who)} y={top - 25.0 * F64(at)}/>
-        }
+        top = F64(ground_y) - build.scale * (build.head_height() + 70.0)
+        <g transform="translate({relative_x(family, who)} {top})">
+          <Bubbles pose={@poses[who]} acts={sitting.scene.acts(who, sitting.now)}/>
+        </g>
       }
       if @elapsed < run_seconds {
         // A transition takes a second to get the runner there, so this is the next second's place.
@@ -66,11 +66,22 @@ view Gaps(family: Family, is_open: Bool, edit gap: Size) {
   </fieldset>
 }
 
-view Bubble(act: Act, x: Int, y: F64) {
-  <g transform="translate({x} {y})">
-    <g class="bubble act-{act.name}">
-      <path d="M-26-13h52a13 13 0 0 1 0 26h-20l-6 7l-6-7h-20a13 13 0 0 1 0-26z"/>
-      <text y="5.5">"{act.word}{if act.is_loud { "!" } else { "" }}"</text>
+// The pose gets a full bubble. Any acts that it hides get small ones beside it.
+view Bubbles(pose: Pose, acts: [Act]) {
+  if pose is some(act) { <Bubble key={act} act={act}/> }
+  for at, act in acts.filter(other => other != pose) key act {
+    <g
+      class="hidden-act"
+      transform="translate({if at % 2 == 0 { 28 } else { -28 }} {-20 - at / 2 * 18}) scale(.66)"
+    >
+      <Bubble act={act}/>
     </g>
+  }
+}
+
+view Bubble(act: Act) {
+  <g class="bubble act-{act.name}">
+    <path d="M-26-13h52a13 13 0 0 1 0 26h-20l-6 7l-6-7h-20a13 13 0 0 1 0-26z"/>
+    <text y="5.5">"{act.word}{if act.is_loud { "!" } else { "" }}"</text>
   </g>
 }
