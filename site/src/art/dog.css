@@ -7,6 +7,6 @@
 .tongue { fill: #f2788a; stroke-width: 1.8 }
 .perked { rotate: 55deg; transform-origin: -20px -27px }
 .tail { transform-origin: 28px 64px }
-:global(.stage) .wagging { animation: wag .16s infinite alternate }
+:global(.moving) .wagging { animation: wag .16s infinite alternate }
 
 @keyframes wag { to { rotate: 22deg } }

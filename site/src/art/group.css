@@ -9,11 +9,11 @@
 .pose-phone :global(.head) { transform: translateY(4px) }
 
 /* People only move on the stage. In a print, they hold the pose. */
-:global(.stage) .figure { animation: 2.4s ease-in-out infinite alternate breathe }
-:global(.stage) .pose-bark, :global(.stage) .pose-laugh { animation: .22s infinite alternate hop }
-:global(.stage) .pose-wail { animation: .12s infinite alternate shake }
-:global(.stage) .pose-clown { animation: .35s ease-in-out infinite alternate shake }
-:global(.stage) .pose-sneeze { animation: 1s infinite jolt }
+:global(.moving) .figure { animation: 2.4s ease-in-out infinite alternate breathe }
+:global(.moving) .pose-bark, :global(.moving) .pose-laugh { animation: .22s infinite alternate hop }
+:global(.moving) .pose-wail { animation: .12s infinite alternate shake }
+:global(.moving) .pose-clown { animation: .35s ease-in-out infinite alternate shake }
+:global(.moving) .pose-sneeze { animation: 1s infinite jolt }
 
 @keyframes breathe { to { scale: 1 1.012 } }
 @keyframes hop { to { translate: 0 -5px } }

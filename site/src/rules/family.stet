@@ -21,6 +21,8 @@ pub data Family {
   requests: List<Request>,
 }
 
+pub fn Family.name(self, who: Size) -> Str { @relatives[who].name }
+
 pub fn Family.tempers(self) -> List<Temper> { @relatives.map(relative => relative.temper) }
 
 // Tries families at random until one makes a good puzzle, which can be solved in exactly par.

@@ -38,3 +38,13 @@ pub fn Picture.meets(self, request: Request) -> Bool {
 pub fn is_met(request: Request, pictures: [Picture]) -> Bool {
   pictures.any(picture => picture.meets(request))
 }
+
+// The position of the first picture that meets a request.
+pub fn first_to_meet(request: Request, pictures: [Picture]) -> Size? {
+  pictures.find_where(picture => picture.meets(request))
+}
+
+// The requests that the picture at this position meets, and that none before it did.
+pub fn first_met_by(position: Size, pictures: [Picture], requests: [Request]) -> List<Request> {
+  requests.filter(request => first_to_meet(request, pictures) == position)
+}

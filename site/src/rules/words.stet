@@ -1,6 +1,7 @@
 // Puts poses and requests into words.
 import ./acts { Pose }
 import ./family { Family }
+import ./pictures { Request }
 
 pub table doing(pose: Pose) -> Str {
   none          => "posing nicely"
@@ -20,9 +21,7 @@ pub table doing(pose: Pose) -> Str {
 
 // What everyone is doing, for those who can't see the drawing.
 pub fn describe(family: Family, poses: [Pose]) -> Text {
-  List
-    .filled_by(poses.size, who => "{family.relatives[who].name} is {doing(poses[who])}.")
-    .join(" ")
+  List.filled_by(poses.size, who => "{family.name(who)} is {doing(poses[who])}.").join(" ")
 }
 
 pub fn gap_name(family: Family, gap: Size) -> Text {
@@ -30,4 +29,26 @@ pub fn gap_name(family: Family, gap: Size) -> Text {
   if gap == 0 { return "Left of {names[0]}" }
   if gap == names.size { return "Right of {names[gap - 1]}" }
   "Between {names[gap - 1]} and {names[gap]}"
+}
+
+// Joins words as in "Mom, Dad and Mimi".
+fn listed(words: [Text]) -> Text {
+  last = words.last() else return ""
+  if words.size == 1 { last } else { "{words[..words.size - 1].join(", ")} and {last}" }
+}
+
+// Sums up some requests, as in "Mom and Dad smiling together, and Mom and Mimi looking well".
+pub fn summary(family: Family, requests: [Request]) -> Text {
+  var parts = List<Text>(), looking_well = List<Text>()
+  for request in requests {
+    match request {
+      :together(one, other) =>
+        parts.push("{family.name(one)} and {family.name(other)} smiling together")
+      :well(who) => looking_well.push(family.name(who))
+    }
+  }
+
+  if looking_well.size == family.relatives.size { looking_well = ["everyone"] }
+  if not looking_well.is_empty() { parts.push("{listed(looking_well)} looking well") }
+  parts.join(", and ")
 }

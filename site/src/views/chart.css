@@ -11,7 +11,7 @@
 .click { border-top: 0; box-shadow: inset 0 0 0 2px var(--ink); border-radius: 0 0 16px 16px; color: var(--ink); font-weight: 800; padding-inline: .7rem }
 
 .plot, .layer, .layer > svg { position: absolute; inset: 0 }
-.layer > svg { width: 100%; height: 100%; overflow: visible }
+.layer > svg { z-index: 1; width: 100%; height: 100%; overflow: visible }
 .sliding { color: #6f5e52; animation: slide .3s ease-out }
 .from-run { color: #d8432a }
 

@@ -98,7 +98,7 @@ view Bar(family: Family, mark: Mark) {
   <div
     class="bar act-{mark.act.name}"
     role="img"
-    aria-label="{family.relatives[mark.who].name} is {doing(mark.act)} from {mark.second} to {mark.end() - 1}"
+    aria-label="{family.name(mark.who)} is {doing(mark.act)} from {mark.second} to {mark.end() - 1}"
     style.left="{across(family, edge(mark, false))}%"
     style.width="{across(family, column_width / F64(mark.tracks))}%"
     style.top="{@top}%"

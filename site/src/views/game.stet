@@ -5,6 +5,8 @@ import ../rules/sitting { Sitting }
 import ./camera { Camera }
 import ./cards { Cards }
 import ./chart { Chart }
+import ./coach { Coach }
+import ./requests { Requests, Roll }
 import ./stage { Stage }
 
 pub view Game(family: Family) {
@@ -50,6 +52,9 @@ pub view Game(family: Family) {
         on.pause={@is_paused = not @is_paused}
         on.step={step()}
       />
+      <Coach family={family} sitting={@sitting}/>
+      <Requests family={family} pictures={@sitting.pictures}/>
+      <Roll family={family} pictures={@sitting.pictures}/>
     </aside>
   </main>
 }

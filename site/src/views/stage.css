@@ -27,4 +27,7 @@ input:focus-visible + .mark { outline: 3px solid var(--ink); outline-offset: 1px
 
 .flash { position: absolute; inset: 0; background: #fff; opacity: 0; pointer-events: none; animation: flash .7s ease-out }
 
+/* While a picture is reviewed, the stage has a print's white border. */
+.border { position: absolute; inset: 0; border: .55rem solid #fff; box-shadow: inset 0 0 2.5rem #7a4a1e55; pointer-events: none }
+
 @keyframes flash { from { opacity: 1 } }

@@ -15,7 +15,7 @@ pub view Stage(family: Family, sitting: Sitting, edit gap: Size) {
   live press = sitting.current_press()
   live elapsed = if @press is some(press) { sitting.now - press.second } else { 0 }
 
-  <div class="stage">
+  <div class="stage" class.moving={sitting.stage != :reviewing}>
     <svg
       class="lanes"
       viewBox="0 0 {frame_width(family)} {frame_height}"
@@ -44,7 +44,7 @@ pub view Stage(family: Family, sitting: Sitting, edit gap: Size) {
       }
     </svg>
     <Gaps family={family} is_open={sitting.stage == :aiming} gap={edit @gap}/>
-    if sitting.stage == :reviewing { <div class="flash"></div> }
+    if sitting.stage == :reviewing { <div class="flash"></div><div class="border"></div> }
   </div>
 }
 

@@ -1,0 +1,2 @@
+/* It's tall enough for most advice, so that what's below it seldom moves. */
+.coach { display: flex; align-items: center; min-height: 4.9rem; margin: 0; padding: .5rem .9rem; border-radius: 16px; background: #ffe9a8; font-size: .88rem; line-height: 1.35 }

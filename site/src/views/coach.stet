@@ -1,0 +1,27 @@
+// A line that says what to do next, or how the picture came out.
+import ../rules/family { Family }
+import ../rules/pictures { first_met_by }
+import ../rules/sitting { Sitting }
+import ../rules/words { summary }
+
+pub view Coach(family: Family, sitting: Sitting) {
+  <p class="coach" role="status">{advice(family, sitting)}</p>
+}
+
+fn advice(family: Family, sitting: Sitting) -> Text {
+  match sitting.stage {
+    :aiming if sitting.pictures.is_empty() => "Pick a gap to run to, and choose your moment. Row 10 is the picture: use the cards to work out what the fog hides."
+    :aiming => "Still to catch: {summary(family, sitting.unmet())}."
+    :counting(_) => "Run! You land at 5, and the shutter clicks at 10."
+    else => verdict(family, sitting)
+  }
+}
+
+fn verdict(family: Family, sitting: Sitting) -> Text {
+  news = first_met_by(sitting.pictures.size - 1, sitting.pictures, sitting.requests)
+  if news.is_empty() {
+    return "Nothing new in that one. The chart shows what happened."
+  }
+
+  "Click! You caught {summary(family, news)}."
+}
