@@ -1,21 +1,4 @@
-import ./acts { Act, Pose }
-import ./pictures { Press }
-
-// In a sketch such as "s.x", the first relative smiles, the second poses and the third blinks.
-fn picture(sketch: Str) -> Picture {
-  var poses = List<Pose>()
-  for letter in sketch.chars {
-    poses.push(match letter {
-      's' => Act.smile
-      'x' => Act.blink
-      else => none
-    })
-  }
-
-  Picture { press: Press { second: 0, gap: 0 }, poses }
-}
-
-fn everyone(size: Size) -> List<Request> { List.filled_by(size, who => Request.well(who)) }
+import ./helpers { everyone, picture }
 
 test "the picture with the most in it is left out if two others do the job" {
   roll = ["..x..x", "...xxx", "xxx..."].map(picture)

@@ -1,3 +1,5 @@
+import ./acts { Act, Pose }
+import ./pictures { Picture, Press, Request }
 import ./sitting { Sitting }
 import ./temper { Habit, Reaction, Temper }
 
@@ -38,3 +40,19 @@ pub fn shoot(edit sitting: Sitting, gap: Size) {
   sitting.press(gap)
   for _ in 0..10 { sitting.tick() }
 }
+
+// In a sketch such as "s.x", the first relative smiles, the second poses and the third blinks.
+pub fn picture(sketch: Str) -> Picture {
+  var poses = List<Pose>()
+  for letter in sketch.chars {
+    poses.push(match letter {
+      's' => Act.smile
+      'x' => Act.blink
+      else => none
+    })
+  }
+
+  Picture { press: Press { second: 0, gap: 0 }, poses }
+}
+
+pub fn everyone(size: Size) -> List<Request> { List.filled_by(size, who => Request.well(who)) }

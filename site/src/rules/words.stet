@@ -32,7 +32,7 @@ pub fn gap_name(family: Family, gap: Size) -> Text {
 }
 
 // Joins words as in "Mom, Dad and Mimi".
-fn listed(words: [Text]) -> Text {
+pub fn listed(words: [Text]) -> Text {
   last = words.last() else return ""
   if words.size == 1 { last } else { "{words[..words.size - 1].join(", ")} and {last}" }
 }

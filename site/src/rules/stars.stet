@@ -1,0 +1,19 @@
+// How well a sitting went.
+import ./album { choose_frames }
+import ./pictures { Picture, Request, is_met }
+
+pub type Stars = Int where 0 <= it <= 3
+
+// One star is for everyone looking well, and two for the pairs as well. The third is for doing
+// that with an album of no more than `par` pictures, and without a hint.
+pub fn stars_for(pictures: [Picture], requests: [Request], par: Size, had_hint: Bool) -> Stars {
+  claim (result >= 1)
+    == every request in requests { request is :together(_, _) or is_met(request, pictures) }
+  claim (result >= 2) == every request in requests { is_met(request, pictures) }
+  claim if had_hint { result < 3 }
+
+  unmet = requests.filter(request => not is_met(request, pictures))
+  if unmet.any(request => request is :well(_)) { return 0 }
+  if not unmet.is_empty() { return 1 }
+  if had_hint or choose_frames(pictures, requests).size > par { 2 } else { 3 }
+}
