@@ -1,4 +1,4 @@
-.masthead { display: flex; flex-wrap: wrap; align-items: center; gap: .3rem 1.5rem; padding-block: .55rem }
+.masthead { display: flex; flex-wrap: wrap; align-items: center; gap: .3rem 1.5rem; padding-block: .45rem }
 h1 { margin: 0; font-size: 1.6rem; white-space: nowrap }
 h1 em { color: #c8402a }
 
@@ -7,6 +7,7 @@ nav a {
   display: grid; justify-items: center; padding: .25rem .7rem; border-radius: 9px;
   color: var(--faded-ink); font-size: .85rem; font-weight: 600; line-height: 1.25; text-decoration: none; white-space: nowrap;
 }
+nav :global(.stars) { font-size: .7rem }
 nav a:hover { background: var(--rule) }
 nav a[aria-current] { background: var(--print); box-shadow: 0 0 0 1px var(--rule); color: var(--ink) }
 

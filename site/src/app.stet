@@ -1,10 +1,11 @@
-import calls { CallError }
 import icons { Icon }
 import router
 import widgets/tooltips
 import ./rules/family { Family }
 import ./rules/occasions { FamilyNumber, Occasion, family_count }
+import ./progress
 import ./views/game { Game }
+import ./views/star_row { StarRow }
 
 // The address says which family is posing, so a link shares the puzzle.
 view Home(occasion: Occasion = :garden, family: FamilyNumber = 1) at "/" {
@@ -23,6 +24,7 @@ view Home(occasion: Occasion = :garden, family: FamilyNumber = 1) at "/" {
         for choice in Occasion.all {
           <a href="/?occasion={choice.name}" aria-current={if choice == occasion { "page" }}>
             {choice.title}
+            <StarRow stars={progress.best_stars(choice)}/>
           </a>
         }
       </nav>
@@ -41,7 +43,7 @@ view Home(occasion: Occasion = :garden, family: FamilyNumber = 1) at "/" {
   </div>
 }
 
-view NotFound(error: CallError) at else {
+view NotFound() at else {
   <title>"Ten Seconds to Smile"</title>
   <main class="flow narrow">
     <h1>"Nobody's posing here"</h1>

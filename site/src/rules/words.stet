@@ -50,5 +50,6 @@ pub fn summary(family: Family, requests: [Request]) -> Text {
 
   if looking_well.size == family.relatives.size { looking_well = ["everyone"] }
   if not looking_well.is_empty() { parts.push("{listed(looking_well)} looking well") }
-  parts.join(", and ")
+  last = parts.pop() else return ""
+  if parts.is_empty() { last } else { "{parts.join(", ")}, and {last}" }
 }

@@ -2,6 +2,9 @@
 import ../art/group { frame_width }
 import ../rules/family { Family }
 import ../rules/sitting { Sitting }
+import ../progress
+import ../rules/stars { stars_for }
+import ./album { Album }
 import ./camera { Camera }
 import ./cards { Cards }
 import ./chart { Chart }
@@ -13,6 +16,7 @@ pub view Game(family: Family) {
   var sitting = Sitting(family.tempers(), family.requests)
   var gap: Size = family.relatives.size
   var is_paused = false
+  live stars = stars_for(@sitting.pictures, family.requests, family.occasion.par, false)
 
   // A pause is for thinking before a press, and doesn't hold up the timer.
   task run_clock {
@@ -22,6 +26,7 @@ pub view Game(family: Family) {
     loop {
       await sleep(1s)
       @sitting.tick()
+      if @sitting.stage == :reviewing { progress.record(family.occasion, @stars) }
     }
   }
 
@@ -29,9 +34,16 @@ pub view Game(family: Family) {
     if @sitting.stage == :aiming { @sitting.press(@gap) } else { @sitting.go_on() }
   }
 
+  fn replay() { @sitting = Sitting(family.tempers(), family.requests) }
+
   fn step() {
     @is_paused = true
     @sitting.tick()
+  }
+
+  if @sitting.stage == :finished {
+    <Album family={family} sitting={@sitting} stars={@stars} on.replay={replay()}/>
+    return
   }
 
   <main

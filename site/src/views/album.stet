@@ -1,0 +1,93 @@
+// What the player takes home: the fewest pictures that cover what they caught, with captions.
+import icons { Icon }
+import ../art/print { Print }
+import ../rules/album { choose_frames }
+import ../rules/captions { aside, caption }
+import ../rules/family { Family }
+import ../rules/pictures { Picture }
+import ../rules/sitting { Sitting }
+import ../rules/stars { Stars }
+import ../rules/words { summary }
+import ./star_row { StarRow }
+
+pub view Album(family: Family, sitting: Sitting, stars: Stars, on.replay) {
+  live frames = choose_frames(sitting.pictures, sitting.requests)
+  live unmet = sitting.unmet()
+
+  <main class="album">
+    <header>
+      <StarRow stars={stars}/>
+      <h2 tabindex="-1" autofocus>"{family.occasion.title}: {headline(stars)}"</h2>
+      <p class="tally">{tally(sitting, @frames.size)}</p>
+      if not @unmet.is_empty() {
+        <p class="missed">"Never caught: {summary(family, @unmet)}."</p>
+      }
+      if stars == 2 {
+        <p class="missed">
+          "For a third star, do it in an album of {family.occasion.par}, with no hints."
+        </p>
+      }
+    </header>
+    <div class="pages">
+      for frame in @frames {
+        <AlbumPage family={family} picture={sitting.pictures[frame]} frame={frame}/>
+      }
+    </div>
+    <footer>
+      <button class.primary={stars < 2} on.click={on.replay()}>
+        <Icon name={icons.rotate_ccw}/>"Try this family again"
+      </button>
+      if family.occasion.next() is some(next) {
+        <a class="button" class.primary={stars >= 2} href="/?occasion={next.name}">
+          "Next: {next.title}"<Icon name={icons.arrow_right}/>
+        </a>
+      }
+    </footer>
+    if @frames.size < sitting.pictures.size {
+      <Shoebox family={family} pictures={sitting.pictures} kept={@frames}/>
+    }
+  </main>
+}
+
+table headline(stars: Stars) -> Str {
+  0 => "we'll laugh about it one day"
+  1 => "everyone has a good one"
+  2 => "the whole family is delighted"
+  3 => "one for the mantelpiece"
+}
+
+fn tally(sitting: Sitting, kept: Size) -> Text {
+  asked = sitting.requests.size
+  met = asked - sitting.unmet().size
+  if met == 0 {
+    return "You met none of the {asked} requests, so the album is empty."
+  }
+
+  "You met {met} of {asked} requests. The album needs {kept} of your {sitting.pictures.size.with_noun("picture", "pictures")} to show it."
+}
+
+view AlbumPage(family: Family, picture: Picture, frame: Size) {
+  live met = family.requests.filter(request => picture.meets(request))
+
+  <figure class="page">
+    <Print family={family} picture={picture}/>
+    <figcaption>
+      <p class="caption">{caption(family, picture, frame)}</p>
+      <p class="credit">"Exposure {frame + 1}: {summary(family, @met)}"</p>
+    </figcaption>
+  </figure>
+}
+
+view Shoebox(family: Family, pictures: [Picture], kept: [Size]) {
+  <section class="shoebox">
+    <h3>"Left in the shoebox"</h3>
+    <div>
+      for frame, picture in pictures if not kept.has(frame) key frame {
+        <figure>
+          <Print family={family} picture={picture}/>
+          <figcaption>"Exposure {frame + 1}. {aside(family, picture, frame)}"</figcaption>
+        </figure>
+      }
+    </div>
+  </section>
+}
