@@ -250,3 +250,29 @@ test "stars outlast a reload and a worse sitting, even if the album was never op
   expect stars(tab, "nav [aria-current]") == "3 of 3 stars"
   expect stars(tab, "nav a:nth-child(2)") == "0 of 3 stars"
 }
+
+test "hints win a sitting, but not its third star" {
+  tab = open_tab("/")
+  for next in ["Wind the film on", "Open the album"] {
+    expect tab.count(css(".fog")) == 2
+    tab.click("Hint")
+    wait(3s)
+    expect coach(tab).starts_with("This is your moment") and tab.count(css(".fog")) == 0
+    tab.click("Start the timer")
+    wait(10100ms)
+    tab.click(next)
+  }
+
+  expect stars(tab, ".album") == "2 of 3 stars"
+  expect tab.is_visible("For a third star, do it in an album of 2, with no hints.")
+  tab.click("Try this family again")
+  play_with_a_spare(tab)
+  expect stars(tab, "nav [aria-current]") == "3 of 3 stars"
+}
+
+test "a hint stops vouching for the moment once it has passed" {
+  tab = open_tab("/")
+  tab.click("Hint")
+  tab.click(each("Wait 1 s", "Right of Grandpa"))
+  expect not coach(tab).starts_with("This is your moment")
+}

@@ -1,14 +1,14 @@
 import ./helpers
 import ./occasions { family_count }
-import ./planner { wait_for }
+import ./planner { hint }
 import ./sitting { Sitting }
 
-// Plays the planner's presses in a real sitting, so that each has the earlier runs behind it.
-fn play_to_plan(family: Family) -> Sitting {
+// Follows the hints in a real sitting, so that each press has the earlier runs behind it.
+fn follow_hints(family: Family) -> Sitting {
   var sitting = Sitting(family.tempers(), family.requests)
-  plan = shortest_plan(possible_pictures(family.tempers()), family.requests) else panic("no plan")
-  for press in plan {
-    for _ in 0..wait_for(press, sitting.now) { sitting.tick() }
+  while sitting.stage == :aiming {
+    press = hint(sitting) else panic("no hint")
+    while sitting.now < press.second { sitting.tick() }
 
     helpers.shoot(edit sitting, press.gap)
     sitting.go_on()
@@ -17,11 +17,11 @@ fn play_to_plan(family: Family) -> Sitting {
   sitting
 }
 
-test "every family that the page can show can be pleased in par" {
+test "every family that the page can show is pleased in par by following the hints" {
   set_time_limit(120s)
   occasion = each(Occasion.all)
   for number in 1..=family_count {
-    sitting = play_to_plan(Family(occasion, number))
+    sitting = follow_hints(Family(occasion, number))
     expect sitting.stage == :finished and sitting.unmet().is_empty()
     expect sitting.pictures.size == occasion.par
   }

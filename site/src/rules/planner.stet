@@ -2,6 +2,7 @@
 // and it's where hints come from.
 import ./pictures { Picture, Press, Request }
 import ./scene { Scene, settling_seconds }
+import ./sitting { Sitting }
 import ./temper { Temper, cycle_seconds }
 
 // Every picture that one press can take of a family that has settled down.
@@ -50,6 +51,17 @@ fn bits_met(picture: Picture, requests: [Request]) -> Int {
 
 // How long to wait from `now` to make a planned press. The wait is long enough for the ripples of
 // earlier runs to die down, since the plan didn't count on them.
-pub fn wait_for(press: Press, now: Size) -> Size {
+fn wait_for(press: Press, now: Size) -> Size {
   settling_seconds + (press.second - now).floor_mod(cycle_seconds)
+}
+
+// The next press of a shortest plan for what's still wanted. The most useful one comes first, in
+// case the film runs out before the plan does.
+pub fn hint(sitting: Sitting) -> Press? {
+  unmet = sitting.unmet()
+  choices = possible_pictures(sitting.scene.tempers)
+  plan = try shortest_plan(choices, unmet)
+  planned = choices.filter(picture => plan.has(picture.press))
+  best = try planned.max_by(picture => unmet.count(request => picture.meets(request)))
+  Press { second: sitting.now + wait_for(best.press, sitting.now), gap: best.press.gap }
 }

@@ -23,7 +23,7 @@
 .counting .shutter { background: #86220f; opacity: 1; cursor: default }
 
 .tools { display: flex; gap: .4rem; margin-top: .25rem }
-.tools button { flex: 1 1 0; gap: .3rem; padding-inline: .3rem; border-color: #ffffff30; background: #ffffff14; color: inherit; font-size: .85rem; white-space: nowrap }
+.tools button { flex: auto; gap: .3rem; padding-inline: .3rem; border-color: #ffffff30; background: #ffffff14; color: inherit; font-size: .85rem; white-space: nowrap }
 .tools button:hover:enabled { background: #ffffff2a }
 
 @keyframes lamp { 0%, 35% { background: #ff5a3c; box-shadow: 0 0 12px 3px #ff5a3c } }

@@ -3,7 +3,7 @@ import icons { Icon }
 import ../rules/pictures { timer_seconds }
 import ../rules/sitting { Sitting, exposures }
 
-pub view Camera(sitting: Sitting, is_paused: Bool, on.shutter, on.pause, on.step) {
+pub view Camera(sitting: Sitting, is_paused: Bool, on.shutter, on.pause, on.step, on.hint) {
   live is_aiming = sitting.stage == :aiming
   live is_counting = sitting.stage is :counting(_)
   live seconds_left = if sitting.current_press() is some(press) {
@@ -39,6 +39,13 @@ pub view Camera(sitting: Sitting, is_paused: Bool, on.shutter, on.pause, on.step
       </button>
       <button disabled={not @is_aiming} on.click={on.step()}>
         <Icon name={icons.step_forward}/>"Wait 1 s"
+      </button>
+      <button
+        disabled={not @is_aiming}
+        data-tip="Finds a good moment and lifts the fog, but costs the third star"
+        on.click={on.hint()}
+      >
+        <Icon name={icons.lightbulb}/>"Hint"
       </button>
     </div>
   </section>

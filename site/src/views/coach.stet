@@ -4,12 +4,13 @@ import ../rules/pictures { first_met_by }
 import ../rules/sitting { Sitting }
 import ../rules/words { summary }
 
-pub view Coach(family: Family, sitting: Sitting) {
-  <p class="coach" role="status">{advice(family, sitting)}</p>
+pub view Coach(family: Family, sitting: Sitting, is_on_cue: Bool) {
+  <p class="coach" role="status">{advice(family, sitting, is_on_cue)}</p>
 }
 
-fn advice(family: Family, sitting: Sitting) -> Text {
+fn advice(family: Family, sitting: Sitting, is_on_cue: Bool) -> Text {
   match sitting.stage {
+    :aiming if is_on_cue => "This is your moment, and your gap is picked. Follow the arrows down to row 10, then start the timer."
     :aiming if sitting.pictures.is_empty() => "Pick a gap to run to, and choose your moment. Row 10 is the picture: use the cards to work out what the fog hides."
     :aiming => "Still to catch: {summary(family, sitting.unmet())}."
     :counting(_) => "Run! You land at 5, and the shutter clicks at 10."

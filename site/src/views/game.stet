@@ -3,6 +3,8 @@ import ../art/group { frame_width }
 import ../rules/family { Family }
 import ../rules/sitting { Sitting }
 import ../progress
+import ../rules/pictures { Press, timer_seconds }
+import ../rules/planner { hint }
 import ../rules/stars { stars_for }
 import ./album { Album }
 import ./camera { Camera }
@@ -16,7 +18,11 @@ pub view Game(family: Family) {
   var sitting = Sitting(family.tempers(), family.requests)
   var gap: Size = family.relatives.size
   var is_paused = false
-  live stars = stars_for(@sitting.pictures, family.requests, family.occasion.par, false)
+  var had_hint = false
+
+  // The press that a hint chose for this exposure. A hint also lifts the fog until the next one.
+  var hinted: Press? = none
+  live stars = stars_for(@sitting.pictures, family.requests, family.occasion.par, @had_hint)
 
   // A pause is for thinking before a press, and doesn't hold up the timer.
   task run_clock {
@@ -31,10 +37,32 @@ pub view Game(family: Family) {
   }
 
   fn use_shutter_button() {
-    if @sitting.stage == :aiming { @sitting.press(@gap) } else { @sitting.go_on() }
+    match @sitting.stage {
+      :aiming => @sitting.press(@gap)
+      :reviewing => {
+        @sitting.go_on()
+        @hinted = none
+      }
+      else => return
+    }
   }
 
-  fn replay() { @sitting = Sitting(family.tempers(), family.requests) }
+  fn replay() {
+    @sitting = Sitting(family.tempers(), family.requests)
+    @had_hint = false
+  }
+
+  // Skips ahead to a good moment, and leaves the player to press the button.
+  fn take_hint() {
+    if @sitting.stage != :aiming { return }
+    press = hint(@sitting) else return
+    while @sitting.now < press.second { @sitting.tick() }
+
+    @gap = press.gap
+    @hinted = press
+    @had_hint = true
+    @is_paused = true
+  }
 
   fn step() {
     @is_paused = true
@@ -54,7 +82,12 @@ pub view Game(family: Family) {
     <section class="board" aria-label="The family">
       <Stage family={family} sitting={@sitting} gap={edit @gap}/>
       <Cards family={family}/>
-      <Chart family={family} sitting={@sitting} gap={@gap} foresight={family.occasion.foresight}/>
+      <Chart
+        family={family}
+        sitting={@sitting}
+        gap={@gap}
+        foresight={if @hinted is none { family.occasion.foresight } else { timer_seconds }}
+      />
     </section>
     <aside>
       <Camera
@@ -63,8 +96,13 @@ pub view Game(family: Family) {
         on.shutter={use_shutter_button()}
         on.pause={@is_paused = not @is_paused}
         on.step={step()}
+        on.hint={take_hint()}
       />
-      <Coach family={family} sitting={@sitting}/>
+      <Coach
+        family={family}
+        sitting={@sitting}
+        is_on_cue={@hinted == Press { second: @sitting.now, gap: @gap }}
+      />
       <Requests family={family} pictures={@sitting.pictures}/>
       <Roll family={family} pictures={@sitting.pictures}/>
     </aside>
