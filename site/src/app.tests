@@ -276,3 +276,47 @@ test "a hint stops vouching for the moment once it has passed" {
   tab.click(each("Wait 1 s", "Right of Grandpa"))
   expect not coach(tab).starts_with("This is your moment")
 }
+
+test "a picture can be taken with the keys alone" {
+  tab = open_tab("/")
+  for key in ["right", "left", "left", "w"] { tab.press(key) }
+
+  expect tab.is_checked("Between Waffles and Mimi") and tab.is_visible("Paused")
+  tab.press("space")
+  wait(2s)
+
+  // None of these may do anything while the timer runs.
+  for key in ["left", "w", "h", "p", "s"] { tab.press(key) }
+
+  expect seconds_left(tab) == "8s" and tab.is_checked("Between Waffles and Mimi")
+  wait(8100ms)
+  expect stage(tab) == "Waffles is smiling. Mimi is laughing. Grandpa is making a face."
+  tab.press("s")
+  expect tab.is_visible("Start the timer") and tab.is_visible("Paused")
+}
+
+test "the keys work when nothing has the focus, and stop at the end of the row" {
+  tab = open_tab("/?occasion=garden&family=1")
+  tab.click(css("h1"))
+  for _ in 0..5 { tab.press("left") }
+
+  expect tab.is_checked("Left of Waffles")
+}
+
+test "an arrow key moves by one gap when a gap has the focus" {
+  tab = open_tab("/")
+  tab.click("Left of Waffles")
+  tab.press("right")
+  expect tab.is_checked("Between Waffles and Mimi")
+}
+
+test "the family waits while the rules are read" {
+  tab = open_tab("/")
+  tab.click("How to play")
+  poses = stage(tab)
+  wait(5500ms)
+  tab.click("Got it")
+  expect stage(tab) == poses
+  wait(1500ms)
+  expect stage(tab) != poses
+}

@@ -2,8 +2,9 @@
 import icons { Icon }
 import ../rules/pictures { timer_seconds }
 import ../rules/sitting { Sitting, exposures }
+import ./help { Move }
 
-pub view Camera(sitting: Sitting, is_paused: Bool, on.shutter, on.pause, on.step, on.hint) {
+pub view Camera(sitting: Sitting, is_paused: Bool, on.move: Move) {
   live is_aiming = sitting.stage == :aiming
   live is_counting = sitting.stage is :counting(_)
   live seconds_left = if sitting.current_press() is some(press) {
@@ -26,24 +27,30 @@ pub view Camera(sitting: Sitting, is_paused: Bool, on.shutter, on.pause, on.step
       </span>
     </div>
     // The one button stays put and keeps the focus, so Space can play a whole sitting.
-    <button class="shutter plain" autofocus aria-disabled={@is_counting} on.click={on.shutter()}>
+    <button
+      id="shutter"
+      class="shutter plain"
+      autofocus
+      aria-disabled={@is_counting}
+      on.click={on.move(:shutter)}
+    >
       {shutter_label(sitting)}
     </button>
     <div class="tools">
-      <button disabled={not @is_aiming} on.click={on.pause()}>
+      <button disabled={not @is_aiming} on.click={on.move(:pause)}>
         if is_paused {
           <Icon name={icons.play}/>"Resume"
         } else {
           <Icon name={icons.pause}/>"Pause"
         }
       </button>
-      <button disabled={not @is_aiming} on.click={on.step()}>
+      <button disabled={not @is_aiming} on.click={on.move(:step)}>
         <Icon name={icons.step_forward}/>"Wait 1 s"
       </button>
       <button
         disabled={not @is_aiming}
         data-tip="Finds a good moment and lifts the fog, but costs the third star"
-        on.click={on.hint()}
+        on.click={on.move(:hint)}
       >
         <Icon name={icons.lightbulb}/>"Hint"
       </button>

@@ -1,3 +1,11 @@
+/* The notes show only where a small family leaves room beside the cards. */
+.shelf { position: relative }
+.margin { container: margin / inline-size; position: absolute; inset-block: 0; display: flex; align-items: center; width: calc((100% - var(--frame-width) * .066rem * (1 - 1 / var(--lanes))) / 2) }
+.margin:last-child { right: 0; text-align: right }
+.margin p { display: none; margin: 0; padding-inline: .9rem; color: var(--faded-ink); font-size: .78rem; line-height: 1.35 }
+
+@container margin (width > 10.5rem) { .margin p { display: block } }
+
 /* There's half a lane to spare at each end, as on the stage. */
 .cards { display: flex; justify-content: center }
 .traits { container: card / inline-size; width: calc(100% / var(--lanes)); padding-block: .4rem .5rem; text-align: center }

@@ -3,8 +3,22 @@ import ../rules/family { Family, Relative }
 import ./chip { Chip }
 
 pub view Cards(family: Family) {
-  <div class="lanes cards">
-    for who, relative in family.relatives key who { <Card relative={relative}/> }
+  <div class="shelf">
+    <div class="margin">
+      <p>
+        <b>"Read the cards."</b>
+        " Each has a habit, and then reactions: what a neighbor does, the delay, and what follows."
+      </p>
+    </div>
+    <div class="lanes cards">
+      for who, relative in family.relatives key who { <Card relative={relative}/> }
+    </div>
+    <div class="margin">
+      <p>
+        <b>"Yellow is a smile."</b>
+        " Any other color is a fidget, and spoils the picture for whoever is doing it."
+      </p>
+    </div>
   </div>
 }
 

@@ -1,16 +1,20 @@
-// One sitting, with the clock that drives it.
+// One sitting, with the clock that drives it and all that the player can do.
+import widgets/shortcuts
+import widgets/tooltips
 import ../art/group { frame_width }
-import ../rules/family { Family }
-import ../rules/sitting { Sitting }
 import ../progress
+import ../rules/family { Family }
 import ../rules/pictures { Press, timer_seconds }
 import ../rules/planner { hint }
+import ../rules/sitting { Sitting }
 import ../rules/stars { stars_for }
 import ./album { Album }
 import ./camera { Camera }
 import ./cards { Cards }
 import ./chart { Chart }
 import ./coach { Coach }
+import ./help { Help, Move }
+import ./masthead { Masthead }
 import ./requests { Requests, Roll }
 import ./stage { Stage }
 
@@ -18,6 +22,8 @@ pub view Game(family: Family) {
   var sitting = Sitting(family.tempers(), family.requests)
   var gap: Size = family.relatives.size
   var is_paused = false
+  var is_reading_help = false
+  var keys = shortcuts.Listener()
   var had_hint = false
 
   // The press that a hint chose for this exposure. A hint also lifts the fog until the next one.
@@ -25,8 +31,14 @@ pub view Game(family: Family) {
   live stars = stars_for(@sitting.pictures, family.requests, family.occasion.par, @had_hint)
 
   // A pause is for thinking before a press, and doesn't hold up the timer.
+  live is_clock_running = match @sitting.stage {
+    :aiming => not @is_paused and not @is_reading_help
+    :counting(_) => true
+    else => false
+  }
+
   task run_clock {
-    run while @sitting.stage is :counting(_) or (@sitting.stage == :aiming and not @is_paused)
+    run while @is_clock_running
     restart on @sitting.stage  // A press starts a fresh second, so the timer takes ten whole ones.
 
     loop {
@@ -54,7 +66,6 @@ pub view Game(family: Family) {
 
   // Skips ahead to a good moment, and leaves the player to press the button.
   fn take_hint() {
-    if @sitting.stage != :aiming { return }
     press = hint(@sitting) else return
     while @sitting.now < press.second { @sitting.tick() }
 
@@ -62,6 +73,7 @@ pub view Game(family: Family) {
     @hinted = press
     @had_hint = true
     @is_paused = true
+    Window.focus("shutter")
   }
 
   fn step() {
@@ -69,42 +81,57 @@ pub view Game(family: Family) {
     @sitting.tick()
   }
 
-  if @sitting.stage == :finished {
-    <Album family={family} sitting={@sitting} stars={@stars} on.replay={replay()}/>
-    return
+  fn make_move(move: Move) {
+    match move {
+      :help => @is_reading_help = true
+      :shutter => use_shutter_button()
+      _ if @sitting.stage != :aiming => return
+      :left => if @gap > 0 { @gap -= 1 }
+      :right => if @gap < family.relatives.size { @gap += 1 }
+      :pause => @is_paused = not @is_paused
+      :step => step()
+      :hint => take_hint()
+    }
   }
 
-  <main
-    class="game"
-    style.--lanes={family.relatives.size + 1}
-    style.--frame-width={frame_width(family)}
+  <div
+    class="app light"
+    on.keydown={if @keys.press(event, help.commands) is some(move) { make_move(move) }}
   >
-    <section class="board" aria-label="The family">
-      <Stage family={family} sitting={@sitting} gap={edit @gap}/>
-      <Cards family={family}/>
-      <Chart
-        family={family}
-        sitting={@sitting}
-        gap={@gap}
-        foresight={if @hinted is none { family.occasion.foresight } else { timer_seconds }}
-      />
-    </section>
-    <aside>
-      <Camera
-        sitting={@sitting}
-        is_paused={@is_paused}
-        on.shutter={use_shutter_button()}
-        on.pause={@is_paused = not @is_paused}
-        on.step={step()}
-        on.hint={take_hint()}
-      />
-      <Coach
-        family={family}
-        sitting={@sitting}
-        is_on_cue={@hinted == Press { second: @sitting.now, gap: @gap }}
-      />
-      <Requests family={family} pictures={@sitting.pictures}/>
-      <Roll family={family} pictures={@sitting.pictures}/>
-    </aside>
-  </main>
+    <Masthead family={family} on.help={make_move(:help)}/>
+    if @sitting.stage == :finished {
+      <Album family={family} sitting={@sitting} stars={@stars} on.replay={replay()}/>
+    } else {
+      <main
+        class="game"
+        style.--lanes={family.relatives.size + 1}
+        style.--frame-width={frame_width(family)}
+      >
+        <section class="board" aria-label="The family">
+          <Stage family={family} sitting={@sitting} is_moving={@is_clock_running} gap={edit @gap}/>
+          <Cards family={family}/>
+          <Chart
+            family={family}
+            sitting={@sitting}
+            gap={@gap}
+            foresight={if @hinted is none { family.occasion.foresight } else { timer_seconds }}
+          />
+        </section>
+        <aside>
+          <Camera sitting={@sitting} is_paused={@is_paused} on.move={make_move(value)}/>
+          <Coach
+            family={family}
+            sitting={@sitting}
+            is_on_cue={@hinted == Press { second: @sitting.now, gap: @gap }}
+          />
+          <Requests family={family} pictures={@sitting.pictures}/>
+          <Roll family={family} pictures={@sitting.pictures}/>
+        </aside>
+      </main>
+    }
+    if @is_reading_help {
+      <Help par={family.occasion.par} on.close={@is_reading_help = false}/>
+    }
+    <tooltips.Tooltips/>
+  </div>
 }

@@ -25,6 +25,11 @@ input:checked + .mark b { display: inline }
 input:focus-visible + .mark { outline: 3px solid var(--ink); outline-offset: 1px }
 .gaps:disabled input:not(:checked) + .mark { opacity: 0 }
 
+.paused {
+  position: absolute; top: .5rem; left: .5rem; display: flex; align-items: center; gap: .25rem; margin: 0; padding: .15rem .6rem;
+  border-radius: 1rem; background: #2b211cd0; color: #fff; font-size: .8rem; pointer-events: none;
+}
+
 .flash { position: absolute; inset: 0; background: #fff; opacity: 0; pointer-events: none; animation: flash .7s ease-out }
 
 /* While a picture is reviewed, the stage has a print's white border. */

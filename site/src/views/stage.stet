@@ -10,12 +10,12 @@ import ../rules/words { describe, gap_name }
 import ../rules/pictures { run_seconds }
 import ../art/photographer { Photographer, Runner }
 
-pub view Stage(family: Family, sitting: Sitting, edit gap: Size) {
+pub view Stage(family: Family, sitting: Sitting, is_moving: Bool, edit gap: Size) {
   live poses = sitting.scene.poses(sitting.now)
   live press = sitting.current_press()
   live elapsed = if @press is some(press) { sitting.now - press.second } else { 0 }
 
-  <div class="stage" class.moving={sitting.stage != :reviewing}>
+  <div class="stage" class.moving={is_moving}>
     <svg
       class="lanes"
       viewBox="0 0 {frame_width(family)} {frame_height}"
@@ -44,6 +44,9 @@ pub view Stage(family: Family, sitting: Sitting, edit gap: Size) {
       }
     </svg>
     <Gaps family={family} is_open={sitting.stage == :aiming} gap={edit @gap}/>
+    if sitting.stage == :aiming and not is_moving {
+      <p class="paused"><Icon name={icons.pause}/>"Paused"</p>
+    }
     if sitting.stage == :reviewing { <div class="flash"></div><div class="border"></div> }
   </div>
 }

@@ -1,0 +1,5 @@
+.help { width: min(42rem, 100vw - 1.5rem); max-width: none; background: var(--print); color: var(--ink) }
+h2 { outline: 0; font: 700 1.5rem var(--font-heading) }
+ol { display: grid; gap: .5rem; padding-left: 1.3rem }
+li { margin: 0 }
+.help :global(dl.shortcuts) { font-size: .85rem }

@@ -1,0 +1,57 @@
+// The rules, and the keys.
+import widgets/dialog
+import widgets/shortcuts { Command }
+import ./chip { Chip }
+
+pub type Move = shutter | left | right | pause | step | hint | help
+
+pub const commands: List<Command<Move>> = [
+  Command { id: :shutter, label: "Press the camera's button", keys: "s" },
+  Command { id: :left, label: "One gap to the left", keys: "left" },
+  Command { id: :right, label: "One gap to the right", keys: "right" },
+  Command { id: :pause, label: "Pause or resume", keys: "p" },
+  Command { id: :step, label: "Wait one second", keys: "w" },
+  Command { id: :hint, label: "Take a hint", keys: "h" },
+  Command { id: :help, label: "How to play", keys: "?" },
+]
+
+pub view Help(par: Size, on.close) {
+  <dialog.Dialog class="help" aria-label="How to play" on.close={on.close()}>
+    <h2 tabindex="-1" autofocus>"How to play"</h2>
+    <p>
+      "You have four exposures to catch everyone looking well, and certain pairs smiling together."
+    </p>
+    <ol>
+      <li>
+        <b>"Read the cards. "</b>
+        "Everyone has a habit, and reacts to the relatives right next to them. "
+        <Chip act={:bark}/>
+        " 3s "
+        <Chip act={:wail}/>
+        " means that three seconds after a neighbor starts barking, they wail. They always will."
+      </li>
+      <li>
+        <b>"Pick a gap. "</b>
+        "You land in it five seconds after you press, with a "
+        <Chip act={:bump}/>
+        " for whoever is on either side."
+      </li>
+      <li>
+        <b>"Choose your moment. "</b>
+        "The chart shows what would happen if you pressed now, and row 10 is the picture. Habits show through the fog, but reactions that start there are for you to work out. Pause for as long as you like."
+      </li>
+      <li>
+        <b>"Know a good face. "</b>
+        <Chip act={:smile}/>
+        " and "
+        <Chip act={:laugh}/>
+        " are smiles, and last three seconds. Anything else is a fidget, which lasts two and spoils even a smile. Someone who isn't fidgeting looks well."
+      </li>
+    </ol>
+    <p>
+      "You get a star for everyone looking well, a second for the pairs, and a third if it all fits in an album of {par} pictures and you took no hints."
+    </p>
+    <shortcuts.Sheet commands={commands}/>
+    <footer><button class="primary" on.click={on.close()}>"Got it"</button></footer>
+  </dialog.Dialog>
+}

@@ -1,0 +1,40 @@
+import icons { Icon }
+import router
+import ../progress
+import ../rules/family { Family }
+import ../rules/occasions { Occasion, family_count }
+import ./star_row { StarRow }
+
+pub view Masthead(family: Family, on.help) {
+  fn meet_another_family() {
+    other = (family.number + Random.below(family_count - 1)) % family_count + 1
+    router.push("/?occasion={family.occasion.name}&family={other}")
+  }
+
+  <header class="masthead">
+    <h1>"Ten Seconds to "<em>"Smile"</em></h1>
+    <nav aria-label="Occasions">
+      for occasion in Occasion.all {
+        <a
+          href="/?occasion={occasion.name}"
+          aria-current={if occasion == family.occasion { "page" }}
+        >
+          {occasion.title}
+          <StarRow stars={progress.best_stars(occasion)}/>
+        </a>
+      }
+    </nav>
+    <div class="actions">
+      <button
+        class="ghost"
+        data-tip="This is family {family.number} of {family_count}"
+        on.click={meet_another_family()}
+      >
+        <Icon name={icons.shuffle}/><span>"New family"</span>
+      </button>
+      <button class="ghost" on.click={on.help()}>
+        <Icon name={icons.circle_question_mark}/><span>"How to play"</span>
+      </button>
+    </div>
+  </header>
+}
