@@ -320,3 +320,18 @@ test "the family waits while the rules are read" {
   wait(1500ms)
   expect stage(tab) != poses
 }
+
+test "winding on twice by accident doesn't spend the next exposure" {
+  tab = open_tab("/")
+  shoot(tab, 0, "Left of Waffles")
+  match each("mouse", "s", "enter") {
+    "mouse" => tab.double_click(css("#shutter"))
+    key => {
+      tab.key_down(key)
+      tab.key_repeat(key)
+      tab.key_up(key)
+    }
+  }
+
+  expect tab.is_visible("Start the timer")
+}

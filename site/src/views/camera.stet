@@ -26,13 +26,15 @@ pub view Camera(sitting: Sitting, is_paused: Bool, on.move: Move) {
         "{(exposures - sitting.pictures.size).with_noun("exposure", "exposures")} left"
       </span>
     </div>
-    // The one button stays put and keeps the focus, so Space can play a whole sitting.
+    // The one button stays put and keeps the focus, so Space can play a whole sitting. It ignores
+    // a double click or a held key, which would wind on and then waste an exposure.
     <button
       id="shutter"
       class="shutter plain"
       autofocus
       aria-disabled={@is_counting}
-      on.click={on.move(:shutter)}
+      on.click={if event.click_count <= 1 { on.move(:shutter) }}
+      on.keydown.enter={if event.repeat { event.prevent_default() }}
     >
       {shutter_label(sitting)}
     </button>

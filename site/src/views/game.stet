@@ -81,6 +81,11 @@ pub view Game(family: Family) {
     @sitting.tick()
   }
 
+  fn use_key(event: KeyEvent) {
+    move = @keys.press(event, help.commands) else return
+    if not (event.repeat and move == :shutter) { make_move(move) }
+  }
+
   fn make_move(move: Move) {
     match move {
       :help => @is_reading_help = true
@@ -94,10 +99,7 @@ pub view Game(family: Family) {
     }
   }
 
-  <div
-    class="app light"
-    on.keydown={if @keys.press(event, help.commands) is some(move) { make_move(move) }}
-  >
+  <div class="app light" on.keydown={use_key(event)}>
     <Masthead family={family} on.help={make_move(:help)}/>
     if @sitting.stage == :finished {
       <Album family={family} sitting={@sitting} stars={@stars} on.replay={replay()}/>
