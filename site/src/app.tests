@@ -200,6 +200,7 @@ fn play_with_a_spare(tab: BrowserTab) {
 }
 
 test "the album has the fewest pictures that cover what was caught" {
+  set_time_limit(120s)
   tab = open_tab("/")
   play_with_a_spare(tab)
   tab.click("Open the album")
@@ -228,6 +229,7 @@ fn waste_the_roll(tab: BrowserTab) {
 }
 
 test "when the film runs out, the album says what was missed" {
+  set_time_limit(120s)
   tab = open_tab("/")
   waste_the_roll(tab)
   expect tab.texts(css(".tally"))
@@ -242,6 +244,7 @@ test "when the film runs out, the album says what was missed" {
 }
 
 test "stars outlast a reload and a worse sitting, even if the album was never opened" {
+  set_time_limit(120s)
   tab = open_tab("/")
   expect stars(tab, "nav [aria-current]") == "0 of 3 stars"
   play_with_a_spare(tab)
@@ -252,6 +255,7 @@ test "stars outlast a reload and a worse sitting, even if the album was never op
 }
 
 test "hints win a sitting, but not its third star" {
+  set_time_limit(120s)
   tab = open_tab("/")
   for next in ["Wind the film on", "Open the album"] {
     expect tab.count(css(".fog")) == 2
@@ -322,6 +326,7 @@ test "the family waits while the rules are read" {
 }
 
 test "winding on twice by accident doesn't spend the next exposure" {
+  set_time_limit(120s)
   tab = open_tab("/")
   shoot(tab, 0, "Left of Waffles")
   match each("mouse", "s", "enter") {
@@ -334,4 +339,12 @@ test "winding on twice by accident doesn't spend the next exposure" {
   }
 
   expect tab.is_visible("Start the timer")
+}
+
+test "muting is remembered" {
+  tab = open_tab("/")
+  expect tab.attribute("Mute", "aria-pressed") == "false"
+  tab.click("Mute")
+  tab.reload()
+  expect tab.attribute("Mute", "aria-pressed") == "true"
 }

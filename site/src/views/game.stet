@@ -8,6 +8,7 @@ import ../rules/pictures { Press, timer_seconds }
 import ../rules/planner { hint }
 import ../rules/sitting { Sitting }
 import ../rules/stars { stars_for }
+import ../sound
 import ./album { Album }
 import ./camera { Camera }
 import ./cards { Cards }
@@ -44,13 +45,17 @@ pub view Game(family: Family) {
     loop {
       await sleep(1s)
       @sitting.tick()
+      sound.accompany(@sitting)
       if @sitting.stage == :reviewing { progress.record(family.occasion, @stars) }
     }
   }
 
   fn use_shutter_button() {
     match @sitting.stage {
-      :aiming => @sitting.press(@gap)
+      :aiming => {
+        @sitting.press(@gap)
+        sound.accompany(@sitting)
+      }
       :reviewing => {
         @sitting.go_on()
         @hinted = none

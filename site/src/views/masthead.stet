@@ -3,6 +3,7 @@ import router
 import ../progress
 import ../rules/family { Family }
 import ../rules/occasions { Occasion, family_count }
+import ../sound
 import ./star_row { StarRow }
 
 pub view Masthead(family: Family, on.help) {
@@ -34,6 +35,14 @@ pub view Masthead(family: Family, on.help) {
       </button>
       <button class="ghost" on.click={on.help()}>
         <Icon name={icons.circle_question_mark}/><span>"How to play"</span>
+      </button>
+      <button
+        class="ghost icon"
+        aria-label="Mute"
+        aria-pressed={sound.is_muted}
+        on.click={sound.toggle()}
+      >
+        <Icon name={if sound.is_muted { icons.volume_off } else { icons.volume_2 }}/>
       </button>
     </div>
   </header>
