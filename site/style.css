@@ -10,16 +10,19 @@
   --rule: #e6d8c1;
   --gold: #ffcf3f;
   --good: #22794a;
+
+  /* The size of one unit of the stage's drawing. A short window gets a smaller stage. */
+  --unit: clamp(.053rem, (100dvh - 26rem) / 306, .066rem);
   --radius: 10px;
   --font-heading: "Iowan Old Style", "Palatino Linotype", Palatino, Georgia, serif;
 }
 
 html, body { background: var(--paper) }
 
-.app { max-width: 88rem; margin: 0 auto; padding: 0 1.25rem 1.25rem; background: none; color: var(--ink) }
+.app { max-width: 88rem; margin: 0 auto; padding: 0 clamp(.4rem, 1.6vw, 1.25rem) 1rem; background: none; color: var(--ink) }
 
 /* The stage, the cards and the chart all have this width, so each relative has one column. */
-.lanes { width: min(100%, var(--frame-width) * .066rem); margin-inline: auto }
+.lanes { width: min(100%, var(--frame-width) * var(--unit)); margin-inline: auto }
 
 /* An act has the same color in a bubble, on a card and in the chart. The good ones are yellow. */
 .act-bump { --act: #33261f }

@@ -6,7 +6,7 @@ import ./person { Person }
 import ./wardrobe { Outfit }
 
 pub const ground_y = 286
-pub const frame_height = 310
+pub const frame_height = 306
 
 // A small family spreads out, which gives their cards and columns more room.
 fn lane_width(family: Family) -> Int {

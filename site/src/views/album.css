@@ -22,7 +22,7 @@ p, figure { margin: 0 }
 .page::before { content: ""; position: absolute; top: -.8rem; left: calc(50% - 3rem); width: 6rem; height: 1.6rem; background: #f3dfa2cc; rotate: -2deg }
 
 .caption { margin-top: .7rem; font: italic 1.25rem/1.25 var(--font-heading); text-wrap: balance }
-.credit { margin-top: .35rem; color: var(--faded-ink); font-size: .8rem }
+.credit { margin-top: .35rem; color: var(--faded-ink); font-size: .8rem; text-wrap: balance }
 
 footer { display: flex; flex-wrap: wrap; justify-content: center; gap: .6rem }
 footer > :not(.primary) { background: var(--print); color: var(--ink) }

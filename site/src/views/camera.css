@@ -27,3 +27,13 @@
 .tools button:hover:enabled { background: #ffffff2a }
 
 @keyframes lamp { 0%, 35% { background: #ff5a3c; box-shadow: 0 0 12px 3px #ff5a3c } }
+
+@media (width < 60rem) {
+  .camera { grid-template-columns: auto 1fr; gap: .4rem .6rem; padding: .55rem .55rem .8rem; border-radius: 16px 16px 0 0 }
+  .display { gap: .4rem; padding: .2rem .55rem }
+  .seconds { min-width: 2.5rem; font-size: 1.5rem }
+  .film { width: min-content; font-size: .7rem; line-height: 1.1; white-space: nowrap }
+  .film span { display: none }
+  .shutter { padding-block: .55rem; font-size: 1.05rem }
+  .tools { grid-column: 1 / -1 }
+}

@@ -5,6 +5,7 @@ import ../rules/sitting { Sitting, exposures }
 import ./help { Move }
 
 pub view Camera(sitting: Sitting, is_paused: Bool, on.move: Move) {
+  live film = exposures - sitting.pictures.size
   live is_aiming = sitting.stage == :aiming
   live is_counting = sitting.stage is :counting(_)
   live seconds_left = if sitting.current_press() is some(press) {
@@ -23,7 +24,11 @@ pub view Camera(sitting: Sitting, is_paused: Bool, on.move: Move) {
       <span class="lamp"></span>
       <span class="seconds" role="timer">{@seconds_left}<small>"s"</small></span>
       <span class="film">
-        "{(exposures - sitting.pictures.size).with_noun("exposure", "exposures")} left"
+        "{@film} "
+        <span>
+          if @film == 1 { "exposure " } else { "exposures " }
+        </span>
+        "left"
       </span>
     </div>
     // The one button stays put and keeps the focus, so Space can play a whole sitting. It ignores

@@ -1,6 +1,6 @@
 /* The notes show only where a small family leaves room beside the cards. */
 .shelf { position: relative }
-.margin { container: margin / inline-size; position: absolute; inset-block: 0; display: flex; align-items: center; width: calc((100% - var(--frame-width) * .066rem * (1 - 1 / var(--lanes))) / 2) }
+.margin { container: margin / inline-size; position: absolute; inset-block: 0; display: flex; align-items: center; width: calc((100% - var(--frame-width) * var(--unit) * (1 - 1 / var(--lanes))) / 2) }
 .margin:last-child { right: 0; text-align: right }
 .margin p { display: none; margin: 0; padding-inline: .9rem; color: var(--faded-ink); font-size: .78rem; line-height: 1.35 }
 
@@ -11,8 +11,8 @@
 .traits { container: card / inline-size; width: calc(100% / var(--lanes)); padding-block: .4rem .5rem; text-align: center }
 .traits + .traits { box-shadow: -1px 0 var(--rule) }
 
-h2 { margin: 0; font: 700 clamp(.62rem, 21cqi, 1.05rem) / 1.3rem var(--font-heading); letter-spacing: 0; white-space: nowrap }
-.habit { display: flex; align-items: center; justify-content: center; gap: .3em; margin: .1rem 0 .3rem; color: var(--faded-ink); font-size: .75rem }
+h2 { margin: 0; font: 700 clamp(.5rem, 20cqi, 1.05rem) / 1.3rem var(--font-heading); letter-spacing: 0; white-space: nowrap }
+.habit { display: flex; align-items: center; justify-content: center; gap: .3em; margin: .1rem 0 .3rem; color: var(--faded-ink); font-size: .75rem; white-space: nowrap }
 
 ul { display: grid; gap: .2rem; margin: 0; padding: 0 4cqi; list-style: none }
 li { display: grid; grid-template-columns: 1fr auto 1fr; align-items: center; gap: 1px; margin: 0 }
@@ -23,10 +23,10 @@ li { display: grid; grid-template-columns: 1fr auto 1fr; align-items: center; ga
   clip-path: polygon(0 0, calc(100% - .5em) 0, 100% 50%, calc(100% - .5em) 100%, 0 100%);
 }
 
-@container card (width <= 4.9rem) {
+@container card (width <= 7rem) {
   .every, .unit { position: absolute; width: 1px; height: 1px; overflow: hidden; clip-path: inset(50%) }
   .habit { font-size: .65rem }
   ul { padding: 0 1px }
   li { grid-template-columns: auto auto auto; justify-content: center; gap: 0 }
-  .delay { padding-inline: .1em .35em }
+  .delay { padding-inline: 2cqi 8cqi; font-size: clamp(.6rem, 18cqi, .75rem) }
 }

@@ -1,4 +1,4 @@
-.chart { --row: clamp(1.3rem, (100dvh - 33rem) / 11, 1.9rem); position: relative; overflow: hidden }
+.chart { --row: clamp(1.1rem, (100dvh - 12.5rem - 306 * var(--unit)) / 11, 2.1rem); position: relative; overflow: hidden }
 
 .second {
   display: flex; align-items: center; justify-content: space-between; height: var(--row); padding-inline: .45rem;
@@ -28,16 +28,23 @@ marker { fill: currentColor }
 
 @container bar (width < 4.2rem) {
   .label { flex-direction: column; justify-content: end; padding-bottom: .25rem; font-size: .7rem }
+  .one-row { justify-content: center; padding: 0 }
   .one-row .word { display: none }
 }
 @container bar (width < 2.4rem) { .word { display: none } }
 
 .run { position: absolute; top: 0; margin-left: -1px; border-left: 2px dashed #d8432a; transition: left .15s }
 .run span {
-  position: absolute; bottom: 0; left: -1px; z-index: 1; display: grid; place-items: center; width: 1.5rem; height: 1.5rem;
+  position: absolute; bottom: 0; left: -1px; z-index: 2; display: grid; place-items: center; width: 1.5rem; height: 1.5rem;
   border-radius: 50%; background: var(--ink); color: #fff; font-size: .8rem; translate: -50% 50%;
 }
 
 @keyframes slide { from { translate: 0 var(--row) } }
 
-@media (width < 40rem) { .note span { display: none } .second { padding-inline: .2rem } .click { padding-inline: .4rem } }
+@media (width < 60rem) { .chart { --row: clamp(1.05rem, (100dvh - 37rem) / 11, 1.7rem) } }
+
+@media (width < 40rem) {
+  .note span { display: none }
+  .second { padding-inline: .2rem }
+  .click { padding-inline: .4rem }
+}

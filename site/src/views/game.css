@@ -1,3 +1,11 @@
 .game { display: grid; grid-template-columns: minmax(0, 1fr) 18.5rem; gap: 1rem; align-items: start }
 .board { overflow: hidden; border-radius: 16px; background: var(--print); box-shadow: 0 0 0 1px var(--rule), 0 4px 14px #33261f18 }
 aside { display: grid; gap: .8rem }
+
+/* On a narrow screen it's all one column, and the camera stays within reach of a thumb. */
+@media (width < 60rem) {
+  .game { display: flex; flex-direction: column; align-items: stretch; gap: .6rem }
+  aside { display: contents }
+  aside :global(.coach) { order: -1 }
+  aside :global(.camera) { position: sticky; bottom: 0; z-index: 3; order: 1 }
+}

@@ -25,9 +25,7 @@ pub view Help(par: Size, on.close) {
       <li>
         <b>"Read the cards. "</b>
         "Everyone has a habit, and reacts to the relatives right next to them. "
-        <Chip act={:bark}/>
-        " 3s "
-        <Chip act={:wail}/>
+        <span class="example"><Chip act={:bark}/>" 3s "<Chip act={:wail}/></span>
         " means that three seconds after a neighbor starts barking, they wail. They always will."
       </li>
       <li>

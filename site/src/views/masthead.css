@@ -12,3 +12,14 @@ nav a:hover { background: var(--rule) }
 nav a[aria-current] { background: var(--print); box-shadow: 0 0 0 1px var(--rule); color: var(--ink) }
 
 .actions { display: flex; margin-left: auto }
+
+@media (width < 72rem) {
+  .masthead { column-gap: .6rem }
+  .actions span { position: absolute; width: 1px; height: 1px; overflow: hidden; clip-path: inset(50%) }
+}
+
+@media (width < 56rem) {
+  h1 { font-size: 1.3rem }
+  nav { flex-basis: 100%; justify-content: space-between; gap: 0; order: 1; overflow-x: auto; padding: 1px }
+  nav a { padding-inline: .35rem; font-size: .75rem }
+}

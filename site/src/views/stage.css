@@ -1,4 +1,4 @@
-.stage { position: relative; overflow: hidden }
+.stage { position: relative; padding-top: .6rem; overflow: hidden }
 .stage > svg { display: block; overflow: visible }
 
 .bubble { animation: pop .2s ease-out }
@@ -36,3 +36,11 @@ input:focus-visible + .mark { outline: 3px solid var(--ink); outline-offset: 1px
 .border { position: absolute; inset: 0; border: .55rem solid #fff; box-shadow: inset 0 0 2.5rem #7a4a1e55; pointer-events: none }
 
 @keyframes flash { from { opacity: 1 } }
+
+@media (width < 40rem) {
+  .mark { padding: .15rem; border-width: 1px; font-size: .65rem }
+  input:checked + .mark { padding-inline: .15rem; border-width: 1px }
+  input:checked + .mark b { display: none }
+  .gaps label { padding-bottom: .1rem }
+  .border { border-width: .25rem }
+}
