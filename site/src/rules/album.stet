@@ -19,6 +19,13 @@ pub fn choose_frames(pictures: [Picture], requests: [Request]) -> List<Size> {
   claim every frame in result { frame < pictures.size }
   claim every at in 1..result.size { result[at - 1] < result[at] }
 
+  // Nobody who looked well in some picture is left without a good one in the album.
+  claim every who: Size {
+    if requests.has(:well(who)) and (any picture in pictures { picture.look(who) != :spoiled }) {
+      any frame in result { pictures[frame].look(who) != :spoiled }
+    }
+  }
+
   wanted = requests.filter(request => is_met(request, pictures))
   fewest(pictures, pictures.size, wanted) else panic("the whole roll covers what it met")
 }

@@ -36,6 +36,8 @@ pub fn Picture.meets(self, request: Request) -> Bool {
 }
 
 pub fn is_met(request: Request, pictures: [Picture]) -> Bool {
+  claim result == any picture in pictures { picture.meets(request) }
+
   pictures.any(picture => picture.meets(request))
 }
 
