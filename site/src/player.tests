@@ -1,0 +1,33 @@
+// The page tests mostly play the first family, with answers worked out by hand from its cards.
+//
+//     Waffles  Woof at 5 of 12   Bump +2 Achoo   Bleh +3 Smile   Haha +2 Smile
+//     Mimi     Bleh at 2 of 12   Bump +2 Haha    Achoo +3 Haha   Woof +3 Waah
+//     Grandpa  Snore at 3 of 12  Bump +1 Haha    Waah +3 Bleh    Bleh +2 Haha
+import test_tabs { BrowserTab, css, wait }
+
+pub fn stage(tab: BrowserTab) -> Text { tab.attribute(css(".stage > svg"), "aria-label") else "" }
+
+// Waits a number of seconds, runs for the gap and stays for the click.
+pub fn shoot(tab: BrowserTab, seconds: Int, gap: Str) {
+  for _ in 0..seconds { tab.click("Wait 1 s") }
+
+  tab.click(gap)
+  tab.click("Start the timer")
+  wait(10100ms)
+}
+
+pub fn coach(tab: BrowserTab) -> Text { tab.texts(css(".coach")).join("") }
+
+pub fn stars(tab: BrowserTab, place: Str) -> Text {
+  tab.attribute(css(place + " .stars"), "aria-label") else ""
+}
+
+// The first picture is made needless by the second. The third has Grandpa laughing at Mimi's face
+// of 2, while she laughs at the sneeze that the run draws from Waffles.
+pub fn play_with_a_spare(tab: BrowserTab) {
+  shoot(tab, 1, "Right of Grandpa")
+  tab.click("Wind the film on")
+  shoot(tab, 1, "Between Waffles and Mimi")
+  tab.click("Wind the film on")
+  shoot(tab, 9, "Left of Waffles")
+}

@@ -1,0 +1,59 @@
+import test_tabs { BrowserTab, css, open_tab }
+import ../player { play_with_a_spare, shoot, stars }
+
+with test_tabs
+
+test "the album has the fewest pictures that cover what was caught" {
+  set_time_limit(120s)
+  tab = open_tab("/")
+  play_with_a_spare(tab)
+  tab.click("Open the album")
+  expect tab.texts(css(".tally"))
+    == ["You met 5 of 5 requests. The album needs 2 of your 3 pictures to show it."]
+  expect tab.texts(css(".credit")) == [
+    "Exposure 2: Waffles and Mimi smiling together, and everyone looking well",
+    "Exposure 3: Mimi and Grandpa smiling together, and Mimi and Grandpa looking well",
+  ]
+  expect tab.texts(css(".caption")) == [
+    "Proof that Waffles and Mimi get along. It lasted one second.",
+    "Mimi and Grandpa, thick as thieves. Waffles had something to add.",
+  ]
+  expect tab.attribute(css(".page:last-child .print"), "aria-label")
+    == "Waffles is barking. Mimi is laughing. Grandpa is laughing."
+  expect tab.texts(css(".shoebox figcaption")) == ["Exposure 1. Grandpa was asked nicely not to."]
+  expect stars(tab, ".album") == "3 of 3 stars" and tab.count(css(".missed")) == 0
+}
+
+// Each of these has Grandpa making a face, at 11.
+fn waste_the_roll(tab: BrowserTab) {
+  for frame in 0..4 {
+    shoot(tab, if frame == 0 { 1 } else { 2 }, "Right of Grandpa")
+    tab.click(if frame < 3 { "Wind the film on" } else { "Open the album" })
+  }
+}
+
+test "when the film runs out, the album says what was missed" {
+  set_time_limit(120s)
+  tab = open_tab("/")
+  waste_the_roll(tab)
+  expect tab.texts(css(".tally"))
+    == ["You met 2 of 5 requests. The album needs 1 of your 4 pictures to show it."]
+  expect tab.texts(css(".missed")) == [
+    "Never caught: Mimi and Grandpa smiling together, Waffles and Mimi smiling together, and Grandpa looking well.",
+  ]
+  expect tab.count(css(".page")) == 1 and tab.count(css(".shoebox figure")) == 3
+  expect stars(tab, ".album") == "0 of 3 stars"
+  tab.click("Try this family again")
+  expect tab.is_visible("4 exposures left") and tab.texts(css(".requests small")) == ["0 of 5"]
+}
+
+test "stars outlast a reload and a worse sitting, even if the album was never opened" {
+  set_time_limit(120s)
+  tab = open_tab("/")
+  expect stars(tab, "nav [aria-current]") == "0 of 3 stars"
+  play_with_a_spare(tab)
+  tab.reload()
+  shoot(tab, 0, "Between Waffles and Mimi")
+  expect stars(tab, "nav [aria-current]") == "3 of 3 stars"
+  expect stars(tab, "nav a:nth-child(2)") == "0 of 3 stars"
+}
