@@ -24,10 +24,10 @@ test "the album has the fewest pictures that cover what was caught" {
   expect stars(tab, ".album") == "3 of 3 stars" and tab.count(css(".missed")) == 0
 }
 
-// Each of these has Grandpa making a face, at 11.
-fn waste_the_roll(tab: BrowserTab) {
+// Takes all four pictures at the same second of the cycle.
+fn waste_the_roll(tab: BrowserTab, second: Int) {
   for frame in 0..4 {
-    shoot(tab, if frame == 0 { 1 } else { 2 }, "Right of Grandpa")
+    shoot(tab, if frame == 0 { second } else { 2 }, "Right of Grandpa")
     tab.click(if frame < 3 { "Wind the film on" } else { "Open the album" })
   }
 }
@@ -35,7 +35,7 @@ fn waste_the_roll(tab: BrowserTab) {
 test "when the film runs out, the album says what was missed" {
   set_time_limit(120s)
   tab = open_tab("/")
-  waste_the_roll(tab)
+  waste_the_roll(tab, 1)  // Grandpa is making a face at 11.
   expect tab.texts(css(".tally"))
     == ["You met 2 of 5 requests. The album needs 1 of your 4 pictures to show it."]
   expect tab.texts(css(".missed")) == [
@@ -56,4 +56,14 @@ test "stars outlast a reload and a worse sitting, even if the album was never op
   shoot(tab, 0, "Between Waffles and Mimi")
   expect stars(tab, "nav [aria-current]") == "3 of 3 stars"
   expect stars(tab, "nav a:nth-child(2)") == "0 of 3 stars"
+}
+
+test "if no request is met, the album is empty and says why" {
+  set_time_limit(120s)
+
+  // In this family, everyone is fidgeting ten seconds after a press at 11.
+  tab = open_tab("/?family=6")
+  waste_the_roll(tab, 11)
+  expect tab.texts(css(".tally")) == ["You met none of the 5 requests, so the album is empty."]
+  expect tab.count(css(".page")) == 0 and tab.count(css(".shoebox figure")) == 4
 }

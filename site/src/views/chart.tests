@@ -40,6 +40,9 @@ test "an arrow joins each reaction to its cause" {
 
   // The only ripple of this run is Grandpa's laugh. It's 3.5 of 4 lanes across to the gap, and the
   // arrow drops from the middle of row 5 to the middle of row 6.
-  ends = ["x1", "y1", "y2"].map(name => tab.attribute(css(".from-run line"), name) else "")
+  ends = ["x1", "y1", "y2", "x2"].map(name => tab.attribute(css(".from-run line"), name) else "")
   expect ends[0] == "87.5%" and ends[1].starts_with("50") and ends[2].starts_with("59.09")
+
+  // That laugh has the left half of his column, so its near edge is the middle of lane 3.
+  expect ends[3].starts_with("75")
 }

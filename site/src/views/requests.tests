@@ -43,3 +43,22 @@ test "a picture that repeats another has nothing new" {
   expect coach(tab) == "Nothing new in that one. The chart shows what happened."
   expect tab.count(css(".roll .print")) == 2 and tab.is_visible("2 exposures left")
 }
+
+// Relatives stand 170 units apart, and the gaps are halfway between them.
+test "the stage and the print put each pose, and the photographer, in the right place" {
+  tab = open_tab("/")
+  shoot(tab, 1, "Between Waffles and Mimi")
+  for drawing in [".stage", ".roll"] {
+    for (x, pose) in [(170, "smile"), (340, "laugh"), (510, "clown")] {
+      expect tab.count(css("{drawing} [transform^='translate({x} '] > .pose-{pose}")) == 1
+    }
+
+    expect tab.count(css("{drawing} .photographer[transform^='translate(255 ']")) == 1
+  }
+}
+
+test "the requests name each pair, and start unmet" {
+  tab = open_tab("/")
+  expect tab.texts(css(".pairs li")) == ["Mimi & Grandpa", "Waffles & Mimi"]
+  expect tab.count(css(".singles li")) == 3 and tab.count(css(".met")) == 0
+}
