@@ -64,10 +64,7 @@ fn fewest(pictures: [Picture], count: Size, wanted: [Request]) -> List<Size>? {
   } by {
     if rival.has(last) {
       rest = rival.filter(frame => frame != last)
-      prove rest.size < rival.size
       prove covers(rest, pictures[..last], left)
-    } else {
-      prove covers(rival, pictures[..last], wanted)
     }
   }
 

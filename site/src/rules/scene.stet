@@ -113,9 +113,6 @@ pub proof fn ignores_later_landings(one: Scene, other: Scene, who: Size, act: Ac
     if earlier >= 0 and who + 1 < one.tempers.size and one.begins(who + 1, cause, earlier) {
       ignores_later_landings(one, other, who + 1, cause, earlier)
     }
-
-    prove other.disturbs(who, cause, earlier)
-    reacts_every_time(other, who, reaction, second)
   }
 }
 
