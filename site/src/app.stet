@@ -10,10 +10,8 @@ view Home(occasion: Occasion = :garden, family: FamilyNumber = 1) at "/" {
   <Game key={(occasion, family)} family={@posing}/>
 }
 
-view NotFound() at else {
+// Any other address leads to the first family.
+view Elsewhere() at else {
   <title>"Ten Seconds to Smile"</title>
-  <main class="flow narrow light">
-    <h1>"Nobody's posing here"</h1>
-    <p><a href="/">"Go back to the family"</a></p>
-  </main>
+  <Game family={Family(:garden, 1)}/>
 }

@@ -34,7 +34,7 @@ test "a new family has an address that brings it back" {
 }
 
 test "a mistyped address still leads to a game" {
-  tab = open_tab(each("/?family=0", "/?family=1000", "/?occasion=mars"))
+  tab = open_tab(each("/?family=0", "/?family=1000", "/?occasion=mars", "/nowhere"))
   expect tab.count(css(".traits")) == 3
 }
 

@@ -27,11 +27,11 @@ marker { fill: currentColor }
 .label { display: flex; align-items: center; justify-content: center; gap: .1em .25em; height: 100%; font-size: .78rem; font-weight: 700; line-height: 1 }
 
 @container bar (width < 4.2rem) {
-  .label { flex-direction: column; justify-content: end; padding-bottom: .25rem; font-size: .7rem }
+  .label { flex-direction: column; justify-content: end; padding-bottom: .25rem; font-size: clamp(.6rem, 28cqi, .7rem) }
   .one-row { justify-content: center; padding: 0 }
   .one-row .word { display: none }
 }
-@container bar (width < 2.4rem) { .word { display: none } }
+@container bar (width < 1.9rem) { .word { display: none } }
 
 .run { position: absolute; top: 0; margin-left: -1px; border-left: 2px dashed #d8432a; transition: left .15s }
 .run span {
