@@ -20,6 +20,15 @@ pub table Act | seconds: Int | look: Look | is_loud: Bool | word: Str {
   smile       | 3            | :smiling   | false         | "Smile"
 }
 
+// The help promises these lengths, and the player predicts by them.
+claim every act: Act {
+  act.seconds == match act {
+    :bump => 1
+    :smile | :laugh => 3
+    else => 2
+  }
+}
+
 // What someone's face and body show. With no act, they're posing nicely.
 pub type Pose = Act?
 

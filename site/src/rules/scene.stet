@@ -38,8 +38,13 @@ pub fn Scene.disturbs(self, who: Size, cause: Act, second: Int) -> Bool {
 
 pub fn Landing.is_beside(self, who: Size) -> Bool { @gap == who or @gap == who + 1 }
 
+// A fidget shows for two seconds and a smile for three, from the second in which it begins.
 pub fn Scene.is_doing(self, who: Size, act: Act, second: Size) -> Bool {
   require who < @tempers.size
+  claim result
+    == (@begins(who, act, second)
+      or @begins(who, act, second - 1)
+      or (act is :smile | :laugh and @begins(who, act, second - 2)))
 
   for ago in 0..act.seconds {
     if @begins(who, act, second - ago) { return true }
@@ -51,6 +56,7 @@ pub fn Scene.is_doing(self, who: Size, act: Act, second: Size) -> Bool {
 // Acts can overlap, since being busy never stops a relative from reacting.
 pub fn Scene.acts(self, who: Size, second: Size) -> List<Act> {
   require who < @tempers.size
+  claim every act: Act { result.has(act) == @is_doing(who, act, second) }
 
   Act.all.filter(act => @is_doing(who, act, second))
 }
@@ -80,6 +86,30 @@ pub proof fn reacts_every_time(scene: Scene, who: Size, reaction: Reaction, seco
   require who < scene.tempers.size and scene.tempers[who].reactions.has(reaction)
   require scene.disturbs(who, reaction.cause, second - reaction.delay)
   claim scene.begins(who, reaction.act, second)
+}
+
+// A relative is disturbed by the two who stand next to them, and by a landing in the gap on either
+// side. Nothing else reaches them.
+pub proof fn notices_only_neighbors(scene: Scene, who: Size, cause: Act, second: Int) {
+  require who < scene.tempers.size
+
+  spec is_bumped = any landing in scene.landings {
+    landing.second == second and who <= landing.gap <= who + 1
+  }
+
+  spec hears = any other in 0..scene.tempers.size {
+    (other == who - 1 or other == who + 1) and scene.begins(other, cause, second)
+  }
+
+  claim scene.disturbs(who, cause, second) == (hears or (cause == :bump and is_bumped))
+}
+
+// A habit comes round as often as its card says, whatever else is going on.
+pub proof fn never_skips_a_habit(scene: Scene, who: Size, second: Size) {
+  require who < scene.tempers.size
+
+  spec habit = scene.tempers[who].habit
+  claim if (second - habit.first) % habit.period == 0 { scene.begins(who, habit.act, second) }
 }
 
 // Nobody does anything that the player couldn't have predicted from their habit and reactions.

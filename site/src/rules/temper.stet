@@ -23,6 +23,10 @@ pub fn Temper.new(habit: Habit) -> Temper { Temper { habit, reactions: [] } }
 
 // Adds a reaction, unless there's already one to its cause.
 pub fn Temper.learn(edit self, reaction: Reaction) {
+  spec is_new = every known in old @reactions { known.cause != reaction.cause }
+  claim @reactions == if is_new { old @reactions + [reaction] } else { old @reactions }
+  claim @habit == old @habit
+
   if @reaction_to(reaction.cause) is none { @reactions.push(reaction) }
 }
 
