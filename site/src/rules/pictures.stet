@@ -9,7 +9,12 @@ pub const timer_seconds = 10
 pub data Press { second: Size, gap: Size }
 
 pub fn Press.landing(self) -> Landing { Landing { second: @second + run_seconds, gap: @gap } }
-pub fn Press.shutter_second(self) -> Size { @second + timer_seconds }
+
+pub fn Press.shutter_second(self) -> Size {
+  claim result == @second + 10
+
+  @second + timer_seconds
+}
 
 pub data Picture { press: Press, poses: List<Pose> }
 

@@ -1,6 +1,6 @@
 // One game: a family, a roll of film and a clock that counts whole seconds.
 import ./pictures { Picture, Press, Request, is_met, run_seconds, timer_seconds }
-import ./scene { Scene, keeps_poses, settling_seconds }
+import ./scene { Landing, Scene, keeps_poses, settling_seconds }
 import ./temper { Temper }
 
 pub const exposures = 4
@@ -22,12 +22,29 @@ pub type Sitting {
       and picture.poses == @scene.poses(picture.press.shutter_second())
   }
   // The film never runs over, and a timer that's running always has an exposure to use.
-  claim @pictures.size <= exposures
-  claim if @stage is :aiming | :counting(_) { @pictures.size < exposures }
+  claim @pictures.size <= 4
+  claim if @stage is :aiming | :counting(_) { @pictures.size < 4 }
   claim if @stage is :counting(press) { press.second <= @now < press.second + timer_seconds }
+  // The picture under review is the one that has just been taken.
+  claim if @stage == :reviewing {
+    @pictures.last() is some(picture) and @now == picture.press.second + 10
+  }
+  // The player is never sent to the album with both film and a request left.
+  claim if @stage == :finished { @pictures.size == 4 or meets_all(@pictures, @requests) }
+  // No press is lost: each run of the photographer's has its picture, or is being counted down.
+  claim @scene.landings.size == @pictures.size + (if @stage is :counting(_) { 1 } else { 0 })
+
+spec fn meets_all(pictures: [Picture], requests: [Request]) -> Bool {
+  every request in requests {
+    any picture in pictures { picture.meets(request) }
+  }
+}
 
 // The family has been standing there for a while, so its fidgets are already in full swing.
 pub fn Sitting.new(tempers: [Temper], requests: [Request]) -> Sitting {
+  claim identical(result.scene.tempers, tempers) and result.requests == requests
+  claim result.stage == :aiming and result.pictures.is_empty()
+
   Sitting { scene: Scene { tempers }, requests, now: settling_seconds }
 }
 
@@ -39,10 +56,10 @@ pub fn Sitting.press(edit self, gap: Size) {
     @stage is :counting(press)
       and press.second == @now
       and press.gap == gap
-      and @scene.landings == old @scene.landings + [press.landing()]
+      and @scene.landings == old @scene.landings + [Landing { second: @now + 5, gap }]
   }
 
-  claim @now == old @now and @pictures == old @pictures
+  claim @now == old @now and @pictures == old @pictures and @requests == old @requests
   claim identical(@scene.tempers, old @scene.tempers)
 
   if @stage != :aiming or gap > @scene.tempers.size { return }
@@ -68,7 +85,7 @@ pub fn Sitting.tick(edit self) {
   }
 
   claim @now == old @now + (if old @stage is :aiming | :counting(_) { 1 } else { 0 })
-  claim identical(@scene, old @scene)
+  claim identical(@scene, old @scene) and @requests == old @requests
 
   if @stage is :reviewing | :finished { return }
   @now += 1
@@ -81,14 +98,30 @@ pub fn Sitting.tick(edit self) {
 // Leaves the review, for another exposure if there's film and a request left.
 pub fn Sitting.go_on(edit self) {
   claim identical(self, Sitting { ..old self, stage: @stage })
+  claim if old @stage != :reviewing {
+    @stage == old @stage
+  } else if @pictures.size == 4 or meets_all(@pictures, @requests) {
+    @stage == :finished
+  } else {
+    @stage == :aiming
+  }
 
   if @stage != :reviewing { return }
   @stage = if @is_over() { :finished } else { :aiming }
 }
 
-pub fn Sitting.is_over(self) -> Bool { @pictures.size == exposures or @unmet().is_empty() }
+pub fn Sitting.is_over(self) -> Bool {
+  claim result == (@pictures.size == 4 or meets_all(@pictures, @requests))
+
+  @pictures.size == exposures or @unmet().is_empty()
+}
 
 pub fn Sitting.unmet(self) -> List<Request> {
+  claim every request: Request {
+    result.has(request)
+      == (@requests.has(request) and every picture in @pictures { not picture.meets(request) })
+  }
+
   @requests.filter(request => not is_met(request, @pictures))
 }
 

@@ -44,6 +44,17 @@ test "a second press doesn't restart the timer or bump anyone else" {
   expect sitting == before
 }
 
+test "winding on does nothing while the timer counts" {
+  var sitting = sitting_after(0)
+  sitting.press(3)
+  for _ in 0..10 {
+    sitting.go_on()
+    sitting.tick()
+  }
+
+  expect sitting.stage == :reviewing and sitting.pictures.size == 1
+}
+
 test "the sitting ends with the fourth exposure" {
   var sitting = sitting_after(0)
   for _ in 0..4 {
