@@ -2,7 +2,7 @@
 import ./pictures { Picture, Request, is_met }
 
 // Whether these frames have a picture for each of the requests.
-spec fn covers(frames: [Size], pictures: [Picture], requests: [Request]) -> Bool {
+pub spec fn covers(frames: [Size], pictures: [Picture], requests: [Request]) -> Bool {
   every request in requests {
     any frame in frames { frame < pictures.size and pictures[frame].meets(request) }
   }
@@ -16,6 +16,7 @@ pub fn choose_frames(pictures: [Picture], requests: [Request]) -> List<Size> {
     if covers(rival, pictures, met) { result.size <= rival.size }
   }
 
+  claim never panics except ["deep recursion"]  // It goes a call deeper for each picture.
   claim every frame in result { frame < pictures.size }
   claim every at in 1..result.size { result[at - 1] < result[at] }
 
@@ -27,6 +28,9 @@ pub fn choose_frames(pictures: [Picture], requests: [Request]) -> List<Size> {
   }
 
   wanted = requests.filter(request => is_met(request, pictures))
+  spec whole_roll = List.filled_by(pictures.size, frame => Size(frame))
+  prove every frame in 0..pictures.size { whole_roll[frame] == frame }
+  prove covers(whole_roll, pictures[..pictures.size], wanted)
   fewest(pictures, pictures.size, wanted) else panic("the whole roll covers what it met")
 }
 

@@ -1,5 +1,5 @@
 // How well a sitting went.
-import ./album { choose_frames }
+import ./album { choose_frames, covers }
 import ./pictures { Picture, Request, is_met }
 
 pub type Stars = Int where 0 <= it <= 3
@@ -11,6 +11,12 @@ pub fn stars_for(pictures: [Picture], requests: [Request], par: Size, had_hint: 
     == every request in requests { request is :together(_, _) or is_met(request, pictures) }
   claim (result >= 2) == every request in requests { is_met(request, pictures) }
   claim if had_hint { result < 3 }
+
+  spec fits_in_par = any frames: List<Size> {
+    frames.size <= par and covers(frames, pictures, requests)
+  }
+
+  claim (result == 3) == (fits_in_par and not had_hint)
 
   unmet = requests.filter(request => not is_met(request, pictures))
   if unmet.any(request => request is :well(_)) { return 0 }
