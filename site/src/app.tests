@@ -24,6 +24,21 @@ test "each occasion has a larger family, and choosing one starts afresh" {
   expect tab.count(css(".fog")) == 4
 }
 
+test "each occasion has its own numbers of relatives, pairs and rows of fog, and its own par" {
+  (name, relatives, pairs, fog, par) = each(
+    ("garden", 3, 2, 2, 2),
+    ("birthday", 4, 2, 2, 2),
+    ("beach", 5, 2, 3, 2),
+    ("wedding", 6, 3, 4, 3),
+    ("winter", 7, 3, 5, 3),
+  )
+  tab = open_tab("/?occasion={name}")
+  expect tab.count(css(".traits")) == relatives and tab.count(css(".pairs li")) == pairs
+  expect tab.count(css(".fog")) == fog
+  tab.click("How to play")
+  expect tab.has_text(css(".help"), "fits in an album of {par} pictures")
+}
+
 test "a new family has an address that brings it back" {
   tab = open_tab("/?occasion=beach")
   first = tab.texts(css(".traits"))

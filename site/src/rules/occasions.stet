@@ -8,6 +8,22 @@ pub table Occasion | title: Str     | size: Size | pairs: Size | par: Size | for
   winter           | "Snow Day"     | 7          | 3           | 3         | 5
 }
 
+// The landing is always in the clear, and the picture's own row is always in the fog.
+claim every occasion: Occasion { 5 <= occasion.foresight < 10 }
+
+// Par leaves an exposure to spare.
+claim every occasion: Occasion { 2 <= occasion.par <= 3 }
+
+// Each occasion has one more relative than the one before, and is no easier in any other way.
+claim every occasion: Occasion {
+  if occasion.next() is some(next) {
+    next.size == occasion.size + 1
+      and next.foresight <= occasion.foresight
+      and next.pairs >= occasion.pairs
+      and next.par >= occasion.par
+  }
+}
+
 pub const family_count = 999
 
 pub type FamilyNumber = Int where 1 <= it <= family_count
