@@ -1,5 +1,7 @@
 import test_tabs { css, open_tab, wait }
 import ./player { stage }
+import ./rules/family { Family, Relative }
+import ./rules/occasions { Occasion }
 
 with test_tabs
 
@@ -46,6 +48,24 @@ test "a new family has an address that brings it back" {
   second = tab.texts(css(".traits"))
   expect second != first and second.size == 5
   expect open_tab(tab.address(), browser: "a friend's").texts(css(".traits")) == second
+}
+
+fn card_text(relative: Relative) -> Text {
+  habit = relative.temper.habit
+  reactions =
+    relative.temper.reactions.map(it => "{it.cause.word} {it.delay}s later, {it.act.word}")
+  "{relative.name} {habit.act.word} every {habit.period}s {reactions.join(" ")}"
+}
+
+// The page makes its family in JavaScript, and the tests of the rules make theirs in native code.
+test "a link brings up the same family on the page as in the rules' tests" {
+  family = Family(each(Occasion.all), 999)
+  tab = open_tab("/?occasion={family.occasion.name}&family=999")
+  expect tab.texts(css(".traits")) == family.relatives.map(card_text)
+  expect tab.texts(css(".pairs li")) == family.requests.filter_map(request => match request {
+    :together(one, other) => some("{family.name(one)} & {family.name(other)}")
+    :well(_) => none
+  })
 }
 
 test "a mistyped address still leads to a game" {
