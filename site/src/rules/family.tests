@@ -1,17 +1,13 @@
 import fnv
 import ./helpers
 import ./occasions { family_count }
-import ./planner { hint }
 import ./sitting { Sitting }
 
 // Follows the hints in a real sitting, so that each press has the earlier runs behind it.
 fn follow_hints(family: Family) -> Sitting {
   var sitting = Sitting(family.tempers(), family.requests)
   while sitting.stage == :aiming {
-    press = hint(sitting) else panic("no hint")
-    while sitting.now < press.second { sitting.tick() }
-
-    helpers.shoot(edit sitting, press.gap)
+    helpers.shoot_on_a_hint(edit sitting)
     sitting.go_on()
   }
 

@@ -1,5 +1,6 @@
 import ./acts { Act, Pose }
 import ./pictures { Picture, Press, Request }
+import ./planner { hint }
 import ./sitting { Sitting }
 import ./temper { Habit, Reaction, Temper }
 
@@ -39,6 +40,14 @@ pub fn three_tempers() -> List<Temper> {
 pub fn shoot(edit sitting: Sitting, gap: Size) {
   sitting.press(gap)
   for _ in 0..10 { sitting.tick() }
+}
+
+// Waits for the press that a hint offers, and takes that picture.
+pub fn shoot_on_a_hint(edit sitting: Sitting) {
+  press = hint(sitting) else panic("no hint")
+  while sitting.now < press.second { sitting.tick() }
+
+  shoot(edit sitting, press.gap)
 }
 
 // In a sketch such as "s.x", the first relative smiles, the second poses and the third blinks.

@@ -52,7 +52,20 @@ fn bits_met(picture: Picture, requests: [Request]) -> Int {
 // How long to wait from `now` to make a planned press. The wait is long enough for the ripples of
 // earlier runs to die down, since the plan didn't count on them.
 fn wait_for(press: Press, now: Size) -> Size {
+  claim result >= settling_seconds and (now + result - press.second) % cycle_seconds == 0
+
   settling_seconds + (press.second - now).floor_mod(cycle_seconds)
+}
+
+fn most_useful(pictures: [Picture], wanted: [Request]) -> Picture? {
+  claim (result is none) == pictures.is_empty()
+  claim if result is some(best) {
+    pictures.has(best) and every other in pictures {
+      wanted.count(it => other.meets(it)) <= wanted.count(it => best.meets(it))
+    }
+  }
+
+  pictures.max_by(picture => wanted.count(it => picture.meets(it)))
 }
 
 // The next press of a shortest plan for what's still wanted. The most useful one comes first, in
@@ -62,6 +75,6 @@ pub fn hint(sitting: Sitting) -> Press? {
   choices = possible_pictures(sitting.scene.tempers)
   plan = try shortest_plan(choices, unmet)
   planned = choices.filter(picture => plan.has(picture.press))
-  best = try planned.max_by(picture => unmet.count(request => picture.meets(request)))
+  best = try most_useful(planned, unmet)
   Press { second: sitting.now + wait_for(best.press, sitting.now), gap: best.press.gap }
 }

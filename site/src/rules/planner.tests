@@ -1,4 +1,8 @@
-import ./helpers { three_tempers }
+import ./album { choose_frames }
+import ./family { Family }
+import ./helpers { everyone, shoot, shoot_on_a_hint, three_tempers }
+import ./occasions { FamilyNumber, Occasion }
+import ./pictures { is_met }
 
 test "there's a picture for every second of the cycle and every gap" {
   expect possible_pictures(three_tempers()).size == 12 * 4
@@ -15,3 +19,68 @@ test "there's no plan to make a dog smile who never does" {
 }
 
 expect wait_for(Press { second: 41, gap: 0 }, 50) == 36 + 3
+
+table Face | letter: Str {
+  smiling  | "s"
+  posing   | "."
+  blinking | "x"
+}
+
+// The album's search is written another way, and is proved to find the fewest.
+test "a plan takes as few pictures as an album of the same choices" (faces: [[Face; 5]; 6]) {
+  choices = List.filled_by(faces.size, at => Picture {
+    press: Press { second: at, gap: 0 },
+    poses: helpers.picture(faces[at].map(face => Text(face.letter)).join("")).poses,
+  })
+
+  requests = everyone(5) + [:together(0, 1)]
+  if not requests.all(request => is_met(request, choices)) {
+    expect shortest_plan(choices, requests) is none
+  }
+
+  possible = requests.filter(request => is_met(request, choices))
+  plan = shortest_plan(choices, possible) else panic("no plan")
+  expect plan.size == choose_frames(choices, possible).size
+  expect possible.all(request => plan.any(press => choices[press.second].meets(request)))
+}
+
+type Wait = Int where 0 <= it < 12
+type Gap = Int where 0 <= it <= 7
+
+test "with one exposure left, a hint gets the most that any press of its plan would" (
+  occasion: Occasion,
+  number: FamilyNumber,
+  wait: Wait,
+  gap: Gap,
+) {
+  family = Family(occasion, number)
+  var sitting = Sitting(family.tempers(), family.requests)
+
+  // Three pictures at the same second of the cycle leave much to do, and fresh ripples.
+  for pause in [wait, 2, 2] {
+    for _ in 0..pause { sitting.tick() }
+
+    shoot(edit sitting, gap % (occasion.size + 1))
+    sitting.go_on()
+  }
+
+  if sitting.stage == :finished { return }
+  unmet = sitting.unmet()
+  choices = possible_pictures(family.tempers())
+  plan = shortest_plan(choices, unmet) else panic("no plan")
+  planned = choices.filter(choice => plan.has(choice.press))
+  shoot_on_a_hint(edit sitting)
+  expect planned.any(choice => choice.poses == sitting.pictures[3].poses)
+  for choice in planned {
+    expect unmet.count(request => choice.meets(request)) <= unmet.size - sitting.unmet().size
+  }
+}
+
+test "in the first family, a hint goes for the picture with four of the five requests" {
+  family = Family(:garden, 1)
+  var sitting = Sitting(family.tempers(), family.requests)
+  shoot_on_a_hint(edit sitting)
+
+  // Waffles and Mimi smile while Grandpa poses. The plan's other picture meets only three.
+  expect sitting.unmet() == [Request.together(1, 2)]
+}

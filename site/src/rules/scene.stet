@@ -1,11 +1,15 @@
 // Who does what, and when. Nothing here is random, and nothing is stepped along: any second of the
 // past or the future follows from the relatives' tempers and the photographer's landings.
 import ./acts { Act, Look, Pose, look_of }
-import ./temper { Reaction, Temper }
+import ./temper { Delay, Reaction, Temper, cycle_seconds }
 
 // The longest chain of reactions has played out this long after it began. It's a whole number of
 // cycles, so waiting for it brings the family's habits back to the same point.
 pub const settling_seconds = 36
+
+// A chain goes down the table of acts, so at most `Int(act)` delays lead up to an act.
+claim every act: Act { every delay: Delay { Int(act) * delay + act.seconds <= settling_seconds } }
+claim settling_seconds % cycle_seconds == 0
 
 // Relatives are numbered from the left. Gap 0 is left of relative 0, and gap 1 is to their right.
 pub data Landing { second: Size, gap: Size }

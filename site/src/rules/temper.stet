@@ -7,6 +7,8 @@ pub const cycle_seconds = 12
 pub type Period = Int where it == 4 or it == 6 or it == 12
 pub type Delay = Int where 1 <= it <= 3
 
+claim every period: Period { cycle_seconds % period == 0 }
+
 // The habit begins at second `first`, and every `period` seconds after that.
 pub data Habit { act: Act, period: Period, first: Int } where act != :bump and 0 <= first < period
 
