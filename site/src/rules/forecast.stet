@@ -3,9 +3,14 @@
 import ./acts { Act }
 import ./pictures { Press, run_seconds, timer_seconds }
 import ./scene { Scene }
+import ./temper { Delay }
 
 // An act that began this long ago can still set off a reaction.
 const lookback_seconds = 3
+
+// The chart looks back far enough for any cause, and for any act that's still going on.
+claim every delay: Delay { delay <= lookback_seconds }
+claim every act: Act { act.seconds - 1 <= lookback_seconds }
 
 // An act in a relative's column. Acts that overlap share the column, in `tracks` side by side.
 // `is_from_run` means that it only happens because of this press.

@@ -1,5 +1,6 @@
 import ./family { Family }
 import ./helpers { shoot, three_tempers }
+import ./occasions { FamilyNumber, Occasion }
 import ./sitting { Sitting }
 
 fn label(mark: Mark) -> Text { "{mark.act.name}@{mark.second}" }
@@ -17,6 +18,12 @@ test "the fog hides reactions, but not habits" {
 test "each reaction is linked to its cause" {
   links = forecast(3, 10).links.map(link => "{link.from.map(label) else "you"}>{label(link.to)}")
   expect links == ["bark@0>wail@2", "clown@3>laugh@6", "wail@2>clown@3", "you>laugh@8"]
+}
+
+test "a reaction keeps its arrow when its cause began three seconds ago, and is over" {
+  links = Forecast(Scene { tempers: three_tempers() }, Press { second: 42, gap: 0 }, 0).links
+  expect links.map(link => "{link.from.map(label) else "you"}>{label(link.to)}")
+    == ["clown@-3>laugh@0"]
 }
 
 test "the run's own ripples are told from the rest" {
@@ -41,5 +48,100 @@ test "with no fog, the last row is what the camera gets, even with an earlier ru
   for who in 0..7 {
     shown = marks.filter(mark => mark.who == who and mark.end() > 10).map(mark => mark.act)
     expect Set.of(shown) == Set.of(sitting.scene.acts(who, sitting.now))
+  }
+}
+
+// Each act that anyone might begin, from five seconds before a press to its picture.
+fn moments(size: Size) -> List<(Size, Act, Int)> {
+  var all = List<(Size, Act, Int)>()
+  for second in -5..=10 {
+    for who in 0..size {
+      for act in Act.all { all.push((who, act, second)) }
+    }
+  }
+
+  all
+}
+
+fn name(who: Int, act: Act, second: Int) -> Text { "{who}:{act.name}@{second}" }
+fn name_of(mark: Mark) -> Text { name(mark.who, mark.act, mark.second) }
+
+// This works forward from each cause, where the chart works back from each reaction.
+fn true_arrows(scene: Scene, press: Press, clear_until: Size) -> List<Text> {
+  var arrows = List<Text>()
+  for who, temper in scene.tempers {
+    if temper.reaction_to(:bump) is some(it) and press.gap - who is 0 | 1 {
+      if 5 + it.delay <= clear_until { arrows.push("you>{name(who, it.act, 5 + it.delay)}") }
+    }
+  }
+
+  for (who, act, second) in moments(scene.tempers.size) {
+    if not scene.begins(who, act, press.second + second) { continue }
+    for neighbor in [who - 1, who + 1] {
+      it = scene.tempers.get(neighbor)?.reaction_to(act) else continue
+      if 0 <= second + it.delay <= clear_until {
+        arrows.push("{name(who, act, second)}>{name(neighbor, it.act, second + it.delay)}")
+      }
+    }
+  }
+
+  arrows
+}
+
+data Trial {
+  occasion: Occasion,
+  number: FamilyNumber,
+  wait: Int where 0 <= it < 12,
+  gaps: [u8; 2],
+  clear_until: Size where it <= 10,
+}
+
+// Takes one picture and waits. Gives the sitting just before the next press, and that press.
+fn Trial.set_up(self) -> (Sitting, Press) {
+  family = Family(@occasion, @number)
+  var sitting = Sitting(family.tempers(), family.requests)
+  shoot(edit sitting, @gaps[0] % (@occasion.size + 1))
+  sitting.go_on()
+  for _ in 0..@wait { sitting.tick() }
+
+  press = Press { second: sitting.now, gap: @gaps[1] % (@occasion.size + 1) }
+  (sitting, press)
+}
+
+test "the chart has just the acts and causes that then happen, apart from the fog" (trial: Trial) {
+  (before, press) = trial.set_up()
+  chart = Forecast(before.scene, press, trial.clear_until)
+  var after = copy before
+  after.press(press.gap)
+  expect Forecast(after.scene, press, trial.clear_until) == chart
+
+  var bars = List<Text>()
+  for (who, act, second) in moments(trial.occasion.size) {
+    at = press.second + second
+    habit = after.scene.tempers[who].habit
+    is_shown =
+      second <= trial.clear_until or (act == habit.act and at % habit.period == habit.first)
+    if after.scene.begins(who, act, at) and second + act.seconds > 0 and is_shown {
+      bars.push("{name(who, act, second)} {not before.scene.begins(who, act, at)}")
+    }
+  }
+
+  shown = chart.marks.filter(mark => mark.end() > 0)
+  expect shown.map(mark => "{name_of(mark)} {mark.is_from_run}").sorted() == bars.sorted()
+
+  arrows = chart.links.map(link => "{link.from.map(name_of) else "you"}>{name_of(link.to)}")
+  expect arrows.sorted() == true_arrows(after.scene, press, trial.clear_until).sorted()
+}
+
+test "no bar covers another, or leaves its column" (trial: Trial) {
+  (sitting, press) = trial.set_up()
+  shown = Forecast(sitting.scene, press, trial.clear_until).marks.filter(mark => mark.end() > 0)
+  for at, one in shown {
+    expect one.track < one.tracks
+    for other in shown[..at] {
+      if one.who == other.who and one.second < other.end() and other.second < one.end() {
+        expect one.track != other.track and one.tracks == other.tracks
+      }
+    }
   }
 }
