@@ -1,5 +1,5 @@
 // Expressions, drawn around the middle of a head that's about 70 units across.
-import ../rules/acts { Pose }
+import ../rules/acts { Pose, look_of }
 
 type EyeShape = open | shut | squeezed | merry | crossed | sideways | lowered | rolled
 
@@ -12,6 +12,11 @@ table eye_shape(pose: Pose) -> EyeShape {
   some(:phone)                 => :lowered
   some(:sulk)                  => :rolled
   else                         => :open
+}
+
+// The eyes alone tell a fidget from a good face. Only the photographer bumps, and isn't judged.
+claim every pose: Pose {
+  pose == :bump or (eye_shape(pose) is :open | :merry) == (look_of(pose) != :spoiled)
 }
 
 table brows(pose: Pose) -> Str {

@@ -43,6 +43,15 @@ test "everyone has a name of their own, and a request to look well" {
   }
 }
 
+// The dog is only drawn in these poses, and nobody else is drawn barking.
+test "only the dog barks, and it does nothing that it can't be drawn doing" {
+  dog_acts: List<Act> = [:bark, :sneeze, :blink, :smile]
+  for role in Role.all {
+    acts = roles.habits(role) + Act.all.flat_map(cause => roles.answers(role, cause))
+    expect if role == :dog { acts.all(act => dog_acts.has(act)) } else { not acts.has(:bark) }
+  }
+}
+
 test "a number always gives the same family, and another number gives another" {
   expect Family(:beach, 12) == Family(:beach, 12)
   expect Family(:beach, 12).relatives != Family(:beach, 13).relatives

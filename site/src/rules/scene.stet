@@ -8,7 +8,10 @@ import ./temper { Delay, Reaction, Temper, cycle_seconds }
 pub const settling_seconds = 36
 
 // A chain goes down the table of acts, so at most `Int(act)` delays lead up to an act.
-claim every act: Act { every delay: Delay { Int(act) * delay + act.seconds <= settling_seconds } }
+claim every act: Act {
+  every delay: Delay { Int(act) * delay + act.seconds <= settling_seconds }
+}
+
 claim settling_seconds % cycle_seconds == 0
 
 // Relatives are numbered from the left. Gap 0 is left of relative 0, and gap 1 is to their right.
