@@ -1,4 +1,4 @@
-import test_tabs { BrowserTab, css, open_tab }
+import test_tabs { BrowserTab, css, open_tab, wait }
 import ../player { play_with_a_spare, shoot, stars }
 
 with test_tabs
@@ -45,6 +45,59 @@ test "when the film runs out, the album says what was missed" {
   expect stars(tab, ".album") == "0 of 3 stars"
   tab.click("Try this family again")
   expect tab.is_visible("4 exposures left") and tab.texts(css(".requests small")) == ["0 of 5"]
+}
+
+test "with everyone looking well and no pair caught, there's one star" {
+  set_time_limit(120s)
+  tab = open_tab("/")
+  waste_the_roll(tab, 0)  // Nobody is doing anything at 10.
+  expect tab.texts(css(".album h2")) == ["Sunday Lunch: everyone has a good one"]
+  expect stars(tab, ".album") == "1 of 3 stars" and tab.count(css(".album .stars .won")) == 1
+}
+
+// The gold stars beside each occasion's name.
+fn saved_stars(tab: BrowserTab) -> List<Int> {
+  List.filled_by(5, at => tab.count(css("nav a:nth-child({at + 1}) .won")))
+}
+
+test "an album that's longer than par gets two stars, which go to its own occasion" {
+  set_time_limit(120s)
+  tab = open_tab("/?occasion=beach")
+
+  // Only the first has Waffles looking well, and each of the others has one of the pairs.
+  shoot(tab, 0, "Left of Juno")
+  tab.click("Wind the film on")
+  shoot(tab, 3, "Between Waffles and Dad")
+  tab.click("Wind the film on")
+  shoot(tab, 7, "Between Dad and Mom")
+  tab.click("Open the album")
+  expect tab.texts(css(".tally"))
+    == ["You met 7 of 7 requests. The album needs 3 of your 3 pictures to show it."]
+  expect stars(tab, ".album") == "2 of 3 stars" and tab.count(css(".shoebox")) == 0
+  tab.click("Next: Wedding")
+  expect tab.count(css(".traits")) == 6
+  expect saved_stars(tab) == [0, 0, 2, 0, 0]
+}
+
+test "tabs whose shutters fire together keep each other's stars" {
+  set_time_limit(120s)
+  (hinted, plain, beach) = (open_tab("/"), open_tab("/"), open_tab("/?occasion=beach"))
+  for round in 0..2 {
+    for tab in [hinted, beach] { tab.click("Hint") }
+
+    // The plain tab never has more than one star to save, and is the last to save it.
+    for tab in [beach, hinted, plain] { tab.click("Start the timer") }
+
+    wait(10100ms)
+    for tab in [hinted, beach] {
+      tab.click(if round == 0 { "Wind the film on" } else { "Open the album" })
+    }
+
+    plain.click("Wind the film on")
+  }
+
+  plain.reload()
+  for tab in [hinted, plain, beach] { expect saved_stars(tab) == [2, 0, 2, 0, 0] }
 }
 
 test "stars outlast a reload and a worse sitting, even if the album was never opened" {

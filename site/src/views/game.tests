@@ -70,6 +70,22 @@ test "hints win a sitting, but not its third star" {
   expect stars(tab, "nav [aria-current]") == "3 of 3 stars"
 }
 
+test "one hint costs the third star, even if the other picture is the player's own" {
+  set_time_limit(120s)
+  tab = open_tab("/")
+  tab.click("Hint")
+  tab.click("Start the timer")
+  wait(10100ms)
+  tab.click("Wind the film on")
+
+  // The hint's click was at 7, and a press at 8 gets the other pair.
+  shoot(tab, 1, "Left of Waffles")
+  tab.click("Open the album")
+  expect tab.texts(css(".tally"))
+    == ["You met 5 of 5 requests. The album needs 2 of your 2 pictures to show it."]
+  expect stars(tab, ".album") == "2 of 3 stars"
+}
+
 test "a hint stops vouching for the moment once it has passed" {
   tab = open_tab("/")
   tab.click("Hint")
@@ -119,6 +135,15 @@ test "the family waits while the rules are read" {
   expect stage(tab) == poses
   wait(1500ms)
   expect stage(tab) != poses
+}
+
+test "the keys spend no hint or exposure while the rules are read" {
+  tab = open_tab("/")
+  tab.click("How to play")
+  for key in ["h", "s"] { tab.press(key) }
+
+  tab.click("Got it")
+  expect tab.is_visible("Start the timer") and tab.count(css(".fog")) == 2
 }
 
 test "winding on twice by accident doesn't spend the next exposure" {
