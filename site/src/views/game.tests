@@ -126,6 +126,20 @@ test "an arrow key moves by one gap when a gap has the focus" {
   expect tab.is_checked("Between Waffles and Mimi")
 }
 
+test "the help gives the numbers that the rules are proved to keep" {
+  tab = open_tab("/")
+  tab.click("How to play")
+  for promise in [
+    "You have four exposures",
+    "You land in it five seconds after you press",
+    "row 10 is the picture",
+    "are smiles, and last three seconds",
+    "a fidget, which lasts two",
+  ] {
+    expect tab.has_text(css(".help"), promise)
+  }
+}
+
 test "the family waits while the rules are read" {
   tab = open_tab("/")
   tab.click("How to play")

@@ -1,0 +1,100 @@
+// The claims stop at the rules. This plays a whole sitting at each occasion, both on the page and
+// by the rules alone, to see that the views pass on what the rules say.
+import test_tabs { BrowserTab, css, open_tab, wait }
+import ./art/group { relative_x }
+import ./player { stage }
+import ./rules/album { choose_frames }
+import ./rules/captions { caption }
+import ./rules/family { Family }
+import ./rules/forecast { Forecast }
+import ./rules/occasions { Occasion }
+import ./rules/pictures { Press, is_met }
+import ./rules/sitting { Sitting }
+import ./rules/words { describe, doing, gap_name, summary }
+
+with test_tabs
+
+fn check_stage(tab: BrowserTab, family: Family, sitting: Sitting) {
+  expect stage(tab) == describe(family, sitting.scene.poses(sitting.now))
+  for who in 0..family.relatives.size {
+    shouts =
+      sitting.scene.acts(who, sitting.now).map(act => act.word + if act.is_loud { "!" } else { "" })
+    bubbles = css(".stage [transform^='translate({relative_x(family, who)} '] .bubble text")
+    expect tab.texts(bubbles).sorted() == shouts.sorted()
+  }
+}
+
+fn check_chart(tab: BrowserTab, family: Family, chart: Forecast) {
+  bars = chart.marks.filter(mark => mark.end() > 0)
+  expect tab.count(css(".bar")) == bars.size and tab.count(css(".chart line")) == chart.links.size
+  for bar in bars {
+    layer = if bar.is_from_run { ".from-run" } else { ".sliding" }
+    label = "{family.name(bar.who)} is {doing(bar.act)} from {bar.second} to {bar.end() - 1}"
+    expect tab.count(css("{layer} .act-{bar.act.name}[aria-label=\"{label}\"]")) == 1
+  }
+}
+
+fn check_requests(tab: BrowserTab, family: Family, sitting: Sitting) {
+  for request in family.requests {
+    state = if is_met(request, sitting.pictures) { ".met" } else { ":not(.met)" }
+    expect tab.count(css("li{state}[aria-label^='{summary(family, [request])}:']")) == 1
+  }
+
+  for frame, picture in sitting.pictures {
+    expect tab.attribute(css(".roll li:nth-child({frame + 1}) .print"), "aria-label")
+      == describe(family, picture.poses)
+  }
+}
+
+fn check_album(tab: BrowserTab, family: Family, sitting: Sitting) {
+  frames = choose_frames(sitting.pictures, family.requests)
+  expect tab.texts(css(".caption"))
+    == frames.map(frame => caption(family, sitting.pictures[frame], frame))
+  for page, frame in frames {
+    expect tab.attribute(css(".page:nth-child({page + 1}) .print"), "aria-label")
+      == describe(family, sitting.pictures[frame].poses)
+  }
+
+  spares =
+    List.filled_by(sitting.pictures.size, frame => Size(frame)).filter(it => not frames.has(it))
+  expect tab.count(css(".shoebox figure")) == spares.size
+  for place, frame in spares {
+    expect tab.attribute(css(".shoebox figure:nth-child({place + 1}) .print"), "aria-label")
+      == describe(family, sitting.pictures[frame].poses)
+  }
+}
+
+test "the page shows what the rules say, from the first second to the album" {
+  set_time_limit(120s)
+  occasion = each(Occasion.all)
+  family = Family(occasion, 42)
+  var sitting = Sitting(family.tempers(), family.requests)
+  tab = open_tab("/?occasion={occasion.name}&family=42")
+  tab.click("Mute")
+  tab.click("Pause")
+  for (pause, gap) in [(3, 0), (0, 2), (1, occasion.size), (5, 1)] {
+    for _ in 0..pause {
+      tab.click("Wait 1 s")
+      sitting.tick()
+    }
+
+    tab.click(gap_name(family, gap))
+    press = Press { second: sitting.now, gap }
+    check_chart(tab, family, Forecast(sitting.scene, press, occasion.foresight))
+    tab.click("Start the timer")
+    sitting.press(gap)
+    wait(100ms)
+    for _ in 0..10 {
+      wait(1s)
+      sitting.tick()
+      check_stage(tab, family, sitting)
+    }
+
+    check_chart(tab, family, Forecast(sitting.scene, press, 10))
+    check_requests(tab, family, sitting)
+    sitting.go_on()
+    tab.click(if sitting.stage == :finished { "Open the album" } else { "Wind the film on" })
+  }
+
+  check_album(tab, family, sitting)
+}
