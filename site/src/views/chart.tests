@@ -1,4 +1,5 @@
-import test_tabs { BrowserTab, css, open_tab, wait }
+import test_tabs { BoundingBox, BrowserTab, css, open_tab, wait }
+import ../rules/scene { Scene }
 
 with test_tabs
 
@@ -45,4 +46,97 @@ test "an arrow joins each reaction to its cause" {
 
   // That laugh has the left half of his column, so its near edge is the middle of lane 3.
   expect ends[3].starts_with("75")
+}
+
+fn is_near(one: F64, other: F64) -> Bool { (one - other).abs() < 1.0 }
+
+// Where things are on the screen.
+data Layout { plot: BoundingBox, cards: List<BoundingBox> }
+
+fn Layout.row_top(self, second: Int) -> F64 { @plot.y + F64(second) * @plot.height / 11.0 }
+fn Layout.row_middle(self, second: Int) -> F64 { (@row_top(second) + @row_top(second + 1)) / 2.0 }
+
+fn Layout.is_in_column(self, who: Size, x: F64) -> Bool {
+  @cards[who].x <= x <= @cards[who].x + @cards[who].width
+}
+
+fn Layout.is_in_gap(self, gap: Size, x: F64) -> Bool {
+  is_near(x, (@cards[gap - 1].x + @cards[gap - 1].width + @cards[gap].x) / 2.0)
+}
+
+// One end of an arrow, whose attributes are percentages of the plot.
+fn Layout.point(self, tab: BrowserTab, line: Str, end: Int) -> (F64, F64) {
+  shares = ["x", "y"].map(axis => {
+    percent = tab.attribute(css(line), "{axis}{end}") else panic("no such end")
+    (percent.replace("%", "").to_float() else panic("not a number")) / 100.0
+  })
+
+  (@plot.x + shares[0] * @plot.width, @plot.y + shares[1] * @plot.height)
+}
+
+fn bar_box(tab: BrowserTab, family: Family, mark: Mark) -> BoundingBox {
+  tab.bounding_box(
+    css(".bar[aria-label^='{family.name(mark.who)} is {doing(mark.act)} from {mark.second} ']")
+  )
+}
+
+fn side(box: BoundingBox, is_right: Bool) -> F64 {
+  if is_right { box.x + box.width } else { box.x }
+}
+
+test "on a crowded chart, each bar has its own place, and each arrow joins the right two" {
+  set_time_limit(120s)
+  (family, gap) = (Family(:winter, 1), 5)
+  tab = open_tab("/?occasion=winter")
+  tab.click("Wait 1 s")
+  tab.click("Between Grandma and Lulu")
+  tab.click("Start the timer")
+  wait(10100ms)
+  chart = Forecast(Scene { tempers: family.tempers() }, Press { second: 37, gap }, 10)
+  expect chart.marks.any(mark => mark.tracks > 1) and chart.links.any(link => link.from is none)
+  expect chart.marks.any(mark => mark.second < 0 < mark.end())
+
+  layout = Layout {
+    plot: tab.bounding_box(css(".plot")),
+    cards: tab.bounding_boxes(css(".traits")),
+  }
+
+  for second, row in tab.bounding_boxes(css(".second")) {
+    expect is_near(row.y, layout.row_top(second))
+  }
+
+  expect is_near(tab.bounding_box(css(".second.now")).y, layout.row_top(10))
+  expect layout.is_in_gap(gap, tab.bounding_box(css(".run")).x + 1.0)
+
+  var boxes = List<BoundingBox>()
+  for mark in chart.marks.filter(mark => mark.end() > 0) {
+    box = bar_box(tab, family, mark)
+    expect is_near(box.y, layout.row_top(max(mark.second, 0)))
+    expect is_near(box.y + box.height, layout.row_top(min(mark.end(), 11)))
+    expect layout.is_in_column(mark.who, box.x) and layout.is_in_column(mark.who, side(box, true))
+    inside = BoundingBox {
+      x: box.x + 1.0,
+      y: box.y + 1.0,
+      width: box.width - 2.0,
+      height: box.height - 2.0,
+    }
+
+    expect not boxes.any(other => other.overlaps(inside))
+    boxes.push(box)
+  }
+
+  for (layer, is_from_run) in [(".sliding", false), (".from-run", true)] {
+    for at, link in chart.links.filter(link => link.to.is_from_run == is_from_run) {
+      line = "{layer} line:nth-of-type({at + 1})"
+      ((x1, y1), (x2, y2)) = (layout.point(tab, line, 1), layout.point(tab, line, 2))
+      expect is_near(x2, side(bar_box(tab, family, link.to), x2 < x1))
+      expect is_near(y2, layout.row_middle(link.to.second))
+      if link.from is some(from) {
+        expect layout.is_in_column(from.who, x1) and is_near(y1, layout.row_middle(from.second))
+        expect from.end() <= 0 or is_near(x1, side(bar_box(tab, family, from), x1 < x2))
+      } else {
+        expect layout.is_in_gap(gap, x1) and is_near(y1, layout.row_middle(5))
+      }
+    }
+  }
 }
