@@ -1,7 +1,7 @@
 // The claims stop at the rules. This plays a whole sitting at each occasion, both on the page and
 // by the rules alone, to see that the views pass on what the rules say.
 import test_tabs { BrowserTab, css, open_tab, wait }
-import ./art/group { relative_x }
+import ./art/group { gap_x, relative_x }
 import ./player { stage }
 import ./rules/album { choose_frames }
 import ./rules/captions { caption }
@@ -43,6 +43,8 @@ fn check_requests(tab: BrowserTab, family: Family, sitting: Sitting) {
   for frame, picture in sitting.pictures {
     expect tab.attribute(css(".roll li:nth-child({frame + 1}) .print"), "aria-label")
       == describe(family, picture.poses)
+    place = "[transform^='translate({gap_x(family, picture.press.gap)} ']"
+    expect tab.count(css(".roll li:nth-child({frame + 1}) .photographer{place}")) == 1
   }
 }
 

@@ -28,4 +28,13 @@ pub const family_count = 999
 
 pub type FamilyNumber = Int where 1 <= it <= family_count
 
+// Counts on from a family, past `skipped` others, and goes round to 1 after the last.
+pub fn family_after(number: FamilyNumber, skipped: Size) -> FamilyNumber {
+  require skipped < family_count - 1
+  claim result != number
+  claim never panics
+
+  (number + skipped) % family_count + 1
+}
+
 pub fn Occasion.next(self) -> Occasion? { Occasion.all.get(Int(self) + 1) }

@@ -9,20 +9,23 @@ pub view Chip(act: Act) {
 }
 
 pub view ActIcon(act: Act) {
-  <Icon
-    name={match act {
-      :bump => icons.footprints
-      :sneeze => icons.wind
-      :snore => icons.moon
-      :bark => icons.dog
-      :wail => icons.droplets
-      :shush => icons.volume_x
-      :clown => icons.drama
-      :laugh => icons.laugh
-      :blink => icons.eye_closed
-      :phone => icons.smartphone
-      :sulk => icons.frown
-      :smile => icons.smile
-    }}
-  />
+  <Icon name={icon(act)}/>
 }
+
+table icon(act: Act) -> icons.Drawing {
+  :bump   => icons.footprints
+  :sneeze => icons.wind
+  :snore  => icons.moon
+  :bark   => icons.dog
+  :wail   => icons.droplets
+  :shush  => icons.volume_x
+  :clown  => icons.drama
+  :laugh  => icons.laugh
+  :blink  => icons.eye_closed
+  :phone  => icons.smartphone
+  :sulk   => icons.frown
+  :smile  => icons.smile
+}
+
+// A narrow card has only the icon to tell one act from another.
+expect Act.all.all(one => Act.all.all(other => one == other or icon(one) != icon(other)))

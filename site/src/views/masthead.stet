@@ -2,13 +2,13 @@ import icons { Icon }
 import router
 import ../progress
 import ../rules/family { Family }
-import ../rules/occasions { Occasion, family_count }
+import ../rules/occasions { Occasion, family_after, family_count }
 import ../sound
 import ./star_row { StarRow }
 
 pub view Masthead(family: Family, on.help) {
   fn meet_another_family() {
-    other = (family.number + Random.below(family_count - 1)) % family_count + 1
+    other = family_after(family.number, Random.below(family_count - 1))
     router.push("/?occasion={family.occasion.name}&family={other}")
   }
 

@@ -62,3 +62,17 @@ test "the requests name each pair, and start unmet" {
   expect tab.texts(css(".pairs li")) == ["Mimi & Grandpa", "Waffles & Mimi"]
   expect tab.count(css(".singles li")) == 3 and tab.count(css(".met")) == 0
 }
+
+test "each request has the faces of those that it's about" {
+  tab = open_tab("/")
+  for (request, dogs, glasses) in [
+    ("Waffles looking well", 1, 0),
+    ("Mimi looking well", 0, 0),
+    ("Grandpa looking well", 0, 1),
+    ("Waffles and Mimi smiling together", 1, 0),
+    ("Mimi and Grandpa smiling together", 0, 1),
+  ] {
+    wish = "[aria-label='{request}: not yet']"
+    expect tab.count(css("{wish} .tail")) == dogs and tab.count(css("{wish} .glasses")) == glasses
+  }
+}
