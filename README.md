@@ -20,13 +20,16 @@ only been tried in Chromium.
    picture. Fog hides the reactions that start in the last rows, so those are yours to predict.
    You can pause, step a second at a time, or take a hint.
 
-There are five occasions, from three relatives to seven, with more fog as they go. Each has 999
-families, and the address names the one that's posing, so a link shares the puzzle. Press `?` for
-the keys. The browser remembers your stars and the mute button. A reload starts the sitting again.
+There are five occasions, from three relatives to seven, and from two rows of fog to five. Each has
+999 families, and the address names the one that's posing, so a link shares the puzzle. Press `?`
+for the keys. The browser remembers your stars and the mute button. A reload starts the sitting
+again.
 
 ## The rules that it keeps
 
-These are proved, for any family, in site/src/rules.
+### Proved
+
+These hold for any family and any order of moves. The files are in site/src/rules.
 
 - **A picture is judged on exactly the poses present when the shutter fires.** It's taken on the
   tenth tick after the press and at no other time, and no later run can alter it. A relative looks
@@ -37,23 +40,47 @@ These are proved, for any family, in site/src/rules.
   but their habit and those reactions. (temper.stet, scene.stet)
 - **The album uses the fewest exposures that cover all the requests met.** It covers each of them,
   repeats no picture, and no shorter choice would do. (album.stet)
-- A sitting never takes more than four pictures, and a second press can't restart the timer.
+- Every fidget lasts two seconds, and every smile or laugh three. A habit is never skipped. A
+  relative is disturbed only by their two neighbors, and by a landing in the gap on either side,
+  which comes five seconds after the press. (acts.stet, scene.stet, sitting.stet)
+- A sitting never takes more than four pictures. Once the timer has started, a second press can't
+  restart it and winding on can't cancel it. Winding on ends the sitting just when the film is used
+  up or every request is met. Pressing, waiting and winding on never change the requests.
+  (sitting.stet)
 - The first star is given just when every request to look well is met, and the second just when
-  every request is. The third is never given after a hint. (stars.stet)
+  every request is. The third is given just when they can all be covered within par and there was no
+  hint. (stars.stet)
+- Every occasion shows the landing's row clear and the picture's row fogged. Each has one more
+  relative than the one before, and no less fog. (occasions.stet)
 
-These are only tested.
+The proofs stop at the rules: none says what the page draws, or that it hands the rules the right
+gap, par, fog or record of hints. They say nothing of a call that panics, as one would if the clock
+passed 2^56 seconds.
 
-- Who counts as a neighbor, when a habit comes round, and how long an act lasts. The proofs take
-  these from the code. They're checked against hand-worked families, and all but the lengths also
-  against a plain model that plays the seconds in order.
+### Only tested
+
 - Every one of the 4,995 families can be pleased in par, which is two or three pictures. A test
   plays each of them by following its hints.
-- The chart agrees with what then happens, the captions fit their pictures, and the third star needs
-  an album within par.
-- All that the page draws and does, including that a tick is one second. The page tests read back
-  the stage, cards, chart, requests and album, and compare them with answers worked out by hand.
+- A link always brings up the same family. A fingerprint of each occasion's 999 families is kept in
+  family.tests, so any change to the generator that alters one fails there.
+- A hint is the most useful press of a shortest plan. Picking the most useful from a list is proved.
+  That the plan is shortest, and that the picture comes out as planned, are tested on generated
+  cases.
+- The chart has just the acts and arrows that then happen, apart from those in the fog. That's
+  tested on generated families, and one crowded chart is measured on the screen.
+- The captions fit their pictures. Each wording is checked by hand, and the names on generated
+  pictures.
+- Which of two equally short albums wins, on every roll of four pictures of three people.
+- Each pose is drawn as what it is. The tests look for its shapes, such as shut eyes or a phone, on
+  a person and on the dog. It's proved only that no fidget is assigned the eyes of a good face.
+- The rest of what the page draws and does, including that a tick is one second and that the best
+  stars are saved. The page tests compare it with answers worked out by hand, and with the rules
+  through a whole sitting at each occasion.
 
-No test listens to the sounds, and nobody has checked them by ear.
+### Not checked
+
+No test listens to the sounds, or to whether Mute silences them, and nobody has checked them by ear.
+Nor does any test judge the colors, the scenery or the animations.
 
 ## Where the brief was silent
 
