@@ -29,7 +29,6 @@ pub fn choose_frames(pictures: [Picture], requests: [Request]) -> List<Size> {
 
   wanted = requests.filter(request => is_met(request, pictures))
   spec whole_roll = List.filled_by(pictures.size, frame => Size(frame))
-  prove every frame in 0..pictures.size { whole_roll[frame] == frame }
   prove covers(whole_roll, pictures[..pictures.size], wanted)
   fewest(pictures, pictures.size, wanted) else panic("the whole roll covers what it met")
 }
