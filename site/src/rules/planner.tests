@@ -3,6 +3,7 @@ import ./family { Family }
 import ./helpers { everyone, shoot, shoot_on_a_hint, three_tempers }
 import ./occasions { FamilyNumber, Occasion }
 import ./pictures { is_met }
+import ./stars { stars_for }
 
 test "there's a picture for every second of the cycle and every gap" {
   expect possible_pictures(three_tempers()).size == 12 * 4
@@ -83,4 +84,23 @@ test "in the first family, a hint goes for the picture with four of the five req
 
   // Waffles and Mimi smile while Grandpa poses. The plan's other picture meets only three.
   expect sitting.unmet() == [Request.together(1, 2)]
+}
+
+test "a hint for the last exposure saves the first star, if only that can be won" {
+  family = Family(:beach, 1)
+  var sitting = Sitting(family.tempers(), family.requests)
+  for pause in [0, 2, 2] {
+    for _ in 0..pause { sitting.tick() }
+
+    shoot(edit sitting, 5)
+    sitting.go_on()
+  }
+
+  // No picture has both pairs. One has Juno smiling with Mom, but Dad is fidgeting in it.
+  (juno, dad, mom) = (Size(0), Size(3), Size(4))
+  expect sitting.unmet()
+    == [Request.together(dad, mom), :together(juno, mom), :well(juno), :well(dad)]
+  shoot_on_a_hint(edit sitting)
+  expect stars_for(sitting.pictures, family.requests, 2, true) == 1
+  expect sitting.unmet() == [Request.together(juno, mom)]
 }
