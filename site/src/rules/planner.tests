@@ -104,3 +104,48 @@ test "a hint for the last exposure saves the first star, if only that can be won
   expect stars_for(sitting.pictures, family.requests, 2, true) == 1
   expect sitting.unmet() == [Request.together(juno, mom)]
 }
+
+// What the player cares about: the stars that a hint leaves within reach, and then the requests.
+fn outcome(pictures: [Picture], requests: [Request]) -> (Int, Size) {
+  (stars_for(pictures, requests, 0, true), requests.count(request => is_met(request, pictures)))
+}
+
+// Tries every way to fill the roll. Of the choices that would add the same requests, one will do.
+fn best_outcome(pictures: [Picture], choices: [Picture], requests: [Request]) -> (Int, Size) {
+  var best = outcome(pictures, requests)
+  if pictures.size == 4 { return best }
+  unmet = requests.filter(request => not is_met(request, pictures))
+  distinct = Map.of(choices, choice => (unmet.filter(it => choice.meets(it)), choice)).values()
+  for choice in distinct {
+    if best.1 == requests.size { break }
+    best = max(best, best_outcome(pictures + [choice], distinct, requests))
+  }
+
+  best
+}
+
+test "whenever a player turns to the hints, no other presses would have done better" (
+  occasion: Occasion,
+  number: FamilyNumber,
+  presses: [(Wait, Gap); 3],
+) {
+  set_time_limit(120s)
+  family = Family(occasion, number)
+  choices = possible_pictures(family.tempers())
+  var sitting = Sitting(family.tempers(), family.requests)
+  for (wait, gap) in presses {
+    for _ in 0..wait { sitting.tick() }
+
+    shoot(edit sitting, gap % (occasion.size + 1))
+    sitting.go_on()
+
+    var hinted = copy sitting
+    while hinted.stage == :aiming {
+      shoot_on_a_hint(edit hinted)
+      hinted.go_on()
+    }
+
+    expect outcome(hinted.pictures, family.requests)
+      == best_outcome(sitting.pictures, choices, family.requests)
+  }
+}
