@@ -63,9 +63,12 @@ passed 2^56 seconds.
   plays each of them by following its hints.
 - A link always brings up the same family. A fingerprint of each occasion's 999 families is kept in
   family.tests, so any change to the generator that alters one fails there.
-- A hint is the most useful press of a shortest plan. Picking the most useful from a list is proved.
-  That the plan is shortest, and that the picture comes out as planned, are tested on generated
-  cases.
+- Hints win as many stars, short of the third, as the film that's left allows, and then as many
+  requests. That's tested on generated sittings, against every other way to fill the roll. Both
+  sides wait for the ripples of earlier runs to die down, so neither makes use of those.
+- While there's film enough, a hint is the most useful press of a shortest plan. Picking the most
+  useful from a list is proved. That the plan is shortest, and that the picture comes out as
+  planned, are tested on generated cases.
 - The chart has just the acts and arrows that then happen, apart from those in the fog. That's
   tested on generated families, and one crowded chart is measured on the screen.
 - The captions fit their pictures. Each wording is checked by hand, and the names on generated

@@ -2,7 +2,7 @@
 // and it's where hints come from.
 import ./pictures { Picture, Press, Request }
 import ./scene { Scene, settling_seconds }
-import ./sitting { Sitting }
+import ./sitting { Sitting, exposures }
 import ./temper { Temper, cycle_seconds }
 
 // Every picture that one press can take of a family that has settled down.
@@ -68,13 +68,28 @@ fn most_useful(pictures: [Picture], wanted: [Request]) -> Picture? {
   pictures.max_by(picture => wanted.count(it => picture.meets(it)))
 }
 
-// The next press of a shortest plan for what's still wanted. The most useful one comes first, in
-// case the film runs out before the plan does.
+// How far short a sitting must fall if it takes this picture, and then makes the best of `film`
+// more. Less is better: first whether it loses the star for looking well, then how much it misses.
+fn shortfall(picture: Picture, film: Size, choices: [Picture], wanted: [Request]) -> (Bool, Size) {
+  left = wanted.filter(request => not picture.meets(request))
+  if film == 0 { return (left.any(request => request is :well(_)), left.size) }
+  choices.map(next => shortfall(next, film - 1, choices, left)).min() else panic("no choices")
+}
+
+// The most useful press of a shortest plan for what's still wanted. If the film is too short for
+// that plan, it's the press that saves the most.
 pub fn hint(sitting: Sitting) -> Press? {
+  require sitting.stage == :aiming
+
   unmet = sitting.unmet()
+  film = exposures - sitting.pictures.size
   choices = possible_pictures(sitting.scene.tempers)
   plan = try shortest_plan(choices, unmet)
-  planned = choices.filter(picture => plan.has(picture.press))
-  best = try most_useful(planned, unmet)
-  Press { second: sitting.now + wait_for(best.press, sitting.now), gap: best.press.gap }
+  best = try if plan.size <= film {
+    most_useful(choices.filter(picture => plan.has(picture.press)), unmet)?.press
+  } else {
+    choices.min_by(picture => shortfall(picture, film - 1, choices, unmet))?.press
+  }
+
+  Press { second: sitting.now + wait_for(best, sitting.now), gap: best.gap }
 }

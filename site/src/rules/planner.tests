@@ -48,7 +48,26 @@ test "a plan takes as few pictures as an album of the same choices" (faces: [[Fa
 type Wait = Int where 0 <= it < 12
 type Gap = Int where 0 <= it <= 7
 
-test "with one exposure left, a hint gets the most that any press of its plan would" (
+// What the player cares about: the stars that a hint leaves within reach, and then the requests.
+fn outcome(pictures: [Picture], requests: [Request]) -> (Int, Size) {
+  (stars_for(pictures, requests, 0, true), requests.count(request => is_met(request, pictures)))
+}
+
+// Tries every way to fill the roll. Of the choices that would add the same requests, one will do.
+fn best_outcome(pictures: [Picture], choices: [Picture], requests: [Request]) -> (Int, Size) {
+  var best = outcome(pictures, requests)
+  if pictures.size == 4 { return best }
+  unmet = requests.filter(request => not is_met(request, pictures))
+  distinct = Map.of(choices, choice => (unmet.filter(it => choice.meets(it)), choice)).values()
+  for choice in distinct {
+    if best.1 == requests.size { break }
+    best = max(best, best_outcome(pictures + [choice], distinct, requests))
+  }
+
+  best
+}
+
+test "with one exposure left, a hint gets the most that any press would" (
   occasion: Occasion,
   number: FamilyNumber,
   wait: Wait,
@@ -66,15 +85,11 @@ test "with one exposure left, a hint gets the most that any press of its plan wo
   }
 
   if sitting.stage == :finished { return }
-  unmet = sitting.unmet()
   choices = possible_pictures(family.tempers())
-  plan = shortest_plan(choices, unmet) else panic("no plan")
-  planned = choices.filter(choice => plan.has(choice.press))
+  best = best_outcome(sitting.pictures, choices, family.requests)
   shoot_on_a_hint(edit sitting)
-  expect planned.any(choice => choice.poses == sitting.pictures[3].poses)
-  for choice in planned {
-    expect unmet.count(request => choice.meets(request)) <= unmet.size - sitting.unmet().size
-  }
+  expect choices.any(choice => choice.poses == sitting.pictures[3].poses)
+  expect outcome(sitting.pictures, family.requests) == best
 }
 
 test "in the first family, a hint goes for the picture with four of the five requests" {
@@ -103,25 +118,6 @@ test "a hint for the last exposure saves the first star, if only that can be won
   shoot_on_a_hint(edit sitting)
   expect stars_for(sitting.pictures, family.requests, 2, true) == 1
   expect sitting.unmet() == [Request.together(juno, mom)]
-}
-
-// What the player cares about: the stars that a hint leaves within reach, and then the requests.
-fn outcome(pictures: [Picture], requests: [Request]) -> (Int, Size) {
-  (stars_for(pictures, requests, 0, true), requests.count(request => is_met(request, pictures)))
-}
-
-// Tries every way to fill the roll. Of the choices that would add the same requests, one will do.
-fn best_outcome(pictures: [Picture], choices: [Picture], requests: [Request]) -> (Int, Size) {
-  var best = outcome(pictures, requests)
-  if pictures.size == 4 { return best }
-  unmet = requests.filter(request => not is_met(request, pictures))
-  distinct = Map.of(choices, choice => (unmet.filter(it => choice.meets(it)), choice)).values()
-  for choice in distinct {
-    if best.1 == requests.size { break }
-    best = max(best, best_outcome(pictures + [choice], distinct, requests))
-  }
-
-  best
 }
 
 test "whenever a player turns to the hints, no other presses would have done better" (
