@@ -55,7 +55,7 @@ fn excuse(name: Str, pose: Pose) -> Text {
     some(:phone) => "{name} just had to check one thing."
     some(:sulk) => "{name} would rather be anywhere else."
     some(:blink) => "{name} blinked."
-    else => "{name} moved."
+    none | some(:bump | :smile | :laugh) => panic("only a fidget needs an excuse")
   }
 }
 

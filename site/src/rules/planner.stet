@@ -78,18 +78,19 @@ fn shortfall(picture: Picture, film: Size, choices: [Picture], wanted: [Request]
 
 // The most useful press of a shortest plan for what's still wanted. If the film is too short for
 // that plan, it's the press that saves the most.
-pub fn hint(sitting: Sitting) -> Press? {
+pub fn hint(sitting: Sitting) -> Press {
   require sitting.stage == :aiming
 
   unmet = sitting.unmet()
   film = exposures - sitting.pictures.size
   choices = possible_pictures(sitting.scene.tempers)
-  plan = try shortest_plan(choices, unmet)
-  best = try if plan.size <= film {
+  plan = shortest_plan(choices, unmet) else panic("every family can be pleased")
+  best = if plan.size <= film {
     most_useful(choices.filter(picture => plan.has(picture.press)), unmet)?.press
   } else {
     choices.min_by(picture => shortfall(picture, film - 1, choices, unmet))?.press
   }
 
-  Press { second: sitting.now + wait_for(best, sitting.now), gap: best.gap }
+  press = best else panic("a sitting that goes on has a request left")
+  Press { second: sitting.now + wait_for(press, sitting.now), gap: press.gap }
 }

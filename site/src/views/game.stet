@@ -71,7 +71,7 @@ pub view Game(family: Family) {
 
   // Skips ahead to a good moment, and leaves the player to press the button.
   fn take_hint() {
-    press = hint(@sitting) else return
+    press = hint(@sitting)
     while @sitting.now < press.second { @sitting.tick() }
 
     @gap = press.gap
