@@ -1,5 +1,5 @@
 import test_tabs { css, open_tab, wait }
-import ./player { stage }
+import ./player { shoot, stage }
 import ./rules/family { Family, Relative }
 import ./rules/occasions { Occasion }
 
@@ -48,6 +48,14 @@ test "a new family has an address that brings it back" {
   second = tab.texts(css(".traits"))
   expect second != first and second.size == 5
   expect open_tab(tab.address(), browser: "a friend's").texts(css(".traits")) == second
+}
+
+test "the link to the occasion that's being played keeps the family and its pictures" {
+  tab = open_tab("/?family=6")
+  cards = tab.texts(css(".traits"))
+  shoot(tab, 0, "Right of Grandpa")
+  tab.click(css("nav [aria-current]"))
+  expect tab.texts(css(".traits")) == cards and tab.count(css(".roll .print")) == 1
 }
 
 fn card_text(relative: Relative) -> Text {
