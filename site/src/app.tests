@@ -1,4 +1,4 @@
-import test_tabs { css, open_tab, wait }
+import test_tabs { BrowserTab, css, open_tab, wait }
 import ./player { shoot, stage }
 import ./rules/family { Family, Relative }
 import ./rules/occasions { Occasion }
@@ -56,6 +56,44 @@ test "the link to the occasion that's being played keeps the family and its pict
   shoot(tab, 0, "Right of Grandpa")
   tab.click(css("nav [aria-current]"))
   expect tab.texts(css(".traits")) == cards and tab.count(css(".roll .print")) == 1
+}
+
+// The name of each control that Tab reaches.
+fn controls(tab: BrowserTab) -> List<Text> {
+  var names = Set<Text>()
+  for _ in 0..20 {
+    tab.press("tab")
+    if tab.count(css(":focus")) == 1 { names.add(tab.name_of(css(":focus"))) }
+  }
+
+  names.keys()
+}
+
+fn says_that_it_leaves(control: Str, playing: Occasion) -> Bool {
+  control is "New family" | "Try this family again"
+    or Occasion.all.any(other => other != playing and control.contains(other.title))
+}
+
+test "only a control that says so takes the player away from their pictures" {
+  set_time_limit(120s)
+  (address, occasion) = each(("/?occasion=beach&family=42", Occasion.beach), ("/nowhere", :garden))
+  (exposures, pictures) = each((1, ".roll .print"), (4, ".album .print"))
+  tab = open_tab(address)
+  tab.click("Mute")
+  for frame in 0..exposures {
+    shoot(tab, if frame == 0 { 0 } else { 2 }, css(".gaps label:last-child input"))
+    tab.click(css("#shutter"))
+  }
+
+  staying = controls(tab).filter(control => not says_that_it_leaves(control, occasion))
+  expect staying.has("How to play")
+
+  // The camera's button goes last, since it disables the others.
+  for control in staying.sorted_by(control => control == "Start the timer") {
+    tab.click(control)
+    tab.press("escape")
+    expect tab.count(css(pictures)) == exposures
+  }
 }
 
 fn card_text(relative: Relative) -> Text {
