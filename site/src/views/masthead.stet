@@ -16,8 +16,9 @@ pub view Masthead(family: Family, on.help) {
     <h1>"Ten Seconds to "<em>"Smile"</em></h1>
     <nav aria-label="Occasions">
       for occasion in Occasion.all {
+        // The current occasion leads nowhere, since its first family may not be the one that's posing.
         <a
-          href="/?occasion={occasion.name}"
+          href={if occasion != family.occasion { "/?occasion={occasion.name}" }}
           aria-current={if occasion == family.occasion { "page" }}
         >
           {occasion.title}
