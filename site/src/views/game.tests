@@ -1,4 +1,4 @@
-import test_tabs { BrowserTab, css, open_tab, wait }
+import test_tabs { BrowserTab, css, open_blank_tab, open_tab, wait }
 import ../player { coach, play_with_a_spare, shoot, stage, stars }
 
 with test_tabs
@@ -172,6 +172,17 @@ test "winding on twice by accident doesn't spend the next exposure" {
       tab.key_up(key)
     }
   }
+
+  expect tab.is_visible("Start the timer")
+}
+
+test "a double tap that winds on doesn't spend the next exposure" {
+  set_time_limit(120s)
+  tab = open_blank_tab()
+  tab.add_touch_screen()
+  tab.visit("/")
+  shoot(tab, 0, "Left of Waffles")
+  for _ in 0..2 { tab.tap(css("#shutter")) }
 
   expect tab.is_visible("Start the timer")
 }
