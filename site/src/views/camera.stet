@@ -6,6 +6,7 @@ import ./help { Move }
 
 pub view Camera(sitting: Sitting, is_paused: Bool, on.move: Move) {
   live film = exposures - sitting.pictures.size
+  live frame = sitting.pictures.size - (if sitting.stage == :reviewing { 1 } else { 0 })
   live is_aiming = sitting.stage == :aiming
   live is_counting = sitting.stage is :counting(_)
   live seconds_left = if sitting.current_press() is some(press) {
@@ -31,9 +32,11 @@ pub view Camera(sitting: Sitting, is_paused: Bool, on.move: Move) {
         "left"
       </span>
     </div>
-    // The one button stays put and keeps the focus, so Space can play a whole sitting. It ignores
-    // a double click or a held key, which would wind on and then waste an exposure.
+    // The button stays put and has the focus, so Space can play a whole sitting. A double press or
+    // a held key would wind on and then waste an exposure. So each exposure has a button of its
+    // own, since Stet drops the rest of a double tap that lands on a new control.
     <button
+      key={@frame}
       id="shutter"
       class="shutter plain"
       autofocus

@@ -176,6 +176,18 @@ test "winding on twice by accident doesn't spend the next exposure" {
   expect tab.is_visible("Start the timer")
 }
 
+test "Space alone plays a whole sitting" {
+  set_time_limit(120s)
+  tab = open_tab("/")
+  for _ in 0..4 {
+    tab.press("space")
+    wait(10100ms)
+    tab.press("space")
+  }
+
+  expect tab.count(css(".album .print")) == 4
+}
+
 test "a double tap that winds on doesn't spend the next exposure" {
   set_time_limit(120s)
   tab = open_blank_tab()
@@ -185,4 +197,7 @@ test "a double tap that winds on doesn't spend the next exposure" {
   for _ in 0..2 { tab.tap(css("#shutter")) }
 
   expect tab.is_visible("Start the timer")
+  wait(600ms)
+  tab.tap(css("#shutter"))
+  expect tab.is_visible("Say cheese…")
 }
