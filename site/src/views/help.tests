@@ -1,11 +1,20 @@
 import test_tabs { css, open_tab }
+import ../rules/acts { Act }
 
 with test_tabs
 
-test "an icon that a narrow card shows alone can be looked up with the keys" {
+test "any icon that a narrow card shows alone can be looked up with the keys" {
   tab = open_tab("/?occasion=winter")
-  tab.resize(1200, 800)
+  tab.resize(each(360, 1200), 800)
   expect tab.bounding_box(css("[aria-label=Noodle] .act-shush .word")).width <= 1.0
   tab.press("?")
-  expect tab.texts(css(".help .act-shush")) == ["Shh"]
+  for act in Act.all {
+    chip = ".help .act-{act.name}"
+    expect tab.texts(css(chip)).has(act.word)
+    for part in ["svg", ".word"] {
+      expect tab.bounding_boxes(css("{chip} {part}")).any(box => box.width > 8.0)
+    }
+  }
+
+  expect not tab.overflows_horizontally(css(".help"))
 }
