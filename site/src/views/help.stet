@@ -1,6 +1,7 @@
 // The rules, and the keys.
 import widgets/dialog
 import widgets/shortcuts { Command }
+import ../rules/acts { Act }
 import ./chip { Chip }
 
 pub type Move = shutter | left | right | pause | step | hint | help
@@ -43,7 +44,11 @@ pub view Help(par: Size, on.close) {
         <Chip act={:smile}/>
         " and "
         <Chip act={:laugh}/>
-        " are smiles, and last three seconds. Anything else is a fidget, which lasts two and spoils even a smile. Someone who isn't fidgeting looks well."
+        " are smiles, and last three seconds. Anything else is a fidget, which lasts two and spoils even a smile. Someone who isn't fidgeting looks well. These are the fidgets:"
+        // A narrow card shows only an act's icon, and its tooltip takes a mouse.
+        <span class="fidgets">
+          for act in Act.all if act.look == :spoiled and act != :bump { <Chip act={act}/> }
+        </span>
       </li>
     </ol>
     <p>
