@@ -76,13 +76,15 @@ passed 2^56 seconds.
 - Which of two equally short albums wins, on every roll of four pictures of three people.
 - Each pose is drawn as what it is. The tests look for its shapes, such as shut eyes or a phone, on
   a person and on the dog. It's proved only that no fidget is assigned the eyes of a good face.
+- Notes are played only from the press to the click, and none is begun while Mute is on. A fake
+  speaker counts them.
 - The rest of what the page draws and does, including that a tick is one second and that the best
   stars are saved. The page tests compare it with answers worked out by hand, and with the rules
   through a whole sitting at each occasion.
 
 ### Not checked
 
-No test listens to the sounds, or to whether Mute silences them, and nobody has checked them by ear.
+No test checks what a note sounds like, or that the browser plays it, and nobody has checked by ear.
 Nor does any test judge the colors, the scenery or the animations.
 
 ## Where the brief was silent

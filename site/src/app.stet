@@ -1,6 +1,9 @@
 import ./rules/family { Family }
 import ./rules/occasions { FamilyNumber, Occasion }
+import ./sound { Speaker, WebAudio }
 import ./views/game { Game }
+
+with Speaker = WebAudio {}
 
 // The address says which family is posing, so a link shares the puzzle.
 view Home(occasion: Occasion = :garden, family: FamilyNumber = 1) at "/" {

@@ -5,7 +5,12 @@ import ./rules/acts { Act }
 import ./rules/sitting { Sitting }
 
 // A tone that slides from one pitch to another. Pitches are in hertz, and times in seconds.
-data Note { from: F64, to: F64, length: F64, delay: F64 = 0.0, volume: F64 = 0.07 }
+pub data Note { from: F64, to: F64, length: F64, delay: F64 = 0.0, volume: F64 = 0.07 }
+
+// A test puts a fake in the browser's place, and so hears what's played.
+pub port Speaker {
+  play(note: Note)
+}
 
 live muted = storage.slot("muted", false)
 pub live is_muted = @muted.value
@@ -61,19 +66,26 @@ fn voice(act: Act) {
 }
 
 fn play(note: Note) {
-  if @is_muted { return }
-  if @audio is none and window.supports("AudioContext") { @audio = AudioContext() }
-  context = @audio else return
-  start = context.current_time + note.delay
-  end = start + note.length
-  tone = OscillatorNode(context, type: :triangle)
-  tone.frequency.set_value_at_time(note.from, start)
-  tone.frequency.exponential_ramp_to_value_at_time(note.to, end)
-  volume = GainNode(context)
-  volume.gain.set_value_at_time(note.volume, start)
-  volume.gain.linear_ramp_to_value_at_time(0.0, end)
-  tone.connect(volume)
-  volume.connect(context.destination)
-  tone.start(start)
-  tone.stop(end)
+  if not @is_muted { Speaker.play(note) }
+}
+
+pub data WebAudio {}
+
+pub WebAudio is Speaker {
+  fn play(self, note: Note) {
+    if sound.audio is none and window.supports("AudioContext") { sound.audio = AudioContext() }
+    context = sound.audio else return
+    start = context.current_time + note.delay
+    end = start + note.length
+    tone = OscillatorNode(context, type: :triangle)
+    tone.frequency.set_value_at_time(note.from, start)
+    tone.frequency.exponential_ramp_to_value_at_time(note.to, end)
+    volume = GainNode(context)
+    volume.gain.set_value_at_time(note.volume, start)
+    volume.gain.linear_ramp_to_value_at_time(0.0, end)
+    tone.connect(volume)
+    volume.connect(context.destination)
+    tone.start(start)
+    tone.stop(end)
+  }
 }
