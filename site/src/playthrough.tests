@@ -2,11 +2,12 @@
 // by the rules alone, to see that the views pass on what the rules say.
 import test_tabs { BrowserTab, css, open_tab, wait }
 import ./art/group { gap_x, relative_x }
-import ./player { stage }
+import ./player { shoot, stage, stars }
 import ./rules/album { choose_frames }
 import ./rules/captions { caption }
 import ./rules/family { Family }
 import ./rules/forecast { Forecast }
+import ./rules/helpers { shoot_on_a_hint }
 import ./rules/occasions { Occasion }
 import ./rules/pictures { Press, is_met }
 import ./rules/sitting { Sitting }
@@ -99,4 +100,24 @@ test "the page shows what the rules say, from the first second to the album" {
   }
 
   check_album(tab, family, sitting)
+}
+
+test "a player who finds a plan unaided gets three stars, at any occasion" {
+  set_time_limit(120s)
+  family = Family(each(Occasion.all), 42)
+  var sitting = Sitting(family.tempers(), family.requests)
+  tab = open_tab("/?occasion={family.occasion.name}&family=42")
+  tab.click("Mute")
+  while sitting.stage == :aiming {
+    before = sitting.now
+    shoot_on_a_hint(edit sitting)
+    press = sitting.current_press() else panic("no picture")
+    sitting.go_on()
+    wait(1s * (press.second - before) + 100ms)
+    shoot(tab, 0, gap_name(family, press.gap))
+    tab.click(css("#shutter"))
+  }
+
+  expect stars(tab, ".album") == "3 of 3 stars"
+  expect stars(tab, "nav [aria-current]") == "3 of 3 stars"
 }
