@@ -12,6 +12,18 @@ only been tried in Chromium.
     stet prove          # proves the claims
     stet release        # writes the site to site/dist
 
+## Open questions for the owner
+
+The brief doesn't settle these.
+
+1. **Should pictures outlast the page?** Today only the stars do. A reload, Back, another occasion,
+   "New family" or "Try this family again" drops the roll or the album without asking, and an album
+   can't be downloaded. The alternative is to save each family's presses, from which its pictures
+   can be made again.
+2. **Should a hint cost a family's third star for good?** Today it costs that sitting's. A player
+   can take the hints, start again and repeat them for three stars. The alternative is to remember
+   which families have had a hint.
+
 ## How to play
 
 1. **Read the cards.** Each relative has a habit, and delayed reactions to their two neighbors.
@@ -94,6 +106,8 @@ Nor does any test judge the colors, the scenery or the animations.
   hidden act gets a small bubble of its own.
 - The photographer is in each picture but isn't judged, and doesn't block a ripple.
 - A sitting ends when the film runs out or every request is met.
+- If the film is too short for every request, a hint puts everyone looking well before the pairs,
+  since that's the first star.
 - If two albums would be as short, the one that does without the later picture wins. The pictures
   that aren't needed are shown apart from the album, in a shoebox.
 
