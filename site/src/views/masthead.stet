@@ -16,7 +16,7 @@ pub view Masthead(family: Family, on.help) {
     <h1>"Ten Seconds to "<em>"Smile"</em></h1>
     <nav aria-label="Occasions">
       for occasion in Occasion.all {
-        // The current occasion leads nowhere, since its first family may not be the one that's posing.
+        // A link to the current occasion would swap this family for its first.
         <a
           href={if occasion != family.occasion { "/?occasion={occasion.name}" }}
           aria-current={if occasion == family.occasion { "page" }}
