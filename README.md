@@ -12,18 +12,6 @@ only been tried in Chromium.
     stet prove          # proves the claims
     stet release        # writes the site to site/dist
 
-## Open questions for the owner
-
-The brief doesn't settle these.
-
-1. **Should pictures outlast the page?** Today only the stars do. A reload, Back, another occasion,
-   "New family" or "Try this family again" drops the roll or the album without asking, and an album
-   can't be downloaded. The alternative is to save each family's presses, from which its pictures
-   can be made again.
-2. **Should a hint cost a family's third star for good?** Today it costs that sitting's. A player
-   can take the hints, start again and repeat them for three stars. The alternative is to remember
-   which families have had a hint.
-
 ## How to play
 
 1. **Read the cards.** Each relative has a habit, and delayed reactions to their two neighbors.
@@ -34,8 +22,28 @@ The brief doesn't settle these.
 
 There are five occasions, from three relatives to seven, and from two rows of fog to five. Each has
 999 families, and the address names the one that's posing, so a link shares the puzzle. Press `?`
-for the keys. The browser remembers your stars and the mute button. A reload starts the sitting
-again.
+for the keys. The browser remembers your stars, the mute button and each family's pictures.
+
+## Leaving and coming back
+
+The browser keeps one sitting for each family of each occasion. Opening the family in any way brings
+back its pictures, the requests met, the exposures left and whether a hint was taken.
+
+- A picture that was under review is under review again, and an open album is open again.
+- If the film was wound on, you come back paused at the second of the last picture, with the ripples
+  of earlier runs. Seconds waited since, the gap picked and a hint's lifted fog aren't kept.
+- A press is final. If the timer was running, you come back to the review of the picture that
+  staying would have given, and its stars count. Coming back plays no sound.
+- A hint costs the third star of that sitting and of no other, even if it came before any press.
+- An occasion's link, and "Next" in the album, lead to the family there whose timer was last
+  started, or else to family 1. An address without a number always means family 1.
+- Only "Try this family again" drops a sitting. It's offered once there's a picture or a hint,
+  except while the timer runs. If it would drop pictures it asks first and says how many, and the
+  clock stands still meanwhile. The best stars stay.
+- With two tabs on one family, what's kept is the whole sitting of the tab that last pressed, wound
+  on, took a hint or started again.
+- If a kept sitting can't be read, or couldn't have been played, that family alone starts afresh.
+- If the browser can't save, the game plays on, and says that the pictures won't be kept.
 
 ## The rules that it keeps
 
