@@ -14,6 +14,7 @@ pub type Sitting {
   pub readonly now: Size,
   pub readonly stage: Stage = :aiming,
   pub readonly pictures: List<Picture> = [],
+  pub readonly had_hint: Bool = false,
 }
   // Each picture has exactly the poses that were present when its shutter fired, and nothing that
   // has happened since has changed that.
@@ -43,7 +44,7 @@ spec fn meets_all(pictures: [Picture], requests: [Request]) -> Bool {
 // The family has been standing there for a while, so its fidgets are already in full swing.
 pub fn Sitting.new(tempers: [Temper], requests: [Request]) -> Sitting {
   claim identical(result.scene.tempers, tempers) and result.requests == requests
-  claim result.stage == :aiming and result.pictures.is_empty()
+  claim result.stage == :aiming and result.pictures.is_empty() and not result.had_hint
 
   Sitting { scene: Scene { tempers }, requests, now: settling_seconds }
 }
@@ -60,7 +61,7 @@ pub fn Sitting.press(edit self, gap: Size) {
   }
 
   claim @now == old @now and @pictures == old @pictures and @requests == old @requests
-  claim identical(@scene.tempers, old @scene.tempers)
+  claim identical(@scene.tempers, old @scene.tempers) and @had_hint == old @had_hint
 
   if @stage != :aiming or gap > @scene.tempers.size { return }
   press = Press { second: @now, gap }
@@ -85,7 +86,7 @@ pub fn Sitting.tick(edit self) {
   }
 
   claim @now == old @now + (if old @stage is :aiming | :counting(_) { 1 } else { 0 })
-  claim identical(@scene, old @scene) and @requests == old @requests
+  claim identical(@scene, old @scene) and @requests == old @requests and @had_hint == old @had_hint
 
   if @stage is :reviewing | :finished { return }
   @now += 1
@@ -108,6 +109,12 @@ pub fn Sitting.go_on(edit self) {
 
   if @stage != :reviewing { return }
   @stage = if @is_over() { :finished } else { :aiming }
+}
+
+pub fn Sitting.note_hint(edit self) {
+  claim identical(self, Sitting { ..old self, had_hint: true })
+
+  @had_hint = true
 }
 
 pub fn Sitting.is_over(self) -> Bool {

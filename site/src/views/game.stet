@@ -25,11 +25,10 @@ pub view Game(family: Family) {
   var is_paused = false
   var is_reading_help = false
   var keys = shortcuts.Listener()
-  var had_hint = false
 
   // The press that a hint chose for this exposure. A hint also lifts the fog until the next one.
   var hinted: Press? = none
-  live stars = stars_for(@sitting.pictures, family.requests, family.occasion.par, @had_hint)
+  live stars = stars_for(@sitting.pictures, family.requests, family.occasion.par, @sitting.had_hint)
 
   // A pause is for thinking before a press, and doesn't hold up the timer.
   live is_clock_running = match @sitting.stage {
@@ -64,19 +63,16 @@ pub view Game(family: Family) {
     }
   }
 
-  fn replay() {
-    @sitting = Sitting(family.tempers(), family.requests)
-    @had_hint = false
-  }
+  fn replay() { @sitting = Sitting(family.tempers(), family.requests) }
 
   // Skips ahead to a good moment, and leaves the player to press the button.
   fn take_hint() {
     press = hint(@sitting)
     while @sitting.now < press.second { @sitting.tick() }
 
+    @sitting.note_hint()
     @gap = press.gap
     @hinted = press
-    @had_hint = true
     @is_paused = true
     Window.focus("shutter")
   }
