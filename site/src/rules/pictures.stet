@@ -1,4 +1,5 @@
 // Pictures, and what the family wants from them.
+import json { Json }
 import ./acts { Look, Pose, look_of }
 import ./scene { Landing }
 
@@ -7,6 +8,7 @@ pub const timer_seconds = 10
 
 // A press of the shutter button, and the gap that the photographer then runs for.
 pub data Press { second: Size, gap: Size }
+pub Press is Json
 
 pub fn Press.landing(self) -> Landing { Landing { second: @second + run_seconds, gap: @gap } }
 

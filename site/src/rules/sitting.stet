@@ -1,9 +1,13 @@
 // One game: a family, a roll of film and a clock that counts whole seconds.
+import ./kept { Kept }
 import ./pictures { Picture, Press, Request, is_met, run_seconds, timer_seconds }
 import ./scene { Landing, Scene, keeps_poses, settling_seconds }
 import ./temper { Temper }
 
 pub const exposures = 4
+
+// No sitting lasts these nine million years, and a kept one that did could overflow the clock.
+pub const end_of_time = 1 << 48
 
 // The clock stands still while a picture is reviewed, and once the sitting has finished.
 pub type Stage = aiming | counting(Press) | reviewing | finished
@@ -139,4 +143,47 @@ pub fn Sitting.current_press(self) -> Press? {
     :reviewing => @pictures.last()?.press
     else => none
   }
+}
+
+// Every press so far, including one whose timer is still running.
+pub fn Sitting.presses(self) -> List<Press> {
+  taken = @pictures.map(picture => picture.press)
+  if @stage is :counting(press) { taken + [press] } else { taken }
+}
+
+pub fn Sitting.kept(self) -> Kept {
+  Kept { presses: @presses(), is_wound_on: @stage is :aiming | :finished, had_hint: @had_hint }
+}
+
+// Brings a sitting back at the second of its last picture. Gives none if it couldn't have been
+// played with this family.
+pub fn Sitting.resume(tempers: [Temper], requests: [Request], kept: Kept) -> Sitting? {
+  presses = kept.presses
+  if presses.size > exposures or not are_possible(presses, tempers.size) { return none }
+  if presses.is_empty() {
+    if not kept.is_wound_on { return none }
+    return Sitting { ..Sitting(tempers, requests), had_hint: kept.had_hint }
+  }
+
+  scene = Scene { tempers, landings: presses.map(press => press.landing()) }
+  pictures = presses.map(press => Picture { press, poses: scene.poses(press.shutter_second()) })
+  last = presses.size - 1
+
+  // The album would have opened before the last press.
+  if last > 0 and requests.all(request => is_met(request, pictures[..last])) { return none }
+  now = presses[last].shutter_second()
+  var sitting =
+    Sitting { scene, requests, now, stage: :reviewing, pictures, had_hint: kept.had_hint }
+  if kept.is_wound_on { sitting.go_on() }
+  sitting
+}
+
+// Each press is for a gap that the family has, and comes once the camera is ready for it.
+fn are_possible(presses: [Press], family_size: Size) -> Bool {
+  for at, press in presses {
+    ready = if at == 0 { settling_seconds } else { presses[at - 1].shutter_second() }
+    if press.gap > family_size or press.second < ready or press.second > end_of_time { return false }
+  }
+
+  true
 }
