@@ -1,10 +1,5 @@
 import test_tabs { open_tab, wait }
-
-type FakeSpeaker {}
-
-FakeSpeaker is Speaker {
-  fn play(self, _note: Note) {}
-}
+import ./player { FakeSpeaker }
 
 with test_tabs, Speaker = FakeSpeaker {}
 

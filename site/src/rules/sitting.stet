@@ -172,8 +172,15 @@ pub fn Sitting.resume(tempers: [Temper], requests: [Request], kept: Kept) -> Sit
   // The album would have opened before the last press.
   if last > 0 and requests.all(request => is_met(request, pictures[..last])) { return none }
   now = presses[last].shutter_second()
-  var sitting =
-    Sitting { scene, requests, now, stage: :reviewing, pictures, had_hint: kept.had_hint }
+  var sitting = Sitting {
+    scene,
+    requests,
+    now,
+    stage: :reviewing,
+    pictures,
+    had_hint: kept.had_hint,
+  }
+
   if kept.is_wound_on { sitting.go_on() }
   sitting
 }
@@ -182,7 +189,9 @@ pub fn Sitting.resume(tempers: [Temper], requests: [Request], kept: Kept) -> Sit
 fn are_possible(presses: [Press], family_size: Size) -> Bool {
   for at, press in presses {
     ready = if at == 0 { settling_seconds } else { presses[at - 1].shutter_second() }
-    if press.gap > family_size or press.second < ready or press.second > end_of_time { return false }
+    if press.gap > family_size or press.second < ready or press.second > end_of_time {
+      return false
+    }
   }
 
   true

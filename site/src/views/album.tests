@@ -105,6 +105,11 @@ test "stars outlast a reload and a worse sitting, even if the album was never op
   tab = open_tab("/")
   expect stars(tab, "nav [aria-current]") == "0 of 3 stars"
   play_with_a_spare(tab)
+  tab.visit("/?family=6")
+  expect stars(tab, "nav [aria-current]") == "3 of 3 stars"
+  tab.visit("/")
+  tab.click("Open the album")
+  tab.click("Try this family again")
   tab.reload()
   shoot(tab, 0, "Between Waffles and Mimi")
   expect stars(tab, "nav [aria-current]") == "3 of 3 stars"

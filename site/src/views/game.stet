@@ -1,9 +1,11 @@
 // One sitting, with the clock that drives it and all that the player can do.
+import storage
 import widgets/shortcuts
 import widgets/tooltips
 import ../art/group { frame_width }
 import ../progress
 import ../rules/family { Family }
+import ../rules/kept { nothing_kept }
 import ../rules/pictures { Press, timer_seconds }
 import ../rules/planner { hint }
 import ../rules/sitting { Sitting }
@@ -20,9 +22,13 @@ import ./requests { Requests, Roll }
 import ./stage { Stage }
 
 pub view Game(family: Family) {
-  var sitting = Sitting(family.tempers(), family.requests)
-  var gap: Size = family.relatives.size
-  var is_paused = false
+  // Each family has a slot of its own, so that no save can touch another's. It's read only as the
+  // family is opened and always written whole, so two tabs' sittings never mix.
+  live slot = storage.slot("sitting/{family.occasion.name}/{family.number}", nothing_kept)
+  var sitting = Sitting.resume(family.tempers(), family.requests, @slot.value)
+    else Sitting(family.tempers(), family.requests)
+  var gap: Size = @sitting.current_press()?.gap else family.relatives.size
+  var is_paused = not @sitting.pictures.is_empty()
   var is_reading_help = false
   var keys = shortcuts.Listener()
 
@@ -45,25 +51,39 @@ pub view Game(family: Family) {
       await sleep(1s)
       @sitting.tick()
       sound.accompany(@sitting)
-      if @sitting.stage == :reviewing { progress.record(family.occasion, @stars) }
     }
   }
+
+  // This also runs as the family is opened, for a picture whose timer was left running.
+  task record_stars {
+    restart on @stars
+
+    progress.record(family.occasion, @stars)
+  }
+
+  // The click changes nothing that's kept, so it doesn't save over what another tab has done since.
+  fn keep() { @slot.set(@sitting.kept()) }
 
   fn use_shutter_button() {
     match @sitting.stage {
       :aiming => {
         @sitting.press(@gap)
+        keep()
         sound.accompany(@sitting)
       }
       :reviewing => {
         @sitting.go_on()
+        keep()
         @hinted = none
       }
       else => return
     }
   }
 
-  fn replay() { @sitting = Sitting(family.tempers(), family.requests) }
+  fn replay() {
+    @sitting = Sitting(family.tempers(), family.requests)
+    keep()
+  }
 
   // Skips ahead to a good moment, and leaves the player to press the button.
   fn take_hint() {
@@ -71,6 +91,7 @@ pub view Game(family: Family) {
     while @sitting.now < press.second { @sitting.tick() }
 
     @sitting.note_hint()
+    keep()
     @gap = press.gap
     @hinted = press
     @is_paused = true

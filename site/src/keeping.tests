@@ -1,0 +1,149 @@
+// Leaving a family and coming back to it.
+import test_tabs { BrowserTab, css, open_blank_tab, open_tab, wait }
+import ./player { FakeSpeaker, coach, shoot, stage, stars }
+import ./sound { Speaker }
+
+with test_tabs, Speaker = FakeSpeaker {}
+
+const beach_42 = "/?occasion=beach&family=42"
+
+fn open_paused(address: Str) -> BrowserTab {
+  tab = open_tab(address)
+  tab.click("Pause")
+  tab
+}
+
+// How many exposures are left, and how many requests are met.
+fn standing(tab: BrowserTab) -> Text { tab.texts(css(".film, .requests small")).join(", ") }
+
+fn on_the_roll(tab: BrowserTab, exposure: Int) -> Text {
+  tab.attribute(css(".roll li:nth-child({exposure}) .print"), "aria-label") else ""
+}
+
+fn take_two_at_the_beach(tab: BrowserTab) {
+  shoot(tab, 0, "Right of Otis")
+  tab.click("Wind the film on")
+  shoot(tab, 3, "Between Waffles and Grandpa")
+  tab.click("Wind the film on")
+}
+
+fn finish_at_the_beach(tab: BrowserTab) {
+  shoot(tab, 0, "Left of Uncle Sal")
+  tab.click("Wind the film on")
+  shoot(tab, 0, "Between Grandpa and Dad")
+  tab.click("Open the album")
+}
+
+// These two pictures meet every request of Sunday Lunch 1.
+fn win_at_lunch(tab: BrowserTab) {
+  shoot(tab, 7, "Left of Waffles")
+  tab.click("Wind the film on")
+  shoot(tab, 1, "Between Waffles and Mimi")
+  tab.click("Open the album")
+}
+
+test "a film that was wound on comes back paused at its last picture, ripples and all" {
+  tab = open_paused(beach_42)
+  take_two_at_the_beach(tab)
+  before = tab.screen()
+  for _ in 0..2 { tab.click("Wait 1 s") }
+
+  expect tab.screen() != before
+  tab.reload()
+  wait(5s)
+  expect tab.is_visible("Paused") and tab.count(css(".roll .print")) == 2
+  expect standing(tab) == "2 exposures left, 5 of 7"
+  expect on_the_roll(tab, 2)
+    == "Uncle Sal is snoring. Waffles is smiling. Grandpa is laughing. Dad is smiling. Otis is posing nicely."
+  expect tab.is_checked("Right of Otis")
+  tab.click("Between Waffles and Grandpa")
+  expect tab.screen() == before
+}
+
+test "a review comes back as it was, with the photographer in the same gap" {
+  tab = open_paused(beach_42)
+  shoot(tab, 2, "Between Waffles and Grandpa")
+  before = tab.screen()
+  tab.reload()
+  expect tab.screen() == before and tab.is_visible("Wind the film on")
+  expect tab.is_checked("Between Waffles and Grandpa")
+}
+
+test "an open album is open again, after a reload or Back" {
+  tab = open_paused(beach_42)
+  take_two_at_the_beach(tab)
+  finish_at_the_beach(tab)
+  before = tab.screen()
+  tab.reload()
+  expect tab.screen() == before and tab.count(css(".album .print")) == 4
+  tab.click(each("New family", "Next: Wedding"))
+  expect tab.is_visible("4 exposures left")
+  tab.back()
+  expect tab.screen() == before
+}
+
+test "a timer that was left running comes back as the review of its picture, in silence" {
+  tab = open_paused(beach_42)
+  tab.click("Right of Otis")
+  tab.click("Start the timer")
+  wait(3100ms)
+  heard = Speaker.play.calls.size
+  if each(true, false) {
+    tab.reload()
+  } else {
+    tab.click("New family")
+    tab.back()
+  }
+
+  expect tab.is_visible("Wind the film on") and standing(tab) == "3 exposures left, 4 of 7"
+  expect stage(tab)
+    == "Uncle Sal is posing nicely. Waffles is smiling. Grandpa is posing nicely. Dad is on the phone. Otis is posing nicely."
+  wait(12s)
+  expect heard > 0 and Speaker.play.calls.size == heard
+}
+
+test "the stars count for a picture whose timer was left running" {
+  tab = open_paused("/")
+  shoot(tab, 7, "Left of Waffles")
+  tab.click("Wind the film on")
+  tab.reload()
+  tab.click("Wait 1 s")
+  tab.click("Between Waffles and Mimi")
+  tab.click("Start the timer")
+  wait(4100ms)
+  expect stars(tab, "nav [aria-current]") == "0 of 3 stars"
+  tab.reload()
+  expect standing(tab) == "2 exposures left, 5 of 5"
+  expect stars(tab, "nav [aria-current]") == "3 of 3 stars"
+  tab.click("Open the album")
+  expect tab.count(css(".page")) == 2
+}
+
+test "a hint before any press outlasts a reload, but not starting again" {
+  tab = open_tab("/")
+  first_second = tab.screen()
+  tab.click("Hint")
+  tab.reload()
+  expect tab.screen() == first_second
+  tab.click("Pause")
+  win_at_lunch(tab)
+  expect stars(tab, ".album") == "2 of 3 stars"
+  tab.reload()
+  expect stars(tab, ".album") == "2 of 3 stars"
+  tab.click("Try this family again")
+  win_at_lunch(tab)
+  expect stars(tab, ".album") == "3 of 3 stars"
+}
+
+test "a hint after a picture keeps its cost, but not its moment or its lifted fog" {
+  tab = open_paused("/")
+  shoot(tab, 7, "Left of Waffles")
+  tab.click("Wind the film on")
+  tab.click("Hint")
+  expect tab.count(css(".fog")) == 0
+  tab.reload()
+  expect tab.count(css(".fog")) == 2 and coach(tab).starts_with("Still to catch")
+  shoot(tab, 1, "Between Waffles and Mimi")
+  tab.click("Open the album")
+  expect stars(tab, ".album") == "2 of 3 stars"
+}
