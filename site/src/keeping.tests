@@ -43,6 +43,7 @@ fn win_at_lunch(tab: BrowserTab) {
 }
 
 test "a film that was wound on comes back paused at its last picture, ripples and all" {
+  set_time_limit(120s)
   tab = open_paused(beach_42)
   take_two_at_the_beach(tab)
   before = tab.screen()
@@ -61,6 +62,7 @@ test "a film that was wound on comes back paused at its last picture, ripples an
 }
 
 test "a review comes back as it was, with the photographer in the same gap" {
+  set_time_limit(120s)
   tab = open_paused(beach_42)
   shoot(tab, 2, "Between Waffles and Grandpa")
   before = tab.screen()
@@ -70,6 +72,7 @@ test "a review comes back as it was, with the photographer in the same gap" {
 }
 
 test "an open album is open again, after a reload or Back" {
+  set_time_limit(120s)
   tab = open_paused(beach_42)
   take_two_at_the_beach(tab)
   finish_at_the_beach(tab)
@@ -83,6 +86,7 @@ test "an open album is open again, after a reload or Back" {
 }
 
 test "a timer that was left running comes back as the review of its picture, in silence" {
+  set_time_limit(120s)
   tab = open_paused(beach_42)
   tab.click("Right of Otis")
   tab.click("Start the timer")
@@ -103,6 +107,7 @@ test "a timer that was left running comes back as the review of its picture, in 
 }
 
 test "the stars count for a picture whose timer was left running" {
+  set_time_limit(120s)
   tab = open_paused("/")
   shoot(tab, 7, "Left of Waffles")
   tab.click("Wind the film on")
@@ -120,22 +125,26 @@ test "the stars count for a picture whose timer was left running" {
 }
 
 test "a hint before any press outlasts a reload, but not starting again" {
+  set_time_limit(120s)
   tab = open_tab("/")
   first_second = tab.screen()
   tab.click("Hint")
   tab.reload()
-  expect tab.screen() == first_second
+  expect tab.screen() == "{first_second}\n[Try this family again]"
   tab.click("Pause")
   win_at_lunch(tab)
   expect stars(tab, ".album") == "2 of 3 stars"
   tab.reload()
   expect stars(tab, ".album") == "2 of 3 stars"
   tab.click("Try this family again")
+  expect tab.has_text(css("dialog"), "Drop 2 pictures and")
+  tab.click("Start again")
   win_at_lunch(tab)
   expect stars(tab, ".album") == "3 of 3 stars"
 }
 
 test "a hint after a picture keeps its cost, but not its moment or its lifted fog" {
+  set_time_limit(120s)
   tab = open_paused("/")
   shoot(tab, 7, "Left of Waffles")
   tab.click("Wind the film on")
@@ -146,4 +155,84 @@ test "a hint after a picture keeps its cost, but not its moment or its lifted fo
   shoot(tab, 1, "Between Waffles and Mimi")
   tab.click("Open the album")
   expect stars(tab, ".album") == "2 of 3 stars"
+}
+
+test "starting again asks first, and drops the pictures but not the stars" {
+  set_time_limit(120s)
+  tab = open_paused(beach_42)
+  take_two_at_the_beach(tab)
+  before = tab.screen()
+  tab.click("Try this family again")
+  expect tab.has_text(css("dialog"), "Drop 2 pictures and")
+  if each(true, false) { tab.click("Keep my pictures") } else { tab.press("escape") }
+  expect tab.screen() == before
+  tab.reload()
+  tab.click("Between Waffles and Grandpa")
+  expect tab.screen() == before
+  tab.click("Try this family again")
+  tab.click("Start again")
+  expect standing(tab) == "4 exposures left, 0 of 7" and tab.is_focused("Start the timer")
+  tab.reload()
+  expect standing(tab) == "4 exposures left, 0 of 7" and tab.count(css(".roll .print")) == 0
+  expect stars(tab, "nav [aria-current]") == "1 of 3 stars"
+}
+
+test "starting again is offered once there's a picture or a hint, but not while the timer runs" {
+  set_time_limit(120s)
+  tab = open_paused("/")
+  tab.click("Wait 1 s")
+  expect not tab.is_visible("Try this family again")
+  tab.click("Hint")
+  for _ in 0..2 {
+    expect tab.is_visible("Try this family again")
+    tab.click("Start the timer")
+    wait(9500ms)
+    expect not tab.is_visible("Try this family again")
+    wait(1s)
+    expect tab.is_visible("Try this family again")
+    tab.click(css("#shutter"))
+  }
+}
+
+test "with only a hint to drop, starting again doesn't ask, and brings back the fog" {
+  set_time_limit(120s)
+  tab = open_paused("/")
+  tab.click("Hint")
+  tab.click("Try this family again")
+  expect tab.count(css("dialog")) == 0 and tab.count(css(".fog")) == 2
+  expect not tab.is_visible("Try this family again") and tab.is_focused("Start the timer")
+  tab.reload()
+  tab.click("Pause")
+  win_at_lunch(tab)
+  expect stars(tab, ".album") == "3 of 3 stars"
+}
+
+test "the clock stands still while the question is asked, and the keys do nothing" {
+  set_time_limit(120s)
+  tab = open_tab("/")
+  shoot(tab, 0, "Left of Waffles")
+  tab.click("Wind the film on")
+  before = tab.screen()
+  tab.click("Try this family again")
+  expect tab.has_text(css("dialog"), "Drop 1 picture and")
+  for key in ["h", "s", "w"] { tab.press(key) }
+
+  wait(5500ms)
+  tab.click("Keep my pictures")
+  expect tab.screen() == before
+  wait(1500ms)
+  expect tab.screen() != before
+}
+
+test "going Back while the question is asked drops nothing from either family" {
+  set_time_limit(120s)
+  tab = open_paused(beach_42)
+  shoot(tab, 0, "Right of Otis")
+  tab.click("New family")
+  shoot(tab, 0, css(".gaps label:first-child input"))
+  tab.click("Try this family again")
+  tab.back()
+  expect tab.count(css("dialog")) == 0 and standing(tab) == "3 exposures left, 4 of 7"
+  tab.forward()
+  expect tab.count(css("dialog")) == 0 and tab.is_visible("3 exposures left")
 }

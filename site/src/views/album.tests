@@ -44,6 +44,7 @@ test "when the film runs out, the album says what was missed" {
   expect tab.count(css(".page")) == 1 and tab.count(css(".shoebox figure")) == 3
   expect stars(tab, ".album") == "0 of 3 stars"
   tab.click("Try this family again")
+  tab.click("Start again")
   expect tab.is_visible("4 exposures left") and tab.texts(css(".requests small")) == ["0 of 5"]
 }
 
@@ -108,8 +109,8 @@ test "stars outlast a reload and a worse sitting, even if the album was never op
   tab.visit("/?family=6")
   expect stars(tab, "nav [aria-current]") == "3 of 3 stars"
   tab.visit("/")
-  tab.click("Open the album")
   tab.click("Try this family again")
+  tab.click("Start again")
   tab.reload()
   shoot(tab, 0, "Between Waffles and Mimi")
   expect stars(tab, "nav [aria-current]") == "3 of 3 stars"

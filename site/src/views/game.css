@@ -1,6 +1,8 @@
 .game { display: grid; grid-template-columns: minmax(0, 1fr) 18.5rem; gap: 1rem; align-items: start }
 .board { overflow: hidden; border-radius: 16px; background: var(--print); box-shadow: 0 0 0 1px var(--rule), 0 4px 14px #33261f18 }
 aside { display: grid; gap: .8rem }
+.again { background: var(--print); box-shadow: 0 0 0 1px var(--rule); color: var(--ink) }
+.again:hover { background: var(--rule) }
 
 /* On a narrow screen it's all one column, and the camera stays within reach of a thumb. */
 @media (width < 60rem) {

@@ -1,5 +1,7 @@
 // One sitting, with the clock that drives it and all that the player can do.
+import icons { Icon }
 import storage
+import widgets/dialog
 import widgets/shortcuts
 import widgets/tooltips
 import ../art/group { frame_width }
@@ -36,9 +38,12 @@ pub view Game(family: Family) {
   var hinted: Press? = none
   live stars = stars_for(@sitting.pictures, family.requests, family.occasion.par, @sitting.had_hint)
 
+  live can_start_again =
+    @sitting.stage is not :counting(_) and (@sitting.had_hint or not @sitting.pictures.is_empty())
+
   // A pause is for thinking before a press, and doesn't hold up the timer.
   live is_clock_running = match @sitting.stage {
-    :aiming => not @is_paused and not @is_reading_help
+    :aiming => not @is_paused and not @is_reading_help and not start_again.running
     :counting(_) => true
     else => false
   }
@@ -80,9 +85,24 @@ pub view Game(family: Family) {
     }
   }
 
-  fn replay() {
+  action start_again() {
+    skip if running
+
+    if not @sitting.pictures.is_empty() {
+      agrees = await dialog.confirm(
+        "Drop {@sitting.pictures.size.with_noun("picture", "pictures")} and start again?",
+        detail: "You get a fresh roll of film, and your best stars stay.",
+        accept: "Start again",
+        decline: "Keep my pictures",
+        is_destructive: true,
+      )
+      if not agrees { return }
+    }
+
     @sitting = Sitting(family.tempers(), family.requests)
+    @hinted = none
     keep()
+    Window.focus("shutter")
   }
 
   // Skips ahead to a good moment, and leaves the player to press the button.
@@ -124,7 +144,7 @@ pub view Game(family: Family) {
   <div class="app light" on.keydown={use_key(event)}>
     <Masthead family={family} on.help={make_move(:help)}/>
     if @sitting.stage == :finished {
-      <Album family={family} sitting={@sitting} stars={@stars} on.replay={replay()}/>
+      <Album family={family} sitting={@sitting} stars={@stars} on.replay={start_again()}/>
     } else {
       <main
         class="game"
@@ -150,12 +170,18 @@ pub view Game(family: Family) {
           />
           <Requests family={family} pictures={@sitting.pictures}/>
           <Roll family={family} pictures={@sitting.pictures}/>
+          if @can_start_again {
+            <button class="again" on.click={start_again()}>
+              <Icon name={icons.rotate_ccw}/>"Try this family again"
+            </button>
+          }
         </aside>
       </main>
     }
     if @is_reading_help {
       <Help par={family.occasion.par} on.close={@is_reading_help = false}/>
     }
+    <dialog.ConfirmDialog/>
     <tooltips.Tooltips/>
   </div>
 }

@@ -66,6 +66,7 @@ test "hints win a sitting, but not its third star" {
   expect stars(tab, ".album") == "2 of 3 stars"
   expect tab.is_visible("For a third star, do it in an album of 2, with no hints.")
   tab.click("Try this family again")
+  tab.click("Start again")
   play_with_a_spare(tab)
   expect stars(tab, "nav [aria-current]") == "3 of 3 stars"
 }
