@@ -236,3 +236,44 @@ test "going Back while the question is asked drops nothing from either family" {
   tab.forward()
   expect tab.count(css("dialog")) == 0 and tab.is_visible("3 exposures left")
 }
+
+fn click_occasion(tab: BrowserTab, title: Str) { tab.click(css("nav a", showing: title)) }
+
+test "an occasion's link leads back to its album, and an address with no number to family 1" {
+  set_time_limit(120s)
+  tab = open_paused(beach_42)
+  take_two_at_the_beach(tab)
+  tab.reload()
+  finish_at_the_beach(tab)
+  captions = tab.texts(css("figcaption"))
+  click_occasion(tab, "Wedding")
+  expect tab.address() == "/?occasion=wedding&family=1"
+  click_occasion(tab, "Beach Day")
+  expect tab.address() == beach_42 and tab.texts(css("figcaption")) == captions
+  expect tab.texts(css(".credit")).map(credit => credit.first_bytes(10))
+    == ["Exposure 1", "Exposure 4"]
+  expect tab.texts(css(".shoebox figcaption")).map(caption => caption.first_bytes(10))
+    == ["Exposure 2", "Exposure 3"]
+  expect tab.has_text(css(".tally"), "You met 6 of 7") and stars(tab, ".album") == "1 of 3 stars"
+  tab.visit("/?occasion=beach")
+  expect tab.is_visible("Left of Juno") and tab.is_visible("4 exposures left")
+}
+
+test "only starting the timer changes the family that the header and Next lead to" {
+  set_time_limit(120s)
+  tab = open_tab("/")
+  for number in [9, 7] {
+    tab.visit("/?occasion=birthday&family={number}")
+    tab.click("Start the timer")
+  }
+
+  tab.visit("/?occasion=birthday&family=9")
+  for control in ["Wind the film on", "Hint", "Try this family again", "Start again"] {
+    tab.click(control)
+  }
+
+  click_occasion(tab, "Sunday Lunch")
+  win_at_lunch(tab)
+  if each(true, false) { tab.click("Next: Birthday") } else { click_occasion(tab, "Birthday") }
+  expect tab.address() == "/?occasion=birthday&family=7" and tab.is_visible("Wind the film on")
+}

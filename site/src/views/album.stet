@@ -1,6 +1,7 @@
 // What the player takes home: the fewest pictures that cover what they caught, with captions.
 import icons { Icon }
 import ../art/print { Print }
+import ../progress
 import ../rules/album { choose_frames }
 import ../rules/captions { aside, caption }
 import ../rules/family { Family }
@@ -38,7 +39,7 @@ pub view Album(family: Family, sitting: Sitting, stars: Stars, on.replay) {
         <Icon name={icons.rotate_ccw}/>"Try this family again"
       </button>
       if family.occasion.next() is some(next) {
-        <a class="button" class.primary={stars >= 2} href="/?occasion={next.name}">
+        <a class="button" class.primary={stars >= 2} href={progress.address_of(next)}>
           "Next: {next.title}"<Icon name={icons.arrow_right}/>
         </a>
       }

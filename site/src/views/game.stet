@@ -74,6 +74,7 @@ pub view Game(family: Family) {
       :aiming => {
         @sitting.press(@gap)
         keep()
+        progress.note_press(family.occasion, family.number)
         sound.accompany(@sitting)
       }
       :reviewing => {

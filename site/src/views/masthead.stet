@@ -16,9 +16,9 @@ pub view Masthead(family: Family, on.help) {
     <h1>"Ten Seconds to "<em>"Smile"</em></h1>
     <nav aria-label="Occasions">
       for occasion in Occasion.all {
-        // A link to the current occasion would swap this family for its first.
+        // A link to the current occasion could swap this family for another.
         <a
-          href={if occasion != family.occasion { "/?occasion={occasion.name}" }}
+          href={if occasion != family.occasion { progress.address_of(occasion) }}
           aria-current={if occasion == family.occasion { "page" }}
         >
           {occasion.title}
