@@ -1,20 +1,9 @@
 // Leaving a family and coming back to it.
-import test_tabs { BrowserTab, css, open_blank_tab, open_tab, wait }
-import ./player { FakeSpeaker, coach, shoot, stage, stars }
+import test_tabs { BrowserTab, css, open_tab, wait }
+import ./player { FakeSpeaker, beach_42, coach, open_paused, shoot, stage, standing, stars }
 import ./sound { Speaker }
 
 with test_tabs, Speaker = FakeSpeaker {}
-
-const beach_42 = "/?occasion=beach&family=42"
-
-fn open_paused(address: Str) -> BrowserTab {
-  tab = open_tab(address)
-  tab.click("Pause")
-  tab
-}
-
-// How many exposures are left, and how many requests are met.
-fn standing(tab: BrowserTab) -> Text { tab.texts(css(".film, .requests small")).join(", ") }
 
 fn on_the_roll(tab: BrowserTab, exposure: Int) -> Text {
   tab.attribute(css(".roll li:nth-child({exposure}) .print"), "aria-label") else ""

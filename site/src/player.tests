@@ -3,7 +3,7 @@
 //     Waffles  Woof at 5 of 12   Bump +2 Achoo   Bleh +3 Smile   Haha +2 Smile
 //     Mimi     Bleh at 2 of 12   Bump +2 Haha    Achoo +3 Haha   Woof +3 Waah
 //     Grandpa  Snore at 3 of 12  Bump +1 Haha    Waah +3 Bleh    Bleh +2 Haha
-import test_tabs { BrowserTab, css, wait }
+import test_tabs { BrowserTab, css, open_tab, wait }
 import ./sound { Note, Speaker }
 
 pub data FakeSpeaker {}
@@ -13,6 +13,17 @@ pub FakeSpeaker is Speaker {
 }
 
 pub fn stage(tab: BrowserTab) -> Text { tab.attribute(css(".stage > svg"), "aria-label") else "" }
+
+pub const beach_42 = "/?occasion=beach&family=42"
+
+pub fn open_paused(address: Str) -> BrowserTab {
+  tab = open_tab(address)
+  tab.click("Pause")
+  tab
+}
+
+// How many exposures are left, and how many requests are met.
+pub fn standing(tab: BrowserTab) -> Text { tab.texts(css(".film, .requests small")).join(", ") }
 
 // Waits a number of seconds, runs for the gap and stays for the click.
 pub fn shoot(tab: BrowserTab, seconds: Int, gap: Str) {

@@ -21,7 +21,8 @@ pub fn record(occasion: Occasion, stars: Stars) {
 data LastPlayed { families: Map<Text, FamilyNumber> = Map() }
 LastPlayed is Json
 
-live last_played = storage.slot("last-played", LastPlayed {})
+// It's saved along with a sitting, and the game has its own words for when that fails.
+live last_played = storage.slot("last-played", LastPlayed {}, shows_notice: false)
 
 // Where a link to an occasion leads.
 pub fn address_of(occasion: Occasion) -> Href {

@@ -4,6 +4,8 @@ aside { display: grid; gap: .8rem }
 .again { background: var(--print); box-shadow: 0 0 0 1px var(--rule); color: var(--ink) }
 .again:hover { background: var(--rule) }
 
+.unsaved { position: sticky; top: .3rem; z-index: 4; margin: 0 0 .6rem; padding: .4rem .9rem; border-radius: 10px; background: #86220f; color: #fff; font-size: .88rem; text-align: center }
+
 /* On a narrow screen it's all one column, and the camera stays within reach of a thumb. */
 @media (width < 60rem) {
   .game { display: flex; flex-direction: column; align-items: stretch; gap: .6rem }

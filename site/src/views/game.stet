@@ -26,7 +26,7 @@ import ./stage { Stage }
 pub view Game(family: Family) {
   // Each family has a slot of its own, so that no save can touch another's. It's read only as the
   // family is opened and always written whole, so two tabs' sittings never mix.
-  live slot = storage.slot("sitting/{family.occasion.name}/{family.number}", nothing_kept)
+  live slot = storage.slot("sitting/{family.occasion.name}/{family.number}", nothing_kept, shows_notice: false)
   var sitting = Sitting.resume(family.tempers(), family.requests, @slot.value)
     else Sitting(family.tempers(), family.requests)
   var gap: Size = @sitting.current_press()?.gap else family.relatives.size
@@ -144,6 +144,11 @@ pub view Game(family: Family) {
 
   <div class="app light" on.keydown={use_key(event)}>
     <Masthead family={family} on.help={make_move(:help)}/>
+    if @slot.has_failed {
+      <p class="unsaved" role="alert">
+        "This browser can't save, so your pictures won't be kept when you leave."
+      </p>
+    }
     if @sitting.stage == :finished {
       <Album family={family} sitting={@sitting} stars={@stars} on.replay={start_again()}/>
     } else {

@@ -1,0 +1,172 @@
+// Kept sittings, when there are several tabs, or what's saved is old, damaged or refused.
+import test_tabs { BrowserTab, css, open_blank_tab, wait }
+import ./player { FakeSpeaker, beach_42, open_paused, shoot, standing, stars }
+import ./sound { Speaker }
+
+with test_tabs, Speaker = FakeSpeaker {}
+
+const beach_key = "sitting/beach/42"
+
+// The saved text is written out here, since browsers will hold it long after the code has changed.
+fn saved(presses: [(Int, Int)], is_wound_on: Bool, had_hint: Bool = false) -> Text {
+  list = presses.map(((second, gap)) => "\{\"second\":{second},\"gap\":{gap}}").join(",")
+  "\{\"presses\":[{list}],\"is_wound_on\":{is_wound_on},\"had_hint\":{had_hint}}"
+}
+
+// Both timers run at once.
+fn shoot_two_families() -> (BrowserTab, BrowserTab) {
+  (beach, lunch) = (open_paused(beach_42), open_paused("/"))
+  for _ in 0..7 { lunch.click("Wait 1 s") }
+
+  lunch.click("Left of Waffles")
+  for tab in [beach, lunch] { tab.click("Start the timer") }
+
+  wait(10100ms)
+  (beach, lunch)
+}
+
+test "tabs on different families don't disturb each other" {
+  (beach, lunch) = shoot_two_families()
+  for tab in [beach, lunch] { tab.reload() }
+
+  expect standing(beach) == "3 exposures left, 4 of 7"
+  expect standing(lunch) == "3 exposures left, 3 of 5"
+}
+
+test "all that's done with a family leaves its neighbors' sittings as they were" {
+  set_time_limit(120s)
+  others = ["sitting/beach/4", "sitting/beach/43", "sitting/wedding/42"]
+  theirs = saved([(40, 1)], true, had_hint: true)
+  tab = open_blank_tab()
+  for key in others { tab.store(:local, key, theirs) }
+
+  tab.visit(beach_42)
+  expect standing(tab) == "4 exposures left, 0 of 7"
+  tab.click("Hint")
+  shoot(tab, 0, "Right of Otis")
+  for control in ["Wind the film on", "Try this family again", "Start again"] { tab.click(control) }
+
+  for key in others { expect tab.stored(:local, key) == theirs }
+}
+
+test "with two tabs on one family, the whole sitting of the last to act is kept" {
+  set_time_limit(120s)
+  (first, second) = (open_paused(beach_42), open_paused(beach_42))
+  shoot(first, 0, "Right of Otis")
+  first.click("Wind the film on")
+  second.click("Hint")
+  expect second.stored(:local, beach_key) == saved([], true, had_hint: true)
+  expect standing(first) == "3 exposures left, 4 of 7"
+  shoot(first, 3, "Left of Uncle Sal")
+  expect first.stored(:local, beach_key) == saved([(36, 5), (49, 0)], false)
+
+  // This hint changes nothing in its own tab's sitting, and still makes it the one that's kept.
+  second.click("Hint")
+  expect second.stored(:local, beach_key) == saved([], true, had_hint: true)
+  first.click("Wind the film on")
+  expect first.stored(:local, beach_key) == saved([(36, 5), (49, 0)], true)
+  second.click("Try this family again")
+  expect first.is_visible("2 exposures left")
+  first.reload()
+  expect standing(first) == "4 exposures left, 0 of 7"
+}
+
+test "a click, a wait, a no or a closed tab doesn't save over what another tab did since" {
+  set_time_limit(120s)
+  (first, second) = (open_paused(beach_42), open_paused(beach_42))
+  first.click("Start the timer")
+  wait(3s)
+  second.click("Hint")
+  wait(8s)
+  expect first.is_visible("Wind the film on")
+  first.click("Try this family again")
+  first.click("Keep my pictures")
+  first.close()
+  expect second.stored(:local, beach_key) == saved([], true, had_hint: true)
+
+  third = open_paused(beach_42)
+  third.click("Start the timer")
+  second.click("Wait 1 s")
+  second.click("Left of Uncle Sal")
+  second.reload()
+  expect standing(second) == "3 exposures left, 4 of 7"
+}
+
+test "a sitting that can't be read, or couldn't have been played, costs only itself" {
+  set_time_limit(120s)
+  (beach, lunch) = shoot_two_families()
+  beach.store(:local, "progress", `{"best":{"beach":2}}`)
+  for damaged in [
+    saved([(36, 5), (46, 5), (56, 5), (66, 5), (76, 5)], false),
+    saved([(36, 6)], false, had_hint: true),
+    saved([(36, -1)], false),
+    saved([(36, 5), (40, 5)], true),
+    saved([((1 << 53) - 1, 5)], true),
+    saved([(1 << 56, 5)], true),
+    `{"presses":[{"second":36,"gap":5}]}`,
+    `{"presses":[{"sec`,
+    "",
+  ] {
+    beach.store(:local, beach_key, damaged)
+    beach.reload()
+    expect standing(beach) == "4 exposures left, 0 of 7" and not beach.is_visible("Paused")
+    expect not beach.is_visible("Try this family again")
+    expect stars(beach, "nav [aria-current]") == "2 of 3 stars"
+  }
+
+  beach.click("Start the timer")
+  for tab in [beach, lunch] { tab.reload() }
+
+  expect standing(beach) == "3 exposures left, 4 of 7"
+  expect standing(lunch) == "3 exposures left, 3 of 5"
+}
+
+// The family's habits come round every twelve seconds.
+test "a sitting comes back and plays on, however long the wait before its press" {
+  tab = open_blank_tab()
+  tab.store(:local, beach_key, saved([(12 << 44, 5)], true))
+  tab.visit(beach_42)
+  expect standing(tab) == "3 exposures left, 4 of 7"
+  shoot(tab, 3, "Between Waffles and Grandpa")
+  expect standing(tab) == "2 exposures left, 5 of 7"
+}
+
+test "stars and Mute from before sittings were kept still load, even beside a damaged link" {
+  tab = open_blank_tab()
+  tab.store(:local, "progress", `{"best":{"garden":3,"beach":1}}`)
+  tab.store(:local, "muted", "true")
+  tab.store(:local, "last-played", each(none, some(`{"families":{"beach":1000}}`)))
+  tab.visit("/")
+  expect stars(tab, "nav [aria-current]") == "3 of 3 stars"
+  expect tab.attribute("Mute", "aria-pressed") == "true"
+  tab.click(css("nav a", showing: "Beach Day"))
+  expect tab.address() == "/?occasion=beach&family=1"
+  expect stars(tab, "nav [aria-current]") == "1 of 3 stars"
+}
+
+const warning = "This browser can't save, so your pictures won't be kept when you leave."
+
+test "if the browser can't save, the game plays on to the album, and says so" {
+  set_time_limit(120s)
+  tab = open_paused("/")
+  tab.set_storage_full(true)
+  expect not tab.is_visible(warning)
+  shoot(tab, 7, "Left of Waffles")
+  expect tab.is_visible(warning) and standing(tab) == "3 exposures left, 3 of 5"
+  tab.click("Wind the film on")
+  shoot(tab, 1, "Between Waffles and Mimi")
+  tab.click("Open the album")
+  expect tab.is_visible(warning) and stars(tab, ".album") == "3 of 3 stars"
+}
+
+test "once the browser can save again, the whole sitting is kept and the warning goes" {
+  tab = open_paused(beach_42)
+  tab.set_storage_full(true)
+  shoot(tab, 0, "Right of Otis")
+  expect tab.is_visible(warning)
+  tab.set_storage_full(false)
+  tab.click("Wind the film on")
+  expect not tab.is_visible(warning)
+  tab.reload()
+  expect standing(tab) == "3 exposures left, 4 of 7"
+}
