@@ -20,10 +20,15 @@ line { stroke: currentColor; stroke-width: 1.5; marker-end: url(#tip-habit) }
 marker { fill: currentColor }
 
 .bar {
-  container: bar / inline-size; position: absolute; border: 1.5px solid var(--print); border-radius: 7px;
+  position: absolute; border: 1.5px solid var(--print); border-radius: 7px;
   background: var(--act); color: var(--on-act, #fff);
 }
 .from-run .bar { outline: 2px solid #d8432a; outline-offset: -2px; box-shadow: inset 0 0 0 2px var(--print) }
+
+/* Arrows cross over a bar, but under its icon and word. For that, neither a bar nor a layer may be
+   a stacking context, as a container or a translated element can be. */
+.over-arrows { container: bar / inline-size; position: relative; z-index: 2; height: 100% }
+.word, .label :global(svg) { border-radius: 3px; background: var(--act) }
 .label { display: flex; align-items: center; justify-content: center; gap: .1em .25em; height: 100%; font-size: .78rem; font-weight: 700; line-height: 1 }
 
 @container bar (width < 4.2rem) {
@@ -39,7 +44,7 @@ marker { fill: currentColor }
   border-radius: 50%; background: var(--ink); color: #fff; font-size: .8rem; translate: -50% 50%;
 }
 
-@keyframes slide { from { translate: 0 var(--row) } }
+@keyframes slide { from { inset-block: var(--row) calc(-1 * var(--row)) } }
 
 @media (width < 60rem) { .chart { --row: clamp(1.05rem, (100dvh - 37rem) / 11, 1.7rem) } }
 

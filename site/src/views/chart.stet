@@ -104,9 +104,11 @@ view Bar(family: Family, mark: Mark) {
     style.top="{@top}%"
     style.height="{down(F64(min(mark.end(), rows))) - @top}%"
   >
-    <span class="label" class.one-row={mark.end() == 1 or mark.second == timer_seconds}>
-      <ActIcon act={mark.act}/><span class="word">{mark.act.word}</span>
-    </span>
+    <div class="over-arrows">
+      <span class="label" class.one-row={mark.end() == 1 or mark.second == timer_seconds}>
+        <ActIcon act={mark.act}/><span class="word">{mark.act.word}</span>
+      </span>
+    </div>
   </div>
 }
 

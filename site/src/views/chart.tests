@@ -140,3 +140,24 @@ test "on a crowded chart, each bar has its own place, and each arrow joins the r
     }
   }
 }
+
+// `point_at` fails if anything lies over its target, and the arrows' drawing spans the whole chart.
+test "the words and icons on the bars lie over the arrows" {
+  set_time_limit(120s)
+  tab = open_tab("/?occasion=winter&family=5")
+  tab.click("Start the timer")
+  wait(10100ms)
+  for control in ["Wind the film on", "Wait 1 s"] {
+    expect tab.texts(css(".bar .word")).size > 10 and tab.count(css(".chart line")) > 5
+    for layer in [".sliding", ".from-run"] {
+      for place in 1..=tab.count(css("{layer} .bar")) {
+        for part in [".word", "svg"] {
+          target = css("{layer} .bar:nth-child({place}) {part}")
+          if tab.is_visible(target) { tab.point_at(target, 5.0, 5.0) }
+        }
+      }
+    }
+
+    tab.click(control)
+  }
+}
