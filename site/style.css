@@ -35,8 +35,8 @@ html, body { background: var(--paper) }
 .act-blink { --act: #6b7280 }
 .act-phone { --act: #4c6272 }
 .act-sulk { --act: #66702f }
-.act-laugh { --act: #ffb938; --on-act: var(--ink) }
-.act-smile { --act: #ffdc55; --on-act: var(--ink) }
+.act-laugh { --act: #ffd60a; --on-act: var(--ink) }
+.act-smile { --act: #ffe56b; --on-act: var(--ink) }
 
 @media (prefers-reduced-motion: reduce) {
   *, ::before, ::after { animation: none !important; transition: none !important }
