@@ -38,6 +38,32 @@ pub type Sitting {
   claim if @stage == :finished { @pictures.size == 4 or meets_all(@pictures, @requests) }
   // No press is lost: each run of the photographer's has its picture, or is being counted down.
   claim @scene.landings.size == @pictures.size + (if @stage is :counting(_) { 1 } else { 0 })
+  claim every at, picture in @pictures { lands(picture.press, @scene.landings[at]) }
+  claim if @stage is :counting(press) { lands(press, @scene.landings[@pictures.size]) }
+  // Every press was for a gap that the family has, and came after the picture before it.
+  claim @now >= settling_seconds
+  claim every at, picture in @pictures { follows(picture.press, @pictures[..at], @scene) }
+  claim if @stage is :counting(press) { follows(press, @pictures, @scene) }
+  // No exposure is offered once every request is met, and the album opens on the last one.
+  claim if @stage is :aiming | :counting(_) {
+    @pictures.is_empty() or not meets_all(@pictures, @requests)
+  } else {
+    @pictures.size == 1
+      or (@pictures.size > 1 and not meets_all(@pictures[..@pictures.size - 1], @requests))
+  }
+  claim if @stage == :finished {
+    @pictures.last() is some(picture) and @now == picture.press.second + 10
+  }
+
+spec fn lands(press: Press, landing: Landing) -> Bool {
+  landing.second == press.second + 5 and landing.gap == press.gap
+}
+
+spec fn follows(press: Press, earlier: [Picture], scene: Scene) -> Bool {
+  press.gap <= scene.tempers.size
+    and press.second >= settling_seconds
+    and if earlier.last() is some(picture) { press.second >= picture.press.second + 10 }
+}
 
 spec fn meets_all(pictures: [Picture], requests: [Request]) -> Bool {
   every request in requests {
@@ -158,6 +184,12 @@ pub fn Sitting.kept(self) -> Kept {
 // Brings a sitting back at the second of its last picture. Gives none if it couldn't have been
 // played with this family.
 pub fn Sitting.resume(tempers: [Temper], requests: [Request], kept: Kept) -> Sitting? {
+  claim if result is some(sitting) {
+    identical(sitting.scene.tempers, tempers)
+      and sitting.requests == requests
+      and sitting.kept() == kept
+  }
+
   presses = kept.presses
   if presses.size > exposures or not are_possible(presses, tempers.size) { return none }
   if presses.is_empty() {

@@ -26,7 +26,11 @@ import ./stage { Stage }
 pub view Game(family: Family) {
   // Each family has a slot of its own, so that no save can touch another's. It's read only as the
   // family is opened and always written whole, so two tabs' sittings never mix.
-  live slot = storage.slot("sitting/{family.occasion.name}/{family.number}", nothing_kept, shows_notice: false)
+  live slot = storage.slot(
+    "sitting/{family.occasion.name}/{family.number}",
+    nothing_kept,
+    shows_notice: false,
+  )
   var sitting = Sitting.resume(family.tempers(), family.requests, @slot.value)
     else Sitting(family.tempers(), family.requests)
   var gap: Size = @sitting.current_press()?.gap else family.relatives.size
