@@ -8,7 +8,7 @@ It's a web page of HTML and SVG, written in Stet. Stet's pages are experimental,
 only been tried in Chromium.
 
     stet run --watch    # serves it at http://127.0.0.1:8080, with Node 22.15 or later
-    stet test           # runs the tests, some of them in Chromium
+    stet test           # runs the tests, some of them in Chromium; --scripts adds test/back.py
     stet prove          # proves the claims
     stet release        # writes the site to site/dist
 
@@ -70,6 +70,17 @@ These hold for any family and any order of moves. The files are in site/src/rule
 - The first star is given just when every request to look well is met, and the second just when
   every request is. The third is given just when they can all be covered within par and there was no
   hint. (stars.stet)
+- **A sitting that's left and brought back is the same sitting.** What's kept of it, at any point,
+  reads back from JSON and gives the same pictures, ripples, stage and record of a hint, which are
+  all that the album and the stars depend on. Only the seconds waited since the last picture are
+  lost. A timer that was running gives the review of that press's picture. This holds for a sitting
+  of up to 2^48 seconds. That the page saves it, and at the right moments, is only tested.
+  (kept.stet)
+- **Leaving never gives back an exposure or takes back a hint,** if what comes back is what was kept
+  of that sitting. Pressing, waiting and winding on don't take back a hint either. (kept.stet,
+  sitting.stet)
+- Whatever was saved, a sitting that comes back has at most four presses, each for a gap that the
+  family has, after the picture before it, and while a request was still unmet. (sitting.stet)
 - Every occasion shows the landing's row clear and the picture's row fogged. Each has one more
   relative than the one before, and no less fog. (occasions.stet)
 
@@ -79,6 +90,12 @@ passed 2^56 seconds.
 
 ### Only tested
 
+- Nothing done with one family changes what's kept for another. Each has its own key in the
+  browser's storage.
+- The page's side of leaving and coming back: the links, starting again, two tabs, and storage
+  that's old, damaged or full. A script checks Back to a page that Chromium has frozen.
+- Smiles are yellow and no fidget is, and the words on the bars lie over the arrows on one crowded
+  chart.
 - Every one of the 4,995 families can be pleased in par, which is two or three pictures. A test
   plays each of them by following its hints.
 - A link always brings up the same family. A fingerprint of each occasion's 999 families is kept in
@@ -105,7 +122,8 @@ passed 2^56 seconds.
 ### Not checked
 
 No test checks what a note sounds like, or that the browser plays it, and nobody has checked by ear.
-Nor does any test judge the colors, the scenery or the animations.
+Nor does any test judge the other colors, the scenery or the animations. All 4,995 sittings were
+once saved by hand in Chromium, and took about 0.9 of the 5 MB that a site has.
 
 ## Where the brief was silent
 
@@ -118,6 +136,12 @@ Nor does any test judge the colors, the scenery or the animations.
   since that's the first star.
 - If two albums would be as short, the one that does without the later picture wins. The pictures
   that aren't needed are shown apart from the album, in a shoebox.
+- A review that's brought back shows the gap of its press, and the family is paused once you wind on.
+- Starting again leaves the pause and the gap as they were.
+- The occasion that's being played is a label and not a link, even if its last press was with
+  another family.
+- The warning that pictures won't be kept shows from a save that fails until one works.
+- A browser that crashes may lose its last minute of saves, as it may with the stars.
 
 ## The code
 
@@ -125,10 +149,10 @@ Nor does any test judge the colors, the scenery or the animations.
 |-|-|
 | rules/ | The game, with no vars or views. Start with acts, temper, scene and sitting. |
 | art/ | The people, the dog and the scenery, in SVG. |
-| views/ | The parts of the page. game.stet holds the state and the clock. |
-| progress.stet, sound.stet | The saved stars, and the beeps and noises. |
+| views/ | The parts of the page. game.stet holds the state and the clock, and saves the sitting. |
+| progress.stet, sound.stet | The saved stars and last families played, and the beeps and noises. |
 
 The page uses Stet's look, icons, dialog, tooltips and shortcuts. It leaves out widgets/tabs, since
 the occasions are links to addresses, and extra/data_table, since the chart is a drawing with no
 records to sort. It leaves out toasts because a picture's verdict has to stay until the player moves
-on.
+on, and the warning about saving for as long as it's true.

@@ -70,7 +70,8 @@ pub view Game(family: Family) {
     progress.record(family.occasion, @stars)
   }
 
-  // The click changes nothing that's kept, so it doesn't save over what another tab has done since.
+  // Only the player's own moves call this. A shutter that fires changes nothing that's kept, and
+  // mustn't save over what another tab has done since the press.
   fn keep() { @slot.set(@sitting.kept()) }
 
   fn use_shutter_button() {
