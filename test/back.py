@@ -15,12 +15,12 @@ def skip(reason):
 class Tab:
     """Speaks the DevTools protocol, which Chromium reads from descriptor 3 and writes to 4."""
 
-    def __init__(self, chromium, profile):
+    def __init__(self, chromium, profile, origin):
         self.process = subprocess.Popen(
             ["sh", "-c", 'exec "$@" 3<&0 4>&1 >/dev/null 2>&1', "sh", chromium, "--headless",
              "--no-sandbox", "--mute-audio", "--remote-debugging-pipe", f"--user-data-dir={profile}"],
             stdin=subprocess.PIPE, stdout=subprocess.PIPE)
-        self.calls, self.session = 0, {}
+        self.origin, self.calls, self.session = origin, 0, {}
         target = self.call("Target.createTarget", url="about:blank")
         self.session = self.call("Target.attachToTarget", flatten=True, **target)
 
@@ -49,7 +49,7 @@ class Tab:
             time.sleep(0.1)
 
     def open(self, query):
-        self.call("Page.navigate", url=f"{os.environ['URL']}/{query}")
+        self.call("Page.navigate", url=f"{self.origin}/{query}")
         self.expect(query, "Start the timer")
 
     def close(self):
@@ -59,11 +59,11 @@ class Tab:
 
 chromium = os.environ.get("CHROME_PATH") or shutil.which("chromium") or skip("there's no Chromium")
 files = functools.partial(http.server.SimpleHTTPRequestHandler, directory=os.environ["SITE"])
-server = http.server.ThreadingHTTPServer(("127.0.0.1", int(os.environ["PORT"])), files)
+server = http.server.ThreadingHTTPServer(("127.0.0.1", 0), files)
 threading.Thread(target=server.serve_forever, daemon=True).start()
 
 with tempfile.TemporaryDirectory(ignore_cleanup_errors=True) as profile:
-    tab = Tab(chromium, profile)
+    tab = Tab(chromium, profile, f"http://127.0.0.1:{server.server_port}")
     try:
         # These two addresses both mean Sunday Lunch 1.
         tab.open("?family=1")
