@@ -19,30 +19,57 @@ only been tried in Chromium.
 3. **Choose your moment.** The chart shows what would happen if you pressed now, and row 10 is the
    picture. Fog hides the reactions that start in the last rows, so those are yours to predict.
    You can pause, step a second at a time, or take a hint.
+4. **Swap two neighbors,** if someone is badly placed. You get two swaps before each exposure.
 
 There are five occasions, from three relatives to seven, and from two rows of fog to five. Each has
 999 families, and the address names the one that's posing, so a link shares the puzzle. Press `?`
 for the keys. The browser remembers your stars, the mute button and each family's pictures.
 
+## Swapping
+
+While you choose a moment, the buttons under the cards have two neighbors change places. The X key
+swaps the two beside the picked gap, and does nothing at either end.
+
+- The family puts up with two swaps before each exposure, and swapping back counts. Unused swaps
+  don't carry over, but the row does.
+- A swap pauses and takes one second. The two stand in their new places from that new second on.
+  It never changes the past: every act begun and every picture taken stays as it was.
+- Everyone is in the row exactly once, and their habit and reactions go with them. An act is noticed
+  by those next to it in the second when it begins. So a reaction that was already set off still
+  comes, and nobody reacts to an act that was under way when they arrived. A swap disturbs nobody.
+- The stage, the cards, the chart and the gaps' names follow the row. An arrow starts at the
+  relative who caused it, wherever they now stand. The picked gap keeps its place in the row.
+- Requests are about people, wherever they stand. A picture is drawn and described in the order in
+  which they stood for it.
+- Swaps cost no star, and par stays as it is. A three-star album that's shorter than par gets an
+  "Under par" ribbon.
+- A hint never swaps. It plans for the row as it stands, once the family has settled. It names any
+  unmet request that the row puts out of reach, and wins what it can of the rest, stars first. If it
+  can win nothing new, it only says so: no time passes, no fog lifts, and it isn't counted.
+
 ## Leaving and coming back
 
 The browser keeps one sitting for each family of each occasion. Opening the family in any way brings
-back its pictures, the requests met, the exposures left and whether a hint was taken.
+back its pictures, the requests met, the exposures left, the row, the swaps left and whether a hint
+was taken.
 
 - A picture that was under review is under review again, and an open album is open again.
 - If the film was wound on, you come back paused at the second of the last picture, with the ripples
   of earlier runs. Seconds waited since, the gap picked and a hint's lifted fog aren't kept.
+- A swap is final, and is kept at once. If you've swapped since the last picture, or before the
+  first, you come back paused at the second of the last swap.
 - A press is final. If the timer was running, you come back to the review of the picture that
   staying would have given, and its stars count. Coming back plays no sound.
 - A hint costs the third star of that sitting and of no other, even if it came before any press.
 - An occasion's link, and "Next" in the album, lead to the family there whose timer was last
   started, or else to family 1. An address without a number always means family 1.
-- Only "Try this family again" drops a sitting. It's offered once there's a picture or a hint,
-  except while the timer runs. If it would drop pictures it asks first and says how many, and the
-  clock stands still meanwhile. The best stars stay.
-- With two tabs on one family, what's kept is the whole sitting of the tab that last pressed, wound
-  on, took a hint or started again.
+- Only "Try this family again" drops a sitting. It's offered once there's a picture, a swap or a
+  hint, except while the timer runs. If it would drop pictures it asks first and says how many, and
+  the clock stands still meanwhile. The first row comes back, and the best stars stay.
+- With two tabs on one family, what's kept is the whole sitting of the tab that last pressed,
+  swapped, wound on, took a hint or started again.
 - If a kept sitting can't be read, or couldn't have been played, that family alone starts afresh.
+  That includes a swap that couldn't have been made. A sitting from before swaps still comes back.
 - If the browser can't save, the game plays on, and says that the pictures won't be kept.
 
 ## The rules that it keeps
