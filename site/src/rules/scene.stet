@@ -1,6 +1,8 @@
 // Who does what, and when. Nothing here is random, and nothing is stepped along: any second of the
-// past or the future follows from the relatives' tempers and the photographer's landings.
+// past or the future follows from the relatives' tempers and swaps, and the photographer's
+// landings.
 import ./acts { Act, Look, Pose, look_of }
+import ./row { Swap }
 import ./temper { Delay, Reaction, Temper, cycle_seconds }
 
 // The longest chain of reactions has played out this long after it began. It's a whole number of
@@ -14,10 +16,20 @@ claim every act: Act {
 
 claim settling_seconds % cycle_seconds == 0
 
-// Relatives are numbered from the left. Gap 0 is left of relative 0, and gap 1 is to their right.
+// Places are numbered from the left. Gap 0 is left of place 0, and gap 1 is to its right.
 pub data Landing { second: Size, gap: Size }
 
-pub data Scene { tempers: List<Temper>, landings: List<Landing> = [] }
+// Tempers and poses are listed by relative, and not by place.
+pub data Scene { tempers: List<Temper>, landings: List<Landing> = [], swaps: List<Swap> = [] }
+  where swaps.all(swap => swap.gap < tempers.size)
+
+pub fn Scene.place_of(self, who: Size, second: Int) -> Size { row.place_of(@swaps, who, second) }
+pub fn Scene.who_at(self, place: Size, second: Int) -> Size { row.who_at(@swaps, place, second) }
+
+// The relatives from left to right.
+pub fn Scene.row(self, second: Int) -> List<Size> {
+  List.filled_by(@tempers.size, place => @who_at(place, second))
+}
 
 // Whether a relative begins an act at exactly this second.
 pub fn Scene.begins(self, who: Size, act: Act, second: Int) -> Bool {
@@ -35,15 +47,16 @@ pub fn Scene.disturbs(self, who: Size, cause: Act, second: Int) -> Bool {
   require who < @tempers.size
   decreases (Int(cause), 1)
 
+  place = @place_of(who, second)
   if cause == :bump {
-    return @landings.any(it => it.second == second and it.is_beside(who))
+    return @landings.any(it => it.second == second and it.is_beside(place))
   }
 
-  (who > 0 and @begins(who - 1, cause, second))
-    or (who + 1 < @tempers.size and @begins(who + 1, cause, second))
+  (place > 0 and @begins(@who_at(place - 1, second), cause, second))
+    or (place + 1 < @tempers.size and @begins(@who_at(place + 1, second), cause, second))
 }
 
-pub fn Landing.is_beside(self, who: Size) -> Bool { @gap == who or @gap == who + 1 }
+pub fn Landing.is_beside(self, place: Size) -> Bool { @gap == place or @gap == place + 1 }
 
 // A fidget shows for two seconds and a smile for three, from the second in which it begins.
 pub fn Scene.is_doing(self, who: Size, act: Act, second: Size) -> Bool {
@@ -95,17 +108,18 @@ pub proof fn reacts_every_time(scene: Scene, who: Size, reaction: Reaction, seco
   claim scene.begins(who, reaction.act, second)
 }
 
-// A relative is disturbed by the two who stand next to them, and by a landing in the gap on either
-// side. Nothing else reaches them.
+// A relative is disturbed by the two who stand next to them in that second, and by a landing in the
+// gap on either side. Nothing else reaches them, not even a swap.
 pub proof fn notices_only_neighbors(scene: Scene, who: Size, cause: Act, second: Int) {
   require who < scene.tempers.size
 
+  spec place = scene.place_of(who, second)
   spec is_bumped = any landing in scene.landings {
-    landing.second == second and who <= landing.gap <= who + 1
+    landing.second == second and place <= landing.gap <= place + 1
   }
 
   spec hears = any other in 0..scene.tempers.size {
-    (other == who - 1 or other == who + 1) and scene.begins(other, cause, second)
+    scene.place_of(other, second) - place is -1 | 1 and scene.begins(other, cause, second)
   }
 
   claim scene.disturbs(who, cause, second) == (hears or (cause == :bump and is_bumped))
