@@ -1,7 +1,6 @@
 import ./acts { Act }
-import ./helpers { picture }
+import ./helpers { picture, picture_of }
 import ./occasions { FamilyNumber }
-import ./pictures { Press }
 
 // This family asks for Waffles with Mimi, and Mimi with Grandpa.
 fn caption_of(sketch: Str) -> Text { caption(Family(:garden, 1), picture(sketch), 0) }
@@ -10,8 +9,6 @@ expect caption_of("ssx") == "Waffles and Mimi, in on the same joke. Grandpa blin
 expect caption_of("sxs") == "A good one of Waffles and Grandpa. Mimi blinked."
 expect caption_of("...") == "All of us, on our best behavior. Nobody even blinked."
 expect caption_of("xxx") == "The one we don't talk about. Waffles blinked."
-
-fn picture_of(poses: [Pose]) -> Picture { Picture { press: Press { second: 0, gap: 0 }, poses } }
 
 fn aside_when_mimi_does(act: Act) -> Text {
   aside(Family(:garden, 1), picture_of([none, act, none]), 0)

@@ -125,10 +125,10 @@ fn is_fair_challenge(pair: Request, choices: [Picture]) -> Bool {
 // A picture for each second of the cycle, as if the photographer stayed behind the camera.
 fn undisturbed_pictures(tempers: [Temper]) -> List<Picture> {
   scene = Scene { tempers }
-  List.filled_by(cycle_seconds, wait => {
-    press = Press { second: settling_seconds + wait, gap: 0 }
-    Picture { press, poses: scene.poses(press.shutter_second()) }
-  })
+  List.filled_by(cycle_seconds, wait => Picture(scene, Press {
+    second: settling_seconds + wait,
+    gap: 0,
+  }))
 }
 
 // A family that fidgets more than half of the time is too hard to read.

@@ -61,7 +61,12 @@ pub fn picture(sketch: Str) -> Picture {
     })
   }
 
-  Picture { press: Press { second: 0, gap: 0 }, poses }
+  picture_of(poses)
+}
+
+// Everyone stands where they began.
+pub fn picture_of(poses: [Pose]) -> Picture {
+  Picture { press: Press { second: 0, gap: 0 }, poses, row: List.filled_by(poses.size, who => who) }
 }
 
 pub fn everyone(size: Size) -> List<Request> { List.filled_by(size, who => Request.well(who)) }

@@ -1,7 +1,7 @@
 // Pictures, and what the family wants from them.
 import json { Json }
 import ./acts { Look, Pose, look_of }
-import ./scene { Landing }
+import ./scene { Landing, Scene }
 
 pub const run_seconds = 5
 pub const timer_seconds = 10
@@ -18,7 +18,13 @@ pub fn Press.shutter_second(self) -> Size {
   @second + timer_seconds
 }
 
-pub data Picture { press: Press, poses: List<Pose> }
+// The poses are listed by relative, and `row` has the relatives from left to right.
+pub data Picture { press: Press, poses: List<Pose>, row: List<Size> }
+
+pub fn Picture.new(scene: Scene, press: Press) -> Picture {
+  second = press.shutter_second()
+  Picture { press, poses: scene.poses(second), row: scene.row(second) }
+}
 
 pub type Request = well(who: Size) | together(one: Size, other: Size)
 

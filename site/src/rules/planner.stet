@@ -12,7 +12,7 @@ pub fn possible_pictures(tempers: [Temper]) -> List<Picture> {
     for gap in 0..=tempers.size {
       press = Press { second: settling_seconds + wait, gap }
       scene = Scene { tempers: copy tempers, landings: [press.landing()] }
-      pictures.push(Picture { press, poses: scene.poses(press.shutter_second()) })
+      pictures.push(Picture(scene, press))
     }
   }
 

@@ -30,8 +30,8 @@ table Face | letter: Str {
 // The album's search is written another way, and is proved to find the fewest.
 test "a plan takes as few pictures as an album of the same choices" (faces: [[Face; 5]; 6]) {
   choices = List.filled_by(faces.size, at => Picture {
+    ..helpers.picture(faces[at].map(face => Text(face.letter)).join("")),
     press: Press { second: at, gap: 0 },
-    poses: helpers.picture(faces[at].map(face => Text(face.letter)).join("")).poses,
   })
 
   requests = everyone(5) + [:together(0, 1)]

@@ -1,10 +1,12 @@
 // One game: a family, a roll of film and a clock that counts whole seconds.
 import ./kept { Kept }
 import ./pictures { Picture, Press, Request, is_met, run_seconds, timer_seconds }
+import ./row { Swap }
 import ./scene { Landing, Scene, keeps_poses, settling_seconds }
 import ./temper { Temper }
 
 pub const exposures = 4
+pub const swaps_per_exposure = 2
 
 // No sitting lasts these nine million years, and a kept one that did could overflow the clock.
 pub const end_of_time = 1 << 48
@@ -104,6 +106,26 @@ pub fn Sitting.press(edit self, gap: Size) {
   }
 }
 
+// The relatives from left to right.
+pub fn Sitting.row(self) -> List<Size> { @scene.row(@now) }
+
+pub fn Sitting.swaps_left(self) -> Int {
+  ready = @pictures.last()?.press.shutter_second() else settling_seconds
+  swaps_per_exposure - @scene.swaps.count(swap => swap.second > ready)
+}
+
+pub fn Sitting.can_swap(self, gap: Size) -> Bool {
+  @stage == :aiming and 0 < gap < @scene.tempers.size and @swaps_left() > 0
+}
+
+// Takes one second, after which the two beside this gap have changed places. A swap that isn't
+// allowed does nothing.
+pub fn Sitting.swap(edit self, gap: Size) {
+  if not @can_swap(gap) { return }
+  @now += 1
+  @scene.swaps.push(Swap { second: @now, gap })
+}
+
 // Lets one second pass, and takes the picture if that ends the countdown.
 pub fn Sitting.tick(edit self) {
   claim if old @stage is :counting(press) and @now == press.second + 10 {
@@ -121,7 +143,7 @@ pub fn Sitting.tick(edit self) {
   if @stage is :reviewing | :finished { return }
   @now += 1
   if @stage is :counting(press) and @now == press.shutter_second() {
-    @pictures.push(Picture { press, poses: @scene.poses(@now) })
+    @pictures.push(Picture(@scene, press))
     @stage = :reviewing
   }
 }
@@ -198,7 +220,7 @@ pub fn Sitting.resume(tempers: [Temper], requests: [Request], kept: Kept) -> Sit
   }
 
   scene = Scene { tempers, landings: presses.map(press => press.landing()) }
-  pictures = presses.map(press => Picture { press, poses: scene.poses(press.shutter_second()) })
+  pictures = presses.map(press => Picture(scene, press))
   last = presses.size - 1
 
   // The album would have opened before the last press.

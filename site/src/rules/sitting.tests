@@ -74,3 +74,51 @@ test "the sitting ends early once every request is met" {
   sitting.go_on()
   expect sitting.stage == :finished
 }
+
+test "a swap takes a second, and there are two before each exposure" {
+  var sitting = sitting_after(0)
+  expect sitting.swaps_left() == 2
+  sitting.swap(1)
+  expect sitting.row() == [1, 0, 2] and sitting.now == 37 and sitting.swaps_left() == 1
+  expect sitting.scene.row(36) == [0, 1, 2]
+  sitting.swap(1)
+  expect sitting.row() == [0, 1, 2] and sitting.swaps_left() == 0
+  before = sitting
+  sitting.swap(2)
+  expect sitting == before
+}
+
+test "the row carries over to the next exposure, but an unused swap doesn't" {
+  var sitting = sitting_after(0)
+  sitting.swap(2)
+  shoot(edit sitting, 0)
+  sitting.go_on()
+  expect sitting.row() == [0, 2, 1] and sitting.swaps_left() == 2
+}
+
+test "nobody can be swapped at either end, while the timer runs or during the review" {
+  var sitting = sitting_after(0)
+  for gap in [0, 3, 4] { sitting.swap(gap) }
+
+  expect sitting == sitting_after(0)
+  sitting.press(0)
+  for _ in 0..=10 {
+    before = sitting
+    sitting.swap(1)
+    expect sitting == before
+    sitting.tick()
+  }
+}
+
+test "a picture keeps the row that it was taken in, even if a swap follows at once" {
+  var sitting = sitting_after(0)
+  sitting.swap(1)
+  for gap in [2, 1] {
+    shoot(edit sitting, 0)
+    sitting.go_on()
+    sitting.swap(gap)
+  }
+
+  expect sitting.pictures.map(picture => picture.row) == [[1, 0, 2], [1, 2, 0]]
+  expect sitting.pictures.all(picture => picture == Picture(sitting.scene, picture.press))
+}
