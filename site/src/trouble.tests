@@ -8,10 +8,21 @@ with test_tabs, Speaker = FakeSpeaker {}
 const beach_key = "sitting/beach/42"
 
 // The saved text is written out here, since browsers will hold it long after the code has changed.
-fn saved(presses: [(Int, Int)], is_wound_on: Bool, had_hint: Bool = false) -> Text {
-  list = presses.map(((second, gap)) => "\{\"second\":{second},\"gap\":{gap}}").join(",")
-  "\{\"presses\":[{list}],\"is_wound_on\":{is_wound_on},\"had_hint\":{had_hint}}"
+fn saved(
+  presses: [(Int, Int)],
+  is_wound_on: Bool,
+  had_hint: Bool = false,
+  swaps: [(Int, Int)] = [],
+) -> Text {
+  "\{\"presses\":{moves(presses)},\"is_wound_on\":{is_wound_on},\"had_hint\":{had_hint},\"swaps\":{moves(swaps)}}"
 }
+
+fn moves(list: [(Int, Int)]) -> Text {
+  "[{list.map(((second, gap)) => "\{\"second\":{second},\"gap\":{gap}}").join(",")}]"
+}
+
+// This is what the version before swaps kept of one picture, run right of Otis at once.
+const saved_before_swaps = `{"presses":[{"second":36,"gap":5}],"is_wound_on":true,"had_hint":false}`
 
 // Both timers run at once.
 fn shoot_two_families() -> (BrowserTab, BrowserTab) {
@@ -103,6 +114,10 @@ test "a sitting that can't be read, or couldn't have been played, costs only its
     saved([(36, 5), (40, 5)], true),
     saved([((1 << 53) - 1, 5)], true),
     saved([(1 << 56, 5)], true),
+    saved([(36, 5)], true, swaps: [(47, 0)]),
+    saved([(36, 5)], true, swaps: [(47, 5)]),
+    saved([(36, 5)], true, swaps: [(40, 1)]),
+    saved([(36, 5)], true, swaps: [(47, 1), (48, 1), (49, 1)]),
     `{"presses":[{"second":36,"gap":5}]}`,
     `{"presses":[{"sec`,
     "",
@@ -119,6 +134,13 @@ test "a sitting that can't be read, or couldn't have been played, costs only its
 
   expect standing(beach) == "3 exposures left, 4 of 7"
   expect standing(lunch) == "3 exposures left, 3 of 5"
+}
+
+test "a sitting that was kept before there were swaps comes back" {
+  tab = open_blank_tab()
+  tab.store(:local, beach_key, saved_before_swaps)
+  tab.visit(beach_42)
+  expect standing(tab) == "3 exposures left, 4 of 7"
 }
 
 // The family's habits come round every twelve seconds.

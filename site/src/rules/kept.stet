@@ -1,13 +1,15 @@
 // What's kept of a sitting when the player leaves. Nothing in a scene is random, so the pictures
-// and the ripples can all be made again from the presses.
+// and the ripples can all be made again from the presses and the swaps.
 import json { Json }
 import ./pictures { Press }
+import ./row { Swap }
 import ./scene { settling_seconds }
 import ./sitting { Sitting, end_of_time }
 
 // A press is kept from the moment that it's made, so a timer that's running is kept as the review
-// that it leads to. With no press, the film is wound on to its first exposure.
-pub data Kept { presses: List<Press>, is_wound_on: Bool, had_hint: Bool }
+// that it leads to. With no press, the film is wound on to its first exposure. A sitting from
+// before there were swaps has no such field.
+pub data Kept { presses: List<Press>, is_wound_on: Bool, had_hint: Bool, swaps: List<Swap> = [] }
 pub Kept is Json
 
 pub const nothing_kept = Kept { presses: [], is_wound_on: true, had_hint: false }

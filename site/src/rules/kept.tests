@@ -6,11 +6,17 @@ import ./sitting { Sitting, end_of_time }
 // Nobody can smile with the dog, so these are never all met.
 const requests: List<Request> = [:well(0), :well(1), :well(2), :together(0, 1)]
 
-fn resume(presses: [(Size, Size)], is_wound_on: Bool, wanted: [Request] = requests) -> Sitting? {
+fn resume(
+  presses: [(Size, Size)],
+  is_wound_on: Bool,
+  wanted: [Request] = requests,
+  swaps: [(Size, Size)] = [],
+) -> Sitting? {
   kept = Kept {
     presses: presses.map(((second, gap)) => Press { second, gap }),
     is_wound_on,
     had_hint: false,
+    swaps: swaps.map(((second, gap)) => Swap { second, gap }),
   }
 
   Sitting.resume(three_tempers(), wanted, kept)
@@ -38,6 +44,41 @@ test "what couldn't have been played doesn't come back" {
   expect resume([], false) is none
 }
 
+fn standing(sitting: Sitting?) -> (Size, List<Size>, Int)? {
+  sitting.map(it => (it.now, it.row(), it.swaps_left()))
+}
+
+test "a sitting comes back at its last swap, unless a picture came after that" {
+  expect standing(resume([], true, swaps: [(40, 1)])) == (40, [1, 0, 2], 1)
+  expect standing(resume([], true, swaps: [(37, 1), (38, 2)])) == (38, [1, 2, 0], 0)
+  expect standing(resume([(38, 0)], true, swaps: [(37, 1), (38, 2)])) == (48, [1, 2, 0], 2)
+  expect standing(resume([(38, 0)], true, swaps: [(37, 1), (38, 2), (49, 1)])) == (49, [2, 1, 0], 1)
+}
+
+test "a swap that couldn't have been made doesn't come back" {
+  // It's at the end of the row, before the first second has passed, or beyond the end of time.
+  for swap in [(37, 3), (36, 1), (end_of_time + 1, 1)] {
+    expect resume([], true, swaps: [swap]) is none
+  }
+
+  // Two are in the same second, or out of order.
+  for second in [40, 39] {
+    expect resume([], true, swaps: [(40, 1), (second, 2)]) is none
+  }
+
+  // It's the third before an exposure.
+  three: List<(Size, Size)> = [(50, 1), (51, 1), (60, 2)]
+  expect resume([], true, swaps: three) is none
+  for second in [36, 60] { expect resume([(second, 0)], true, swaps: three) is none }
+
+  // The timer was running, the picture was under review, or the album was open.
+  for second in 41..=50 { expect resume([(40, 0)], true, swaps: [(second, 1)]) is none }
+
+  expect resume([(40, 0)], false, swaps: [(51, 1)]) is none
+  expect resume([(36, 3)], true, wanted: requests[..3], swaps: [(47, 1)]) is none
+  expect resume([(36, 0), (46, 0), (56, 0), (66, 0)], true, swaps: [(77, 1)]) is none
+}
+
 test "a press comes back at once, however long the wait before it" {
   expect resume([(end_of_time, 3)], true)?.now == end_of_time + 10
 }
@@ -54,7 +95,14 @@ const birthday = Family(:birthday, 1)
 type Wait = Int where 0 <= it <= 14
 type Gap = Int where 0 <= it <= 3
 type Leaving = aiming | counting(Wait) | reviewing | wound_on
-data Exposure { wait: Wait, gap: Gap, takes_hint: Bool, leaves: List<Leaving> }
+
+data Exposure {
+  swaps: [(Wait, Gap, Bool); 3],
+  wait: Wait,
+  gap: Gap,
+  takes_hint: Bool,
+  leaves: List<Leaving>,
+}
 
 fn come_back(edit sitting: Sitting) {
   kept = json.decode<Kept>(json.encode(sitting.kept()))
@@ -68,6 +116,17 @@ test "a sitting that's left at any points is the one that's played straight thro
   var straight = Sitting(family.tempers(), family.requests), left = copy straight
   for exposure in plan {
     if straight.stage == :finished { break }
+    for (wait, gap, leaves) in exposure.swaps {
+      for _ in 0..wait { straight.tick() }
+
+      while left.now < straight.now { left.tick() }
+
+      straight.swap(gap)
+      left.swap(gap)
+      if leaves { come_back(edit left) }
+      expect left.row() == straight.row() and left.swaps_left() == straight.swaps_left()
+    }
+
     for _ in 0..exposure.wait { straight.tick() }
 
     if exposure.takes_hint {

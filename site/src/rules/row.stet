@@ -1,8 +1,10 @@
 // Who stands where. A relative's number is the place that they had in the first row, counted from
 // the left, and it stays theirs wherever they go.
+import json { Json }
 
 // From this second on, the two relatives beside this gap are in each other's places.
 pub data Swap { second: Size, gap: Size } where gap > 0
+pub Swap is Json
 
 // Where a swap sends whoever was at this place, which is also where the newcomer there came from.
 fn Swap.trade(self, place: Size) -> Size {

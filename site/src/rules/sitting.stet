@@ -200,10 +200,10 @@ pub fn Sitting.presses(self) -> List<Press> {
 }
 
 pub fn Sitting.kept(self) -> Kept {
-  Kept { presses: @presses(), is_wound_on: @stage is :aiming | :finished, had_hint: @had_hint }
+  Kept { presses: @presses(), is_wound_on: @stage is :aiming | :finished, had_hint: @had_hint, swaps: @scene.swaps }
 }
 
-// Brings a sitting back at the second of its last picture. Gives none if it couldn't have been
+// Brings a sitting back at the second of its last picture or swap. Gives none if it couldn't have been
 // played with this family.
 pub fn Sitting.resume(tempers: [Temper], requests: [Request], kept: Kept) -> Sitting? {
   claim if result is some(sitting) {
@@ -212,14 +212,16 @@ pub fn Sitting.resume(tempers: [Temper], requests: [Request], kept: Kept) -> Sit
       and sitting.kept() == kept
   }
 
-  presses = kept.presses
+  (presses, swaps) = (kept.presses, kept.swaps)
   if presses.size > exposures or not are_possible(presses, tempers.size) { return none }
+  if not could_be_made(swaps, presses, tempers.size) { return none }
+  scene = Scene { tempers, landings: presses.map(press => press.landing()), swaps }
+  swapped_at = swaps.last()?.second else settling_seconds
   if presses.is_empty() {
     if not kept.is_wound_on { return none }
-    return Sitting { ..Sitting(tempers, requests), had_hint: kept.had_hint }
+    return Sitting { scene, requests, now: swapped_at, had_hint: kept.had_hint }
   }
 
-  scene = Scene { tempers, landings: presses.map(press => press.landing()) }
   pictures = presses.map(press => Picture(scene, press))
   last = presses.size - 1
 
@@ -236,6 +238,11 @@ pub fn Sitting.resume(tempers: [Temper], requests: [Request], kept: Kept) -> Sit
   }
 
   if kept.is_wound_on { sitting.go_on() }
+  if swapped_at > now {
+    if sitting.stage != :aiming { return none }
+    sitting.now = swapped_at
+  }
+
   sitting
 }
 
@@ -244,6 +251,25 @@ fn are_possible(presses: [Press], family_size: Size) -> Bool {
   for at, press in presses {
     ready = if at == 0 { settling_seconds } else { presses[at - 1].shutter_second() }
     if press.gap > family_size or press.second < ready or press.second > end_of_time {
+      return false
+    }
+  }
+
+  true
+}
+
+// Each swap is of two relatives, takes a second of its own while no timer runs, and has a press
+// between it and the last swap but one.
+fn could_be_made(swaps: [Swap], presses: [Press], family_size: Size) -> Bool {
+  for at, swap in swaps {
+    previous = if at == 0 { settling_seconds } else { swaps[at - 1].second }
+    if swap.gap >= family_size or swap.second <= previous or swap.second > end_of_time {
+      return false
+    }
+
+    if presses.any(press => press.second < swap.second <= press.shutter_second()) { return false }
+    if at >= swaps_per_exposure
+        and not presses.any(press => swaps[at - swaps_per_exposure].second <= press.second < swap.second) {
       return false
     }
   }
