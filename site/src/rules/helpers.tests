@@ -44,7 +44,7 @@ pub fn shoot(edit sitting: Sitting, gap: Size) {
 
 // Waits for the press that a hint offers, and takes that picture.
 pub fn shoot_on_a_hint(edit sitting: Sitting) {
-  press = hint(sitting)
+  press = hint(sitting).press else panic("the hint can win nothing")
   while sitting.now < press.second { sitting.tick() }
 
   shoot(edit sitting, press.gap)

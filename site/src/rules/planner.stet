@@ -1,17 +1,20 @@
 // Finds a way to meet the requests. The generator uses it to refuse families that can't be pleased,
 // and it's where hints come from.
-import ./pictures { Picture, Press, Request }
+import ./pictures { Picture, Press, Request, is_met }
+import ./row { Swap }
 import ./scene { Scene, settling_seconds }
 import ./sitting { Sitting, exposures }
 import ./temper { Temper, cycle_seconds }
 
-// Every picture that one press can take of a family that has settled down.
-pub fn possible_pictures(tempers: [Temper]) -> List<Picture> {
+// Every picture that one press can take of a family that has settled down, in the row that these
+// swaps leave it in.
+pub fn possible_pictures(tempers: [Temper], swaps: [Swap] = []) -> List<Picture> {
+  long_ago = swaps.map(swap => Swap { ..swap, second: 0 })
   var pictures = List<Picture>()
   for wait in 0..cycle_seconds {
     for gap in 0..=tempers.size {
       press = Press { second: settling_seconds + wait, gap }
-      scene = Scene { tempers: copy tempers, landings: [press.landing()] }
+      scene = Scene { tempers: copy tempers, landings: [press.landing()], swaps: copy long_ago }
       pictures.push(Picture(scene, press))
     }
   }
@@ -50,7 +53,7 @@ fn bits_met(picture: Picture, requests: [Request]) -> Int {
 }
 
 // How long to wait from `now` to make a planned press. The wait is long enough for the ripples of
-// earlier runs to die down, since the plan didn't count on them.
+// earlier runs and rows to die down, since the plan didn't count on them.
 fn wait_for(press: Press, now: Size) -> Size {
   claim result >= settling_seconds and (now + result - press.second) % cycle_seconds == 0
 
@@ -73,24 +76,35 @@ fn most_useful(pictures: [Picture], wanted: [Request]) -> Picture? {
 fn shortfall(picture: Picture, film: Size, choices: [Picture], wanted: [Request]) -> (Bool, Size) {
   left = wanted.filter(request => not picture.meets(request))
   if film == 0 { return (left.any(request => request is :well(_)), left.size) }
-  choices.map(next => shortfall(next, film - 1, choices, left)).min() else panic("no choices")
+
+  // Of the choices that would add the same requests, one will do. An awkward row can need more than
+  // the whole roll, and there are 96^4 ways to fill that.
+  distinct = Map.of(choices, next => (bits_met(next, left), next)).values()
+  distinct.map(next => shortfall(next, film - 1, distinct, left)).min() else panic("no choices")
 }
 
-// The most useful press of a shortest plan for what's still wanted. If the film is too short for
-// that plan, it's the press that saves the most.
-pub fn hint(sitting: Sitting) -> Press {
+// There's no press if everything that's still wanted is out of reach in this row.
+pub data Hint { press: Press?, out_of_reach: List<Request> }
+
+// The most useful press of a shortest plan for what's still wanted, and within reach of the row as
+// it stands. If the film is too short for that plan, it's the press that saves the most.
+pub fn hint(sitting: Sitting) -> Hint {
   require sitting.stage == :aiming
 
   unmet = sitting.unmet()
   film = exposures - sitting.pictures.size
-  choices = possible_pictures(sitting.scene.tempers)
-  plan = shortest_plan(choices, unmet) else panic("every family can be pleased")
+  choices = possible_pictures(sitting.scene.tempers, swaps: sitting.scene.swaps)
+  out_of_reach = unmet.filter(request => not is_met(request, choices))
+  within_reach = unmet.filter(request => is_met(request, choices))
+  if within_reach.is_empty() { return Hint { press: none, out_of_reach } }
+  plan = shortest_plan(choices, within_reach) else panic("each of these has a picture")
   best = if plan.size <= film {
     most_useful(choices.filter(picture => plan.has(picture.press)), unmet)?.press
   } else {
     choices.min_by(picture => shortfall(picture, film - 1, choices, unmet))?.press
   }
 
-  press = best else panic("a sitting that goes on has a request left")
-  Press { second: sitting.now + wait_for(press, sitting.now), gap: press.gap }
+  press = best else panic("a plan for a request has a press")
+  second = sitting.now + wait_for(press, sitting.now)
+  Hint { press: Press { second, gap: press.gap }, out_of_reach }
 }

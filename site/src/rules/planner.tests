@@ -145,3 +145,67 @@ test "whenever a player turns to the hints, no other presses would have done bet
       == best_outcome(sitting.pictures, choices, family.requests)
   }
 }
+
+test "a hint names what the row puts out of reach, and wins the rest" {
+  family = Family(:garden, 1)
+  var sitting = Sitting(family.tempers(), family.requests)
+  expect hint(sitting).out_of_reach.is_empty()
+  sitting.swap(1)
+  expect hint(sitting).out_of_reach == [Request.together(1, 2)]
+  shoot_on_a_hint(edit sitting)
+  sitting.go_on()
+  expect sitting.unmet() == [Request.together(1, 2)]
+  expect hint(sitting) == Hint { press: none, out_of_reach: sitting.unmet() }
+}
+
+// Waits for the family to settle, and really takes each picture, where the planner works it out.
+fn settled_pictures(sitting: Sitting) -> List<Picture> {
+  var pictures = List<Picture>(), waiting = copy sitting
+  for second in 0..48 {
+    if second >= 36 {
+      for gap in 0..=sitting.scene.tempers.size {
+        var trial = copy waiting
+        shoot(edit trial, gap)
+        pictures.push(trial.pictures[sitting.pictures.size])
+      }
+    }
+
+    waiting.tick()
+  }
+
+  pictures
+}
+
+test "in any row, hints win all that any presses could, and say just what none can" (
+  occasion: Occasion,
+  number: FamilyNumber,
+  turns: [(Gap, Gap, Wait, Gap); 4],
+) {
+  set_time_limit(120s)
+  family = Family(occasion, number)
+  var sitting = Sitting(family.tempers(), family.requests)
+  for (one, other, wait, gap) in turns {
+    if sitting.stage == :finished { return }
+    for place in [one, other] { sitting.swap(1 + place % (occasion.size - 1)) }
+
+    choices = settled_pictures(sitting)
+    var hinted = copy sitting
+    while hinted.stage == :aiming {
+      (found, unmet) = (hint(hinted), hinted.unmet())
+      expect found.out_of_reach == unmet.filter(it => choices.all(choice => not choice.meets(it)))
+      expect (found.press is none) == (found.out_of_reach == unmet)
+      if found.press is none { break }
+      shoot_on_a_hint(edit hinted)
+      expect hinted.unmet().size < unmet.size
+      hinted.go_on()
+    }
+
+    expect outcome(hinted.pictures, family.requests)
+      == best_outcome(sitting.pictures, choices, family.requests)
+
+    for _ in 0..wait { sitting.tick() }
+
+    shoot(edit sitting, gap % (occasion.size + 1))
+    sitting.go_on()
+  }
+}

@@ -113,7 +113,7 @@ pub view Game(family: Family) {
 
   // Skips ahead to a good moment, and leaves the player to press the button.
   fn take_hint() {
-    press = hint(@sitting)
+    press = hint(@sitting).press else return
     while @sitting.now < press.second { @sitting.tick() }
 
     @sitting.note_hint()
