@@ -77,8 +77,8 @@ fn shortfall(picture: Picture, film: Size, choices: [Picture], wanted: [Request]
   left = wanted.filter(request => not picture.meets(request))
   if film == 0 { return (left.any(request => request is :well(_)), left.size) }
 
-  // Of the choices that would add the same requests, one will do. An awkward row can need more than
-  // the whole roll, and there are 96^4 ways to fill that.
+  // Of the choices that would add the same requests, one will do. An awkward row can make three
+  // exposures too few, and there are up to 96^3 ways to use those.
   distinct = Map.of(choices, next => (bits_met(next, left), next)).values()
   distinct.map(next => shortfall(next, film - 1, distinct, left)).min() else panic("no choices")
 }

@@ -209,3 +209,25 @@ test "in any row, hints win all that any presses could, and say just what none c
     sitting.go_on()
   }
 }
+
+test "hints make the most of three exposures, in a row that needs four" {
+  family = Family(:winter, 28)
+  var sitting = Sitting(family.tempers(), family.requests)
+  for gap in [1, 3] { sitting.swap(gap) }
+
+  choices = settled_pictures(sitting)
+  worst = choices.min_by(it => family.requests.count(request => it.meets(request)))
+    else panic("no choices")
+  while sitting.now < worst.press.second { sitting.tick() }
+
+  shoot(edit sitting, worst.press.gap)
+  sitting.go_on()
+  expect shortest_plan(choices, sitting.unmet())?.size == 4
+  best = best_outcome(sitting.pictures, choices, family.requests)
+  for _ in 0..3 {
+    shoot_on_a_hint(edit sitting)
+    sitting.go_on()
+  }
+
+  expect outcome(sitting.pictures, family.requests) == best
+}
