@@ -33,8 +33,8 @@ pub data Forecast { marks: List<Mark>, links: List<Link> }
 // Habits are shown for all ten seconds, and reactions only if they begin by `clear_until`.
 pub fn Forecast.new(scene: Scene, press: Press, clear_until: Size) -> Forecast {
   earlier = scene.landings.filter(landing => landing.second < press.second)
-  without_run = Scene { tempers: scene.tempers, landings: earlier }
-  with_run = Scene { tempers: scene.tempers, landings: earlier + [press.landing()] }
+  without_run = Scene { ..scene, landings: earlier }
+  with_run = Scene { ..scene, landings: earlier + [press.landing()] }
   var marks = List<Mark>()
   for who, temper in scene.tempers {
     var column = List<Mark>()
@@ -81,12 +81,17 @@ fn links_to(to: Mark, marks: [Mark], scene: Scene, press: Press) -> List<Link> {
   for reaction in scene.tempers[to.who].reactions {
     if reaction.act != to.act { continue }
     second = to.second - reaction.delay
-    if reaction.cause == :bump and second == run_seconds and press.landing().is_beside(to.who) {
+
+    // What counts is where they stood as the cause began, which a swap may since have changed.
+    place = scene.place_of(to.who, press.second + second)
+    if reaction.cause == :bump and second == run_seconds and press.landing().is_beside(place) {
       links.push(Link { from: none, to })
     }
 
     for from in marks {
-      if from.act == reaction.cause and from.second == second and (from.who - to.who).abs() == 1 {
+      if from.act == reaction.cause
+          and from.second == second
+          and (scene.place_of(from.who, press.second + second) - place).abs() == 1 {
         links.push(Link { from, to })
       }
     }

@@ -1,6 +1,7 @@
 import ./family { Family }
 import ./helpers { shoot, three_tempers }
 import ./occasions { FamilyNumber, Occasion }
+import ./row { Swap }
 import ./sitting { Sitting }
 
 fn label(mark: Mark) -> Text { "{mark.act.name}@{mark.second}" }
@@ -24,6 +25,13 @@ test "a reaction keeps its arrow when its cause began three seconds ago, and is 
   links = Forecast(Scene { tempers: three_tempers() }, Press { second: 42, gap: 0 }, 0).links
   expect links.map(link => "{link.from.map(label) else "you"}>{label(link.to)}")
     == ["clown@-3>laugh@0"]
+}
+
+test "an arrow comes from whoever caused it, though they've since been swapped apart" {
+  scene = Scene { tempers: three_tempers(), swaps: [Swap { second: 37, gap: 2 }] }
+  links = Forecast(scene, Press { second: 37, gap: 2 }, 1).links
+  expect links.map(link => "{link.from.map(name_of) else "you"}>{name_of(link.to)}")
+    == ["0:bark@-1>1:wail@1"]
 }
 
 test "the run's own ripples are told from the rest" {
@@ -69,16 +77,19 @@ fn name_of(mark: Mark) -> Text { name(mark.who, mark.act, mark.second) }
 // This works forward from each cause, where the chart works back from each reaction.
 fn true_arrows(scene: Scene, press: Press, clear_until: Size) -> List<Text> {
   var arrows = List<Text>()
-  for who, temper in scene.tempers {
-    if temper.reaction_to(:bump) is some(it) and press.gap - who is 0 | 1 {
+  for place, who in scene.row(press.second + 5) {
+    if scene.tempers[who].reaction_to(:bump) is some(it) and press.gap - place is 0 | 1 {
       if 5 + it.delay <= clear_until { arrows.push("you>{name(who, it.act, 5 + it.delay)}") }
     }
   }
 
   for (who, act, second) in moments(scene.tempers.size) {
     if not scene.begins(who, act, press.second + second) { continue }
-    for neighbor in [who - 1, who + 1] {
-      it = scene.tempers.get(neighbor)?.reaction_to(act) else continue
+    row = scene.row(press.second + second)
+    place = row.find(who) else panic("not in the row")
+    for beside in [place - 1, place + 1] {
+      neighbor = row.get(beside) else continue
+      it = scene.tempers[neighbor].reaction_to(act) else continue
       if 0 <= second + it.delay <= clear_until {
         arrows.push("{name(who, act, second)}>{name(neighbor, it.act, second + it.delay)}")
       }
@@ -93,16 +104,23 @@ data Trial {
   number: FamilyNumber,
   wait: Int where 0 <= it < 12,
   gaps: [u8; 2],
+  swaps: [u8; 2],
+  wait_after_swaps: Int where 0 <= it < 4,
   clear_until: Size where it <= 10,
 }
 
-// Takes one picture and waits. Gives the sitting just before the next press, and that press.
+// Takes one picture, waits, and swaps unless the gap is at an end. Gives the sitting just before
+// the next press, and that press.
 fn Trial.set_up(self) -> (Sitting, Press) {
   family = Family(@occasion, @number)
   var sitting = Sitting(family.tempers(), family.requests)
   shoot(edit sitting, @gaps[0] % (@occasion.size + 1))
   sitting.go_on()
   for _ in 0..@wait { sitting.tick() }
+
+  for gap in @swaps { sitting.swap(gap % (@occasion.size + 1)) }
+
+  for _ in 0..@wait_after_swaps { sitting.tick() }
 
   press = Press { second: sitting.now, gap: @gaps[1] % (@occasion.size + 1) }
   (sitting, press)
