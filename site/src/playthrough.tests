@@ -16,11 +16,11 @@ import ./rules/words { describe, doing, gap_name, summary }
 with test_tabs
 
 fn check_stage(tab: BrowserTab, family: Family, sitting: Sitting) {
-  expect stage(tab) == describe(family, sitting.scene.poses(sitting.now))
-  for who in 0..family.relatives.size {
+  expect stage(tab) == describe(family, sitting.row(), sitting.scene.poses(sitting.now))
+  for place, who in sitting.row() {
     shouts =
       sitting.scene.acts(who, sitting.now).map(act => act.word + if act.is_loud { "!" } else { "" })
-    bubbles = css(".stage [transform^='translate({relative_x(family, who)} '] .bubble text")
+    bubbles = css(".stage [transform^='translate({relative_x(family, place)} '] .bubble text")
     expect tab.texts(bubbles).sorted() == shouts.sorted()
   }
 }
@@ -43,7 +43,7 @@ fn check_requests(tab: BrowserTab, family: Family, sitting: Sitting) {
 
   for frame, picture in sitting.pictures {
     expect tab.attribute(css(".roll li:nth-child({frame + 1}) .print"), "aria-label")
-      == describe(family, picture.poses)
+      == describe(family, picture.row, picture.poses)
     place = "[transform^='translate({gap_x(family, picture.press.gap)} ']"
     expect tab.count(css(".roll li:nth-child({frame + 1}) .photographer{place}")) == 1
   }
@@ -55,7 +55,7 @@ fn check_album(tab: BrowserTab, family: Family, sitting: Sitting) {
     == frames.map(frame => caption(family, sitting.pictures[frame], frame))
   for page, frame in frames {
     expect tab.attribute(css(".page:nth-child({page + 1}) .print"), "aria-label")
-      == describe(family, sitting.pictures[frame].poses)
+      == describe(family, sitting.pictures[frame].row, sitting.pictures[frame].poses)
   }
 
   spares =
@@ -63,7 +63,7 @@ fn check_album(tab: BrowserTab, family: Family, sitting: Sitting) {
   expect tab.count(css(".shoebox figure")) == spares.size
   for place, frame in spares {
     expect tab.attribute(css(".shoebox figure:nth-child({place + 1}) .print"), "aria-label")
-      == describe(family, sitting.pictures[frame].poses)
+      == describe(family, sitting.pictures[frame].row, sitting.pictures[frame].poses)
   }
 }
 
@@ -81,7 +81,7 @@ test "the page shows what the rules say, from the first second to the album" {
       sitting.tick()
     }
 
-    tab.click(gap_name(family, gap))
+    tab.click(gap_name(family, sitting.row(), gap))
     press = Press { second: sitting.now, gap }
     check_chart(tab, family, Forecast(sitting.scene, press, occasion.foresight))
     tab.click("Start the timer")
@@ -114,7 +114,7 @@ test "a player who finds a plan unaided gets three stars, at any occasion" {
     press = sitting.current_press() else panic("no picture")
     sitting.go_on()
     wait(1s * (press.second - before) + 100ms)
-    shoot(tab, 0, gap_name(family, press.gap))
+    shoot(tab, 0, gap_name(family, sitting.row(), press.gap))
     tab.click(css("#shutter"))
   }
 

@@ -14,7 +14,7 @@ fn lane_width(family: Family) -> Int {
 }
 
 pub fn frame_width(family: Family) -> Int { lane_width(family) * (family.relatives.size + 1) }
-pub fn relative_x(family: Family, who: Size) -> Int { lane_width(family) * (who + 1) }
+pub fn relative_x(family: Family, place: Size) -> Int { lane_width(family) * (place + 1) }
 pub fn gap_x(family: Family, gap: Size) -> Int { relative_x(family, gap) - lane_width(family) / 2 }
 
 pub fn outfit_of(family: Family, who: Size) -> Outfit {
@@ -22,11 +22,11 @@ pub fn outfit_of(family: Family, who: Size) -> Outfit {
   Outfit(relative.role, relative.looks, family.number + who)
 }
 
-pub view Group(family: Family, poses: [Pose]) {
-  for who, pose in poses key who {
-    <g transform="translate({relative_x(family, who)} {ground_y})">
+pub view Group(family: Family, row: [Size], poses: [Pose]) {
+  for place, who in row key who {
+    <g transform="translate({relative_x(family, place)} {ground_y})">
       <ellipse class="shadow" rx="48" ry="8"/>
-      <Figure outfit={outfit_of(family, who)} pose={pose}/>
+      <Figure outfit={outfit_of(family, who)} pose={poses[who]}/>
     </g>
   }
 }

@@ -8,7 +8,7 @@ import ./group { Figure, Group, frame_width, gap_x, outfit_of }
 import ./photographer { Photographer }
 import ./wardrobe
 
-// A print is drawn from the picture's own poses, which are the ones that it's judged on.
+// A print is drawn from the picture's own row and poses, which are the ones that it's judged on.
 pub view Print(family: Family, picture: Picture) {
   live width = frame_width(family)
   live height = max(320, @width * 2 / 5)
@@ -17,11 +17,11 @@ pub view Print(family: Family, picture: Picture) {
     class="print"
     viewBox="0 {315 - @height} {@width} {@height}"
     role="img"
-    aria-label={describe(family, picture.poses)}
+    aria-label={describe(family, picture.row, picture.poses)}
   >
     <Backdrop occasion={family.occasion} center_x={@width / 2}/>
     <Photographer x={gap_x(family, picture.press.gap)}/>
-    <Group family={family} poses={picture.poses}/>
+    <Group family={family} row={picture.row} poses={picture.poses}/>
   </svg>
 }
 

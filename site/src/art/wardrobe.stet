@@ -62,7 +62,7 @@ pub data Outfit {
   trousers: Literal,
 }
 
-// Neighbors get different shirts, since `place` is where someone stands in the row.
+// Relatives get different shirts, since `place` is where someone stood in the first row.
 pub fn Outfit.new(role: Role, looks: Size, place: Size) -> Outfit {
   styles = hairstyles(role)
   Outfit {

@@ -10,7 +10,7 @@ pub fn caption(family: Family, picture: Picture, frame: Size) -> Text {
 }
 
 fn praise(family: Family, picture: Picture, frame: Size) -> Text {
-  met = family.requests.filter(request => picture.meets(request))
+  met = picture.credits(family.requests)
   if met.first_where(request => request is :together(_, _)) is some(:together(one, other)) {
     pair = "{family.name(one)} and {family.name(other)}"
     return match (family.number + frame) % 4 {
@@ -21,8 +21,7 @@ fn praise(family: Family, picture: Picture, frame: Size) -> Text {
     }
   }
 
-  names =
-    everyone(picture).filter(who => picture.meets(:well(who))).map(who => Text(family.name(who)))
+  names = picture.row.filter(who => picture.meets(:well(who))).map(who => Text(family.name(who)))
   if names.is_empty() { return "The one we don't talk about." }
   if names.size == picture.poses.size { return "All of us, on our best behavior." }
   "A good one of {listed(names)}."
@@ -30,7 +29,7 @@ fn praise(family: Family, picture: Picture, frame: Size) -> Text {
 
 // This is about one of the relatives who spoiled the picture.
 pub fn aside(family: Family, picture: Picture, frame: Size) -> Text {
-  culprits = everyone(picture).filter(who => not picture.meets(:well(who)))
+  culprits = picture.row.filter(who => not picture.meets(:well(who)))
   if culprits.is_empty() {
     return [
       "Nobody even blinked.",
@@ -58,5 +57,3 @@ fn excuse(name: Str, pose: Pose) -> Text {
     none | some(:bump | :smile | :laugh) => panic("only a fidget needs an excuse")
   }
 }
-
-fn everyone(picture: Picture) -> List<Size> { List.filled_by(picture.poses.size, who => who) }

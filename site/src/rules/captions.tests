@@ -10,6 +10,16 @@ expect caption_of("sxs") == "A good one of Waffles and Grandpa. Mimi blinked."
 expect caption_of("...") == "All of us, on our best behavior. Nobody even blinked."
 expect caption_of("xxx") == "The one we don't talk about. Waffles blinked."
 
+test "a caption names people in the order in which they stood" {
+  captions = ["ssx", "sxs"].map(
+    sketch => caption(Family(:garden, 1), Picture { ..picture(sketch), row: [2, 1, 0] }, 0)
+  )
+  expect captions == [
+    "Mimi and Waffles, in on the same joke. Grandpa blinked.",
+    "A good one of Grandpa and Waffles. Mimi blinked.",
+  ]
+}
+
 fn aside_when_mimi_does(act: Act) -> Text {
   aside(Family(:garden, 1), picture_of([none, act, none]), 0)
 }

@@ -48,6 +48,19 @@ pub fn Picture.meets(self, request: Request) -> Bool {
   }
 }
 
+// The requests that a picture meets, with the pairs first, and everyone named from left to right.
+pub fn Picture.credits(self, requests: [Request]) -> List<Request> {
+  met = requests.filter(request => @meets(request))
+  var pairs = List<Request>()
+  for request in met {
+    :together(one, other) = request else continue
+    is_reversed = @row.first_where(who => who == one or who == other) == other
+    pairs.push(if is_reversed { :together(other, one) } else { request })
+  }
+
+  pairs + @row.map(who => Request.well(who)).filter(request => met.has(request))
+}
+
 pub fn is_met(request: Request, pictures: [Picture]) -> Bool {
   claim result == any picture in pictures { picture.meets(request) }
 

@@ -20,12 +20,12 @@ pub table doing(pose: Pose) -> Str {
 }
 
 // What everyone is doing, for those who can't see the drawing.
-pub fn describe(family: Family, poses: [Pose]) -> Text {
-  List.filled_by(poses.size, who => "{family.name(who)} is {doing(poses[who])}.").join(" ")
+pub fn describe(family: Family, row: [Size], poses: [Pose]) -> Text {
+  row.map(who => "{family.name(who)} is {doing(poses[who])}.").join(" ")
 }
 
-pub fn gap_name(family: Family, gap: Size) -> Text {
-  names = family.relatives.map(relative => relative.name)
+pub fn gap_name(family: Family, row: [Size], gap: Size) -> Text {
+  names = row.map(who => Text(family.name(who)))
   if gap == 0 { return "Left of {names[0]}" }
   if gap == names.size { return "Right of {names[gap - 1]}" }
   "Between {names[gap - 1]} and {names[gap]}"

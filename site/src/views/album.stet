@@ -68,7 +68,7 @@ fn tally(sitting: Sitting, kept: Size) -> Text {
 }
 
 view AlbumPage(family: Family, picture: Picture, frame: Size) {
-  live met = family.requests.filter(request => picture.meets(request))
+  live met = picture.credits(family.requests)
 
   <figure class="page">
     <Print family={family} picture={picture}/>

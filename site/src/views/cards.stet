@@ -2,7 +2,7 @@
 import ../rules/family { Family, Relative }
 import ./chip { Chip }
 
-pub view Cards(family: Family) {
+pub view Cards(family: Family, row: [Size]) {
   <div class="shelf">
     <div class="margin">
       <p>
@@ -11,7 +11,7 @@ pub view Cards(family: Family) {
       </p>
     </div>
     <div class="lanes cards">
-      for who, relative in family.relatives key who { <Card relative={relative}/> }
+      for who in row key who { <Card relative={family.relatives[who]}/> }
     </div>
     <div class="margin">
       <p>

@@ -16,6 +16,7 @@ const column_width = 0.68
 // Until the button is pressed, this shows what would happen if it were pressed now.
 pub view Chart(family: Family, sitting: Sitting, gap: Size, foresight: Size) {
   live press = sitting.current_press() else Press { second: sitting.now, gap }
+  live row = sitting.row()
   live elapsed = sitting.now - @press.second
   live clear_until = max(foresight, @elapsed)
   live forecast = Forecast(sitting.scene, @press, @clear_until)
@@ -35,10 +36,10 @@ pub view Chart(family: Family, sitting: Sitting, gap: Size, foresight: Size) {
       // Each second slides the family's own fidgets up a row. The run's ripples stay where they
       // are.
       <div class="layer sliding" key={@press.second}>
-        <Layer family={family} forecast={@forecast} gap={gap} is_from_run={false}/>
+        <Layer family={family} row={@row} forecast={@forecast} gap={gap} is_from_run={false}/>
       </div>
       <div class="layer from-run">
-        <Layer family={family} forecast={@forecast} gap={gap} is_from_run={true}/>
+        <Layer family={family} row={@row} forecast={@forecast} gap={gap} is_from_run={true}/>
       </div>
     </div>
   </section>
@@ -68,11 +69,11 @@ view Rows(elapsed: Int, clear_until: Int) {
   </div>
 }
 
-view Layer(family: Family, forecast: Forecast, gap: Size, is_from_run: Bool) {
+view Layer(family: Family, row: [Size], forecast: Forecast, gap: Size, is_from_run: Bool) {
   for mark in forecast.marks
       if mark.is_from_run == is_from_run and mark.end() > 0
       key (mark.who, mark.act, mark.second) {
-    <Bar family={family} mark={mark}/>
+    <Bar family={family} row={row} mark={mark}/>
   }
   <svg aria-hidden="true">
     <marker
@@ -87,19 +88,19 @@ view Layer(family: Family, forecast: Forecast, gap: Size, is_from_run: Bool) {
       <path d="M0 0l8 4l-8 4z"/>
     </marker>
     for at, link in forecast.links if link.to.is_from_run == is_from_run key at {
-      <Arrow family={family} link={link} gap={gap}/>
+      <Arrow family={family} row={row} link={link} gap={gap}/>
     }
   </svg>
 }
 
-view Bar(family: Family, mark: Mark) {
+view Bar(family: Family, row: [Size], mark: Mark) {
   live top = down(F64(max(mark.second, 0)))
 
   <div
     class="bar act-{mark.act.name}"
     role="img"
     aria-label="{family.name(mark.who)} is {doing(mark.act)} from {mark.second} to {mark.end() - 1}"
-    style.left="{across(family, edge(mark, false))}%"
+    style.left="{across(family, edge(row, mark, false))}%"
     style.width="{across(family, column_width / F64(mark.tracks))}%"
     style.top="{@top}%"
     style.height="{down(F64(min(mark.end(), rows))) - @top}%"
@@ -113,27 +114,29 @@ view Bar(family: Family, mark: Mark) {
 }
 
 // An arrow goes from the first second of the cause to the first second of the reaction.
-view Arrow(family: Family, link: Link, gap: Size) {
+view Arrow(family: Family, row: [Size], link: Link, gap: Size) {
   live goes_right = if link.from is some(from) {
-    from.who < link.to.who
+    column(row, from) < column(row, link.to)
   } else {
-    gap <= link.to.who
+    gap <= column(row, link.to)
   }
 
-  live start = if link.from is some(from) { edge(from, @goes_right) } else { F64(gap) + 0.5 }
+  live start = if link.from is some(from) { edge(row, from, @goes_right) } else { F64(gap) + 0.5 }
 
   <line
     x1="{across(family, @start)}%"
     y1="{down(F64(link.from?.second else run_seconds) + 0.5)}%"
-    x2="{across(family, edge(link.to, not @goes_right))}%"
+    x2="{across(family, edge(row, link.to, not @goes_right))}%"
     y2="{down(F64(link.to.second) + 0.5)}%"
   />
 }
 
+fn column(row: [Size], mark: Mark) -> Size { row.find(mark.who) else panic("everyone has a place") }
+
 // Where a mark's left or right edge is, in lanes.
-fn edge(mark: Mark, is_right: Bool) -> F64 {
+fn edge(row: [Size], mark: Mark, is_right: Bool) -> F64 {
   track = mark.track + if is_right { 1 } else { 0 }
-  F64(mark.who + 1) + column_width * (F64(track) / F64(mark.tracks) - 0.5)
+  F64(column(row, mark) + 1) + column_width * (F64(track) / F64(mark.tracks) - 0.5)
 }
 
 // These give a percentage of the plot.

@@ -1,4 +1,4 @@
-import test_tabs { BoundingBox, BrowserTab, css, open_tab, wait }
+import test_tabs { BoundingBox, BrowserTab, css, open_blank_tab, open_tab, wait }
 import ../rules/scene { Scene }
 
 with test_tabs
@@ -56,8 +56,8 @@ data Layout { plot: BoundingBox, cards: List<BoundingBox> }
 fn Layout.row_top(self, second: Int) -> F64 { @plot.y + F64(second) * @plot.height / 11.0 }
 fn Layout.row_middle(self, second: Int) -> F64 { (@row_top(second) + @row_top(second + 1)) / 2.0 }
 
-fn Layout.is_in_column(self, who: Size, x: F64) -> Bool {
-  @cards[who].x <= x <= @cards[who].x + @cards[who].width
+fn Layout.is_in_column(self, place: Size, x: F64) -> Bool {
+  @cards[place].x <= x <= @cards[place].x + @cards[place].width
 }
 
 fn Layout.is_in_gap(self, gap: Size, x: F64) -> Bool {
@@ -139,6 +139,29 @@ test "on a crowded chart, each bar has its own place, and each arrow joins the r
       }
     }
   }
+}
+
+test "bars follow the row, and an arrow starts at its cause, though a swap has moved them apart" {
+  // Waffles barked at 5 beside Mimi, who has now changed places with Grandpa.
+  tab = open_blank_tab()
+  swapped = `{"presses":[],"is_wound_on":true,"had_hint":false,"swaps":[{"second":42,"gap":2}]}`
+  tab.store(:local, "sitting/garden/1", swapped)
+  tab.visit("/")
+  tab.click("Between Waffles and Grandpa")
+  wait(1s)
+  expect tab.texts(css(".traits h2")) == ["Waffles", "Grandpa", "Mimi"]
+  layout = Layout {
+    plot: tab.bounding_box(css(".plot")),
+    cards: tab.bounding_boxes(css(".traits")),
+  }
+
+  bark = tab.bounding_box(css(`.bar[aria-label="Waffles is barking from -1 to 0"]`))
+  wail = tab.bounding_box(css(`.bar[aria-label="Mimi is wailing from 2 to 3"]`))
+  expect layout.is_in_column(0, bark.x) and layout.is_in_column(2, wail.x)
+  line = ".sliding line[y2^='22.7']"  // Only one arrow ends in row 2.
+  ((x1, y1), (x2, y2)) = (layout.point(tab, line, 1), layout.point(tab, line, 2))
+  expect is_near(x1, side(bark, true)) and is_near(y1, layout.row_middle(-1))
+  expect is_near(x2, wail.x) and is_near(y2, layout.row_middle(2))
 }
 
 // `point_at` fails if anything lies over its target, and the arrows' drawing spans the whole chart.

@@ -34,7 +34,7 @@ pub view Game(family: Family) {
   var sitting = Sitting.resume(family.tempers(), family.requests, @slot.value)
     else Sitting(family.tempers(), family.requests)
   var gap: Size = @sitting.current_press()?.gap else family.relatives.size
-  var is_paused = not @sitting.pictures.is_empty()
+  var is_paused = not @sitting.pictures.is_empty() or not @sitting.scene.swaps.is_empty()
   var is_reading_help = false
   var keys = shortcuts.Listener()
 
@@ -164,7 +164,7 @@ pub view Game(family: Family) {
       >
         <section class="board" aria-label="The family">
           <Stage family={family} sitting={@sitting} is_moving={@is_clock_running} gap={edit @gap}/>
-          <Cards family={family}/>
+          <Cards family={family} row={@sitting.row()}/>
           <Chart
             family={family}
             sitting={@sitting}

@@ -11,6 +11,7 @@ import ../rules/pictures { run_seconds }
 import ../art/photographer { Photographer, Runner }
 
 pub view Stage(family: Family, sitting: Sitting, is_moving: Bool, edit gap: Size) {
+  live row = sitting.row()
   live poses = sitting.scene.poses(sitting.now)
   live press = sitting.current_press()
   live elapsed = if @press is some(press) { sitting.now - press.second } else { 0 }
@@ -20,17 +21,17 @@ pub view Stage(family: Family, sitting: Sitting, is_moving: Bool, edit gap: Size
       class="lanes"
       viewBox="0 0 {frame_width(family)} {frame_height}"
       role="img"
-      aria-label={describe(family, @poses)}
+      aria-label={describe(family, @row, @poses)}
     >
       <Backdrop occasion={family.occasion} center_x={frame_width(family) / 2}/>
       if @elapsed >= run_seconds {
         <Photographer x={gap_x(family, @gap)} is_bumping={@elapsed == run_seconds}/>
       }
-      <Group family={family} poses={@poses}/>
-      for who, relative in family.relatives key who {
-        build = wardrobe.build(relative.role)
+      <Group family={family} row={@row} poses={@poses}/>
+      for place, who in @row key who {
+        build = wardrobe.build(family.relatives[who].role)
         top = F64(ground_y) - build.scale * (build.head_height() + 70.0)
-        <g transform="translate({relative_x(family, who)} {top})">
+        <g transform="translate({relative_x(family, place)} {top})">
           <Bubbles pose={@poses[who]} acts={sitting.scene.acts(who, sitting.now)}/>
         </g>
       }
@@ -43,7 +44,7 @@ pub view Stage(family: Family, sitting: Sitting, is_moving: Bool, edit gap: Size
         />
       }
     </svg>
-    <Gaps family={family} is_open={sitting.stage == :aiming} gap={edit @gap}/>
+    <Gaps family={family} row={@row} is_open={sitting.stage == :aiming} gap={edit @gap}/>
     if sitting.stage == :aiming and not is_moving {
       <p class="paused"><Icon name={icons.pause}/>"Paused"</p>
     }
@@ -52,14 +53,14 @@ pub view Stage(family: Family, sitting: Sitting, is_moving: Bool, edit gap: Size
 }
 
 // Each choice is as tall as the stage, so a click anywhere picks the nearest gap.
-view Gaps(family: Family, is_open: Bool, edit gap: Size) {
+view Gaps(family: Family, row: [Size], is_open: Bool, edit gap: Size) {
   <fieldset class="lanes gaps" aria-label="Where to run" disabled={not is_open}>
     for choice in 0..=family.relatives.size {
       <label>
         <input
           type="radio"
           name="gap"
-          aria-label={gap_name(family, choice)}
+          aria-label={gap_name(family, row, choice)}
           checked={@gap == choice}
           on.change={@gap = choice}
         />
