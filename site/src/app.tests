@@ -61,7 +61,7 @@ test "the link to the occasion that's being played keeps the family and its pict
 // The name of each control that Tab reaches.
 fn controls(tab: BrowserTab) -> List<Text> {
   var names = Set<Text>()
-  for _ in 0..20 {
+  for _ in 0..24 {
     tab.press("tab")
     if tab.count(css(":focus")) == 1 { names.add(tab.name_of(css(":focus"))) }
   }
@@ -76,7 +76,10 @@ fn says_that_it_leaves(control: Str, playing: Occasion) -> Bool {
 
 test "only a control that says so takes the player away from their pictures" {
   set_time_limit(120s)
-  (address, occasion) = each(("/?occasion=beach&family=42", Occasion.beach), ("/nowhere", :garden))
+  (address, occasion, slot) = each(
+    ("/?occasion=beach&family=42", Occasion.beach, "sitting/beach/42"),
+    ("/nowhere", :garden, "sitting/garden/1"),
+  )
   (exposures, pictures) = each((1, ".roll .print"), (4, ".album .print"))
   tab = open_tab(address)
   tab.click("Mute")
@@ -90,9 +93,16 @@ test "only a control that says so takes the player away from their pictures" {
 
   // The camera's button goes last, since it disables the others.
   for control in staying.sorted_by(control => control == "Start the timer") {
+    kept = tab.stored(:local, slot)
     tab.click(control)
     tab.press("escape")
     expect tab.count(css(pictures)) == exposures
+
+    // A swap renames the other controls, so it's taken back.
+    if control.starts_with("Swap") {
+      tab.store(:local, slot, kept)
+      tab.reload()
+    }
   }
 }
 

@@ -25,10 +25,18 @@ pub fn open_paused(address: Str) -> BrowserTab {
 // How many exposures are left, and how many requests are met.
 pub fn standing(tab: BrowserTab) -> Text { tab.texts(css(".film, .requests small")).join(", ") }
 
+// The names on the cards, from the left.
+pub fn row(tab: BrowserTab) -> Text { tab.texts(css(".traits h2")).join(", ") }
+
+pub fn swaps_left(tab: BrowserTab) -> Text { tab.texts(css(".swaps-left")).join("") }
+
+pub fn wait_for(tab: BrowserTab, seconds: Int) {
+  for _ in 0..seconds { tab.click("Wait 1 s") }
+}
+
 // Waits a number of seconds, runs for the gap and stays for the click.
 pub fn shoot(tab: BrowserTab, seconds: Int, gap: Str) {
-  for _ in 0..seconds { tab.click("Wait 1 s") }
-
+  wait_for(tab, seconds)
   tab.click(gap)
   tab.click("Start the timer")
   wait(10100ms)

@@ -75,10 +75,24 @@ test "the page shows what the rules say, from the first second to the album" {
   tab = open_tab("/?occasion={occasion.name}&family=42")
   tab.click("Mute")
   tab.click("Pause")
-  for (pause, gap) in [(3, 0), (0, 2), (1, occasion.size), (5, 1)] {
+  turns: List<(Int, List<Size>, Size)> = [
+    (3, [], 0),
+    (0, [1, 2], 2),
+    (1, [], occasion.size),
+    (5, [occasion.size - 1], 1),
+  ]
+  for (pause, swaps, gap) in turns {
     for _ in 0..pause {
       tab.click("Wait 1 s")
       sitting.tick()
+    }
+
+    for swap in swaps {
+      tab.click(
+        "Swap {family.name(sitting.row()[swap - 1])} and {family.name(sitting.row()[swap])}"
+      )
+      sitting.swap(swap)
+      check_stage(tab, family, sitting)
     }
 
     tab.click(gap_name(family, sitting.row(), gap))

@@ -23,5 +23,9 @@ pub fn who_at(swaps: [Swap], place: Size, second: Int) -> Size {
   decreases swaps.size
 
   last = swaps.last() else return place
-  who_at(swaps[..swaps.size - 1], if last.second <= second { last.trade(place) } else { place }, second)
+  who_at(
+    swaps[..swaps.size - 1],
+    if last.second <= second { last.trade(place) } else { place },
+    second,
+  )
 }

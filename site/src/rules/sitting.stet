@@ -169,6 +169,9 @@ pub fn Sitting.note_hint(edit self) {
   @had_hint = true
 }
 
+// Whether the player has taken a picture or made a swap.
+pub fn Sitting.has_begun(self) -> Bool { not @pictures.is_empty() or not @scene.swaps.is_empty() }
+
 pub fn Sitting.is_over(self) -> Bool {
   claim result == (@pictures.size == 4 or meets_all(@pictures, @requests))
 
@@ -200,11 +203,16 @@ pub fn Sitting.presses(self) -> List<Press> {
 }
 
 pub fn Sitting.kept(self) -> Kept {
-  Kept { presses: @presses(), is_wound_on: @stage is :aiming | :finished, had_hint: @had_hint, swaps: @scene.swaps }
+  Kept {
+    presses: @presses(),
+    is_wound_on: @stage is :aiming | :finished,
+    had_hint: @had_hint,
+    swaps: @scene.swaps,
+  }
 }
 
-// Brings a sitting back at the second of its last picture or swap. Gives none if it couldn't have been
-// played with this family.
+// Brings a sitting back at the second of its last picture or swap. Gives none if it couldn't have
+// been played with this family.
 pub fn Sitting.resume(tempers: [Temper], requests: [Request], kept: Kept) -> Sitting? {
   claim if result is some(sitting) {
     identical(sitting.scene.tempers, tempers)
@@ -269,7 +277,9 @@ fn could_be_made(swaps: [Swap], presses: [Press], family_size: Size) -> Bool {
 
     if presses.any(press => press.second < swap.second <= press.shutter_second()) { return false }
     if at >= swaps_per_exposure
-        and not presses.any(press => swaps[at - swaps_per_exposure].second <= press.second < swap.second) {
+        and not presses.any(
+          press => swaps[at - swaps_per_exposure].second <= press.second < swap.second
+        ) {
       return false
     }
   }

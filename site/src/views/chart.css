@@ -1,4 +1,4 @@
-.chart { --row: clamp(1.1rem, (100dvh - 12.5rem - 306 * var(--unit)) / 11, 2.1rem); position: relative; overflow: hidden }
+.chart { --row: clamp(1.1rem, (100dvh - 14.75rem - 306 * var(--unit)) / 11, 2.1rem); position: relative; overflow: hidden }
 
 .second {
   display: flex; align-items: center; justify-content: space-between; height: var(--row); padding-inline: .45rem;
@@ -46,7 +46,7 @@ marker { fill: currentColor }
 
 @keyframes slide { from { inset-block: var(--row) calc(-1 * var(--row)) } }
 
-@media (width < 60rem) { .chart { --row: clamp(1.05rem, (100dvh - 37rem) / 11, 1.7rem) } }
+@media (width < 60rem) { .chart { --row: clamp(.98rem, (100dvh - 40rem) / 11, 1.7rem) } }
 
 @media (width < 40rem) {
   .note span { display: none }

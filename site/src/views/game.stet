@@ -22,6 +22,7 @@ import ./help { Help, Move }
 import ./masthead { Masthead }
 import ./requests { Requests, Roll }
 import ./stage { Stage }
+import ./swaps { Swaps }
 
 pub view Game(family: Family) {
   // Each family has a slot of its own, so that no save can touch another's. It's read only as the
@@ -34,7 +35,7 @@ pub view Game(family: Family) {
   var sitting = Sitting.resume(family.tempers(), family.requests, @slot.value)
     else Sitting(family.tempers(), family.requests)
   var gap: Size = @sitting.current_press()?.gap else family.relatives.size
-  var is_paused = not @sitting.pictures.is_empty() or not @sitting.scene.swaps.is_empty()
+  var is_paused = @sitting.has_begun()
   var is_reading_help = false
   var keys = shortcuts.Listener()
 
@@ -43,7 +44,7 @@ pub view Game(family: Family) {
   live stars = stars_for(@sitting.pictures, family.requests, family.occasion.par, @sitting.had_hint)
 
   live can_start_again =
-    @sitting.stage is not :counting(_) and (@sitting.had_hint or not @sitting.pictures.is_empty())
+    @sitting.stage is not :counting(_) and (@sitting.had_hint or @sitting.has_begun())
 
   // A pause is for thinking before a press, and doesn't hold up the timer.
   live is_clock_running = match @sitting.stage {
@@ -129,9 +130,22 @@ pub view Game(family: Family) {
     @sitting.tick()
   }
 
+  fn swap(gap: Size) {
+    if not @sitting.can_swap(gap) { return }
+    @is_paused = true
+    @sitting.swap(gap)
+    keep()
+  }
+
+  // The button that was pressed is replaced, and the last swap disables them all.
+  fn use_swap_button(gap: Size) {
+    swap(gap)
+    Window.focus(if @sitting.can_swap(gap) { "swap-{gap}" } else { "shutter" })
+  }
+
   fn use_key(event: KeyEvent) {
     move = @keys.press(event, help.commands) else return
-    if not (event.repeat and move == :shutter) { make_move(move) }
+    if not (event.repeat and move is :shutter | :swap) { make_move(move) }
   }
 
   fn make_move(move: Move) {
@@ -141,6 +155,7 @@ pub view Game(family: Family) {
       _ if @sitting.stage != :aiming => return
       :left => if @gap > 0 { @gap -= 1 }
       :right => if @gap < family.relatives.size { @gap += 1 }
+      :swap => swap(@gap)
       :pause => @is_paused = not @is_paused
       :step => step()
       :hint => take_hint()
@@ -165,6 +180,7 @@ pub view Game(family: Family) {
         <section class="board" aria-label="The family">
           <Stage family={family} sitting={@sitting} is_moving={@is_clock_running} gap={edit @gap}/>
           <Cards family={family} row={@sitting.row()}/>
+          <Swaps family={family} sitting={@sitting} on.swap={use_swap_button(value)}/>
           <Chart
             family={family}
             sitting={@sitting}

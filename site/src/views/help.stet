@@ -4,12 +4,13 @@ import widgets/shortcuts { Command }
 import ../rules/acts { Act }
 import ./chip { Chip }
 
-pub type Move = shutter | left | right | pause | step | hint | help
+pub type Move = shutter | left | right | swap | pause | step | hint | help
 
 pub const commands: List<Command<Move>> = [
   Command { id: :shutter, label: "Press the camera's button", keys: "s" },
   Command { id: :left, label: "One gap to the left", keys: "left" },
   Command { id: :right, label: "One gap to the right", keys: "right" },
+  Command { id: :swap, label: "Swap the two beside the gap", keys: "x" },
   Command { id: :pause, label: "Pause or resume", keys: "p" },
   Command { id: :step, label: "Wait one second", keys: "w" },
   Command { id: :hint, label: "Take a hint", keys: "h" },
