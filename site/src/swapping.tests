@@ -1,6 +1,8 @@
 // Having two neighbors change places, on the page.
 import test_tabs { BrowserTab, css, open_blank_tab, wait }
-import ./player { FakeSpeaker, open_paused, row, shoot, stage, swaps_left, wait_for }
+import ./player {
+  FakeSpeaker, coach, open_paused, row, shoot, stage, standing, stars, swaps_left, wait_for,
+}
 import ./sound { Speaker }
 
 with test_tabs, Speaker = FakeSpeaker {}
@@ -136,4 +138,66 @@ test "on a phone, each swap of seven relatives is a finger wide, and well away f
     expect gaps.y + gaps.height + 80.0 <= button.y and button.y + button.height <= camera.y
     expect not tab.overflows_horizontally(css("#swap-{at + 1}"))
   }
+}
+
+fn follow_the_hint(tab: BrowserTab) {
+  tab.click("Start the timer")
+  wait(10100ms)
+}
+
+test "a hint says what the row puts out of reach, wins the rest, and never swaps" {
+  set_time_limit(120s)
+  tab = open_paused("/")
+  tab.click("Swap Waffles and Mimi")
+  tab.click("Hint")
+  expect coach(tab)
+    == "Mimi and Grandpa can't be caught smiling together in this row. This is your moment for the rest, and your gap is picked."
+  follow_the_hint(tab)
+  expect standing(tab) == "3 exposures left, 4 of 5"
+  tab.click("Wind the film on")
+  expect row(tab) == "Mimi, Waffles, Grandpa" and swaps_left(tab) == "2 swaps left"
+  expect coach(tab) == "Still to catch: Mimi and Grandpa smiling together."
+  tab.click("Swap Mimi and Waffles")
+  tab.click("Hint")
+  expect coach(tab).starts_with("This is your moment, and")
+  follow_the_hint(tab)
+  expect standing(tab) == "2 exposures left, 5 of 5"
+  tab.click("Open the album")
+  expect stars(tab, ".album") == "2 of 3 stars"
+}
+
+test "a hint that can win nothing only says so, and costs no star" {
+  set_time_limit(120s)
+  tab = open_paused("/")
+  shoot(tab, 0, "Between Waffles and Mimi")
+  expect standing(tab) == "3 exposures left, 4 of 5"
+  tab.click("Wind the film on")
+  tab.click("Swap Mimi and Grandpa")
+  (before, advice) = (tab.screen(), coach(tab))
+  tab.click("Hint")
+  expect tab.screen() == before.replace(advice, "A hint can win nothing new in this row.")
+  expect tab.count(css(".fog")) == 2
+  tab.click("Swap Grandpa and Mimi")
+  expect coach(tab) == advice
+  for _ in 0..2 {
+    tab.click("Between Waffles and Mimi")
+    tab.press("x")
+    expect row(tab) == "Waffles, Mimi, Grandpa" and swaps_left(tab) == "0 swaps left"
+    tab.reload()
+  }
+
+  shoot(tab, 7, "Left of Waffles")
+  expect standing(tab) == "2 exposures left, 5 of 5"
+  tab.click("Open the album")
+  expect stars(tab, ".album") == "3 of 3 stars"
+}
+
+test "a hint's word on the row outlasts its moment, but not a swap or starting again" {
+  tab = open_paused("/")
+  tab.click("Swap Waffles and Mimi")
+  tab.click("Hint")
+  tab.click("Wait 1 s")
+  expect coach(tab) == "Mimi and Grandpa can't be caught smiling together in this row."
+  tab.click(each("Swap Mimi and Waffles", "Try this family again"))
+  expect coach(tab).starts_with("Pick a gap")
 }

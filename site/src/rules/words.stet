@@ -53,3 +53,25 @@ pub fn summary(family: Family, requests: [Request]) -> Text {
   last = parts.pop() else return ""
   if parts.is_empty() { last } else { "{parts.join(", ")}, and {last}" }
 }
+
+// Says which requests a row puts out of reach.
+pub fn beyond_this_row(family: Family, requests: [Request]) -> Text {
+  var sentences = List<Text>(), last_wish = ""
+  for request in requests {
+    (names, wish) = match request {
+      :together(one, other) => ("{family.name(one)} and {family.name(other)}", "smiling together")
+      :well(who) => (Text(family.name(who)), "looking well")
+    }
+
+    sentences.push(
+      if wish == last_wish {
+        "Nor can {names}."
+      } else {
+        "{names} can't be caught {wish} in this row."
+      }
+    )
+    last_wish = wish
+  }
+
+  sentences.join(" ")
+}

@@ -27,3 +27,6 @@ expect summary_of([:together(0, 2), :well(0), :well(2)])
   == "Waffles and Grandpa smiling together, and Waffles and Grandpa looking well"
 
 expect listed(["Mom", "Dad", "Mimi"]) == "Mom, Dad and Mimi"
+
+expect beyond_this_row(Family(:garden, 1), [:together(1, 2), :together(0, 1), :well(1)])
+  == "Mimi and Grandpa can't be caught smiling together in this row. Nor can Waffles and Mimi. Mimi can't be caught looking well in this row."

@@ -1,15 +1,18 @@
 // A line that says what to do next, or how the picture came out.
 import ../rules/family { Family }
-import ../rules/pictures { first_met_by }
+import ../rules/pictures { Request, first_met_by }
 import ../rules/sitting { Sitting }
-import ../rules/words { summary }
+import ../rules/words { beyond_this_row, summary }
 
-pub view Coach(family: Family, sitting: Sitting, is_on_cue: Bool) {
-  <p class="coach" role="status">{advice(family, sitting, is_on_cue)}</p>
+pub view Coach(family: Family, sitting: Sitting, is_on_cue: Bool, out_of_reach: [Request]) {
+  <p class="coach" role="status">{advice(family, sitting, is_on_cue, out_of_reach)}</p>
 }
 
-fn advice(family: Family, sitting: Sitting, is_on_cue: Bool) -> Text {
+fn advice(family: Family, sitting: Sitting, is_on_cue: Bool, out_of_reach: [Request]) -> Text {
   match sitting.stage {
+    :aiming if out_of_reach == sitting.unmet() => "A hint can win nothing new in this row."
+    :aiming if not out_of_reach.is_empty() => beyond_this_row(family, out_of_reach)
+      + if is_on_cue { " This is your moment for the rest, and your gap is picked." } else { "" }
     :aiming if is_on_cue => "This is your moment, and your gap is picked. Follow the arrows down to row 10, then start the timer."
     :aiming if sitting.pictures.is_empty() => "Pick a gap to run to, and choose your moment. Row 10 is the picture: use the cards to work out what the fog hides."
     :aiming => "Still to catch: {summary(family, sitting.unmet())}."

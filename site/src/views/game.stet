@@ -8,7 +8,7 @@ import ../art/group { frame_width }
 import ../progress
 import ../rules/family { Family }
 import ../rules/kept { nothing_kept }
-import ../rules/pictures { Press, timer_seconds }
+import ../rules/pictures { Press, Request, timer_seconds }
 import ../rules/planner { hint }
 import ../rules/sitting { Sitting }
 import ../rules/stars { stars_for }
@@ -41,6 +41,9 @@ pub view Game(family: Family) {
 
   // The press that a hint chose for this exposure. A hint also lifts the fog until the next one.
   var hinted: Press? = none
+
+  // What a hint found that this row can't give. It's said until a swap or the next exposure.
+  var out_of_reach: List<Request> = []
   live stars = stars_for(@sitting.pictures, family.requests, family.occasion.par, @sitting.had_hint)
 
   live can_start_again =
@@ -87,6 +90,7 @@ pub view Game(family: Family) {
         @sitting.go_on()
         keep()
         @hinted = none
+        @out_of_reach = []
       }
       else => return
     }
@@ -108,13 +112,17 @@ pub view Game(family: Family) {
 
     @sitting = Sitting(family.tempers(), family.requests)
     @hinted = none
+    @out_of_reach = []
     keep()
     Window.focus("shutter")
   }
 
-  // Skips ahead to a good moment, and leaves the player to press the button.
+  // Skips ahead to a good moment, and leaves the player to press the button. A hint that can win
+  // nothing only says so.
   fn take_hint() {
-    press = hint(@sitting).press else return
+    found = hint(@sitting)
+    @out_of_reach = found.out_of_reach
+    press = found.press else return
     while @sitting.now < press.second { @sitting.tick() }
 
     @sitting.note_hint()
@@ -134,6 +142,7 @@ pub view Game(family: Family) {
     if not @sitting.can_swap(gap) { return }
     @is_paused = true
     @sitting.swap(gap)
+    @out_of_reach = []
     keep()
   }
 
@@ -194,6 +203,7 @@ pub view Game(family: Family) {
             family={family}
             sitting={@sitting}
             is_on_cue={@hinted == Press { second: @sitting.now, gap: @gap }}
+            out_of_reach={@out_of_reach}
           />
           <Requests family={family} pictures={@sitting.pictures}/>
           <Roll family={family} pictures={@sitting.pictures}/>
