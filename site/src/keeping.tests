@@ -1,13 +1,11 @@
 // Leaving a family and coming back to it.
 import test_tabs { BrowserTab, css, open_tab, wait }
-import ./player { FakeSpeaker, beach_42, coach, open_paused, shoot, stage, standing, stars }
+import ./player {
+  FakeSpeaker, beach_42, coach, on_the_roll, open_paused, shoot, stage, standing, stars,
+}
 import ./sound { Speaker }
 
 with test_tabs, Speaker = FakeSpeaker {}
-
-fn on_the_roll(tab: BrowserTab, exposure: Int) -> Text {
-  tab.attribute(css(".roll li:nth-child({exposure}) .print"), "aria-label") else ""
-}
 
 fn take_two_at_the_beach(tab: BrowserTab) {
   shoot(tab, 0, "Right of Otis")

@@ -42,6 +42,10 @@ pub fn shoot(tab: BrowserTab, seconds: Int, gap: Str) {
   wait(10100ms)
 }
 
+pub fn on_the_roll(tab: BrowserTab, exposure: Int) -> Text {
+  tab.attribute(css(".roll li:nth-child({exposure}) .print"), "aria-label") else ""
+}
+
 pub fn coach(tab: BrowserTab) -> Text { tab.texts(css(".coach")).join("") }
 
 pub fn stars(tab: BrowserTab, place: Str) -> Text {

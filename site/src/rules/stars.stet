@@ -23,3 +23,14 @@ pub fn stars_for(pictures: [Picture], requests: [Request], par: Size, had_hint: 
   if not unmet.is_empty() { return 1 }
   if had_hint or choose_frames(pictures, requests).size > par { 2 } else { 3 }
 }
+
+// Whether the album gets a ribbon, for three stars in fewer pictures than par.
+pub fn is_under_par(pictures: [Picture], requests: [Request], par: Size, had_hint: Bool) -> Bool {
+  spec beats_par = any frames: List<Size> {
+    frames.size < par and covers(frames, pictures, requests)
+  }
+
+  claim result == (beats_par and not had_hint)
+
+  stars_for(pictures, requests, par, had_hint) == 3 and choose_frames(pictures, requests).size < par
+}

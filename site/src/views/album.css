@@ -8,6 +8,10 @@ header :global(.stars) { font-size: 2rem }
 h2 { margin: 0; outline: 0; font: italic 700 clamp(1.4rem, 4vw, 2.1rem) / 1.2 var(--font-heading) }
 p, figure { margin: 0 }
 .missed { color: #ffd9a0 }
+.ribbon {
+  padding: .25rem 1.9rem; background: var(--gold); color: var(--ink); font: italic 700 1.05rem var(--font-heading); rotate: -2deg;
+  clip-path: polygon(0 0, 100% 0, calc(100% - .8rem) 50%, 100% 100%, 0 100%, .8rem 50%);
+}
 
 .pages { display: flex; flex-wrap: wrap; justify-content: center; gap: 2rem }
 .pages:empty { display: none }

@@ -7,7 +7,7 @@ import ../rules/captions { aside, caption }
 import ../rules/family { Family }
 import ../rules/pictures { Picture }
 import ../rules/sitting { Sitting }
-import ../rules/stars { Stars }
+import ../rules/stars { Stars, is_under_par }
 import ../rules/words { summary }
 import ./star_row { StarRow }
 
@@ -18,6 +18,9 @@ pub view Album(family: Family, sitting: Sitting, stars: Stars, on.replay) {
   <main class="album">
     <header>
       <StarRow stars={stars}/>
+      if is_under_par(sitting.pictures, sitting.requests, family.occasion.par, sitting.had_hint) {
+        <p class="ribbon">"Under par"</p>
+      }
       <h2 tabindex="-1" autofocus>"{family.occasion.title}: {headline(stars)}"</h2>
       <p class="tally">{tally(sitting, @frames.size)}</p>
       if not @unmet.is_empty() {

@@ -1,5 +1,5 @@
 import test_tabs { BrowserTab, css, open_tab, wait }
-import ../player { play_with_a_spare, shoot, stars }
+import ../player { beach_42, on_the_roll, open_paused, play_with_a_spare, shoot, standing, stars }
 
 with test_tabs
 
@@ -125,4 +125,51 @@ test "if no request is met, the album is empty and says why" {
   waste_the_roll(tab, 11)
   expect tab.texts(css(".tally")) == ["You met none of the 5 requests, so the album is empty."]
   expect tab.count(css(".page")) == 0 and tab.count(css(".shoebox figure")) == 4
+}
+
+test "a clever row beats par, and gets a ribbon" {
+  set_time_limit(120s)
+  tab = open_paused("/?family=4")
+  tab.click("Swap Kai and Grandpa")
+  shoot(tab, 8, "Right of Kai")
+  expect on_the_roll(tab, 1) == "Pepper is smiling. Grandpa is laughing. Kai is smiling."
+  expect standing(tab) == "3 exposures left, 5 of 5"
+  tab.click("Open the album")
+  expect tab.count(css(".page")) == 1 and stars(tab, ".album") == "3 of 3 stars"
+  expect tab.is_visible("Under par")
+}
+
+test "a hint that finds the one picture gets no ribbon" {
+  set_time_limit(120s)
+  tab = open_paused("/?family=4")
+  for control in ["Swap Kai and Grandpa", "Hint", "Start the timer"] { tab.click(control) }
+
+  wait(10100ms)
+  tab.click("Open the album")
+  expect tab.count(css(".page")) == 1 and stars(tab, ".album") == "2 of 3 stars"
+  expect not tab.is_visible("Under par")
+}
+
+// The first place at the beach is 140 units in, and only the dog has a tail.
+fn has_dog_first(tab: BrowserTab, drawing: Str) -> Bool {
+  tab.count(css("{drawing} [transform^='translate(140 '] .tail")) == 1
+}
+
+test "each picture in the album has its own row, and is credited with people and not places" {
+  set_time_limit(120s)
+  tab = open_paused(beach_42)
+  shoot(tab, 0, "Right of Otis")
+  tab.click("Wind the film on")
+  tab.click("Swap Uncle Sal and Waffles")
+  shoot(tab, 4, "Between Dad and Otis")
+  second = "Waffles is barking. Uncle Sal is posing nicely. Grandpa is laughing. Dad is smiling. Otis is laughing."
+  expect on_the_roll(tab, 2) == second and on_the_roll(tab, 1).starts_with("Uncle Sal is")
+  expect standing(tab) == "2 exposures left, 7 of 7"
+  tab.click("Open the album")
+  expect stars(tab, ".album") == "3 of 3 stars" and not tab.is_visible("Under par")
+  expect tab.count(css(".page")) == 2
+  expect not has_dog_first(tab, ".page:first-child") and has_dog_first(tab, ".page:last-child")
+  expect tab.attribute(css(".page:last-child .print"), "aria-label") == second
+  expect tab.texts(css(".credit"))[1]
+    == "Exposure 2: Dad and Otis smiling together, Grandpa and Otis smiling together, and Uncle Sal, Grandpa, Dad and Otis looking well"
 }
