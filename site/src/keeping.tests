@@ -1,7 +1,8 @@
 // Leaving a family and coming back to it.
 import test_tabs { BrowserTab, css, open_tab, wait }
 import ./player {
-  FakeSpeaker, beach_42, coach, on_the_roll, open_paused, shoot, stage, standing, stars,
+  FakeSpeaker, beach_42, coach, on_the_roll, open_paused, row, shoot, stage, standing, stars,
+  swaps_left, wait_for,
 }
 import ./sound { Speaker }
 
@@ -142,6 +143,64 @@ test "a hint after a picture keeps its cost, but not its moment or its lifted fo
   shoot(tab, 1, "Between Waffles and Mimi")
   tab.click("Open the album")
   expect stars(tab, ".album") == "2 of 3 stars"
+}
+
+test "a swap comes back paused at its own second, and starting again restores the first row" {
+  set_time_limit(120s)
+  tab = open_paused(beach_42)
+  shoot(tab, 0, "Right of Otis")
+  tab.click("Wind the film on")
+  tab.click("Swap Uncle Sal and Waffles")
+  swapped = tab.screen()
+  wait_for(tab, 4)
+  tab.reload()
+  wait(5s)
+  expect tab.screen() == swapped and tab.is_visible("Paused")
+  expect row(tab).starts_with("Waffles") and swaps_left(tab) == "1 swap left"
+  expect standing(tab) == "3 exposures left, 4 of 7"
+  shoot(tab, 4, "Between Dad and Otis")
+  expect on_the_roll(tab, 2)
+    == "Waffles is barking. Uncle Sal is posing nicely. Grandpa is laughing. Dad is smiling. Otis is laughing."
+  tab.click("Try this family again")
+  tab.click("Start again")
+  for _ in 0..2 {
+    expect row(tab).starts_with("Uncle Sal") and swaps_left(tab) == "2 swaps left"
+    tab.reload()
+  }
+}
+
+test "a swap before any picture is kept too, and starting again drops it without asking" {
+  tab = open_paused("/")
+  first_second = tab.screen()
+  wait_for(tab, 3)
+  tab.click("Swap Waffles and Mimi")
+  swapped = tab.screen()
+  tab.reload()
+  wait(5s)
+  expect tab.screen() == swapped and swaps_left(tab) == "1 swap left"
+  tab.click("Try this family again")
+  expect tab.screen() == first_second
+}
+
+test "a shoebox that's brought back has each picture in its own row" {
+  set_time_limit(120s)
+  tab = open_paused("/")
+  for swap in ["Swap Mimi and Grandpa", "Swap Grandpa and Mimi"] {
+    tab.click(swap)
+    shoot(tab, 0, "Left of Waffles")
+    tab.click("Wind the film on")
+  }
+
+  // These are at the same seconds of the cycle as in `win_at_lunch`.
+  shoot(tab, 9, "Left of Waffles")
+  tab.click("Wind the film on")
+  shoot(tab, 1, "Between Waffles and Mimi")
+  first = on_the_roll(tab, 1)
+  tab.click("Open the album")
+  tab.reload()
+  expect first.split_text(". ").list().map(part => Text(part.cut(' ').0))
+    == ["Waffles", "Grandpa", "Mimi"]
+  expect tab.attribute(css(".shoebox figure:first-child .print"), "aria-label") == first
 }
 
 test "starting again asks first, and drops the pictures but not the stars" {

@@ -1,6 +1,8 @@
 // Kept sittings, when there are several tabs, or what's saved is old, damaged or refused.
 import test_tabs { BrowserTab, css, open_blank_tab, wait }
-import ./player { FakeSpeaker, beach_42, open_paused, shoot, standing, stars }
+import ./player {
+  FakeSpeaker, beach_42, coach, open_paused, row, shoot, standing, stars, swaps_left,
+}
 import ./sound { Speaker }
 
 with test_tabs, Speaker = FakeSpeaker {}
@@ -82,6 +84,26 @@ test "with two tabs on one family, the whole sitting of the last to act is kept"
   expect standing(first) == "4 exposures left, 0 of 7"
 }
 
+test "with two tabs, a swap counts as acting, but a refused one or a futile hint doesn't" {
+  set_time_limit(120s)
+  key = "sitting/garden/1"
+  (first, second) = (open_paused("/"), open_paused("/"))
+  shoot(first, 0, "Between Waffles and Mimi")
+  first.click("Wind the film on")
+  second.click("Swap Waffles and Mimi")
+  expect first.stored(:local, key) == saved([], true, swaps: [(37, 1)])
+  first.click("Swap Mimi and Grandpa")
+  expect first.stored(:local, key) == saved([(36, 1)], true, swaps: [(47, 2)])
+  second.click("Swap Waffles and Grandpa")
+  first.click("Hint")
+  expect coach(first) == "A hint can win nothing new in this row."
+  first.click("Left of Waffles")
+  first.press("x")
+  first.reload()
+  expect row(first) == "Mimi, Grandpa, Waffles" and swaps_left(first) == "0 swaps left"
+  expect standing(first) == "4 exposures left, 0 of 5"
+}
+
 test "a click, a wait, a no or a closed tab doesn't save over what another tab did since" {
   set_time_limit(120s)
   (first, second) = (open_paused(beach_42), open_paused(beach_42))
@@ -136,11 +158,24 @@ test "a sitting that can't be read, or couldn't have been played, costs only its
   expect standing(lunch) == "3 exposures left, 3 of 5"
 }
 
-test "a sitting that was kept before there were swaps comes back" {
+const first_row = "Uncle Sal, Waffles, Grandpa, Dad, Otis"
+
+test "a sitting from before there were swaps plays on, but not with three before an exposure" {
+  set_time_limit(120s)
   tab = open_blank_tab()
   tab.store(:local, beach_key, saved_before_swaps)
   tab.visit(beach_42)
-  expect standing(tab) == "3 exposures left, 4 of 7"
+  expect standing(tab) == "3 exposures left, 4 of 7" and tab.count(css(".roll .print")) == 1
+  expect row(tab) == first_row and swaps_left(tab) == "2 swaps left"
+  tab.click("Swap Uncle Sal and Waffles")
+  shoot(tab, 4, "Between Dad and Otis")
+  tab.click("Open the album")
+  expect tab.count(css(".page")) == 2 and stars(tab, ".album") == "3 of 3 stars"
+  expect tab.stored(:local, beach_key) == saved([(36, 5), (51, 4)], true, swaps: [(47, 1)])
+
+  tab.store(:local, beach_key, saved([(36, 5), (51, 4)], true, swaps: [(47, 1), (48, 2), (49, 2)]))
+  tab.reload()
+  expect standing(tab) == "4 exposures left, 0 of 7" and row(tab) == first_row
 }
 
 // The family's habits come round every twelve seconds.
