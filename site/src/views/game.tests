@@ -136,6 +136,7 @@ test "the help gives the numbers that the rules are proved to keep" {
     "row 10 is the picture",
     "are smiles, and last three seconds",
     "a fidget, which lasts two",
+    "two swaps before each exposure, and each takes one second",
   ] {
     expect tab.has_text(css(".help"), promise)
   }

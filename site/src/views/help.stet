@@ -41,6 +41,10 @@ pub view Help(par: Size, on.close) {
         "The chart shows what would happen if you pressed now, and row 10 is the picture. Habits show through the fog, but reactions that start there are for you to work out. Pause for as long as you like."
       </li>
       <li>
+        <b>"Swap neighbors. "</b>
+        "The buttons under the cards have two people change places. You get two swaps before each exposure, and each takes one second. Swapping back counts, and the row stays for the next picture. People notice an act if they're next to it as it begins, so a reaction that's been set off still comes. A hint never swaps."
+      </li>
+      <li>
         <b>"Know a good face. "</b>
         <Chip act={:smile}/>
         " and "
@@ -53,7 +57,7 @@ pub view Help(par: Size, on.close) {
       </li>
     </ol>
     <p>
-      "You get a star for everyone looking well, a second for the pairs, and a third if it all fits in an album of {par} pictures and you took no hints."
+      "You get a star for everyone looking well, a second for the pairs, and a third if it all fits in an album of {par} pictures and you took no hints. Swaps cost no star, and a three-star album that's shorter still gets an “Under par” ribbon."
     </p>
     <shortcuts.Sheet commands={commands}/>
     <footer><button class="primary" on.click={on.close()}>"Got it"</button></footer>
