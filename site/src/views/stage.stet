@@ -70,22 +70,28 @@ view Gaps(family: Family, row: [Size], is_open: Bool, edit gap: Size) {
   </fieldset>
 }
 
-// The pose gets a full bubble. Any acts that it hides get small ones beside it.
+// The pose gets a full bubble. Any acts that it hides get small ones, in a line above it. There can
+// be three of those, which have to shrink to stay in the lane.
 view Bubbles(pose: Pose, acts: [Act]) {
-  if pose is some(act) { <Bubble key={act} act={act}/> }
-  for at, act in acts.filter(other => other != pose) key act {
+  live hidden = acts.filter(other => other != pose)
+  live scale = if @hidden.size < 3 { 0.66 } else { 0.55 }
+
+  if pose is some(act) { <Bubble key={act} act={act} has_tail={true}/> }
+  for at, act in @hidden key act {
     <g
       class="hidden-act"
-      transform="translate({if at % 2 == 0 { 28 } else { -28 }} {-20 - at / 2 * 18}) scale(.66)"
+      transform="translate(0 -25) scale({@scale}) translate({42 * (2 * at + 1 - @hidden.size)} 0)"
     >
-      <Bubble act={act}/>
+      <Bubble act={act} has_tail={false}/>
     </g>
   }
 }
 
-view Bubble(act: Act) {
+view Bubble(act: Act, has_tail: Bool) {
+  live bottom = if has_tail { "h-20l-6 7l-6-7h-20" } else { "h-52" }
+
   <g class="bubble act-{act.name}">
-    <path d="M-26-13h52a13 13 0 0 1 0 26h-20l-6 7l-6-7h-20a13 13 0 0 1 0-26z"/>
+    <path d="M-26-13h52a13 13 0 0 1 0 26{@bottom}a13 13 0 0 1 0-26z"/>
     <text y="5.5">"{act.word}{if act.is_loud { "!" } else { "" }}"</text>
   </g>
 }
