@@ -2,6 +2,7 @@
 import ../rules/acts { Pose, look_of }
 import ./face { Eyes, Flourish }
 import ./wardrobe { Outfit }
+import ./woolens { Hat, Scarf }
 
 pub view Dog(outfit: Outfit, pose: Pose) {
   live build = wardrobe.build(:dog)
@@ -17,7 +18,12 @@ pub view Dog(outfit: Outfit, pose: Pose) {
     />
     <path class="coat" d="M-22 24q-8 18-8 28q-12 12-6 28h72q6-16-6-28q0-10-8-28z"/>
     <path class="pale" d="M-20 52v20q-6 8 2 8h14v-26M20 52v20q6 8-2 8h-14v-26"/>
-    <path fill={outfit.shirt} d="M-25 26l25 28l25-28z"/>
+    if outfit.wool is some(wool) {
+      <path fill={outfit.shirt} d="M-22 24q-9 18-9 34q31 10 62 0q0-16-9-34z"/>
+      <g transform="scale(.92)"><Scarf wool={wool}/></g>
+    } else {
+      <path fill={outfit.shirt} d="M-25 26l25 28l25-28z"/>
+    }
     <g class="head">
       <ellipse class="coat" rx="34" ry="32"/>
       <path
@@ -32,6 +38,9 @@ pub view Dog(outfit: Outfit, pose: Pose) {
           d="M-18-29q-26-8-32 34q2 14 14 8q6-22 18-42z"
         />
       </g>
+      if outfit.wool is some(wool) {
+        <g transform="translate(0 -14) scale(.6)"><Hat wool={wool}/></g>
+      }
       <g transform="translate(0 -5) scale(.92)"><Eyes pose={pose}/></g>
       <Muzzle pose={pose}/>
     </g>

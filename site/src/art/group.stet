@@ -19,7 +19,7 @@ pub fn gap_x(family: Family, gap: Size) -> Int { relative_x(family, gap) - lane_
 
 pub fn outfit_of(family: Family, who: Size) -> Outfit {
   relative = family.relatives[who]
-  Outfit(relative.role, relative.looks, family.number + who)
+  Outfit(relative.role, relative.looks, family.number + who, family.occasion)
 }
 
 pub view Group(family: Family, row: [Size], poses: [Pose]) {

@@ -1,9 +1,10 @@
 .skin { fill: var(--skin) }
+.gloved .hand { fill: #fffaf0 }
 .sore { fill: #ee6a5f }
 .hair { fill: var(--hair) }
 .fine { stroke-width: 1.8 }
 .shirt { fill: var(--shirt) }
-.collar { fill: #fffaf0; stroke-width: 2 }
+.collar, .fleece { fill: #fffaf0; stroke-width: 2 }
 .trousers { fill: var(--trousers) }
 .shoes { fill: #4a3428 }
 .sleeve-edge { fill: none; stroke-width: 17 }

@@ -2,6 +2,7 @@
 import ../rules/acts { Pose }
 import ./face { Eyes, Flourish, Mouth }
 import ./wardrobe { Build, Outfit }
+import ./woolens { Headwear, Scarf }
 
 // This is the arm on the right of the picture. The other is drawn in a mirror.
 data Arm { elbow: (F64, F64), hand: (F64, F64) }
@@ -28,6 +29,7 @@ pub view Person(outfit: Outfit, pose: Pose) {
 
   <g
     style.--skin={outfit.skin}
+    class.gloved={outfit.wool is not none}
     style.--hair={outfit.hair_color}
     style.--shirt={outfit.shirt}
     style.--trousers={outfit.trousers}
@@ -35,6 +37,7 @@ pub view Person(outfit: Outfit, pose: Pose) {
   >
     <g class="head"><path class="hair" d={outfit.hair.back}/></g>
     <Body build={@build}/>
+    if outfit.wool is some(wool) { <Overcoat build={@build}/><Scarf wool={wool}/> }
     <g class="head"><Head outfit={outfit} pose={pose}/></g>
     if pose == :phone {
       <rect class="phone" x="-11" y="40" width="22" height="32" rx="4"/>
@@ -42,7 +45,7 @@ pub view Person(outfit: Outfit, pose: Pose) {
     <g transform="scale(-1 1)"><Sleeve arm={arm(pose, @build, false)}/></g>
     <Sleeve arm={arm(pose, @build, true)}/>
     if pose == :shush {
-      <rect class="skin" x="-3" y="13" width="7" height="20" rx="3.5"/>
+      <rect class="skin hand" x="-3" y="13" width="7" height="20" rx="3.5"/>
     }
     <Flourish pose={pose}/>
   </g>
@@ -64,12 +67,29 @@ view Body(build: Build) {
   <path class="collar" d="M-14 33l5 14l9-8l9 8l5-14z"/>
 }
 
+// Turns the shirt into a buttoned coat, and the shoes into boots.
+view Overcoat(build: Build) {
+  live hip = 36.0 + build.torso
+  live ground = build.head_height()
+
+  <path class="shoes" d="M-3 {@ground}v-14h-21v6q-9 1-9 8zM3 {@ground}v-14h21v6q9 1 9 8z"/>
+  <path class="fleece" d="M-25 {@ground - 17.0}h23v6h-23zM2 {@ground - 17.0}h23v6h-23z"/>
+  <path class="fine" d="M0 44V{@hip}"/>
+  for button in 1..=2 {
+    <circle class="fleece" cx="7" cy={46.0 + (@hip - 50.0) * F64(button) / 3.0} r="2.8"/>
+  }
+  <path
+    class="fleece"
+    d="M{-build.girth} {@hip - 6.0}q{build.girth} 8 {build.girth * 2.0} 0q5 4 0 9q{-build.girth} 8 {-build.girth * 2.0} 0q-5-5 0-9z"
+  />
+}
+
 view Sleeve(arm: Arm) {
   live line = "M25 48Q{arm.elbow.0} {arm.elbow.1} {arm.hand.0} {arm.hand.1}"
 
   <path class="sleeve-edge" d={@line}/>
   <path class="sleeve" d={@line}/>
-  <circle class="skin" cx={arm.hand.0} cy={arm.hand.1} r="8"/>
+  <circle class="skin hand" cx={arm.hand.0} cy={arm.hand.1} r="8"/>
 }
 
 view Head(outfit: Outfit, pose: Pose) {
@@ -77,6 +97,7 @@ view Head(outfit: Outfit, pose: Pose) {
   <circle class="skin" cx="35" cy="4" r="7"/>
   <ellipse class="skin" rx="35" ry="36"/>
   <path class="hair" d={outfit.hair.front}/>
+  if outfit.wool is some(wool) { <Headwear hair={outfit.hair} wool={wool}/> }
   <Eyes pose={pose}/>
   <Mouth pose={pose}/>
   if outfit.role is :grandpa | :uncle {

@@ -20,7 +20,7 @@ pub view Print(family: Family, picture: Picture) {
     aria-label={describe(family, picture.row, picture.poses)}
   >
     <Backdrop occasion={family.occasion} center_x={@width / 2}/>
-    <Photographer x={gap_x(family, picture.press.gap)}/>
+    <Photographer occasion={family.occasion} x={gap_x(family, picture.press.gap)}/>
     <Group family={family} row={picture.row} poses={picture.poses}/>
   </svg>
 }

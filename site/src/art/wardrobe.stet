@@ -1,4 +1,5 @@
 // What each kind of relative looks like. Where there's a choice, their `looks` number makes it.
+import ../rules/occasions { Occasion }
 import ../rules/roles { Role }
 
 // Hair has a shape behind the head, and another over the forehead.
@@ -53,6 +54,9 @@ const shirts: List<Literal> = [
 
 const trousers: List<Literal> = ["#3d5a80", "#6b5846", "#4d5061"]
 
+pub fn is_cold(occasion: Occasion) -> Bool { occasion == :winter }
+
+// `wool` is the color of the hat and scarf, for someone who is dressed for snow.
 pub data Outfit {
   role: Role,
   hair: Hair,
@@ -60,10 +64,11 @@ pub data Outfit {
   hair_color: Literal,
   shirt: Literal,
   trousers: Literal,
+  wool: Literal? = none,
 }
 
 // Relatives get different shirts, since `place` is where someone stood in the first row.
-pub fn Outfit.new(role: Role, looks: Size, place: Size) -> Outfit {
+pub fn Outfit.new(role: Role, looks: Size, place: Size, occasion: Occasion) -> Outfit {
   styles = hairstyles(role)
   Outfit {
     role,
@@ -76,5 +81,6 @@ pub fn Outfit.new(role: Role, looks: Size, place: Size) -> Outfit {
     },
     shirt: shirts[place % shirts.size],
     trousers: trousers[looks / 343 % trousers.size],
+    wool: if is_cold(occasion) { some(shirts[(place + 2) % shirts.size]) } else { none },
   }
 }

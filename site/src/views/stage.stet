@@ -25,7 +25,11 @@ pub view Stage(family: Family, sitting: Sitting, is_moving: Bool, edit gap: Size
     >
       <Backdrop occasion={family.occasion} center_x={frame_width(family) / 2}/>
       if @elapsed >= run_seconds {
-        <Photographer x={gap_x(family, @gap)} is_bumping={@elapsed == run_seconds}/>
+        <Photographer
+          occasion={family.occasion}
+          x={gap_x(family, @gap)}
+          is_bumping={@elapsed == run_seconds}
+        />
       }
       <Group family={family} row={@row} poses={@poses}/>
       for place, who in @row key who {
@@ -38,6 +42,7 @@ pub view Stage(family: Family, sitting: Sitting, is_moving: Bool, edit gap: Size
       if @elapsed < run_seconds {
         // A transition takes a second to get the runner there, so this is the next second's place.
         <Runner
+          occasion={family.occasion}
           from_x={frame_width(family) / 2}
           to_x={gap_x(family, @gap)}
           seconds={if @press is none { 0 } else { @elapsed + 1 }}
