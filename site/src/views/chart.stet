@@ -123,9 +123,17 @@ view Arrow(family: Family, row: [Size], link: Link, gap: Size) {
 
   live start = if link.from is some(from) { edge(row, from, @goes_right) } else { F64(gap) + 0.5 }
 
+  // A cause from before row 0 is above the chart. If a swap has since moved it away, an arrow from
+  // up there would come into view in someone else's column, so it starts at the top edge.
+  live top = match link.from {
+    some(from) if (column(row, from) - column(row, link.to)).abs() > 1 => 0.0
+    some(from) => F64(from.second) + 0.5
+    none => F64(run_seconds) + 0.5
+  }
+
   <line
     x1="{across(family, @start)}%"
-    y1="{down(F64(link.from?.second else run_seconds) + 0.5)}%"
+    y1="{down(@top)}%"
     x2="{across(family, edge(row, link.to, not @goes_right))}%"
     y2="{down(F64(link.to.second) + 0.5)}%"
   />

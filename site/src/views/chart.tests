@@ -160,7 +160,7 @@ test "bars follow the row, and an arrow starts at its cause, though a swap has m
   expect layout.is_in_column(0, bark.x) and layout.is_in_column(2, wail.x)
   line = ".sliding line[y2^='22.7']"  // Only one arrow ends in row 2.
   ((x1, y1), (x2, y2)) = (layout.point(tab, line, 1), layout.point(tab, line, 2))
-  expect is_near(x1, side(bark, true)) and is_near(y1, layout.row_middle(-1))
+  expect is_near(x1, side(bark, true)) and is_near(y1, layout.row_top(0))
   expect is_near(x2, wail.x) and is_near(y2, layout.row_middle(2))
 }
 
