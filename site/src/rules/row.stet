@@ -12,6 +12,10 @@ fn Swap.trade(self, place: Size) -> Size {
 }
 
 pub fn place_of(swaps: [Swap], who: Size, second: Int) -> Size {
+  claim every size: Size {
+    if who < size and swaps.all(swap => swap.gap < size) { result < size }
+  }
+
   decreases swaps.size
 
   last = swaps.last() else return who
@@ -20,6 +24,10 @@ pub fn place_of(swaps: [Swap], who: Size, second: Int) -> Size {
 }
 
 pub fn who_at(swaps: [Swap], place: Size, second: Int) -> Size {
+  claim every size: Size {
+    if place < size and swaps.all(swap => swap.gap < size) { result < size }
+  }
+
   decreases swaps.size
 
   last = swaps.last() else return place
@@ -28,4 +36,27 @@ pub fn who_at(swaps: [Swap], place: Size, second: Int) -> Size {
     if last.second <= second { last.trade(place) } else { place },
     second,
   )
+}
+
+// No two share a place, and nobody is in two.
+pub proof fn has_one_each(swaps: [Swap], who: Size, place: Size, second: Int) {
+  claim (place_of(swaps, who, second) == place) == (who_at(swaps, place, second) == who)
+  decreases swaps.size
+
+  if swaps.last() is some(last) {
+    before = if last.second <= second { last.trade(place) } else { place }
+    has_one_each(swaps[..swaps.size - 1], who, before, second)
+  }
+}
+
+// Nobody moves except in the second of a swap.
+pub proof fn stands_still(swaps: [Swap], place: Size, from: Int, to: Int) {
+  require every swap in swaps { (swap.second <= from) == (swap.second <= to) }
+  claim who_at(swaps, place, from) == who_at(swaps, place, to)
+  decreases swaps.size
+
+  if swaps.last() is some(last) {
+    before = if last.second <= from { last.trade(place) } else { place }
+    stands_still(swaps[..swaps.size - 1], before, from, to)
+  }
 }

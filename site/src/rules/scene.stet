@@ -2,7 +2,7 @@
 // past or the future follows from the relatives' tempers and swaps, and the photographer's
 // landings.
 import ./acts { Act, Look, Pose, look_of }
-import ./row { Swap }
+import ./row { Swap, has_one_each, stands_still }
 import ./temper { Delay, Reaction, Temper, cycle_seconds }
 
 // The longest chain of reactions has played out this long after it began. It's a whole number of
@@ -28,6 +28,9 @@ pub fn Scene.who_at(self, place: Size, second: Int) -> Size { row.who_at(@swaps,
 
 // The relatives from left to right.
 pub fn Scene.row(self, second: Int) -> List<Size> {
+  claim result.size == @tempers.size
+  claim every place in 0..@tempers.size { result[place] == @who_at(place, second) }
+
   List.filled_by(@tempers.size, place => @who_at(place, second))
 }
 
@@ -100,6 +103,19 @@ pub fn Scene.poses(self, second: Size) -> List<Pose> {
   List.filled_by(@tempers.size, who => @pose(who, second))
 }
 
+// Everyone is in the row exactly once, at the place from which they notice their neighbors.
+pub proof fn has_everyone_once(scene: Scene, who: Size, second: Int) {
+  require who < scene.tempers.size
+
+  spec line = scene.row(second)
+  claim line.size == scene.tempers.size and scene.place_of(who, second) < line.size
+  claim every place in 0..line.size {
+    (line[place] == who) == (place == scene.place_of(who, second))
+  } by {
+    has_one_each(scene.swaps, who, place, second)
+  }
+}
+
 // The same disturbance always draws the same reaction from a relative, after the same delay,
 // whatever the time and whatever else is going on.
 pub proof fn reacts_every_time(scene: Scene, who: Size, reaction: Reaction, second: Size) {
@@ -123,6 +139,14 @@ pub proof fn notices_only_neighbors(scene: Scene, who: Size, cause: Act, second:
   }
 
   claim scene.disturbs(who, cause, second) == (hears or (cause == :bump and is_bumped))
+
+  prove every other in 0..scene.tempers.size {
+    every beside in 0..scene.tempers.size {
+      (scene.place_of(other, second) == beside) == (scene.who_at(beside, second) == other)
+    }
+  } by {
+    has_one_each(scene.swaps, other, beside, second)
+  }
 }
 
 // A habit comes round as often as its card says, whatever else is going on.
@@ -145,10 +169,29 @@ pub proof fn never_acts_without_cause(scene: Scene, who: Size, act: Act, second:
   }
 }
 
-// What has begun by some second doesn't depend on any landing from that second on.
-pub proof fn ignores_later_landings(one: Scene, other: Scene, who: Size, act: Act, second: Size) {
-  require identical(one.tempers, other.tempers) and who < one.tempers.size
-  require every it in one.landings { it.second >= second or other.landings.has(it) }
+// Whether two scenes have the same family, and the same landings and rows before this second.
+pub spec fn agree_before(one: Scene, other: Scene, second: Int) -> Bool {
+  identical(one.tempers, other.tempers)
+    and (every it in one.landings { it.second >= second or other.landings.has(it) })
+    and (every it in other.landings { it.second >= second or one.landings.has(it) })
+    and every earlier in 0..second {
+      every at in 0..one.tempers.size {
+        one.place_of(at, earlier) == other.place_of(at, earlier)
+          and one.who_at(at, earlier) == other.who_at(at, earlier)
+      }
+    }
+}
+
+// What begins by some second doesn't depend on any landing or swap from that second on.
+proof fn ignores_the_future(
+  one: Scene,
+  other: Scene,
+  until: Int,
+  who: Size,
+  act: Act,
+  second: Int,
+) {
+  require agree_before(one, other, until) and who < one.tempers.size and second <= until
   require one.begins(who, act, second)
   claim other.begins(who, act, second)
   decreases Int(act)
@@ -157,39 +200,44 @@ pub proof fn ignores_later_landings(one: Scene, other: Scene, who: Size, act: Ac
   if reactions.first_where(it => it.act == act and one.disturbs(who, it.cause, second - it.delay))
       is some(reaction) {
     (cause, earlier) = (reaction.cause, second - reaction.delay)
-    if earlier >= 0 and who > 0 and one.begins(who - 1, cause, earlier) {
-      ignores_later_landings(one, other, who - 1, cause, earlier)
+    place = one.place_of(who, earlier)
+    if place > 0 and one.begins(one.who_at(place - 1, earlier), cause, earlier) {
+      ignores_the_future(one, other, until, one.who_at(place - 1, earlier), cause, earlier)
     }
 
-    if earlier >= 0 and who + 1 < one.tempers.size and one.begins(who + 1, cause, earlier) {
-      ignores_later_landings(one, other, who + 1, cause, earlier)
+    if place + 1 < one.tempers.size and one.begins(one.who_at(place + 1, earlier), cause, earlier) {
+      ignores_the_future(one, other, until, one.who_at(place + 1, earlier), cause, earlier)
     }
   }
 }
 
-// So the photographer's next run can't alter a picture that has been taken.
-pub proof fn keeps_poses(plain: Scene, bumped: Scene, landing: Landing, second: Size) {
-  require identical(plain.tempers, bumped.tempers)
-  require bumped.landings == plain.landings + [landing] and second <= landing.second
-  claim bumped.poses(second) == plain.poses(second)
+pub proof fn keeps_acts(one: Scene, other: Scene, until: Int, who: Size, act: Act, second: Int) {
+  require agree_before(one, other, until) and who < one.tempers.size and second <= until
+  claim one.begins(who, act, second) == other.begins(who, act, second)
 
-  prove every who in 0..plain.tempers.size {
-    bumped.pose(who, second) == plain.pose(who, second)
-  } by {
+  if one.begins(who, act, second) { ignores_the_future(one, other, until, who, act, second) }
+  if other.begins(who, act, second) { ignores_the_future(other, one, until, who, act, second) }
+}
+
+// So neither the photographer's next run nor a swap can alter a picture that has been taken.
+pub proof fn keeps_picture(one: Scene, other: Scene, until: Int, second: Size) {
+  require agree_before(one, other, until) and second < until
+  claim one.poses(second) == other.poses(second) and one.row(second) == other.row(second)
+
+  prove every who in 0..one.tempers.size { one.pose(who, second) == other.pose(who, second) } by {
     prove every act: Act {
-      bumped.is_doing(who, act, second) == plain.is_doing(who, act, second)
+      one.is_doing(who, act, second) == other.is_doing(who, act, second)
     } by {
-      prove every ago in 0..act.seconds {
-        bumped.begins(who, act, second - ago) == plain.begins(who, act, second - ago)
-      } by {
-        if ago <= second and plain.begins(who, act, second - ago) {
-          ignores_later_landings(plain, bumped, who, act, second - ago)
-        }
-
-        if ago <= second and bumped.begins(who, act, second - ago) {
-          ignores_later_landings(bumped, plain, who, act, second - ago)
-        }
-      }
+      keeps_acts(one, other, until, who, act, second)
+      keeps_acts(one, other, until, who, act, second - 1)
+      keeps_acts(one, other, until, who, act, second - 2)
     }
+
+    filter_same(
+      Act.all,
+      act => one.is_doing(who, act, second),
+      act => other.is_doing(who, act, second),
+    )
+    prove one.acts(who, second) == other.acts(who, second)
   }
 }

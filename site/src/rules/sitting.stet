@@ -1,8 +1,9 @@
 // One game: a family, a roll of film and a clock that counts whole seconds.
+import ./acts { Act }
 import ./kept { Kept }
 import ./pictures { Picture, Press, Request, is_met, run_seconds, timer_seconds }
-import ./row { Swap }
-import ./scene { Landing, Scene, keeps_poses, settling_seconds }
+import ./row { Swap, stands_still }
+import ./scene { Landing, Scene, agree_before, keeps_acts, keeps_picture, settling_seconds }
 import ./temper { Temper }
 
 pub const exposures = 4
@@ -22,11 +23,12 @@ pub type Sitting {
   pub readonly pictures: List<Picture> = [],
   pub readonly had_hint: Bool = false,
 }
-  // Each picture has exactly the poses that were present when its shutter fired, and nothing that
-  // has happened since has changed that.
+  // Each picture has exactly the poses and the row that were there when its shutter fired, and
+  // nothing that has happened since has changed that.
   claim every picture in @pictures {
     picture.press.second + timer_seconds <= @now
       and picture.poses == @scene.poses(picture.press.shutter_second())
+      and picture.row == @scene.row(picture.press.shutter_second())
   }
   // The film never runs over, and a timer that's running always has an exposure to use.
   claim @pictures.size <= 4
@@ -56,6 +58,25 @@ pub type Sitting {
   claim if @stage == :finished {
     @pictures.last() is some(picture) and @now == picture.press.second + 10
   }
+  // Each swap took a second of its own, and none was made while a timer ran.
+  claim every swap in @scene.swaps { settling_seconds < swap.second <= @now }
+  claim every later, swap in @scene.swaps {
+    every earlier in 0..later { @scene.swaps[earlier].second < swap.second }
+  }
+  claim every swap in @scene.swaps {
+    every picture in @pictures {
+      not (picture.press.second < swap.second <= picture.press.second + 10)
+    }
+  }
+  claim if @stage is :counting(press) {
+    every swap in @scene.swaps { swap.second <= press.second }
+  }
+  // The family never has to put up with three swaps without a picture in between.
+  claim every at in 2..@scene.swaps.size {
+    any picture in @pictures {
+      @scene.swaps[at - 2].second <= picture.press.second < @scene.swaps[at].second
+    }
+  }
 
 spec fn lands(press: Press, landing: Landing) -> Bool {
   landing.second == press.second + 5 and landing.gap == press.gap
@@ -64,7 +85,7 @@ spec fn lands(press: Press, landing: Landing) -> Bool {
 spec fn follows(press: Press, earlier: [Picture], scene: Scene) -> Bool {
   press.gap <= scene.tempers.size
     and press.second >= settling_seconds
-    and if earlier.last() is some(picture) { press.second >= picture.press.second + 10 }
+    and every picture in earlier { press.second >= picture.press.second + 10 }
 }
 
 spec fn meets_all(pictures: [Picture], requests: [Request]) -> Bool {
@@ -77,6 +98,7 @@ spec fn meets_all(pictures: [Picture], requests: [Request]) -> Bool {
 pub fn Sitting.new(tempers: [Temper], requests: [Request]) -> Sitting {
   claim identical(result.scene.tempers, tempers) and result.requests == requests
   claim result.stage == :aiming and result.pictures.is_empty() and not result.had_hint
+  claim result.row() == List.filled_by(tempers.size, who => Size(who)) and result.swaps_left() == 2
 
   Sitting { scene: Scene { tempers }, requests, now: settling_seconds }
 }
@@ -94,6 +116,7 @@ pub fn Sitting.press(edit self, gap: Size) {
 
   claim @now == old @now and @pictures == old @pictures and @requests == old @requests
   claim identical(@scene.tempers, old @scene.tempers) and @had_hint == old @had_hint
+  claim @scene.swaps == old @scene.swaps
 
   if @stage != :aiming or gap > @scene.tempers.size { return }
   press = Press { second: @now, gap }
@@ -101,8 +124,9 @@ pub fn Sitting.press(edit self, gap: Size) {
   @stage = :counting(press)
   prove every picture in @pictures {
     picture.poses == @scene.poses(picture.press.shutter_second())
+      and picture.row == @scene.row(picture.press.shutter_second())
   } by {
-    keeps_poses(old @scene, @scene, press.landing(), picture.press.shutter_second())
+    keeps_picture(old @scene, @scene, @now + 1, picture.press.shutter_second())
   }
 }
 
@@ -121,9 +145,54 @@ pub fn Sitting.can_swap(self, gap: Size) -> Bool {
 // Takes one second, after which the two beside this gap have changed places. A swap that isn't
 // allowed does nothing.
 pub fn Sitting.swap(edit self, gap: Size) {
+  spec size = (old @scene).tempers.size
+  spec is_allowed = old @stage == :aiming and 0 < gap < size and old @swaps_left() > 0
+  claim if not is_allowed { identical(self, old self) }
+  claim if is_allowed {
+    @now == old @now + 1 and @swaps_left() == old @swaps_left() - 1
+  }
+
+  // The two beside the gap change places, and nobody else moves.
+  claim if is_allowed {
+    every place in 0..size {
+      @row()[place]
+        == (old @row())[if place == gap { gap - 1 } else if place == gap - 1 { gap } else { place }]
+    }
+  }
+
+  // Nobody's habit or reactions change, and nor does anything else that the stars depend on.
+  claim identical(@scene.tempers, old @scene.tempers) and @scene.landings == old @scene.landings
+  claim @pictures == old @pictures and @requests == old @requests
+  claim @stage == old @stage and @had_hint == old @had_hint
+
+  // The past stays as it was, down to who stood where.
+  claim every second in 0..=old @now { @scene.row(second) == (old @scene).row(second) }
+  claim every who in 0..size {
+    every act: Act {
+      every second in 0..=@now {
+        @scene.begins(who, act, second) == (old @scene).begins(who, act, second)
+      }
+    }
+  } by {
+    keeps_acts(old @scene, @scene, @now, who, act, second)
+  }
+
   if not @can_swap(gap) { return }
   @now += 1
   @scene.swaps.push(Swap { second: @now, gap })
+  prove agree_before(old @scene, @scene, @now)
+  prove every second in 0..@now {
+    @scene.poses(second) == (old @scene).poses(second)
+      and @scene.row(second) == (old @scene).row(second)
+  } by {
+    keeps_picture(old @scene, @scene, @now, second)
+  }
+
+  prove every place in 0..size {
+    (old @scene).who_at(place, @now) == (old @scene).who_at(place, old @now)
+  } by {
+    stands_still(old @scene.swaps, place, old @now, @now)
+  }
 }
 
 // Lets one second pass, and takes the picture if that ends the countdown.
@@ -133,6 +202,7 @@ pub fn Sitting.tick(edit self) {
       and @pictures[..old @pictures.size] == old @pictures
       and @pictures[old @pictures.size].press == press
       and @stage == :reviewing
+      and @swaps_left() == 2
   } else {
     @pictures == old @pictures and @stage == old @stage
   }
@@ -232,31 +302,40 @@ pub fn Sitting.resume(tempers: [Temper], requests: [Request], kept: Kept) -> Sit
 
   pictures = presses.map(press => Picture(scene, press))
   last = presses.size - 1
+  prove every at in 0..presses.size { pictures[at].press == presses[at] }
 
   // The album would have opened before the last press.
   if last > 0 and requests.all(request => is_met(request, pictures[..last])) { return none }
-  now = presses[last].shutter_second()
-  var sitting = Sitting {
-    scene,
-    requests,
-    now,
-    stage: :reviewing,
-    pictures,
-    had_hint: kept.had_hint,
+  is_over = pictures.size == exposures or requests.all(request => is_met(request, pictures))
+  stage: Stage = if not kept.is_wound_on {
+    :reviewing
+  } else if is_over {
+    :finished
+  } else {
+    :aiming
   }
 
-  if kept.is_wound_on { sitting.go_on() }
-  if swapped_at > now {
-    if sitting.stage != :aiming { return none }
-    sitting.now = swapped_at
-  }
+  clicked_at = presses[last].shutter_second()
+  if swapped_at > clicked_at and stage != :aiming { return none }
+  now = max(clicked_at, swapped_at)
+  Sitting { scene, requests, now, stage, pictures, had_hint: kept.had_hint }
+}
 
-  sitting
+pub spec fn is_in_turn(presses: [Press], at: Int, family_size: Size) -> Bool {
+  require 0 <= at < presses.size
+
+  presses[at].gap <= family_size
+    and settling_seconds <= presses[at].second <= end_of_time
+    and every earlier in 0..at { presses[earlier].second + 10 <= presses[at].second }
 }
 
 // Each press is for a gap that the family has, and comes once the camera is ready for it.
-fn are_possible(presses: [Press], family_size: Size) -> Bool {
+pub fn are_possible(presses: [Press], family_size: Size) -> Bool {
+  claim result == every at in 0..presses.size { is_in_turn(presses, at, family_size) }
+
   for at, press in presses {
+    invariant every earlier in 0..at { is_in_turn(presses, earlier, family_size) }
+
     ready = if at == 0 { settling_seconds } else { presses[at - 1].shutter_second() }
     if press.gap > family_size or press.second < ready or press.second > end_of_time {
       return false
@@ -266,10 +345,25 @@ fn are_possible(presses: [Press], family_size: Size) -> Bool {
   true
 }
 
+pub spec fn fits(swaps: [Swap], at: Int, presses: [Press], family_size: Size) -> Bool {
+  require 0 <= at < swaps.size
+
+  second = swaps[at].second
+  swaps[at].gap < family_size
+    and settling_seconds < second <= end_of_time
+    and (every earlier in 0..at { swaps[earlier].second < second })
+    and (every press in presses { not (press.second < second <= press.second + 10) })
+    and (at < 2 or any press in presses { swaps[at - 2].second <= press.second < second })
+}
+
 // Each swap is of two relatives, takes a second of its own while no timer runs, and has a press
 // between it and the last swap but one.
-fn could_be_made(swaps: [Swap], presses: [Press], family_size: Size) -> Bool {
+pub fn could_be_made(swaps: [Swap], presses: [Press], family_size: Size) -> Bool {
+  claim result == every at in 0..swaps.size { fits(swaps, at, presses, family_size) }
+
   for at, swap in swaps {
+    invariant every earlier in 0..at { fits(swaps, earlier, presses, family_size) }
+
     previous = if at == 0 { settling_seconds } else { swaps[at - 1].second }
     if swap.gap >= family_size or swap.second <= previous or swap.second > end_of_time {
       return false
