@@ -334,8 +334,6 @@ pub fn are_possible(presses: [Press], family_size: Size) -> Bool {
   claim result == every at in 0..presses.size { is_in_turn(presses, at, family_size) }
 
   for at, press in presses {
-    invariant every earlier in 0..at { is_in_turn(presses, earlier, family_size) }
-
     ready = if at == 0 { settling_seconds } else { presses[at - 1].shutter_second() }
     if press.gap > family_size or press.second < ready or press.second > end_of_time {
       return false
@@ -362,8 +360,6 @@ pub fn could_be_made(swaps: [Swap], presses: [Press], family_size: Size) -> Bool
   claim result == every at in 0..swaps.size { fits(swaps, at, presses, family_size) }
 
   for at, swap in swaps {
-    invariant every earlier in 0..at { fits(swaps, earlier, presses, family_size) }
-
     previous = if at == 0 { settling_seconds } else { swaps[at - 1].second }
     if swap.gap >= family_size or swap.second <= previous or swap.second > end_of_time {
       return false
