@@ -201,3 +201,16 @@ test "a hint's word on the row outlasts its moment, but not a swap or starting a
   tab.click(each("Swap Mimi and Waffles", "Try this family again"))
   expect coach(tab).starts_with("Pick a gap")
 }
+
+test "a hint says so if the row gives someone no peace, and wins all the rest that it can" {
+  set_time_limit(120s)
+  tab = open_paused("/?occasion=wedding&family=115")
+  for gap in [4, 3] { tab.click(css("#swap-{gap}")) }
+
+  tab.click("Hint")
+  expect coach(tab).starts_with(
+    "Uncle Ike and Otis can't be caught smiling together in this row. Nor can Otis and Grandpa. Nor can Remy and Grandma. Grandma can't be caught looking well in this row. This is your moment"
+  )
+  follow_the_hint(tab)
+  expect standing(tab) == "3 exposures left, 5 of 9"
+}
