@@ -79,40 +79,50 @@ was taken.
 These hold for any family and any order of moves. The files are in site/src/rules.
 
 - **A picture is judged on exactly the poses present when the shutter fires.** It's taken on the
-  tenth tick after the press and at no other time, and no later run can alter it. A relative looks
-  well in it unless they're fidgeting. A pair counts only if both are smiling or laughing in that
-  one picture. (sitting.stet, scene.stet, pictures.stet)
+  tenth tick after the press and at no other time, and no later run or swap can alter it. A relative
+  looks well in it unless they're fidgeting. A pair counts only if both are smiling or laughing in
+  that one picture. (sitting.stet, scene.stet, pictures.stet)
 - **The same disturbance always draws the same reaction from a relative,** after the same delay,
   whatever else is going on. Nobody has two reactions to one disturbance, and nobody does anything
   but their habit and those reactions. (temper.stet, scene.stet)
 - **The album uses the fewest exposures that cover all the requests met.** It covers each of them,
   repeats no picture, and no shorter choice would do. (album.stet)
+- **A swap never changes the past.** Every act begun by then, every earlier row and every picture
+  stays as it was. A picture has the row that stood there when its shutter fired. (sitting.stet)
+- **Everyone is in the row exactly once,** and a swap changes nobody's habit or reactions.
+  (scene.stet, sitting.stet)
+- A swap is made just when the player is choosing a moment, has a swap left, and names a gap between
+  two relatives. It takes one second, uses one swap, and moves those two and nobody else. There are
+  two at the start and after each picture, and never three without a picture between. (sitting.stet)
 - Every fidget lasts two seconds, and every smile or laugh three. A habit is never skipped. A
-  relative is disturbed only by their two neighbors, and by a landing in the gap on either side,
-  which comes five seconds after the press. (acts.stet, scene.stet, sitting.stet)
+  relative is disturbed only by an act that begins beside them, in the row of that second, and by a
+  landing in the gap on either side, which comes five seconds after the press. (acts.stet,
+  scene.stet, sitting.stet)
 - A sitting never takes more than four pictures. Once the timer has started, a second press can't
   restart it and winding on can't cancel it. Winding on ends the sitting just when the film is used
-  up or every request is met. Pressing, waiting and winding on never change the requests.
+  up or every request is met. Pressing, swapping, waiting and winding on never change the requests.
   (sitting.stet)
 - The first star is given just when every request to look well is met, and the second just when
   every request is. The third is given just when they can all be covered within par and there was no
-  hint. (stars.stet)
+  hint. The ribbon is given just when they can be covered in fewer, with no hint. (stars.stet)
 - **A sitting that's left and brought back is the same sitting.** What's kept of it, at any point,
-  reads back from JSON and gives the same pictures, ripples, stage and record of a hint, which are
-  all that the album and the stars depend on. Only the seconds waited since the last picture are
-  lost. A timer that was running gives the review of that press's picture. This holds for a sitting
-  of up to 2^48 seconds. That the page saves it, and at the right moments, is only tested.
-  (kept.stet)
-- **Leaving never gives back an exposure or takes back a hint,** if what comes back is what was kept
-  of that sitting. Pressing, waiting and winding on don't take back a hint either. (kept.stet,
-  sitting.stet)
+  reads back from JSON and gives the same pictures, ripples, swaps, row, stage and record of a hint,
+  which are all that the album and the stars depend on. Only the seconds waited since the last
+  picture or swap are lost. A timer that was running gives the review of that press's picture. This
+  holds for a sitting of up to 2^48 seconds. That the page saves it, and at the right moments, is
+  only tested. (kept.stet)
+- **Leaving never gives back an exposure or a swap, or takes back a hint,** if what comes back is
+  what was kept of that sitting. Pressing, swapping, waiting and winding on don't take back a hint
+  either. (kept.stet, sitting.stet)
 - Whatever was saved, a sitting that comes back has at most four presses, each for a gap that the
-  family has, after the picture before it, and while a request was still unmet. (sitting.stet)
+  family has, after the picture before it, and while a request was still unmet. Each of its swaps is
+  of two relatives, in a second of its own while no timer ran, with no three before one exposure.
+  (sitting.stet)
 - Every occasion shows the landing's row clear and the picture's row fogged. Each has one more
   relative than the one before, and no less fog. (occasions.stet)
 
 The proofs stop at the rules: none says what the page draws, or that it hands the rules the right
-gap, par, fog or record of hints. They say nothing of a call that panics, as one would if the clock
+gap, row, par, fog or record of hints. They say nothing of a call that panics, as one would if the clock
 passed 2^56 seconds.
 
 ### Only tested
@@ -120,16 +130,22 @@ passed 2^56 seconds.
 - Nothing done with one family changes what's kept for another. Each has its own key in the
   browser's storage.
 - The page's side of leaving and coming back: the links, starting again, two tabs, and storage
-  that's old, damaged or full. A script checks Back to a page that Chromium has frozen.
+  that's old (from before swaps too), damaged or full. A script checks Back to a page that Chromium
+  has frozen.
+- The swap buttons and the key, and that the stage, cards, chart, prints and captions follow the
+  row. The buttons' size and their distance from the gaps are measured on a phone's screen.
+- Bubbles don't overlap, on three crowded stages. Everyone on Snow Day has a scarf and a hat or
+  earmuffs, and a person's are drawn before their face, hands and phone.
 - Smiles are yellow and no fidget is, and the words on the bars lie over the arrows on one crowded
   chart.
-- Every one of the 4,995 families can be pleased in par, which is two or three pictures. A test
-  plays each of them by following its hints.
+- Every one of the 4,995 families can be pleased in par with no swap, which is two or three
+  pictures. A test plays each of them by following its hints.
 - A link always brings up the same family. A fingerprint of each occasion's 999 families is kept in
   family.tests, so any change to the generator that alters one fails there.
 - Hints win as many stars, short of the third, as the film that's left allows, and then as many
   requests. That's tested on generated sittings, against every other way to fill the roll. Both
-  sides wait for the ripples of earlier runs to die down, so neither makes use of those.
+  sides wait for the ripples of earlier runs to die down, so neither makes use of those. It's tested
+  in swapped rows too, along with which requests a hint calls out of reach.
 - While there's film enough, a hint is the most useful press of a shortest plan. Picking the most
   useful from a list is proved. That the plan is shortest, and that the picture comes out as
   planned, are tested on generated cases.
@@ -150,20 +166,29 @@ passed 2^56 seconds.
 
 No test checks what a note sounds like, or that the browser plays it, and nobody has checked by ear.
 Nor does any test judge the other colors, the scenery or the animations. All 4,995 sittings were
-once saved by hand in Chromium, and took about 0.9 of the 5 MB that a site has.
+once saved by hand in Chromium, and took about 0.9 of the 5 MB that a site has. That was before
+swaps, and eight of those roughly double the size of a sitting.
 
 ## Where the brief was silent
 
 - Time moves in whole seconds. A press starts a fresh one, so the timer takes ten full seconds.
 - A relative who is busy still reacts, so acts can overlap. A fidget then hides a smile, and the
-  hidden act gets a small bubble of its own.
+  hidden act gets a small bubble of its own, above the main one.
 - The photographer is in each picture but isn't judged, and doesn't block a ripple.
 - A sitting ends when the film runs out or every request is met.
 - If the film is too short for every request, a hint puts everyone looking well before the pairs,
-  since that's the first star.
+  since that's the first star. If the row puts that star out of reach, it wins the most requests.
+- "Out of reach" is for a family that has settled. The ripples just after a swap may still allow it.
+- What a hint says about the row stays until a swap, or the next exposure. A swap after a hint
+  leaves the fog lifted. A hint that can win nothing doesn't pause, and isn't kept.
+- A double tap or a held key makes one swap, and doesn't swap back.
+- An arrow from someone who has been swapped away starts at the top edge of their column.
+- A swap doesn't change the family that an occasion's link leads to, and starting again doesn't ask
+  before it drops swaps alone.
 - If two albums would be as short, the one that does without the later picture wins. The pictures
   that aren't needed are shown apart from the album, in a shoebox.
-- A review that's brought back shows the gap of its press, and the family is paused once you wind on.
+- A review that's brought back shows the gap of its press, and the family is paused once you wind
+  on.
 - Starting again leaves the pause and the gap as they were.
 - The occasion that's being played is a label and not a link, even if its last press was with
   another family.
@@ -174,7 +199,7 @@ once saved by hand in Chromium, and took about 0.9 of the 5 MB that a site has.
 
 | In site/src | What's there |
 |-|-|
-| rules/ | The game, with no vars or views. Start with acts, temper, scene and sitting. |
+| rules/ | The game, with no vars or views. Start with acts, temper, row, scene and sitting. |
 | art/ | The people, the dog and the scenery, in SVG. |
 | views/ | The parts of the page. game.stet holds the state and the clock, and saves the sitting. |
 | progress.stet, sound.stet | The saved stars and last families played, and the beeps and noises. |
@@ -182,4 +207,5 @@ once saved by hand in Chromium, and took about 0.9 of the 5 MB that a site has.
 The page uses Stet's look, icons, dialog, tooltips and shortcuts. It leaves out widgets/tabs, since
 the occasions are links to addresses, and extra/data_table, since the chart is a drawing with no
 records to sort. It leaves out toasts because a picture's verdict has to stay until the player moves
-on, and the warning about saving for as long as it's true.
+on, and the warning about saving for as long as it's true. It leaves out extra/sortable, since that
+drags someone any distance, where a swap is one final step by a button that names both people.
