@@ -122,8 +122,8 @@ These hold for any family and any order of moves. The files are in site/src/rule
   relative than the one before, and no less fog. (occasions.stet)
 
 The proofs stop at the rules: none says what the page draws, or that it hands the rules the right
-gap, row, par, fog or record of hints. They say nothing of a call that panics, as one would if the clock
-passed 2^56 seconds.
+gap, row, par, fog or record of hints. They say nothing of a call that panics, as one would if the
+clock passed 2^56 seconds.
 
 ### Only tested
 

@@ -221,8 +221,9 @@ pub proof fn keeps_acts(one: Scene, other: Scene, until: Int, who: Size, act: Ac
 
 // So neither the photographer's next run nor a swap can alter a picture that has been taken.
 pub proof fn keeps_picture(one: Scene, other: Scene, until: Int, second: Size) {
-  require agree_before(one, other, until) and second < until
-  claim one.poses(second) == other.poses(second) and one.row(second) == other.row(second)
+  require agree_before(one, other, until) and second <= until
+  claim one.poses(second) == other.poses(second)
+  claim if second < until { one.row(second) == other.row(second) }
 
   prove every who in 0..one.tempers.size { one.pose(who, second) == other.pose(who, second) } by {
     prove every act: Act {
