@@ -20,6 +20,7 @@ only been tried in Chromium.
    picture. Fog hides the reactions that start in the last rows, so those are yours to predict.
    You can pause, step a second at a time, or take a hint.
 4. **Swap two neighbors,** if someone is badly placed. You get two swaps before each exposure.
+5. **Pick a favorite,** if you grow fond of a picture. Its heart keeps it out of the shoebox.
 
 There are five occasions, from three relatives to seven, and from two rows of fog to five. Each has
 999 families, and the address names the one that's posing, so a link shares the puzzle. Press `?`
@@ -47,11 +48,26 @@ swaps the two beside the picked gap, and does nothing at either end.
   unmet request that the row puts out of reach, and wins what it can of the rest, stars first. If it
   can win nothing new, it only says so: no time passes, no fog lifts, and it isn't counted.
 
+## The favorite
+
+Every picture has a heart button, on the roll, in the album and in the shoebox.
+
+- There's one favorite at most. Marking another picture moves the heart, and marking the favorite
+  again clears it. That works at any time, takes no second and doesn't pause.
+- The album still uses the fewest exposures. Of the albums that are as short, it takes one with the
+  favorite if there is one, and it's made up again as soon as the heart moves. Its pages stay in the
+  order taken, and a picture that it no longer needs goes to the shoebox.
+- If no album that short has the favorite, the album is as it would be without one. The favorite is
+  then shown after it, under "Your favorite", and isn't counted among the pictures that it needs.
+- So once the album is open, every picture is shown exactly once. The favorite is at full size, with
+  its heart and its caption, and never in the shoebox.
+- A favorite changes no picture, request met, star or ribbon.
+
 ## Leaving and coming back
 
 The browser keeps one sitting for each family of each occasion. Opening the family in any way brings
-back its pictures, the requests met, the exposures left, the row, the swaps left and whether a hint
-was taken.
+back its pictures, the requests met, the exposures left, the row, the swaps left, the favorite and
+whether a hint was taken.
 
 - A picture that was under review is under review again, and an open album is open again.
 - If the film was wound on, you come back paused at the second of the last picture, with the ripples
@@ -60,16 +76,19 @@ was taken.
   first, you come back paused at the second of the last swap.
 - A press is final. If the timer was running, you come back to the review of the picture that
   staying would have given, and its stars count. Coming back plays no sound.
+- The favorite is kept as soon as it's marked or cleared.
 - A hint costs the third star of that sitting and of no other, even if it came before any press.
 - An occasion's link, and "Next" in the album, lead to the family there whose timer was last
   started, or else to family 1. An address without a number always means family 1.
 - Only "Try this family again" drops a sitting. It's offered once there's a picture, a swap or a
   hint, except while the timer runs. If it would drop pictures it asks first and says how many, and
-  the clock stands still meanwhile. The first row comes back, and the best stars stay.
+  the clock stands still meanwhile. The first row comes back, the favorite is cleared, and the best
+  stars stay.
 - With two tabs on one family, what's kept is the whole sitting of the tab that last pressed,
-  swapped, wound on, took a hint or started again.
+  swapped, wound on, took a hint, marked a picture or started again.
 - If a kept sitting can't be read, or couldn't have been played, that family alone starts afresh.
-  That includes a swap that couldn't have been made. A sitting from before swaps still comes back.
+  That includes a swap that couldn't have been made, and a favorite that isn't one of its pictures.
+  A sitting from before swaps or favorites still comes back, with none.
 - If the browser can't save, the game plays on, and says that the pictures won't be kept.
 
 ## The rules that it keeps
@@ -185,8 +204,8 @@ swaps, and eight of those roughly double the size of a sitting.
 - An arrow from someone who has been swapped away starts at the top edge of their column.
 - A swap doesn't change the family that an occasion's link leads to, and starting again doesn't ask
   before it drops swaps alone.
-- If two albums would be as short, the one that does without the later picture wins. The pictures
-  that aren't needed are shown apart from the album, in a shoebox.
+- If two albums would be as short, and the favorite doesn't settle it, the one that does without the
+  later picture wins. The other pictures that aren't needed are shown apart from it, in a shoebox.
 - A review that's brought back shows the gap of its press, and the family is paused once you wind
   on.
 - Starting again leaves the pause and the gap as they were.
