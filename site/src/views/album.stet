@@ -67,7 +67,9 @@ fn tally(sitting: Sitting, kept: Size) -> Text {
     return "You met none of the {asked} requests, so the album is empty."
   }
 
-  "You met {met} of {asked} requests. The album needs {kept} of your {sitting.pictures.size.with_noun("picture", "pictures")} to show it."
+  score = "You met {met} of {asked} requests."
+  if sitting.pictures.size == 1 { return "{score} Your one picture shows it." }
+  "{score} The album needs {kept} of your {sitting.pictures.size} pictures to show it."
 }
 
 view AlbumPage(family: Family, picture: Picture, frame: Size) {

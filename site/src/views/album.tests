@@ -137,6 +137,7 @@ test "a clever row beats par, and gets a ribbon" {
   tab.click("Open the album")
   expect tab.count(css(".page")) == 1 and stars(tab, ".album") == "3 of 3 stars"
   expect tab.is_visible("Under par")
+  expect tab.texts(css(".tally")) == ["You met 5 of 5 requests. Your one picture shows it."]
 }
 
 test "a hint that finds the one picture gets no ribbon" {
