@@ -1,4 +1,4 @@
-.chart { --row: clamp(1.1rem, (100dvh - 14.75rem - 306 * var(--unit)) / 11, 2.1rem); position: relative; overflow: hidden }
+.chart { --row: clamp(1.1rem, (100dvh - 15.3rem - 306 * var(--unit)) / 11, 2.1rem); position: relative; overflow: hidden }
 
 .second {
   display: flex; align-items: center; justify-content: space-between; height: var(--row); padding-inline: .45rem;

@@ -1,4 +1,5 @@
-.stage { position: relative; padding-top: .6rem; overflow: hidden }
+/* No bubble reaches the strip of sky above the drawing, so that's where the Paused badge goes. */
+.stage { --sky: 1.15rem; position: relative; padding-top: var(--sky); overflow: hidden }
 .stage > svg { display: block; overflow: visible }
 
 .bubble { animation: pop .2s ease-out }
@@ -26,8 +27,8 @@ input:focus-visible + .mark { outline: 3px solid var(--ink); outline-offset: 1px
 .gaps:disabled input:not(:checked) + .mark { opacity: 0 }
 
 .paused {
-  position: absolute; top: .5rem; left: .5rem; display: flex; align-items: center; gap: .25rem; margin: 0; padding: .15rem .6rem;
-  border-radius: 1rem; background: #2b211cd0; color: #fff; font-size: .8rem; pointer-events: none;
+  position: absolute; top: 0; left: 0; display: flex; align-items: center; gap: .25rem; height: var(--sky); margin: 0; padding: 0 .7rem;
+  border-bottom-right-radius: .6rem; background: #2b211cd0; color: #fff; font-size: .75rem; line-height: 1; pointer-events: none;
 }
 
 .flash { position: absolute; inset: 0; background: #fff; opacity: 0; pointer-events: none; animation: flash .7s ease-out }

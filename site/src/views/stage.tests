@@ -31,3 +31,18 @@ test "bubbles stay apart and on the stage, with two hidden over Dad or three ove
     check_bubbles_are_apart(tab, hidden)
   }
 }
+
+// Nobody is taller than Dad, and here he has two hidden acts as well.
+test "the Paused badge is above every bubble, so it covers none whoever stands on the left" {
+  set_time_limit(120s)
+  tab = open_paused("/?occasion=winter&family=84")
+  for (width, height) in [(320, 640), (360, 740), (740, 360), (1000, 740), (1280, 800)] {
+    tab.resize(width, height)
+    check_bubbles_are_apart(tab, 2)
+    badge = tab.bounding_box(css(".paused"))
+    expect tab.is_visible("Paused") and badge.y >= tab.bounding_box(css(".stage")).y
+    for bubble in tab.bounding_boxes(css(".stage g.bubble")) {
+      expect badge.y + badge.height <= bubble.y
+    }
+  }
+}
