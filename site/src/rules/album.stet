@@ -8,6 +8,37 @@ pub spec fn covers(frames: [Size], pictures: [Picture], requests: [Request]) -> 
   }
 }
 
+// Where each picture is shown. A favorite that would make the album longer is shown apart from it.
+pub data Layout { pages: List<Size>, apart: Size?, shoebox: List<Size> }
+
+pub fn lay_out(pictures: [Picture], requests: [Request], favorite: Size?) -> Layout {
+  require if favorite is some(frame) { frame < pictures.size }
+
+  pages = if favorite is some(frame) {
+    choose_frames_with(frame, pictures, requests)
+  } else {
+    choose_frames(pictures, requests)
+  }
+
+  roll = List.filled_by(pictures.size, frame => Size(frame))
+  Layout {
+    pages,
+    apart: if favorite is some(frame) and not pages.has(frame) { frame } else { none },
+    shoebox: roll.filter(frame => not pages.has(frame) and favorite != frame),
+  }
+}
+
+// Builds the album around the favorite, unless that makes it longer.
+fn choose_frames_with(favorite: Size, pictures: [Picture], requests: [Request]) -> List<Size> {
+  require favorite < pictures.size
+
+  usual = choose_frames(pictures, requests)
+  left = requests.filter(request => not pictures[favorite].meets(request))
+  others = choose_frames(pictures, left)
+  if others.size >= usual.size { return usual }
+  (others + [favorite]).sorted()
+}
+
 // The fewest frames that cover every request that was met, in the order that they were taken.
 pub fn choose_frames(pictures: [Picture], requests: [Request]) -> List<Size> {
   spec met = requests.filter(request => is_met(request, pictures))
