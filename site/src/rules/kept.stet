@@ -8,8 +8,15 @@ import ./sitting { Sitting, are_possible, could_be_made, end_of_time }
 
 // A press is kept from the moment that it's made, so a timer that's running is kept as the review
 // that it leads to. With no press, the film is wound on to its first exposure. A sitting from
-// before there were swaps has no such field.
-pub data Kept { presses: List<Press>, is_wound_on: Bool, had_hint: Bool, swaps: List<Swap> = [] }
+// before there were swaps or favorites has no such fields.
+pub data Kept {
+  presses: List<Press>,
+  is_wound_on: Bool,
+  had_hint: Bool,
+  swaps: List<Swap> = [],
+  favorite: Size? = none,
+}
+
 pub Kept is Json
 
 pub const nothing_kept = Kept { presses: [], is_wound_on: true, had_hint: false }

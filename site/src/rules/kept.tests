@@ -11,12 +11,14 @@ fn resume(
   is_wound_on: Bool,
   wanted: [Request] = requests,
   swaps: [(Size, Size)] = [],
+  favorite: Size? = none,
 ) -> Sitting? {
   kept = Kept {
     presses: presses.map(((second, gap)) => Press { second, gap }),
     is_wound_on,
     had_hint: false,
     swaps: swaps.map(((second, gap)) => Swap { second, gap }),
+    favorite,
   }
 
   Sitting.resume(three_tempers(), wanted, kept)
@@ -79,13 +81,24 @@ test "a swap that couldn't have been made doesn't come back" {
   expect resume([(36, 0), (46, 0), (56, 0), (66, 0)], true, swaps: [(77, 1)]) is none
 }
 
+test "a favorite comes back only if it's one of the pictures" {
+  is_wound_on = each(true, false)
+  expect resume([(36, 3), (46, 0)], is_wound_on, favorite: 1)?.favorite == 1
+  expect resume([(36, 3), (46, 0)], is_wound_on, favorite: 2) is none
+  expect resume([], true, favorite: 0) is none
+}
+
 test "a press comes back at once, however long the wait before it" {
   expect resume([(end_of_time, 3)], true)?.now == end_of_time + 10
 }
 
 test "whatever was kept either is refused, or is kept the same way again" (kept: Kept) {
-  if Sitting.resume(three_tempers(), requests, kept) is some(sitting) {
-    expect sitting.kept() == kept
+  // Hardly any generated sitting could have been played, so its parts are also tried on their own.
+  presses = [Press { second: 36, gap: 3 }, Press { second: 46, gap: 0 }]
+  for tried in [kept, Kept { ..kept, favorite: none }, Kept { ..kept, presses, swaps: [] }] {
+    if Sitting.resume(three_tempers(), requests, tried) is some(sitting) {
+      expect sitting.kept() == tried
+    }
   }
 }
 
@@ -94,6 +107,7 @@ const birthday = Family(:birthday, 1)
 
 type Wait = Int where 0 <= it <= 14
 type Gap = Int where 0 <= it <= 3
+type Frame = Int where 0 <= it <= 3
 type Leaving = aiming | counting(Wait) | reviewing | wound_on
 
 data Exposure {
@@ -101,6 +115,7 @@ data Exposure {
   wait: Wait,
   gap: Gap,
   takes_hint: Bool,
+  marks: Frame?,
   leaves: List<Leaving>,
 }
 
@@ -147,6 +162,11 @@ test "a sitting that's left at any points is the one that's played straight thro
     for second in 0..10 {
       if exposure.leaves.has(:counting(second)) { come_back(edit left) }
       left.tick()
+    }
+
+    if exposure.marks is some(frame) and frame < straight.pictures.size {
+      straight.mark(frame)
+      left.mark(frame)
     }
 
     if exposure.leaves.has(:reviewing) { come_back(edit left) }

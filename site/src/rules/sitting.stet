@@ -22,6 +22,7 @@ pub type Sitting {
   pub readonly stage: Stage = :aiming,
   pub readonly pictures: List<Picture> = [],
   pub readonly had_hint: Bool = false,
+  pub readonly favorite: Size? = none,  // This is a picture's position on the roll.
 }
   // Each picture has exactly the poses and the row that were there when its shutter fired, and
   // nothing that has happened since has changed that.
@@ -77,6 +78,8 @@ pub type Sitting {
       @scene.swaps[at - 2].second <= picture.press.second < @scene.swaps[at].second
     }
   }
+  // The favorite is a picture that has been taken.
+  claim if @favorite is some(frame) { frame < @pictures.size }
 
 spec fn lands(press: Press, landing: Landing) -> Bool {
   landing.second == press.second + 5 and landing.gap == press.gap
@@ -239,6 +242,13 @@ pub fn Sitting.note_hint(edit self) {
   @had_hint = true
 }
 
+// Moves the heart to this picture, or clears it if it's there already.
+pub fn Sitting.mark(edit self, frame: Size) {
+  require frame < @pictures.size
+
+  @favorite = if @favorite == frame { none } else { frame }
+}
+
 // Whether the player has taken a picture or made a swap.
 pub fn Sitting.has_begun(self) -> Bool { not @pictures.is_empty() or not @scene.swaps.is_empty() }
 
@@ -278,6 +288,7 @@ pub fn Sitting.kept(self) -> Kept {
     is_wound_on: @stage is :aiming | :finished,
     had_hint: @had_hint,
     swaps: @scene.swaps,
+    favorite: @favorite,
   }
 }
 
@@ -290,9 +301,10 @@ pub fn Sitting.resume(tempers: [Temper], requests: [Request], kept: Kept) -> Sit
       and sitting.kept() == kept
   }
 
-  (presses, swaps) = (kept.presses, kept.swaps)
+  (presses, swaps, favorite) = (kept.presses, kept.swaps, kept.favorite)
   if presses.size > exposures or not are_possible(presses, tempers.size) { return none }
   if not could_be_made(swaps, presses, tempers.size) { return none }
+  if favorite is some(frame) and frame >= presses.size { return none }
   scene = Scene { tempers, landings: presses.map(press => press.landing()), swaps }
   swapped_at = swaps.last()?.second else settling_seconds
   if presses.is_empty() {
@@ -318,7 +330,7 @@ pub fn Sitting.resume(tempers: [Temper], requests: [Request], kept: Kept) -> Sit
   clicked_at = presses[last].shutter_second()
   if swapped_at > clicked_at and stage != :aiming { return none }
   now = max(clicked_at, swapped_at)
-  Sitting { scene, requests, now, stage, pictures, had_hint: kept.had_hint }
+  Sitting { scene, requests, now, stage, pictures, had_hint: kept.had_hint, favorite }
 }
 
 pub spec fn is_in_turn(presses: [Press], at: Int, family_size: Size) -> Bool {

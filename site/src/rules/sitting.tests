@@ -122,3 +122,20 @@ test "a picture keeps the row that it was taken in, even if a swap follows at on
   expect sitting.pictures.map(picture => picture.row) == [[1, 0, 2], [1, 2, 0]]
   expect sitting.pictures.all(picture => picture == Picture(sitting.scene, picture.press))
 }
+
+test "marking moves the one heart or clears it, and changes nothing else, even as the timer runs" {
+  var sitting = sitting_after(0)
+  for _ in 0..2 {
+    shoot(edit sitting, 0)
+    sitting.go_on()
+  }
+
+  sitting.press(0)
+  before = sitting
+  sitting.mark(0)
+  expect sitting.favorite == 0
+  sitting.mark(1)
+  expect sitting == Sitting { ..before, favorite: 1 }
+  sitting.mark(1)
+  expect sitting == before and sitting.favorite is none
+}
