@@ -46,6 +46,15 @@ pub fn on_the_roll(tab: BrowserTab, exposure: Int) -> Text {
   tab.attribute(css(".roll li:nth-child({exposure}) .print"), "aria-label") else ""
 }
 
+pub fn mark(tab: BrowserTab, exposure: Int) { tab.click("Favorite exposure {exposure}") }
+
+// The exposures whose hearts are lit.
+pub fn hearts(tab: BrowserTab) -> List<Int> {
+  [1, 2, 3, 4].filter(
+    exposure => tab.count(css("[aria-label='Favorite exposure {exposure}'][aria-pressed=true]")) > 0
+  )
+}
+
 pub fn coach(tab: BrowserTab) -> Text { tab.texts(css(".coach")).join("") }
 
 pub fn stars(tab: BrowserTab, place: Str) -> Text {

@@ -1,7 +1,7 @@
 // Kept sittings, when there are several tabs, or what's saved is old, damaged or refused.
-import test_tabs { BrowserTab, css, open_blank_tab, wait }
+import test_tabs { BrowserTab, css, open_blank_tab, open_tab, wait }
 import ./player {
-  FakeSpeaker, beach_42, coach, open_paused, row, shoot, standing, stars, swaps_left,
+  FakeSpeaker, beach_42, coach, hearts, mark, open_paused, row, shoot, standing, stars, swaps_left,
 }
 import ./sound { Speaker }
 
@@ -104,6 +104,30 @@ test "with two tabs, a swap counts as acting, but a refused one or a futile hint
   expect standing(first) == "4 exposures left, 0 of 5"
 }
 
+// Adds a favorite to a saved sitting.
+fn with_favorite(sitting: Str, frame: Int) -> Text {
+  "{sitting.first_bytes(sitting.size - 1)},\"favorite\":{frame}}"
+}
+
+test "with two tabs, marking or clearing a favorite counts as acting" {
+  set_time_limit(120s)
+  first = open_paused(beach_42)
+  shoot(first, 0, "Right of Otis")
+  first.click("Wind the film on")
+  second = open_tab(beach_42)
+  second.click("Start the timer")
+  wait(3s)
+  mark(first, 1)
+  wait(8s)
+  expect first.stored(:local, beach_key) == with_favorite(saved([(36, 5)], true), 0)
+  expect hearts(second).is_empty()
+  mark(second, 2)
+  expect first.stored(:local, beach_key) == with_favorite(saved([(36, 5), (46, 5)], false), 1)
+  expect hearts(first) == [1]
+  mark(first, 1)
+  expect first.stored(:local, beach_key) == saved([(36, 5)], true)
+}
+
 test "a click, a wait, a no or a closed tab doesn't save over what another tab did since" {
   set_time_limit(120s)
   (first, second) = (open_paused(beach_42), open_paused(beach_42))
@@ -140,6 +164,8 @@ test "a sitting that can't be read, or couldn't have been played, costs only its
     saved([(36, 5)], true, swaps: [(47, 5)]),
     saved([(36, 5)], true, swaps: [(40, 1)]),
     saved([(36, 5)], true, swaps: [(47, 1), (48, 1), (49, 1)]),
+    with_favorite(saved([(36, 5)], true), 1),
+    with_favorite(saved([(36, 5)], true), -1),
     `{"presses":[{"second":36,"gap":5}]}`,
     `{"presses":[{"sec`,
     "",

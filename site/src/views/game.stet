@@ -152,6 +152,11 @@ pub view Game(family: Family) {
     Window.focus(if @sitting.can_swap(gap) { "swap-{gap}" } else { "shutter" })
   }
 
+  fn mark(frame: Size) {
+    @sitting.mark(frame)
+    keep()
+  }
+
   fn use_key(event: KeyEvent) {
     move = @keys.press(event, help.commands) else return
     if not (event.repeat and move is :shutter | :swap) { make_move(move) }
@@ -206,7 +211,7 @@ pub view Game(family: Family) {
             out_of_reach={@out_of_reach}
           />
           <Requests family={family} pictures={@sitting.pictures}/>
-          <Roll family={family} pictures={@sitting.pictures}/>
+          <Roll family={family} pictures={@sitting.pictures} favorite={@sitting.favorite} on.mark={mark(value)}/>
           if @can_start_again {
             <button class="again" on.click={start_again()}>
               <Icon name={icons.rotate_ccw}/>"Try this family again"

@@ -6,6 +6,7 @@ import ../rules/family { Family }
 import ../rules/pictures { Picture, Request, is_met }
 import ../rules/sitting { exposures }
 import ../rules/words { summary }
+import ./heart { Heart }
 
 pub view Requests(family: Family, pictures: [Picture]) {
   live met = family.requests.count(request => is_met(request, pictures))
@@ -46,12 +47,13 @@ view Wish(family: Family, request: Request, is_met: Bool, children: view()) {
   </li>
 }
 
-pub view Roll(family: Family, pictures: [Picture]) {
+pub view Roll(family: Family, pictures: [Picture], favorite: Size?, on.mark: Size) {
   <ol class="roll" aria-label="The roll of film">
     for frame in 0..exposures {
       <li>
         if pictures.get(frame) is some(picture) {
           <Print family={family} picture={picture}/>
+          <Heart frame={frame} favorite={favorite} on.mark={on.mark(value)}/>
         } else {
           "{frame + 1}"
         }

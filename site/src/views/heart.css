@@ -1,0 +1,14 @@
+/* The button is a finger wide, and the disc in its corner is smaller, so that it hides little. */
+.heart { position: absolute; top: 0; right: 0; display: grid; place-items: start end; width: 2.75rem; height: 2.75rem; padding: .15rem; outline: 0; cursor: pointer }
+
+span {
+  display: grid; place-items: center; width: 1.6em; height: 1.6em; border-radius: 50%; background: var(--print); color: var(--faded-ink);
+  font-size: var(--heart-size, .8rem); box-shadow: 0 1px 3px #0006;
+}
+.heart:hover span { color: #c8402a }
+.heart[aria-pressed="true"] span { background: #c8402a; color: #fff }
+.heart[aria-pressed="true"] :global(svg) { fill: currentColor }
+.heart:focus-visible span { outline: 2px solid var(--ink); box-shadow: 0 0 0 4px var(--gold) }
+
+/* Tab mustn't leave a heart behind the camera, which sticks to the foot of a narrow screen. */
+@media (width < 60rem) { .heart { scroll-margin-bottom: 8rem } }
