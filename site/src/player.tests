@@ -55,6 +55,18 @@ pub fn hearts(tab: BrowserTab) -> List<Int> {
   )
 }
 
+fn exposures_in(tab: BrowserTab, labels: Str) -> Text {
+  tab.texts(css(labels)).map(label => Text(label["Exposure ".size.."Exposure 1".size])).join(" ")
+}
+
+// The exposures on the album's pages, apart from them and in the shoebox, as in "1 3 | 4 | 2".
+pub fn places(tab: BrowserTab) -> Text {
+  [".pages .credit", ".apart .credit", ".shoebox figcaption"]
+    .map(labels => exposures_in(tab, labels))
+    .map(exposures => if exposures.is_empty() { Text("-") } else { exposures })
+    .join(" | ")
+}
+
 pub fn coach(tab: BrowserTab) -> Text { tab.texts(css(".coach")).join("") }
 
 pub fn stars(tab: BrowserTab, place: Str) -> Text {

@@ -1,7 +1,8 @@
 // Kept sittings, when there are several tabs, or what's saved is old, damaged or refused.
 import test_tabs { BrowserTab, css, open_blank_tab, open_tab, wait }
 import ./player {
-  FakeSpeaker, beach_42, coach, hearts, mark, open_paused, row, shoot, standing, stars, swaps_left,
+  FakeSpeaker, beach_42, coach, hearts, mark, open_paused, places, row, shoot, standing, stars,
+  swaps_left,
 }
 import ./sound { Speaker }
 
@@ -202,6 +203,19 @@ test "a sitting from before there were swaps plays on, but not with three before
   tab.store(:local, beach_key, saved([(36, 5), (51, 4)], true, swaps: [(47, 1), (48, 2), (49, 2)]))
   tab.reload()
   expect standing(tab) == "4 exposures left, 0 of 7" and row(tab) == first_row
+}
+
+test "an album from before there were favorites has none, and keeps one from then on" {
+  set_time_limit(120s)
+  tab = open_blank_tab()
+  tab.store(:local, beach_key, saved([(36, 1), (46, 0), (56, 5), (66, 4)], true))
+  tab.visit(beach_42)
+  expect places(tab) == "1 2 | - | 3 4" and hearts(tab).is_empty()
+  mark(tab, 3)
+  tab.click(css("nav a", showing: "Sunday Lunch"))
+  expect standing(tab) == "4 exposures left, 0 of 5"
+  tab.back()
+  expect places(tab) == "1 3 | - | 2 4" and hearts(tab) == [3]
 }
 
 // The family's habits come round every twelve seconds.

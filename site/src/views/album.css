@@ -16,7 +16,7 @@ p, figure { margin: 0 }
 .pages { display: flex; flex-wrap: wrap; justify-content: center; gap: 2rem }
 .pages:empty { display: none }
 .page {
-  position: relative; flex: 0 1 34rem; padding: .8rem; background: var(--print); color: var(--ink);
+  --heart-size: 1.25rem; position: relative; flex: 0 1 34rem; padding: .8rem; background: var(--print); color: var(--ink);
   box-shadow: 0 6px 18px #0007; rotate: -1.1deg; animation: paste .6s ease-out backwards;
 }
 .page:nth-child(even) { rotate: 1deg; animation-delay: .2s }
@@ -24,6 +24,13 @@ p, figure { margin: 0 }
 
 /* A strip of tape holds each print in. */
 .page::before { content: ""; position: absolute; top: -.8rem; left: calc(50% - 3rem); width: 6rem; height: 1.6rem; background: #f3dfa2cc; rotate: -2deg }
+
+/* A favorite that the album doesn't need is as large as a page, but framed and not taped in. */
+.apart { display: flex; flex-wrap: wrap; justify-content: center }
+.apart h3, .note { flex-basis: 100%; margin: 0 }
+.note { margin-bottom: .8rem; color: #d9cab5; font-size: .8rem }
+.apart .page { outline: .3rem solid #c99a3c; rotate: none; animation-delay: 0s }
+.apart .page::before { content: none }
 
 .caption { margin-top: .7rem; font: italic 1.25rem/1.25 var(--font-heading); text-wrap: balance }
 .credit { margin-top: .35rem; color: var(--faded-ink); font-size: .8rem; text-wrap: balance }
@@ -34,7 +41,7 @@ footer > :not(.primary) { background: var(--print); color: var(--ink) }
 .shoebox { padding-top: 1rem; border-top: 1px dashed #ffffff40 }
 h3 { margin: 0 0 .7rem; font: italic 1.1rem var(--font-heading) }
 .shoebox div { display: flex; flex-wrap: wrap; justify-content: center; gap: 1rem }
-.shoebox figure { flex: 0 1 16rem; color: #d9cab5; font-size: .8rem; text-wrap: balance }
+.shoebox figure { --heart-size: 1rem; position: relative; flex: 0 1 16rem; color: #d9cab5; font-size: .8rem; text-wrap: balance }
 .shoebox :global(.print) { margin-bottom: .35rem; border: .3rem solid #e9dfcd; filter: saturate(.7) }
 
 @keyframes paste { from { scale: 1.12; opacity: 0 } }

@@ -2,18 +2,24 @@
 import icons { Icon }
 import ../art/print { Print }
 import ../progress
-import ../rules/album { choose_frames }
+import ../rules/album { lay_out }
 import ../rules/captions { aside, caption }
 import ../rules/family { Family }
-import ../rules/pictures { Picture }
 import ../rules/sitting { Sitting }
 import ../rules/stars { Stars, is_under_par }
 import ../rules/words { summary }
+import ./heart { Heart }
 import ./star_row { StarRow }
 
-pub view Album(family: Family, sitting: Sitting, stars: Stars, on.replay) {
-  live frames = choose_frames(sitting.pictures, sitting.requests)
+pub view Album(family: Family, sitting: Sitting, stars: Stars, on.mark: Size, on.replay) {
+  live layout = lay_out(sitting.pictures, sitting.requests, sitting.favorite)
   live unmet = sitting.unmet()
+
+  // The picture may move into the shoebox or out of it, and the focus follows.
+  fn mark(frame: Size) {
+    on.mark(frame)
+    Window.focus("heart-{frame}")
+  }
 
   <main class="album">
     <header>
@@ -22,7 +28,7 @@ pub view Album(family: Family, sitting: Sitting, stars: Stars, on.replay) {
         <p class="ribbon">"Under par"</p>
       }
       <h2 tabindex="-1" autofocus>"{family.occasion.title}: {headline(stars)}"</h2>
-      <p class="tally">{tally(sitting, @frames.size)}</p>
+      <p class="tally">{tally(sitting, @layout.pages.size)}</p>
       if not @unmet.is_empty() {
         <p class="missed">"Never caught: {summary(family, @unmet)}."</p>
       }
@@ -33,10 +39,23 @@ pub view Album(family: Family, sitting: Sitting, stars: Stars, on.replay) {
       }
     </header>
     <div class="pages">
-      for frame in @frames {
-        <AlbumPage family={family} picture={sitting.pictures[frame]} frame={frame}/>
+      for frame in @layout.pages {
+        <AlbumPage family={family} sitting={sitting} frame={frame} on.mark={mark(value)}/>
       }
     </div>
+    if @layout.apart is some(frame) {
+      <section class="apart">
+        <h3>"Your favorite"</h3>
+        <p class="note">"The album doesn't need it, so it gets a frame of its own."</p>
+        <AlbumPage
+          key={frame}
+          family={family}
+          sitting={sitting}
+          frame={frame}
+          on.mark={mark(value)}
+        />
+      </section>
+    }
     <footer>
       <button class.primary={stars < 2} on.click={on.replay()}>
         <Icon name={icons.rotate_ccw}/>"Try this family again"
@@ -47,8 +66,8 @@ pub view Album(family: Family, sitting: Sitting, stars: Stars, on.replay) {
         </a>
       }
     </footer>
-    if @frames.size < sitting.pictures.size {
-      <Shoebox family={family} pictures={sitting.pictures} kept={@frames}/>
+    if not @layout.shoebox.is_empty() {
+      <Shoebox family={family} sitting={sitting} frames={@layout.shoebox} on.mark={mark(value)}/>
     }
   </main>
 }
@@ -72,25 +91,32 @@ fn tally(sitting: Sitting, kept: Size) -> Text {
   "{score} The album needs {kept} of your {sitting.pictures.size} pictures to show it."
 }
 
-view AlbumPage(family: Family, picture: Picture, frame: Size) {
-  live met = picture.credits(family.requests)
+view AlbumPage(family: Family, sitting: Sitting, frame: Size, on.mark: Size) {
+  live picture = sitting.pictures[frame]
+  live met = @picture.credits(family.requests)
 
   <figure class="page">
-    <Print family={family} picture={picture}/>
+    <Print family={family} picture={@picture}/>
+    <Heart frame={frame} favorite={sitting.favorite} on.mark={on.mark(value)}/>
     <figcaption>
-      <p class="caption">{caption(family, picture, frame)}</p>
-      <p class="credit">"Exposure {frame + 1}: {summary(family, @met)}"</p>
+      <p class="caption">{caption(family, @picture, frame)}</p>
+      <p class="credit">
+        "Exposure {frame + 1}"
+        if not @met.is_empty() { ": {summary(family, @met)}" }
+      </p>
     </figcaption>
   </figure>
 }
 
-view Shoebox(family: Family, pictures: [Picture], kept: [Size]) {
+view Shoebox(family: Family, sitting: Sitting, frames: [Size], on.mark: Size) {
   <section class="shoebox">
     <h3>"Left in the shoebox"</h3>
     <div>
-      for frame, picture in pictures if not kept.has(frame) key frame {
+      for frame in frames {
+        picture = sitting.pictures[frame]
         <figure>
           <Print family={family} picture={picture}/>
+          <Heart frame={frame} favorite={sitting.favorite} on.mark={on.mark(value)}/>
           <figcaption>"Exposure {frame + 1}. {aside(family, picture, frame)}"</figcaption>
         </figure>
       }

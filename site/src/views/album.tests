@@ -1,5 +1,7 @@
 import test_tabs { BrowserTab, css, open_tab, wait }
-import ../player { beach_42, on_the_roll, open_paused, play_with_a_spare, shoot, standing, stars }
+import ../player {
+  beach_42, mark, on_the_roll, open_paused, places, play_with_a_spare, shoot, standing, stars,
+}
 
 with test_tabs
 
@@ -125,6 +127,12 @@ test "if no request is met, the album is empty and says why" {
   waste_the_roll(tab, 11)
   expect tab.texts(css(".tally")) == ["You met none of the 5 requests, so the album is empty."]
   expect tab.count(css(".page")) == 0 and tab.count(css(".shoebox figure")) == 4
+
+  // A favorite is still shown, with nothing to its credit.
+  mark(tab, 3)
+  expect places(tab) == "- | 3 | 1 2 4" and tab.texts(css(".credit")) == ["Exposure 3"]
+  expect tab.has_text(css(".caption"), "The one we don't talk about.")
+  expect tab.has_text(css(".tally"), "so the album is empty.")
 }
 
 test "a clever row beats par, and gets a ribbon" {

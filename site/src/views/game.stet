@@ -184,7 +184,7 @@ pub view Game(family: Family) {
       </p>
     }
     if @sitting.stage == :finished {
-      <Album family={family} sitting={@sitting} stars={@stars} on.replay={start_again()}/>
+      <Album family={family} sitting={@sitting} stars={@stars} on.mark={mark(value)} on.replay={start_again()}/>
     } else {
       <main
         class="game"

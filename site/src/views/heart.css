@@ -1,5 +1,5 @@
 /* The button is a finger wide, and the disc in its corner is smaller, so that it hides little. */
-.heart { position: absolute; top: 0; right: 0; display: grid; place-items: start end; width: 2.75rem; height: 2.75rem; padding: .15rem; outline: 0; cursor: pointer }
+.heart { position: absolute; top: 0; right: 0; display: grid; place-content: start end; width: 2.75rem; height: 2.75rem; padding: .15rem; outline: 0; cursor: pointer }
 
 span {
   display: grid; place-items: center; width: 1.6em; height: 1.6em; border-radius: 50%; background: var(--print); color: var(--faded-ink);
