@@ -59,6 +59,10 @@ pub view Help(par: Size, on.close) {
     <p>
       "You get a star for everyone looking well, a second for the pairs, and a third if it all fits in an album of {par} pictures and you took no hints. Swaps cost no star, and a three-star album that's shorter still gets an “Under par” ribbon."
     </p>
+    <p>
+      <b>"Fond of a picture? "</b>
+      "Press its heart at any time to make it your one favorite, and again to clear it. The album picks it over other pictures if it can without getting longer, and otherwise shows it in a frame of its own. It never goes in the shoebox, and it changes no star."
+    </p>
     <shortcuts.Sheet commands={commands}/>
     <footer><button class="primary" on.click={on.close()}>"Got it"</button></footer>
   </dialog.Dialog>

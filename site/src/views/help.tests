@@ -18,3 +18,9 @@ test "any icon that a narrow card shows alone can be looked up with the keys" {
 
   expect not tab.overflows_horizontally(css(".help"))
 }
+
+test "the help explains the heart" {
+  tab = open_tab("/")
+  tab.click("How to play")
+  expect tab.has_text(css(".help"), "Press its heart at any time to make it your one favorite")
+}
