@@ -25,14 +25,16 @@ spec fn brought_back(left: Sitting) -> Sitting? {
   Sitting.resume(left.scene.tempers, left.requests, left.kept())
 }
 
-// Wherever a sitting is left, it comes back with the same ripples, swaps, pictures and record of a
-// hint. A timer that was running has its picture, which a Sitting's own claims fix by the press.
+// Wherever a sitting is left, it comes back with the same ripples, swaps, pictures, favorite and
+// record of a hint. A timer that was running has its picture, which a Sitting's own claims fix by
+// the press.
 pub proof fn comes_back_the_same(left: Sitting) {
   require left.now <= end_of_time
   claim brought_back(left) is some(back)
     and identical(back.scene, left.scene)
     and back.requests == left.requests
     and back.had_hint == left.had_hint
+    and back.favorite == left.favorite
     and back.now == max(
       if back.pictures.last() is some(last) { last.press.second + 10 } else { settling_seconds },
       left.scene.swaps.last()?.second else settling_seconds,

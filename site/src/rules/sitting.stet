@@ -102,6 +102,7 @@ pub fn Sitting.new(tempers: [Temper], requests: [Request]) -> Sitting {
   claim identical(result.scene.tempers, tempers) and result.requests == requests
   claim result.stage == :aiming and result.pictures.is_empty() and not result.had_hint
   claim result.row() == List.filled_by(tempers.size, who => Size(who)) and result.swaps_left() == 2
+  claim result.favorite is none
 
   Sitting { scene: Scene { tempers }, requests, now: settling_seconds }
 }
@@ -119,7 +120,7 @@ pub fn Sitting.press(edit self, gap: Size) {
 
   claim @now == old @now and @pictures == old @pictures and @requests == old @requests
   claim identical(@scene.tempers, old @scene.tempers) and @had_hint == old @had_hint
-  claim @scene.swaps == old @scene.swaps
+  claim @scene.swaps == old @scene.swaps and @favorite == old @favorite
 
   if @stage != :aiming or gap > @scene.tempers.size { return }
   press = Press { second: @now, gap }
@@ -166,7 +167,7 @@ pub fn Sitting.swap(edit self, gap: Size) {
   // Nobody's habit or reactions change, and nor does anything else that the stars depend on.
   claim identical(@scene.tempers, old @scene.tempers) and @scene.landings == old @scene.landings
   claim @pictures == old @pictures and @requests == old @requests
-  claim @stage == old @stage and @had_hint == old @had_hint
+  claim @stage == old @stage and @had_hint == old @had_hint and @favorite == old @favorite
 
   // The past stays as it was, down to who stood where.
   claim every second in 0..=old @now { @scene.row(second) == (old @scene).row(second) }
@@ -212,6 +213,7 @@ pub fn Sitting.tick(edit self) {
 
   claim @now == old @now + (if old @stage is :aiming | :counting(_) { 1 } else { 0 })
   claim identical(@scene, old @scene) and @requests == old @requests and @had_hint == old @had_hint
+  claim @favorite == old @favorite
 
   if @stage is :reviewing | :finished { return }
   @now += 1
@@ -245,6 +247,10 @@ pub fn Sitting.note_hint(edit self) {
 // Moves the heart to this picture, or clears it if it's there already.
 pub fn Sitting.mark(edit self, frame: Size) {
   require frame < @pictures.size
+  claim if old @favorite == frame { @favorite is none } else { @favorite == frame }
+
+  // No time passes, and nothing changes that a picture, a request, a star or the ribbon depends on.
+  claim identical(self, Sitting { ..old self, favorite: @favorite })
 
   @favorite = if @favorite == frame { none } else { frame }
 }

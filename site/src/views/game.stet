@@ -184,7 +184,13 @@ pub view Game(family: Family) {
       </p>
     }
     if @sitting.stage == :finished {
-      <Album family={family} sitting={@sitting} stars={@stars} on.mark={mark(value)} on.replay={start_again()}/>
+      <Album
+        family={family}
+        sitting={@sitting}
+        stars={@stars}
+        on.mark={mark(value)}
+        on.replay={start_again()}
+      />
     } else {
       <main
         class="game"
@@ -211,7 +217,12 @@ pub view Game(family: Family) {
             out_of_reach={@out_of_reach}
           />
           <Requests family={family} pictures={@sitting.pictures}/>
-          <Roll family={family} pictures={@sitting.pictures} favorite={@sitting.favorite} on.mark={mark(value)}/>
+          <Roll
+            family={family}
+            pictures={@sitting.pictures}
+            favorite={@sitting.favorite}
+            on.mark={mark(value)}
+          />
           if @can_start_again {
             <button class="again" on.click={start_again()}>
               <Icon name={icons.rotate_ccw}/>"Try this family again"
