@@ -105,7 +105,16 @@ These hold for any family and any order of moves. The files are in site/src/rule
   whatever else is going on. Nobody has two reactions to one disturbance, and nobody does anything
   but their habit and those reactions. (temper.stet, scene.stet)
 - **The album uses the fewest exposures that cover all the requests met.** It covers each of them,
-  repeats no picture, and no shorter choice would do. (album.stet)
+  repeats no picture, and no shorter choice would do, whichever picture is the favorite. Its pages
+  are in the order taken. (album.stet)
+- **The album has the favorite if any album that short does.** If none does, or there's no favorite,
+  its pages are the ones chosen from the pictures and requests alone. (album.stet)
+- **Every picture is given exactly one place, and the favorite's is never the shoebox.** Only the
+  favorite can be set apart. That the page draws each in its place is only tested. (album.stet)
+- **A favorite changes no picture, request met, star or ribbon.** Marking moves or clears the heart,
+  and changes nothing else in the sitting, not even its second. The favorite is always a picture
+  that has been taken. A new sitting has none, and pressing, swapping, waiting, winding on and a
+  hint leave it alone. (sitting.stet, stars.stet)
 - **A swap never changes the past.** Every act begun by then, every earlier row and every picture
   stays as it was. A picture has the row that stood there when its shutter fired. (sitting.stet)
 - **Everyone is in the row exactly once,** and a swap changes nobody's habit or reactions.
@@ -125,11 +134,11 @@ These hold for any family and any order of moves. The files are in site/src/rule
   every request is. The third is given just when they can all be covered within par and there was no
   hint. The ribbon is given just when they can be covered in fewer, with no hint. (stars.stet)
 - **A sitting that's left and brought back is the same sitting.** What's kept of it, at any point,
-  reads back from JSON and gives the same pictures, ripples, swaps, row, stage and record of a hint,
-  which are all that the album and the stars depend on. Only the seconds waited since the last
-  picture or swap are lost. A timer that was running gives the review of that press's picture. This
-  holds for a sitting of up to 2^48 seconds. That the page saves it, and at the right moments, is
-  only tested. (kept.stet)
+  reads back from JSON and gives the same pictures, ripples, swaps, row, stage, favorite and record
+  of a hint, which are all that the album and the stars depend on. Only the seconds waited since the
+  last picture or swap are lost. A timer that was running gives the review of that press's picture.
+  This holds for a sitting of up to 2^48 seconds. That the page saves it, and at the right moments,
+  is only tested. (kept.stet)
 - **Leaving never gives back an exposure or a swap, or takes back a hint,** if what comes back is
   what was kept of that sitting. Pressing, swapping, waiting and winding on don't take back a hint
   either. (kept.stet, sitting.stet)
@@ -149,8 +158,11 @@ clock passed 2^56 seconds.
 - Nothing done with one family changes what's kept for another. Each has its own key in the
   browser's storage.
 - The page's side of leaving and coming back: the links, starting again, two tabs, and storage
-  that's old (from before swaps too), damaged or full. A script checks Back to a page that Chromium
-  has frozen.
+  that's old (from before swaps or favorites too), damaged or full. A script checks Back to a page
+  that Chromium has frozen.
+- The heart buttons, by mouse, keyboard and finger, and that marking doesn't pause or delay the
+  shutter. A favorite that's set apart is measured against the album's pages.
+- The Paused badge is above every bubble, on one crowded stage at five sizes of screen.
 - The swap buttons and the key, and that the stage, cards, chart, prints and captions follow the
   row. The buttons' size and their distance from the gaps are measured on a phone's screen.
 - Bubbles don't overlap, on three crowded stages. Everyone on Snow Day has a scarf and a hat or
@@ -172,7 +184,8 @@ clock passed 2^56 seconds.
   tested on generated families, and one crowded chart is measured on the screen.
 - The captions fit their pictures. Each wording is checked by hand, and the names on generated
   pictures.
-- Which of two equally short albums wins, on every roll of four pictures of three people.
+- Which of two equally short albums wins, on every roll of four pictures of three people, with each
+  favorite and with none.
 - Each pose is drawn as what it is. The tests look for its shapes, such as shut eyes or a phone, on
   a person and on the dog. It's proved only that no fidget is assigned the eyes of a good face.
 - Notes are played only from the press to the click, and none is begun while Mute is on. A fake
@@ -206,6 +219,9 @@ swaps, and eight of those roughly double the size of a sitting.
   before it drops swaps alone.
 - If two albums would be as short, and the favorite doesn't settle it, the one that does without the
   later picture wins. The other pictures that aren't needed are shown apart from it, in a shoebox.
+- When a heart moves its picture into the shoebox or out of it, the focus follows. A held key marks
+  once. Marking doesn't change the family that an occasion's link leads to.
+- A favorite that meets no request is credited with its exposure's number alone.
 - A review that's brought back shows the gap of its press, and the family is paused once you wind
   on.
 - Starting again leaves the pause and the gap as they were.
