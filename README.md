@@ -97,61 +97,68 @@ whether a hint was taken.
 
 These hold for any family and any order of moves. The files are in site/src/rules.
 
-- **A picture is judged on exactly the poses present when the shutter fires.** It's taken on the
-  tenth tick after the press and at no other time, and no later run or swap can alter it. A relative
-  looks well in it unless they're fidgeting. A pair counts only if both are smiling or laughing in
-  that one picture. (sitting.stet, scene.stet, pictures.stet)
-- **The same disturbance always draws the same reaction from a relative,** after the same delay,
-  whatever else is going on. Nobody has two reactions to one disturbance, and nobody does anything
-  but their habit and those reactions. (temper.stet, scene.stet)
-- **The album uses the fewest exposures that cover all the requests met.** It covers each of them,
-  repeats no picture, and no shorter choice would do, whichever picture is the favorite. Its pages
-  are in the order taken. (album.stet)
-- **The album has the favorite if any album that short does.** If none does, or there's no favorite,
-  its pages are the ones chosen from the pictures and requests alone. (album.stet)
-- **Every picture is given exactly one place, and the favorite's is never the shoebox.** Only the
-  favorite can be set apart. That the page draws each in its place is only tested. (album.stet)
-- **A favorite changes no picture, request met, star or ribbon.** Marking moves or clears the heart,
-  and changes nothing else in the sitting, not even its second. The favorite is always a picture
-  that has been taken. A new sitting has none, and pressing, swapping, waiting, winding on and a
-  hint leave it alone. (sitting.stet, stars.stet)
-- **A swap never changes the past.** Every act begun by then, every earlier row and every picture
-  stays as it was. A picture has the row that stood there when its shutter fired. (sitting.stet)
-- **Everyone is in the row exactly once,** and a swap changes nobody's habit or reactions.
-  (scene.stet, sitting.stet)
-- A swap is made just when the player is choosing a moment, has a swap left, and names a gap between
-  two relatives. It takes one second, uses one swap, and moves those two and nobody else. There are
-  two at the start and after each picture, and never three without a picture between. (sitting.stet)
-- Every fidget lasts two seconds, and every smile or laugh three. A habit is never skipped. A
-  relative is disturbed only by an act that begins beside them, in the row of that second, and by a
-  landing in the gap on either side, which comes five seconds after the press. (acts.stet,
-  scene.stet, sitting.stet)
-- A sitting never takes more than four pictures. Once the timer has started, a second press can't
-  restart it and winding on can't cancel it. Winding on ends the sitting just when the film is used
-  up or every request is met. Pressing, swapping, waiting and winding on never change the requests.
-  (sitting.stet)
-- The first star is given just when every request to look well is met, and the second just when
-  every request is. The third is given just when they can all be covered within par and there was no
-  hint. The ribbon is given just when they can be covered in fewer, with no hint. (stars.stet)
-- **A sitting that's left and brought back is the same sitting.** What's kept of it, at any point,
-  reads back from JSON and gives the same pictures, ripples, swaps, row, stage, favorite and record
-  of a hint, which are all that the album and the stars depend on. Only the seconds waited since the
-  last picture or swap are lost. A timer that was running gives the review of that press's picture.
-  This holds for a sitting of up to 2^48 seconds. That the page saves it, and at the right moments,
-  is only tested. (kept.stet)
-- **Leaving never gives back an exposure or a swap, or takes back a hint,** if what comes back is
-  what was kept of that sitting. Pressing, swapping, waiting and winding on don't take back a hint
-  either. (kept.stet, sitting.stet)
-- Whatever was saved, a sitting that comes back has at most four presses, each for a gap that the
-  family has, after the picture before it, and while a request was still unmet. Each of its swaps is
-  of two relatives, in a second of its own while no timer ran, with no three before one exposure.
-  (sitting.stet)
-- Every occasion shows the landing's row clear and the picture's row fogged. Each has one more
-  relative than the one before, and no less fog. (occasions.stet)
+The proofs cover the rules, and not the page. It's only tested that the page draws what the rules
+say, saves at the right moments, and gives the rules the right family, gap, row, par, fog and hints.
+Nor do the proofs rule out an error that stops a move, or cover a sitting of millions of years.
 
-The proofs stop at the rules: none says what the page draws, or that it hands the rules the right
-gap, row, par, fog or record of hints. They say nothing of a call that panics, as one would if the
-clock passed 2^56 seconds.
+**The family** (acts.stet, temper.stet, scene.stet, occasions.stet)
+
+- The same disturbance always draws the same reaction from a relative, after the same delay,
+  whatever else is going on. Nobody has two reactions to one disturbance.
+- Nobody skips their habit, or does anything but that habit and their reactions.
+- A relative is disturbed only when a neighbor begins an act, or the photographer lands beside them.
+- Every fidget lasts two seconds, and every smile or laugh three.
+- Each occasion has one more relative than the one before, and no less fog. Its fog is set to begin
+  after the landing's row, and to cover the picture's row.
+
+**Pictures** (sitting.stet, scene.stet, pictures.stet)
+
+- The photographer lands five seconds after the press, and the shutter fires at ten. A second press
+  can't restart the timer, and winding on can't cancel it.
+- A picture has exactly the poses and the row present when the shutter fires, and is judged on those
+  poses. Nothing done later can alter it.
+- A relative looks well unless they're fidgeting. A pair counts only if both are smiling or laughing
+  in the same picture.
+- A sitting has four pictures at most, and its requests never change. Winding on ends it exactly
+  when the film is used up or every request is met.
+
+**Swaps** (sitting.stet, scene.stet)
+
+- You can swap two neighbors exactly when you're choosing a moment and have a swap left. You have
+  two at the start and after each picture, and can never make three without a picture between.
+- A swap takes one second, uses one swap, and moves those two and nobody else. It changes nobody's
+  habit or reactions, and everyone is still in the row exactly once.
+- A swap never changes the past: every act begun, earlier row and picture stays as it was.
+
+**The album and the favorite** (album.stet, sitting.stet)
+
+- The album uses the fewest exposures that cover all the requests met, whichever picture is the
+  favorite. Its pages are in the order taken.
+- It has the favorite if any album that short does. Otherwise it's the same as with no favorite.
+- Every picture gets exactly one place: the album, the shoebox or, for the favorite alone, a frame
+  of its own. The favorite is never in the shoebox.
+- Marking moves or clears the heart and does nothing else. It takes no second, and changes no
+  picture, request met, star or ribbon.
+- The favorite is always a picture that has been taken. A new sitting has none, and no move but
+  marking changes it.
+
+**Stars** (stars.stet)
+
+- You get the first star exactly when every request to look well is met, and the second when every
+  request is. The third also needs an album no longer than par, and no hint.
+- You get the ribbon exactly when a three-star album is shorter than par.
+
+**Leaving and coming back** (kept.stet, sitting.stet)
+
+- A sitting comes back from its own save with the same pictures, ripples, swaps, row and favorite.
+  A review or an album is open again, and a timer that was running gives the review of its picture.
+- Its clock goes back to the last picture or swap, so the moment that a hint found is lost too.
+- Coming back never returns an exposure or a swap. A hint counts for the rest of its sitting.
+- Those three rules need the save to be the sitting's latest, which it isn't if saving failed or
+  another tab saved over it. They also need the link to bring up the same family, which is only
+  tested.
+- Even a damaged save can't bring back more than four pictures, or a press or swap that the rules
+  wouldn't have allowed.
 
 ### Only tested
 
