@@ -84,12 +84,28 @@ whether a hint was taken.
   hint, except while the timer runs. If it would drop pictures it asks first and says how many, and
   the clock stands still meanwhile. The first row comes back, the favorite is cleared, and the best
   stars stay.
-- With two tabs on one family, what's kept is the whole sitting of the tab that last pressed,
-  swapped, wound on, took a hint, marked a picture or started again.
 - If a kept sitting can't be read, or couldn't have been played, that family alone starts afresh.
   That includes a swap that couldn't have been made, and a favorite that isn't one of its pictures.
   A sitting from before swaps or favorites still comes back, with none.
 - If the browser can't save, the game plays on, and says that the pictures won't be kept.
+
+## Several tabs
+
+However many tabs are open, no move drops a kept picture or gives back an exposure, a swap or a
+hint, except "Try this family again".
+
+- When one tab changes a family's kept sitting, any other tab on that family brings it back, as a
+  reload would. So a timer that was running there ends in its review, and a hint's moment is lost.
+  An open question about starting again closes unanswered, and "How to play" stays open.
+- A tab that only opens, waits or catches up disturbs no other. The best stars are shared, though, so
+  a tab's header may show a picture's stars while its own timer is still running.
+- A tab that the browser hasn't told yet catches up at its next move. That move is dropped, since it
+  was chosen for another sitting. A heart still counts, unless its picture or its heart has changed.
+- If the browser can't save, each tab plays on by itself. Once one of them does save, the others
+  bring back its sitting, in place of the moves that they couldn't save.
+- **The limit:** a browser has no lock on its storage. If two tabs move within a few milliseconds,
+  only one of the two moves may be kept, and both tabs then show that one. What was kept before them
+  stays, unless the move that's kept starts again.
 
 ## The rules that it keeps
 
@@ -155,7 +171,7 @@ Nor do the proofs rule out an error that stops a move, or cover a sitting of mil
 - Its clock goes back to the last picture or swap, so the moment that a hint found is lost too.
 - Coming back never returns an exposure or a swap. A hint counts for the rest of its sitting.
 - Those three rules need the save to be the sitting's latest, which it isn't if saving failed or
-  another tab saved over it. They also need the link to bring up the same family, which is only
+  another tab has moved since. They also need the link to bring up the same family, which is only
   tested.
 - Even a damaged save can't bring back more than four pictures, or a press or swap that the rules
   wouldn't have allowed.
@@ -164,9 +180,11 @@ Nor do the proofs rule out an error that stops a move, or cover a sitting of mil
 
 - Nothing done with one family changes what's kept for another. Each has its own key in the
   browser's storage.
-- The page's side of leaving and coming back: the links, starting again, two tabs, and storage
-  that's old (from before swaps or favorites too), damaged or full. A script checks Back to a page
-  that Chromium has frozen.
+- The page's side of leaving and coming back: the links, starting again, and storage that's old
+  (from before swaps or favorites too), damaged or full. A script checks Back to a page that
+  Chromium has frozen.
+- Several tabs. Three of them make 600 moves at random, while one is never told of a save and the
+  storage is sometimes full. No save may take back what was kept.
 - The heart buttons, by mouse, keyboard and finger, and that marking doesn't pause or delay the
   shutter. A favorite that's set apart is measured against the album's pages.
 - The Paused badge is above every bubble, on one crowded stage at five sizes of screen.
@@ -234,7 +252,9 @@ swaps, and eight of those roughly double the size of a sitting.
 - Starting again leaves the pause and the gap as they were.
 - The occasion that's being played is a label and not a link, even if its last press was with
   another family.
-- The warning that pictures won't be kept shows from a save that fails until one works.
+- The warning that pictures won't be kept shows from a save that fails until one works, in any tab
+  on that family.
+- If a kept sitting is erased or made unreadable while it's open, the tab plays on and saves again.
 - A browser that crashes may lose its last minute of saves, as it may with the stars.
 
 ## The code
@@ -243,7 +263,8 @@ swaps, and eight of those roughly double the size of a sitting.
 |-|-|
 | rules/ | The game, with no vars or views. Start with acts, temper, row, scene and sitting. |
 | art/ | The people, the dog and the scenery, in SVG. |
-| views/ | The parts of the page. game.stet holds the state and the clock, and saves the sitting. |
+| views/ | The parts of the page. game.stet holds the state and the clock. |
+| keeper.stet | Saves the sitting, and notices when another tab has changed it. |
 | progress.stet, sound.stet | The saved stars and last families played, and the beeps and noises. |
 
 The page uses Stet's look, icons, dialog, tooltips and shortcuts. It leaves out widgets/tabs, since

@@ -63,46 +63,36 @@ test "all that's done with a family leaves its neighbors' sittings as they were"
   for key in others { expect tab.stored(:local, key) == theirs }
 }
 
-test "with two tabs on one family, the whole sitting of the last to act is kept" {
+test "with two tabs on one family, each move is kept along with the other tab's" {
   set_time_limit(120s)
   (first, second) = (open_paused(beach_42), open_paused(beach_42))
   shoot(first, 0, "Right of Otis")
   first.click("Wind the film on")
   second.click("Hint")
-  expect second.stored(:local, beach_key) == saved([], true, had_hint: true)
+  expect second.stored(:local, beach_key) == saved([(36, 5)], true, had_hint: true)
   expect standing(first) == "3 exposures left, 4 of 7"
   shoot(first, 3, "Left of Uncle Sal")
-  expect first.stored(:local, beach_key) == saved([(36, 5), (49, 0)], false)
-
-  // This hint changes nothing in its own tab's sitting, and still makes it the one that's kept.
-  second.click("Hint")
-  expect second.stored(:local, beach_key) == saved([], true, had_hint: true)
-  first.click("Wind the film on")
-  expect first.stored(:local, beach_key) == saved([(36, 5), (49, 0)], true)
-  second.click("Try this family again")
-  expect first.is_visible("2 exposures left")
-  first.reload()
-  expect standing(first) == "4 exposures left, 0 of 7"
+  expect first.stored(:local, beach_key) == saved([(36, 5), (49, 0)], false, had_hint: true)
+  second.click("Wind the film on")
+  expect first.stored(:local, beach_key) == saved([(36, 5), (49, 0)], true, had_hint: true)
+  expect first.is_visible("Start the timer") and first.count(css(".fog")) == 3
+  expect second.count(css(".fog")) == 3
 }
 
-test "with two tabs, a swap counts as acting, but a refused one or a futile hint doesn't" {
+test "with two tabs, a swap reaches the other, but a refused one or a futile hint doesn't" {
   set_time_limit(120s)
-  key = "sitting/garden/1"
   (first, second) = (open_paused("/"), open_paused("/"))
   shoot(first, 0, "Between Waffles and Mimi")
   first.click("Wind the film on")
-  second.click("Swap Waffles and Mimi")
-  expect first.stored(:local, key) == saved([], true, swaps: [(37, 1)])
   first.click("Swap Mimi and Grandpa")
-  expect first.stored(:local, key) == saved([(36, 1)], true, swaps: [(47, 2)])
-  second.click("Swap Waffles and Grandpa")
+  expect first.stored(:local, "sitting/garden/1") == saved([(36, 1)], true, swaps: [(47, 2)])
+  expect row(second) == "Waffles, Grandpa, Mimi" and swaps_left(second) == "1 swap left"
+  second.click("Left of Waffles")
   first.click("Hint")
   expect coach(first) == "A hint can win nothing new in this row."
   first.click("Left of Waffles")
   first.press("x")
-  first.reload()
-  expect row(first) == "Mimi, Grandpa, Waffles" and swaps_left(first) == "0 swaps left"
-  expect standing(first) == "4 exposures left, 0 of 5"
+  expect second.is_checked("Left of Waffles")
 }
 
 // Adds a favorite to a saved sitting.
@@ -110,7 +100,7 @@ fn with_favorite(sitting: Str, frame: Int) -> Text {
   "{sitting.first_bytes(sitting.size - 1)},\"favorite\":{frame}}"
 }
 
-test "with two tabs, marking or clearing a favorite counts as acting" {
+test "a heart in one tab keeps the press of another, whose timer ends as at a reload" {
   set_time_limit(120s)
   first = open_paused(beach_42)
   shoot(first, 0, "Right of Otis")
@@ -119,35 +109,57 @@ test "with two tabs, marking or clearing a favorite counts as acting" {
   second.click("Start the timer")
   wait(3s)
   mark(first, 1)
-  wait(8s)
-  expect first.stored(:local, beach_key) == with_favorite(saved([(36, 5)], true), 0)
-  expect hearts(second).is_empty()
+  expect first.stored(:local, beach_key) == with_favorite(saved([(36, 5), (46, 5)], false), 0)
+  expect hearts(second) == [1] and second.is_visible("Wind the film on")
   mark(second, 2)
   expect first.stored(:local, beach_key) == with_favorite(saved([(36, 5), (46, 5)], false), 1)
-  expect hearts(first) == [1]
-  mark(first, 1)
-  expect first.stored(:local, beach_key) == saved([(36, 5)], true)
+  expect hearts(first) == [2]
+  mark(first, 2)
+  expect first.stored(:local, beach_key) == saved([(36, 5), (46, 5)], false)
 }
 
-test "a click, a wait, a no or a closed tab doesn't save over what another tab did since" {
+test "a tab that only opens, waits, says no or closes leaves another tab's hint alone" {
   set_time_limit(120s)
-  (first, second) = (open_paused(beach_42), open_paused(beach_42))
-  first.click("Start the timer")
-  wait(3s)
-  second.click("Hint")
-  wait(8s)
-  expect first.is_visible("Wind the film on")
-  first.click("Try this family again")
-  first.click("Keep my pictures")
-  first.close()
-  expect second.stored(:local, beach_key) == saved([], true, had_hint: true)
+  first = open_paused(beach_42)
+  shoot(first, 0, "Right of Otis")
+  for control in ["Wind the film on", "Hint"] { first.click(control) }
 
-  third = open_paused(beach_42)
-  third.click("Start the timer")
-  second.click("Wait 1 s")
-  second.click("Left of Uncle Sal")
+  before = first.screen()
+  second = open_tab(beach_42)
+  for control in ["Wait 1 s", "Left of Uncle Sal", "Try this family again", "Keep my pictures"] {
+    second.click(control)
+  }
+
+  // A second hint changes nothing that's kept.
+  second.click("Hint")
   second.reload()
-  expect standing(second) == "3 exposures left, 4 of 7"
+  second.close()
+  expect first.screen() == before and first.count(css(".fog")) == 0
+  expect first.stored(:local, beach_key) == saved([(36, 5)], true, had_hint: true)
+}
+
+test "a tab that wasn't told of a save catches up, and drops a move that was meant for the old one" {
+  tab = open_paused(beach_42)
+  theirs = saved([(36, 5)], true, swaps: [(47, 1)])
+  tab.store(:local, beach_key, theirs, is_heard: false)
+  tab.click(each("Start the timer", "Swap Dad and Otis", "Hint", "Wait 1 s"))
+  expect tab.stored(:local, beach_key) == theirs
+  expect standing(tab) == "3 exposures left, 4 of 7" and swaps_left(tab) == "1 swap left"
+}
+
+test "a heart in a tab that wasn't told of a save counts, unless its picture or heart has changed" {
+  tab = open_blank_tab()
+  tab.store(:local, beach_key, saved([(36, 5)], true))
+  tab.visit(beach_42)
+  (theirs, lit): (Text, List<Int>) = each(
+    (saved([(36, 5), (46, 5)], true), [1]),
+    (with_favorite(saved([(36, 5), (46, 5)], true), 0), [1]),
+    (saved([(37, 5)], true), []),
+    (saved([], true), []),
+  )
+  tab.store(:local, beach_key, theirs, is_heard: false)
+  mark(tab, 1)
+  expect hearts(tab) == lit and hearts(open_tab(beach_42)) == lit
 }
 
 test "a sitting that can't be read, or couldn't have been played, costs only itself" {
@@ -266,4 +278,29 @@ test "once the browser can save again, the whole sitting is kept and the warning
   expect not tab.is_visible(warning)
   tab.reload()
   expect standing(tab) == "3 exposures left, 4 of 7"
+}
+
+test "if the browser can't save, each tab plays on by itself, until one of them can" {
+  set_time_limit(120s)
+  (first, second) = (open_paused(beach_42), open_paused(beach_42))
+  for tab in [first, second] { tab.set_storage_full(true) }
+
+  shoot(first, 0, "Right of Otis")
+  second.click("Swap Uncle Sal and Waffles")
+  first.click("Wind the film on")
+  expect standing(first) == "3 exposures left, 4 of 7" and row(first) == first_row
+  expect standing(second) == "4 exposures left, 0 of 7" and swaps_left(second) == "1 swap left"
+  for tab in [first, second] { tab.set_storage_full(false) }
+
+  first.click("Start the timer")
+  expect second.count(css(".roll .print")) == 2 and row(second) == first_row
+  expect not second.is_visible(warning)
+}
+
+test "a tab plays on if what's kept is erased or damaged, and its next move keeps it again" {
+  tab = open_paused(beach_42)
+  shoot(tab, 0, "Right of Otis")
+  tab.store(:local, beach_key, each(none, some(`{"presses":[{"sec`)))
+  tab.click("Wind the film on")
+  expect tab.stored(:local, beach_key) == saved([(36, 5)], true)
 }

@@ -1,13 +1,13 @@
 // One sitting, with the clock that drives it and all that the player can do.
 import icons { Icon }
-import storage
 import widgets/dialog
 import widgets/shortcuts
 import widgets/tooltips
 import ../art/group { frame_width }
+import ../keeper { keeper }
 import ../progress
 import ../rules/family { Family }
-import ../rules/kept { nothing_kept }
+import ../rules/kept { Kept }
 import ../rules/pictures { Press, Request, timer_seconds }
 import ../rules/planner { hint }
 import ../rules/sitting { Sitting }
@@ -24,17 +24,19 @@ import ./requests { Requests, Roll }
 import ./stage { Stage }
 import ./swaps { Swaps }
 
-pub view Game(family: Family) {
-  // Each family has a slot of its own, so that no save can touch another's. It's read only as the
-  // family is opened and always written whole, so two tabs' sittings never mix.
-  live slot = storage.slot(
-    "sitting/{family.occasion.name}/{family.number}",
-    nothing_kept,
-    shows_notice: false,
-  )
-  var sitting = Sitting.resume(family.tempers(), family.requests, @slot.value)
+fn brought_back(family: Family, kept: Kept) -> Sitting {
+  Sitting.resume(family.tempers(), family.requests, kept)
     else Sitting(family.tempers(), family.requests)
-  var gap: Size = @sitting.current_press()?.gap else family.relatives.size
+}
+
+fn first_gap(sitting: Sitting) -> Size {
+  sitting.current_press()?.gap else sitting.scene.tempers.size
+}
+
+pub view Game(family: Family) {
+  live saves = keeper(family, on.outside_change: bring_back())
+  var sitting = brought_back(family, @saves.kept)
+  var gap = first_gap(@sitting)
   var is_paused = @sitting.has_begun()
   var is_reading_help = false
   var keys = shortcuts.Listener()
@@ -74,9 +76,19 @@ pub view Game(family: Family) {
     progress.record(family.occasion, @stars)
   }
 
-  // Only the player's own moves call this. A shutter that fires changes nothing that's kept, and
-  // mustn't save over what another tab has done since the press.
-  fn keep() { @slot.set(@sitting.kept()) }
+  // Takes up another tab's sitting, as a reload would.
+  fn bring_back() {
+    start_again.stop()
+    @sitting = brought_back(family, @saves.kept)
+    @gap = first_gap(@sitting)
+    @is_paused = @sitting.has_begun()
+    @hinted = none
+    @out_of_reach = []
+  }
+
+  // Only the player's own moves call this, and each catches up first. If that brings back another
+  // sitting the move is dropped, since the player chose it for the one that they saw.
+  fn keep() { @saves.keep(@sitting.kept()) }
 
   fn use_shutter_button() {
     match @sitting.stage {
@@ -99,6 +111,7 @@ pub view Game(family: Family) {
   action start_again() {
     skip if running
 
+    if @saves.catch_up() { return }
     if not @sitting.pictures.is_empty() {
       agrees = await dialog.confirm(
         "Drop {@sitting.pictures.size.with_noun("picture", "pictures")} and start again?",
@@ -107,7 +120,7 @@ pub view Game(family: Family) {
         decline: "Keep my pictures",
         is_destructive: true,
       )
-      if not agrees { return }
+      if not agrees or @saves.catch_up() { return }
     }
 
     @sitting = Sitting(family.tempers(), family.requests)
@@ -148,11 +161,19 @@ pub view Game(family: Family) {
 
   // The button that was pressed is replaced, and the last swap disables them all.
   fn use_swap_button(gap: Size) {
+    if @saves.catch_up() { return }
     swap(gap)
     Window.focus(if @sitting.can_swap(gap) { "swap-{gap}" } else { "shutter" })
   }
 
+  // A heart is about one picture, so it's only dropped if another tab has changed that one.
   fn mark(frame: Size) {
+    (picture, is_favorite) = (@sitting.pictures[frame], @sitting.favorite == frame)
+    _ = @saves.catch_up()
+    if @sitting.pictures.get(frame) != picture or (@sitting.favorite == frame) != is_favorite {
+      return
+    }
+
     @sitting.mark(frame)
     keep()
   }
@@ -165,6 +186,7 @@ pub view Game(family: Family) {
   fn make_move(move: Move) {
     match move {
       :help => @is_reading_help = true
+      _ if @saves.catch_up() => return
       :shutter => use_shutter_button()
       _ if @sitting.stage != :aiming => return
       :left => if @gap > 0 { @gap -= 1 }
@@ -178,7 +200,7 @@ pub view Game(family: Family) {
 
   <div class="app light" on.keydown={use_key(event)}>
     <Masthead family={family} on.help={make_move(:help)}/>
-    if @slot.has_failed {
+    if @saves.has_failed {
       <p class="unsaved" role="alert">
         "This browser can't save, so your pictures won't be kept when you leave."
       </p>
