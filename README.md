@@ -107,6 +107,11 @@ hint, except "Try this family again".
   only one of the two moves may be kept, and both tabs then show that one. What was kept before them
   stays, unless the move that's kept starts again.
 
+## The keyboard
+
+- When a gap has the focus, it's the picked gap. Left and Right then move the focus along with the
+  pick. From anywhere else they only pick. They stop at the ends.
+
 ## The rules that it keeps
 
 ### Proved
@@ -185,6 +190,7 @@ Nor do the proofs rule out an error that stops a move, or cover a sitting of mil
   Chromium has frozen.
 - Several tabs. Three of them make 600 moves at random, while one is never told of a save and the
   storage is sometimes full. No save may take back what was kept.
+- A gap that has the focus is the picked one, after keys, clicks, drags and another tab's swaps.
 - The heart buttons, by mouse, keyboard and finger, and that marking doesn't pause or delay the
   shutter. A favorite that's set apart is measured against the album's pages.
 - The Paused badge is above every bubble, on one crowded stage at five sizes of screen.

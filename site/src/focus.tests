@@ -24,6 +24,19 @@ test "the focus follows the arrows from a gap, so Space keeps the gap that they 
   expect tab.is_checked("Between Waffles and Mimi") and tab.is_focused("Start the timer")
 }
 
+test "a hint takes the focus from a gap to the camera, and picks its own gap" {
+  tab = open_paused("/")
+  tab.press_in("Right of Grandpa", "h")
+  expect tab.is_focused("Start the timer") and not tab.is_checked("Right of Grandpa")
+}
+
+test "the focus stays among the gaps when another tab's swap picks the last one" {
+  (tab, other) = (open_paused("/"), open_paused("/"))
+  tab.click("Left of Waffles")
+  other.click("Swap Waffles and Mimi")
+  expect is_picked_and_focused(tab, "Right of Grandpa")
+}
+
 type Step = key(Text) | focus_a_gap | click_a_gap | drag_off_a_gap | swap_in_another_tab
 
 const steps: List<Step> = [
@@ -36,24 +49,21 @@ fn gap_at(place: Int) -> Text { css(".gaps label:nth-child({place + 1}) input") 
 
 test "whatever moves the focus or the pick, a gap that has the focus is the picked one" {
   set_time_limit(120s)
-  var dice = random.new(each(0..4))
-  for first in steps {
-    (tab, other) = (open_tab("/", browser: "{first}"), open_tab("/", browser: "{first}"))
-    tab.click(gap_at(dice.below(3)))
-    for step in [first, steps[dice.below(steps.size)], steps[dice.below(steps.size)]] {
-      gap = gap_at(dice.below(4))
-      match step {
-        :key(key) => tab.press(key)
-        :swap_in_another_tab => other.press_in(gap_at(1), "x")
-        _ if tab.count(css("dialog, .gaps:disabled")) > 0 => continue
-        :focus_a_gap => tab.focus(gap)
-        :click_a_gap => tab.click(gap)
-        :drag_off_a_gap => tab.drag(gap, css("h1"))
-      }
-
-      expect tab.count(css(".gaps input:focus:not(:checked)")) == 0
+  first = each(0..steps.size)
+  var dice = random.new(first)
+  (tab, other) = (open_tab("/"), open_tab("/"))
+  tab.click(gap_at(1))
+  for step in [steps[first]] + List.filled_by(8, _ => steps[dice.below(steps.size)]) {
+    gap = gap_at(dice.below(4))
+    match step {
+      :key(key) => tab.press(key)
+      :swap_in_another_tab => for key in ["left", "x"] { other.press(key) }
+      _ if tab.count(css("dialog, .gaps:disabled")) > 0 => continue
+      :focus_a_gap => tab.focus(gap)
+      :click_a_gap => tab.click(gap)
+      :drag_off_a_gap => tab.drag(gap, css("h1"))
     }
 
-    for opened in [tab, other] { opened.close() }
+    expect tab.count(css(".gaps input:focus:not(:checked)")) == 0
   }
 }

@@ -76,11 +76,19 @@ pub view Game(family: Family) {
     progress.record(family.occasion, @stars)
   }
 
+  // If a gap has the focus, that follows, or Space would pick the old gap again.
+  fn pick(gap: Size) {
+    @gap = gap
+    if Window.find(".gaps input", "id").any(((_, has_focus)) => has_focus) {
+      Window.focus("gap-{gap}")
+    }
+  }
+
   // Takes up another tab's sitting, as a reload would.
   fn bring_back() {
     start_again.stop()
     @sitting = brought_back(family, @saves.kept)
-    @gap = first_gap(@sitting)
+    pick(first_gap(@sitting))
     @is_paused = @sitting.has_begun()
     @hinted = none
     @out_of_reach = []
@@ -140,7 +148,7 @@ pub view Game(family: Family) {
 
     @sitting.note_hint()
     keep()
-    @gap = press.gap
+    pick(press.gap)
     @hinted = press
     @is_paused = true
     Window.focus("shutter")
@@ -189,8 +197,8 @@ pub view Game(family: Family) {
       _ if @saves.catch_up() => return
       :shutter => use_shutter_button()
       _ if @sitting.stage != :aiming => return
-      :left => if @gap > 0 { @gap -= 1 }
-      :right => if @gap < family.relatives.size { @gap += 1 }
+      :left => if @gap > 0 { pick(@gap - 1) }
+      :right => if @gap < family.relatives.size { pick(@gap + 1) }
       :swap => swap(@gap)
       :pause => @is_paused = not @is_paused
       :step => step()

@@ -57,17 +57,20 @@ pub view Stage(family: Family, sitting: Sitting, is_moving: Bool, edit gap: Size
   </div>
 }
 
-// Each choice is as tall as the stage, so a click anywhere picks the nearest gap.
+// Each choice is as tall as the stage, so a click anywhere picks the nearest gap. One that gets the
+// focus without a click is picked too, so that the focus is never on any other.
 view Gaps(family: Family, row: [Size], is_open: Bool, edit gap: Size) {
   <fieldset class="lanes gaps" aria-label="Where to run" disabled={not is_open}>
     for choice in 0..=family.relatives.size {
       <label>
         <input
+          id="gap-{choice}"
           type="radio"
           name="gap"
           aria-label={gap_name(family, row, choice)}
           checked={@gap == choice}
           on.change={@gap = choice}
+          on.focus={@gap = choice}
         />
         <span class="mark"><Icon name={icons.footprints}/><b>"You"</b></span>
       </label>
