@@ -1,6 +1,6 @@
 // Whatever the keyboard reaches can be seen.
-import test_tabs { BoundingBox, BrowserTab, css }
-import ./player { FakeSpeaker, open_paused, shoot }
+import test_tabs { BoundingBox, BrowserTab, css, wait }
+import ./player { FakeSpeaker, mark, open_paused, shoot }
 import ./sound { Speaker }
 
 with test_tabs, Speaker = FakeSpeaker {}
@@ -48,5 +48,85 @@ test "the camera covers no control that Tab reaches" {
 
   for name in ["Right of ", "Swap ", "Hint"] {
     expect reached.keys().any(control => control.starts_with(name))
+  }
+}
+
+// No focus ring is wider than this.
+const ring = 4.0
+
+fn holds(outer: BoundingBox, inner: BoundingBox) -> Bool {
+  outer.x <= inner.x
+    and outer.y <= inner.y
+    and inner.x + inner.width <= outer.x + outer.width
+    and inner.y + inner.height <= outer.y + outer.height
+}
+
+fn expect_in_view(tab: BrowserTab, width: Int, height: Int) {
+  box = focused_box(tab)
+  ringed = BoundingBox {
+    x: box.x - ring,
+    y: box.y - ring,
+    width: box.width + 2.0 * ring,
+    height: box.height + 2.0 * ring,
+  }
+
+  expect holds(BoundingBox { x: 0.0, y: 0.0, width: F64(width), height: F64(height) }, ringed)
+  for cover in [css(".camera:not(:focus-within)"), css(".unsaved")] {
+    expect tab.count(cover) == 0 or not ringed.overlaps(tab.bounding_box(cover))
+  }
+
+  // On a narrow screen the links scroll sideways, and their box cuts off what's outside it.
+  if width < 896 and tab.count(css("nav :focus")) == 1 {
+    expect holds(tab.bounding_box(css("nav")), ringed)
+  }
+}
+
+type Screen = aiming | reviewing | album
+
+// The tab has the warning about saving, since the storage is full for its last move.
+fn open_unsaved(screen: Screen) -> BrowserTab {
+  tab = open_with_two_pictures()
+  if screen != :aiming { shoot(tab, 0, "Right of Aunt Mei") }
+  if screen == :album {
+    tab.click("Wind the film on")
+    shoot(tab, 0, "Right of Aunt Mei")
+    tab.click("Open the album")
+  }
+
+  tab.set_storage_full(true)
+  mark(tab, 1)
+  expect tab.is_visible(css(".unsaved"))
+  tab
+}
+
+test "whatever Tab reaches is in the window with its ring, clear of the camera and the warning" {
+  set_time_limit(120s)
+  tab = open_unsaved(each(Screen.all))
+  (width, height) = each((320, 568), (568, 320), (844, 390), (959, 700), (1000, 300))
+  tab.resize(width, height)
+  wait(1s)
+  at_each_control(tab, () => expect_in_view(tab, width, height))
+}
+
+test "a control stays in view when the warning or the window's size moves it" {
+  set_time_limit(120s)
+  tab = open_paused("/")
+
+  // The gap's mark is then only just above the camera, and the page hasn't scrolled.
+  (width, height) = (320, 440)
+  tab.resize(width, height)
+  tab.press("left")
+  tab.focus("Mute")
+  tab.press("tab")
+  expect tab.is_focused("Between Mimi and Grandpa")
+  expect_in_view(tab, width, height)
+  if each(true, false) {
+    tab.set_storage_full(true)
+    tab.press("x")
+    expect tab.is_visible(css(".unsaved"))
+    expect_in_view(tab, width, height)
+  } else {
+    tab.resize(844, 390)
+    expect_in_view(tab, 844, 390)
   }
 }
