@@ -111,6 +111,9 @@ hint, except "Try this family again".
 
 - When a gap has the focus, it's the picked gap. Left and Right then move the focus along with the
   pick. From anywhere else they only pick. They stop at the ends.
+- Whatever the keyboard reaches comes into view with its focus ring, clear of the camera and of the
+  warning about saving. For a gap, that's its "You" mark. It's brought back if the warning, the
+  advice or a resize moves it, but you can still scroll away from it.
 
 ## The rules that it keeps
 
@@ -191,6 +194,7 @@ Nor do the proofs rule out an error that stops a move, or cover a sitting of mil
 - Several tabs. Three of them make 600 moves at random, while one is never told of a save and the
   storage is sometimes full. No save may take back what was kept.
 - A gap that has the focus is the picked one, after keys, clicks, drags and another tab's swaps.
+- Whatever Tab reaches is in view, which is measured at seven sizes of window.
 - The heart buttons, by mouse, keyboard and finger, and that marking doesn't pause or delay the
   shutter. A favorite that's set apart is measured against the album's pages.
 - The Paused badge is above every bubble, on one crowded stage at five sizes of screen.

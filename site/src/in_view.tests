@@ -1,19 +1,26 @@
 // Whatever the keyboard reaches can be seen.
-import test_tabs { BoundingBox, BrowserTab, css, wait }
-import ./player { FakeSpeaker, mark, open_paused, shoot }
+import json
+import test_tabs { BoundingBox, BrowserTab, css, open_blank_tab, wait }
+import ./player { FakeSpeaker, mark, open_paused }
+import ./rules/kept { Kept }
+import ./rules/pictures { Press }
 import ./sound { Speaker }
 
 with test_tabs, Speaker = FakeSpeaker {}
 
-const snow_day_5 = "/?occasion=winter&family=5"
+table Screen | pictures: Size | is_wound_on: Bool {
+  aiming     | 2              | true
+  reviewing  | 3              | false
+  album      | 4              | true
+}
 
-fn open_with_two_pictures() -> BrowserTab {
-  tab = open_paused(snow_day_5)
-  for seconds in [0, 2] {
-    shoot(tab, seconds, "Right of Aunt Mei")
-    tab.click("Wind the film on")
-  }
-
+fn open_snow_day(screen: Screen) -> BrowserTab {
+  presses = List.filled_by(screen.pictures, at => Press { second: 36 + 12 * at, gap: 7 })
+  kept = Kept { presses, is_wound_on: screen.is_wound_on, had_hint: false }
+  tab = open_blank_tab()
+  tab.store(:local, "sitting/winter/5", json.encode(kept))
+  tab.visit("/?occasion=winter&family=5")
+  expect tab.count(css(".print")) == screen.pictures
   tab
 }
 
@@ -35,7 +42,7 @@ fn at_each_control(tab: BrowserTab, look: fn()) {
 
 test "the camera covers no control that Tab reaches" {
   set_time_limit(120s)
-  tab = if each(true, false) { open_paused("/") } else { open_with_two_pictures() }
+  tab = if each(true, false) { open_paused("/") } else { open_snow_day(:aiming) }
   (width, height) = each((900, 600), (683, 650), (844, 390), (320, 568))
   tab.resize(width, height)
   var reached = Set<Text>()
@@ -81,18 +88,9 @@ fn expect_in_view(tab: BrowserTab, width: Int, height: Int) {
   }
 }
 
-type Screen = aiming | reviewing | album
-
 // The tab has the warning about saving, since the storage is full for its last move.
 fn open_unsaved(screen: Screen) -> BrowserTab {
-  tab = open_with_two_pictures()
-  if screen != :aiming { shoot(tab, 0, "Right of Aunt Mei") }
-  if screen == :album {
-    tab.click("Wind the film on")
-    shoot(tab, 0, "Right of Aunt Mei")
-    tab.click("Open the album")
-  }
-
+  tab = open_snow_day(screen)
   tab.set_storage_full(true)
   mark(tab, 1)
   expect tab.is_visible(css(".unsaved"))
@@ -129,4 +127,11 @@ test "a control stays in view when the warning or the window's size moves it" {
     tab.resize(844, 390)
     expect_in_view(tab, 844, 390)
   }
+}
+
+test "a link that's partly scrolled off a phone's screen comes wholly into view" {
+  set_time_limit(120s)
+  tab = open_paused("/")
+  tab.resize(320, 568)
+  at_each_control(tab, () => expect_in_view(tab, 320, 568))
 }

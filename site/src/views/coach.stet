@@ -4,11 +4,11 @@ import ../rules/pictures { Request, first_met_by }
 import ../rules/sitting { Sitting }
 import ../rules/words { beyond_this_row, summary }
 
-pub view Coach(family: Family, sitting: Sitting, is_on_cue: Bool, out_of_reach: [Request]) {
-  <p class="coach" role="status">{advice(family, sitting, is_on_cue, out_of_reach)}</p>
+pub view Coach(advice: Str) {
+  <p class="coach" role="status">{advice}</p>
 }
 
-fn advice(family: Family, sitting: Sitting, is_on_cue: Bool, out_of_reach: [Request]) -> Text {
+pub fn advice_for(family: Family, sitting: Sitting, is_on_cue: Bool, out_of_reach: [Request]) -> Text {
   match sitting.stage {
     :aiming if out_of_reach == sitting.unmet() => "A hint can win nothing new in this row."
     :aiming if not out_of_reach.is_empty() => beyond_this_row(family, out_of_reach)

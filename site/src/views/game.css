@@ -1,15 +1,19 @@
 .game { display: grid; grid-template-columns: minmax(0, 1fr) 18.5rem; gap: 1rem; align-items: start }
-.board { overflow: hidden; border-radius: 16px; background: var(--print); box-shadow: 0 0 0 1px var(--rule), 0 4px 14px #33261f18 }
+.board { overflow: clip; border-radius: 16px; background: var(--print); box-shadow: 0 0 0 1px var(--rule), 0 4px 14px #33261f18 }
 aside { display: grid; gap: .8rem }
 .again { background: var(--print); box-shadow: 0 0 0 1px var(--rule); color: var(--ink) }
 .again:hover { background: var(--rule) }
 
 .unsaved { position: sticky; top: .3rem; z-index: 4; margin: 0 0 .6rem; padding: .4rem .9rem; border-radius: 10px; background: #86220f; color: #fff; font-size: .88rem; text-align: center }
 
+/* What the keyboard reaches is scrolled into view with its ring, clear of whatever sticks to an edge. */
+.app :global(:focus-visible) { scroll-margin: var(--clear-above, .5rem) .5rem var(--clear-below, .5rem) }
+.app:has(.unsaved) { --clear-above: 4.5rem }
+
 /* On a narrow screen it's all one column, and the camera stays within reach of a thumb. */
 @media (width < 60rem) {
-  .game { display: flex; flex-direction: column; align-items: stretch; gap: .6rem }
+  .game { display: flex; flex-direction: column; align-items: stretch; gap: .6rem; --clear-below: 7.5rem }
   aside { display: contents }
   aside :global(.coach) { order: -1 }
-  aside :global(.camera) { position: sticky; bottom: 0; z-index: 3; order: 1 }
+  aside :global(.camera) { position: sticky; bottom: 0; z-index: 3; order: 1; --clear-below: 0px }
 }

@@ -17,7 +17,7 @@ import ./album { Album }
 import ./camera { Camera }
 import ./cards { Cards }
 import ./chart { Chart }
-import ./coach { Coach }
+import ./coach { Coach, advice_for }
 import ./help { Help, Move }
 import ./masthead { Masthead }
 import ./requests { Requests, Roll }
@@ -48,6 +48,9 @@ pub view Game(family: Family) {
   var out_of_reach: List<Request> = []
   live stars = stars_for(@sitting.pictures, family.requests, family.occasion.par, @sitting.had_hint)
 
+  live is_on_cue = @hinted == Press { second: @sitting.now, gap: @gap }
+  live advice = advice_for(family, @sitting, @is_on_cue, @out_of_reach)
+
   live can_start_again =
     @sitting.stage is not :counting(_) and (@sitting.had_hint or @sitting.has_begun())
 
@@ -74,6 +77,20 @@ pub view Game(family: Family) {
     restart on @stars
 
     progress.record(family.occasion, @stars)
+  }
+
+  // The browser scrolls to a control as it gets the focus, but not if the warning, the advice or a
+  // resize then moves it.
+  task keep_focus_in_view {
+    restart on @saves.has_failed, @advice
+
+    loop {
+      for (id, _) in Window.find("main [id]:focus-visible:not(.camera *)", "id") {
+        Window.scroll_into_view(id)
+      }
+
+      await Window.wait_for(["resize"])
+    }
   }
 
   // If a gap has the focus, that follows, or Space would pick the old gap again.
@@ -240,12 +257,7 @@ pub view Game(family: Family) {
         </section>
         <aside>
           <Camera sitting={@sitting} is_paused={@is_paused} on.move={make_move(value)}/>
-          <Coach
-            family={family}
-            sitting={@sitting}
-            is_on_cue={@hinted == Press { second: @sitting.now, gap: @gap }}
-            out_of_reach={@out_of_reach}
-          />
+          <Coach advice={@advice}/>
           <Requests family={family} pictures={@sitting.pictures}/>
           <Roll
             family={family}
@@ -254,7 +266,7 @@ pub view Game(family: Family) {
             on.mark={mark(value)}
           />
           if @can_start_again {
-            <button class="again" on.click={start_again()}>
+            <button id="again" class="again" on.click={start_again()}>
               <Icon name={icons.rotate_ccw}/>"Try this family again"
             </button>
           }

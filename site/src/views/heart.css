@@ -9,6 +9,3 @@ span {
 .heart[aria-pressed="true"] span { background: #c8402a; color: #fff }
 .heart[aria-pressed="true"] :global(svg) { fill: currentColor }
 .heart:focus-visible span { outline: 2px solid var(--ink); box-shadow: 0 0 0 4px var(--gold) }
-
-/* Tab mustn't leave a heart behind the camera, which sticks to the foot of a narrow screen. */
-@media (width < 60rem) { .heart { scroll-margin-bottom: 8rem } }

@@ -20,6 +20,8 @@ nav a[aria-current] { background: var(--print); box-shadow: 0 0 0 1px var(--rule
 
 @media (width < 56rem) {
   h1 { font-size: 1.3rem }
-  nav { flex-basis: 100%; justify-content: space-between; gap: 0; order: 1; overflow-x: auto; padding: 1px }
+
+  /* A box that scrolls cuts off what's outside it, so this one has room for a focus ring. */
+  nav { flex-basis: calc(100% + 8px); justify-content: space-between; gap: 0; order: 1; overflow-x: auto; margin: -4px; padding: 5px }
   nav a { padding-inline: .35rem; font-size: .75rem }
 }

@@ -16,10 +16,13 @@ pub view Masthead(family: Family, on.help) {
     <h1>"Ten Seconds to "<em>"Smile"</em></h1>
     <nav aria-label="Occasions">
       for occasion in Occasion.all {
-        // A link to the current occasion could swap this family for another.
+        // A link to the current occasion could swap this family for another. On a phone the links
+        // scroll sideways, and a browser leaves one that's partly showing where it is.
         <a
+          id="occasion-{occasion.name}"
           href={if occasion != family.occasion { progress.address_of(occasion) }}
           aria-current={if occasion == family.occasion { "page" }}
+          on.focus={Window.scroll_into_view("occasion-{occasion.name}")}
         >
           {occasion.title}
           <StarRow stars={progress.best_stars(occasion)}/>

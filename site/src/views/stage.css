@@ -1,5 +1,5 @@
 /* No bubble reaches the strip of sky above the drawing, so that's where the Paused badge goes. */
-.stage { --sky: 1.15rem; position: relative; padding-top: var(--sky); overflow: hidden }
+.stage { --sky: 1.15rem; position: relative; padding-top: var(--sky); overflow: clip }
 .stage > svg { display: block; overflow: visible }
 
 .bubble { animation: pop .2s ease-out }
@@ -10,9 +10,12 @@
 @keyframes pop { from { scale: .4; opacity: 0 } }
 
 .gaps { position: absolute; inset: 0; display: flex; flex-direction: row; gap: 0; min-width: 0; padding: 0; border: 0 }
-.gaps label { position: relative; flex: 1; display: flex; align-items: end; justify-content: center; min-width: 0; padding-bottom: .3rem }
-.gaps input { position: absolute; inset: 0; z-index: 1; width: 100%; height: 100%; margin: 0; opacity: 0; cursor: pointer }
-.gaps:disabled input { cursor: default }
+.gaps label { position: relative; flex: 1; display: flex; align-items: end; justify-content: center; min-width: 0; padding-bottom: .3rem; cursor: pointer }
+.gaps input { position: absolute; inset: 0; z-index: 1; width: 100%; height: 100%; margin: 0; opacity: 0; cursor: inherit }
+.gaps:disabled label { cursor: default }
+
+/* It's the mark that has to be scrolled into view, since a short window can't show the whole stage. */
+.gaps input:focus-visible { top: auto; height: 2.25rem }
 
 .mark {
   display: flex; align-items: center; gap: .2rem; padding: .3rem;
@@ -42,6 +45,7 @@ input:focus-visible + .mark { outline: 3px solid var(--ink); outline-offset: 1px
   .mark { padding: .15rem; border-width: 1px; font-size: .65rem }
   input:checked + .mark { padding-inline: .15rem; border-width: 1px }
   input:checked + .mark b { display: none }
+  input:focus-visible + .mark { translate: 0 -3px }
   .gaps label { padding-bottom: .1rem }
   .border { border-width: .25rem }
 }
