@@ -26,14 +26,15 @@ class Tab:
         self.process.stdin.write(json.dumps(request).encode() + b"\0")
         self.process.stdin.flush()
         while True:
-            message = b""
+            message = bytearray()
             while (byte := self.process.stdout.read(1)) != b"\0":
                 message += byte or sys.exit("Chromium has gone")
             if (reply := json.loads(message)).get("id") == self.calls:
                 return reply.get("result", {})
 
     def run(self, script):
-        return self.call("Runtime.evaluate", expression=script).get("result", {}).get("value")
+        reply = self.call("Runtime.evaluate", expression=script, awaitPromise=True, returnByValue=True)
+        return reply.get("result", {}).get("value")
 
     def expect(self, query, label):
         """Waits for the page at this query to have this label on its camera's button."""
