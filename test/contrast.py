@@ -94,8 +94,36 @@ def check_snow_day(tab):
         expect(share_changed(lit, unlit) > 0.5, f"{scheme}: the two hearts look alike")
 
 
+def measure(tab):
+    """What a player can make out, as numbers that forced colors mustn't make worse."""
+    # An icon needs a contrast of 3, or as much as it has in ordinary colors.
+    icons = pixels(tab, "svg[viewBox='0 0 24 24']", inset=0.15)
+    seen = {f"icon {at}": min(contrast(colors), 3) / 3 for at, colors in enumerate(icons)}
+    for at, covered in enumerate(covered_by_hearts(tab)):
+        seen[f"the picture under heart {at}"] = 1 - covered
+    return seen
+
+
+def check_screen(tab, occasion, family, pictures, width):
+    show(tab, occasion, family, [(36 + 12 * at, 0) for at in range(pictures)], width)
+    fog = tab.run("[...document.querySelectorAll('.second')].flatMap((it, at) => it.matches('.fog') ? [at] : [])")
+    force(tab, None)
+    ordinary = measure(tab)
+    for scheme in ["dark", "light"]:
+        force(tab, scheme)
+        where = f"{occasion} {family} at {width}, {scheme}"
+        forced = measure(tab)
+        worse = [part for part in ordinary if forced[part] < ordinary[part] - 0.02]
+        expect(not worse, f"{where}: it's harder to see {', '.join(worse)}")
+        expect(not fog or hatched_rows(tab) == fog, f"{where}: the fog isn't in rows {fog}")
+
+
 with open_tab() as tab:
     tab.open("?family=1")
     check_snow_day(tab)
+
+    # Four pictures open the album.
+    for screen in [("garden", 1, 1, 1280), ("wedding", 2, 3, 1280), ("winter", 5, 2, 360), ("beach", 42, 4, 800)]:
+        check_screen(tab, *screen)
 
 sys.exit("\n".join(faults) or None)
