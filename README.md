@@ -8,7 +8,7 @@ It's a web page of HTML and SVG, written in Stet. Stet's pages are experimental,
 only been tried in Chromium.
 
     stet run --watch    # serves it at http://127.0.0.1:8080, with Node 22.15 or later
-    stet test           # runs the tests, some of them in Chromium; --scripts adds test/back.py
+    stet test           # runs the tests, some of them in Chromium; --scripts adds those in test/
     stet prove          # proves the claims
     stet release        # writes the site to site/dist
 
@@ -115,6 +115,11 @@ hint, except "Try this family again".
   warning about saving. For a gap, that's its "You" mark. It's brought back if the warning, the
   advice or a resize moves it, but you can still scroll away from it.
 
+## High contrast
+
+With forced colors, dark or light, the fog is hatched and the camera is solid. The stage and its
+marks, the prints and their hearts, and the acts' icons in the chart keep their ordinary colors.
+
 ## The rules that it keeps
 
 ### Proved
@@ -195,6 +200,8 @@ Nor do the proofs rule out an error that stops a move, or cover a sitting of mil
   storage is sometimes full. No save may take back what was kept.
 - A gap that has the focus is the picked one, after keys, clicks, drags and another tab's swaps.
 - Whatever Tab reaches is in view, which is measured at seven sizes of window.
+- With forced colors, the fog looks foggy, no icon loses its contrast, and no heart covers more. A
+  script reads Chromium's pixels on five screens, in both schemes. It hasn't been tried on Windows.
 - The heart buttons, by mouse, keyboard and finger, and that marking doesn't pause or delay the
   shutter. A favorite that's set apart is measured against the album's pages.
 - The Paused badge is above every bubble, on one crowded stage at five sizes of screen.

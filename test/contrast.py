@@ -7,11 +7,11 @@ import json, sys, time
 from chromium import open_tab
 
 
-def show(tab, occasion, family, presses, width):
+def show(tab, occasion, family, presses, width, height=1500):
     """Opens a sitting that has these presses, with the film wound on and a heart on exposure 1."""
     kept = {"presses": [{"second": second, "gap": gap} for second, gap in presses],
             "is_wound_on": True, "had_hint": False, "favorite": 0}
-    tab.call("Emulation.setDeviceMetricsOverride", width=width, height=1500, deviceScaleFactor=2,
+    tab.call("Emulation.setDeviceMetricsOverride", width=width, height=height, deviceScaleFactor=2,
              mobile=False)
     tab.run(f"localStorage.setItem('sitting/{occasion}/{family}', '{json.dumps(kept)}')")
     query = f"?occasion={occasion}&family={family}"
@@ -94,6 +94,15 @@ def check_snow_day(tab):
         expect(share_changed(lit, unlit) > 0.5, f"{scheme}: the two hearts look alike")
 
 
+def check_camera(tab):
+    """On a phone the camera lies over the chart, which mustn't show through its buttons."""
+    show(tab, "winter", 5, [(36, 7)], 360, height=600)
+    for scheme in ["dark", "light"]:
+        force(tab, scheme)
+        [seen], [alone] = pixels(tab, ".tools"), pixels(tab, ".tools", hiding=".board")
+        expect(share_changed(seen, alone) == 0, f"{scheme}: the chart shows through the camera")
+
+
 def measure(tab):
     """What a player can make out, as numbers that forced colors mustn't make worse."""
     # An icon needs a contrast of 3, or as much as it has in ordinary colors.
@@ -121,6 +130,7 @@ def check_screen(tab, occasion, family, pictures, width):
 with open_tab() as tab:
     tab.open("?family=1")
     check_snow_day(tab)
+    check_camera(tab)
 
     # Four pictures open the album.
     for screen in [("garden", 1, 1, 1280), ("wedding", 2, 3, 1280), ("winter", 5, 2, 360), ("beach", 42, 4, 800)]:

@@ -37,3 +37,6 @@
   .shutter { padding-block: .55rem; font-size: 1.05rem }
   .tools { grid-column: 1 / -1 }
 }
+
+/* Forced colors drop the gradient, and the chart would show through. */
+@media (forced-colors: active) { .camera { background: Canvas; outline: 1px solid CanvasText } }

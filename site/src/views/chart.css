@@ -53,3 +53,14 @@ marker { fill: currentColor }
   .second { padding-inline: .2rem }
   .click { padding-inline: .4rem }
 }
+
+/* Forced colors drop gradients and shadows, and would draw an icon in the text's color on its act's. */
+@media (forced-colors: active) {
+  .fog {
+    forced-color-adjust: none; border-color: CanvasText; color: CanvasText;
+    background: repeating-linear-gradient(135deg, color-mix(in srgb, CanvasText 30%, Canvas) 0 4px, Canvas 4px 14px);
+  }
+  .fog > span { background: Canvas }
+  .click { box-shadow: none; outline: 2px solid CanvasText; outline-offset: -2px }
+  .label :global(svg) { forced-color-adjust: none; color: var(--on-act, #fff) }
+}

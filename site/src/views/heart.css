@@ -9,3 +9,6 @@ span {
 .heart[aria-pressed="true"] span { background: #c8402a; color: #fff }
 .heart[aria-pressed="true"] :global(svg) { fill: currentColor }
 .heart:focus-visible span { outline: 2px solid var(--ink); box-shadow: 0 0 0 4px var(--gold) }
+
+/* The print keeps its colors, and so does the heart. Forced colors would paint the whole button. */
+@media (forced-colors: active) { .heart { forced-color-adjust: none; border: 0; background: none } }

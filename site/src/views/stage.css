@@ -49,3 +49,6 @@ input:focus-visible + .mark { outline: 3px solid var(--ink); outline-offset: 1px
   .gaps label { padding-bottom: .1rem }
   .border { border-width: .25rem }
 }
+
+/* The drawing keeps its colors, so a mark and its focus ring need their own to be seen against it. */
+@media (forced-colors: active) { .mark { forced-color-adjust: none } }
