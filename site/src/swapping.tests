@@ -214,3 +214,35 @@ test "a hint says so if the row gives someone no peace, and wins all the rest th
   follow_the_hint(tab)
   expect standing(tab) == "3 exposures left, 5 of 9"
 }
+
+test "a hint that can win nothing says that it's for a settled family, since ripples still may" {
+  set_time_limit(120s)
+  tab = open_paused("/?family=191")
+  shoot(tab, 5, "Between Biscuit and Juno")
+  tab.click("Wind the film on")
+  tab.click("Swap Juno and Grandpa")
+  poses = stage(tab)
+  tab.click("Hint")
+  expect coach(tab) == "Once the family settles, a hint can win nothing new in this row."
+  expect stage(tab) == poses
+  shoot(tab, 0, "Between Grandpa and Juno")
+  expect standing(tab) == "2 exposures left, 5 of 5"
+  tab.click("Open the album")
+  expect stars(tab, ".album") == "3 of 3 stars" and tab.is_visible("Under par")
+}
+
+test "all of a hint's word on the row shows on a small phone, even one that was scrolled down" {
+  set_time_limit(120s)
+  tab = open_paused("/")
+  tab.resize(320, 568)
+  tab.click("Swap Waffles and Mimi")
+  tab.scroll_by(css(".stage"), 0.0, each(0.0, 300.0))
+  tab.set_storage_full(each(false, true))
+  tab.click("Hint")
+  expect coach(tab)
+    == "Once the family settles, Mimi and Grandpa can't be caught smiling together in this row. This is your moment for the rest, and your gap is picked."
+  (words, camera) = (tab.bounding_box(css(".coach")), tab.bounding_box(css(".camera")))
+  expect words.y >= 0.0 and words.y + words.height <= camera.y
+  expect tab.count(css(".unsaved")) == 0 or not words.overlaps(tab.bounding_box(css(".unsaved")))
+  expect not tab.overflows_horizontally(css(".coach"))
+}

@@ -24,3 +24,9 @@ test "the help explains the heart" {
   tab.click("How to play")
   expect tab.has_text(css(".help"), "Press its heart at any time to make it your one favorite")
 }
+
+test "the help says that ripples may allow what a hint calls out of reach" {
+  tab = open_tab("/")
+  tab.click("How to play")
+  expect tab.has_text(css(".help"), "the ripples just after a swap or a run may still allow")
+}
