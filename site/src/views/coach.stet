@@ -8,7 +8,12 @@ pub view Coach(advice: Str) {
   <p class="coach" role="status">{advice}</p>
 }
 
-pub fn advice_for(family: Family, sitting: Sitting, is_on_cue: Bool, out_of_reach: [Request]) -> Text {
+pub fn advice_for(
+  family: Family,
+  sitting: Sitting,
+  is_on_cue: Bool,
+  out_of_reach: [Request],
+) -> Text {
   match sitting.stage {
     :aiming if out_of_reach == sitting.unmet() => "A hint can win nothing new in this row."
     :aiming if not out_of_reach.is_empty() => beyond_this_row(family, out_of_reach)
