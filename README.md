@@ -47,6 +47,8 @@ swaps the two beside the picked gap, and does nothing at either end.
 - A hint never swaps. It plans for the row as it stands, once the family has settled. It names any
   unmet request that the row puts out of reach, and wins what it can of the rest, stars first. If it
   can win nothing new, it only says so: no time passes, no fog lifts, and it isn't counted.
+- The ripples just after a swap or a run may still allow such a request. So what a hint says of it
+  begins "Once the family settles,", and is scrolled into view.
 
 ## The favorite
 
@@ -252,7 +254,6 @@ swaps, and eight of those roughly double the size of a sitting.
 - A sitting ends when the film runs out or every request is met.
 - If the film is too short for every request, a hint puts everyone looking well before the pairs,
   since that's the first star. If the row puts that star out of reach, it wins the most requests.
-- "Out of reach" is for a family that has settled. The ripples just after a swap may still allow it.
 - What a hint says about the row stays until a swap, or the next exposure. A swap after a hint
   leaves the fog lifted. A hint that can win nothing doesn't pause, and isn't kept.
 - A double tap or a held key makes one swap, and doesn't swap back.

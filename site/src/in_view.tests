@@ -1,7 +1,7 @@
 // Whatever the keyboard reaches can be seen.
 import json
 import test_tabs { BoundingBox, BrowserTab, css, open_blank_tab, wait }
-import ./player { FakeSpeaker, mark, open_paused }
+import ./player { FakeSpeaker, mark, open_paused, shoot }
 import ./rules/kept { Kept }
 import ./rules/pictures { Press }
 import ./sound { Speaker }
@@ -134,4 +134,19 @@ test "a link that's partly scrolled off a phone's screen comes wholly into view"
   tab = open_paused("/")
   tab.resize(320, 568)
   at_each_control(tab, () => expect_in_view(tab, 320, 568))
+}
+
+test "a hint that can win nothing leaves the focus where it is, and in view" {
+  set_time_limit(120s)
+  tab = open_paused("/")
+  shoot(tab, 0, "Between Waffles and Mimi")
+  for control in ["Wind the film on", "Swap Mimi and Grandpa"] { tab.click(control) }
+
+  tab.resize(320, 568)
+  tab.press_in("Favorite exposure 1", "tab")
+  for _ in 0..2 {
+    tab.press("h")
+    expect tab.has_text(css(".coach"), "nothing new") and tab.is_focused("Try this family again")
+    expect_in_view(tab, 320, 568)
+  }
 }

@@ -151,7 +151,7 @@ test "a hint says what the row puts out of reach, wins the rest, and never swaps
   tab.click("Swap Waffles and Mimi")
   tab.click("Hint")
   expect coach(tab)
-    == "Mimi and Grandpa can't be caught smiling together in this row. This is your moment for the rest, and your gap is picked."
+    == "Once the family settles, Mimi and Grandpa can't be caught smiling together in this row. This is your moment for the rest, and your gap is picked."
   follow_the_hint(tab)
   expect standing(tab) == "3 exposures left, 4 of 5"
   tab.click("Wind the film on")
@@ -175,7 +175,8 @@ test "a hint that can win nothing only says so, and costs no star" {
   tab.click("Swap Mimi and Grandpa")
   (before, advice) = (tab.screen(), coach(tab))
   tab.click("Hint")
-  expect tab.screen() == before.replace(advice, "A hint can win nothing new in this row.")
+  expect tab.screen()
+    == before.replace(advice, "Once the family settles, a hint can win nothing new in this row.")
   expect tab.count(css(".fog")) == 2
   tab.click("Swap Grandpa and Mimi")
   expect coach(tab) == advice
@@ -197,7 +198,8 @@ test "a hint's word on the row outlasts its moment, but not a swap or starting a
   tab.click("Swap Waffles and Mimi")
   tab.click("Hint")
   tab.click("Wait 1 s")
-  expect coach(tab) == "Mimi and Grandpa can't be caught smiling together in this row."
+  expect coach(tab)
+    == "Once the family settles, Mimi and Grandpa can't be caught smiling together in this row."
   tab.click(each("Swap Mimi and Waffles", "Try this family again"))
   expect coach(tab).starts_with("Pick a gap")
 }
@@ -209,7 +211,7 @@ test "a hint says so if the row gives someone no peace, and wins all the rest th
 
   tab.click("Hint")
   expect coach(tab).starts_with(
-    "Uncle Ike and Otis can't be caught smiling together in this row. Nor can Otis and Grandpa. Nor can Remy and Grandma. Grandma can't be caught looking well in this row. This is your moment"
+    "Once the family settles, Uncle Ike and Otis can't be caught smiling together in this row. Nor can Otis and Grandpa. Nor can Remy and Grandma. Grandma can't be caught looking well in this row. This is your moment"
   )
   follow_the_hint(tab)
   expect standing(tab) == "3 exposures left, 5 of 9"
@@ -238,7 +240,7 @@ test "all of a hint's word on the row shows on a small phone, even one that was 
   tab.click("Swap Waffles and Mimi")
   tab.scroll_by(css(".stage"), 0.0, each(0.0, 300.0))
   tab.set_storage_full(each(false, true))
-  tab.click("Hint")
+  if each(true, false) { tab.click("Hint") } else { tab.press_in("Try this family again", "h") }
   expect coach(tab)
     == "Once the family settles, Mimi and Grandpa can't be caught smiling together in this row. This is your moment for the rest, and your gap is picked."
   (words, camera) = (tab.bounding_box(css(".coach")), tab.bounding_box(css(".camera")))

@@ -89,7 +89,7 @@ test "with two tabs, a swap reaches the other, but a refused one or a futile hin
   expect row(second) == "Waffles, Grandpa, Mimi" and swaps_left(second) == "1 swap left"
   second.click("Left of Waffles")
   first.click("Hint")
-  expect coach(first) == "A hint can win nothing new in this row."
+  expect coach(first) == "Once the family settles, a hint can win nothing new in this row."
   first.click("Left of Waffles")
   first.press("x")
   expect second.is_checked("Left of Waffles")

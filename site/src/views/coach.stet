@@ -4,8 +4,11 @@ import ../rules/pictures { Request, first_met_by }
 import ../rules/sitting { Sitting }
 import ../rules/words { beyond_this_row, summary }
 
+// A hint doesn't look at the ripples just after a swap or a run, which may allow more than it says.
+const settled = "Once the family settles,"
+
 pub view Coach(advice: Str) {
-  <p class="coach" role="status">{advice}</p>
+  <p id="coach" class="coach" role="status">{advice}</p>
 }
 
 pub fn advice_for(
@@ -15,8 +18,9 @@ pub fn advice_for(
   out_of_reach: [Request],
 ) -> Text {
   match sitting.stage {
-    :aiming if out_of_reach == sitting.unmet() => "A hint can win nothing new in this row."
-    :aiming if not out_of_reach.is_empty() => beyond_this_row(family, out_of_reach)
+    :aiming if out_of_reach == sitting.unmet() =>
+      "{settled} a hint can win nothing new in this row."
+    :aiming if not out_of_reach.is_empty() => "{settled} {beyond_this_row(family, out_of_reach)}"
       + if is_on_cue { " This is your moment for the rest, and your gap is picked." } else { "" }
     :aiming if is_on_cue => "This is your moment, and your gap is picked. Follow the arrows down to row 10, then start the timer."
     :aiming if sitting.pictures.is_empty() => "Pick a gap to run to, and choose your moment. Row 10 is the picture: use the cards to work out what the fog hides."

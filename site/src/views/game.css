@@ -6,8 +6,8 @@ aside { display: grid; gap: .8rem }
 
 .unsaved { position: sticky; top: .3rem; z-index: 4; margin: 0 0 .6rem; padding: .4rem .9rem; border-radius: 10px; background: #86220f; color: #fff; font-size: .88rem; text-align: center }
 
-/* What the keyboard reaches is scrolled into view with its ring, clear of whatever sticks to an edge. */
-.app :global(:focus-visible) { scroll-margin: var(--clear-above, .5rem) .5rem var(--clear-below, .5rem) }
+/* The focus with its ring, and a hint's words, are scrolled clear of whatever sticks to an edge. */
+.app :global(:is(:focus-visible, .coach)) { scroll-margin: var(--clear-above, .5rem) .5rem var(--clear-below, .5rem) }
 .app:has(.unsaved) { --clear-above: 4.5rem }
 
 /* On a narrow screen it's all one column, and the camera stays within reach of a thumb. */

@@ -79,16 +79,21 @@ pub view Game(family: Family) {
     progress.record(family.occasion, @stars)
   }
 
+  // Scrolls to the control that the keyboard has reached, unless that's on the camera.
+  fn show_focus() {
+    for (id, _) in Window.find("main [id]:focus-visible:not(.camera *)", "id") {
+      Window.scroll_into_view(id)
+    }
+  }
+
   // The browser scrolls to a control as it gets the focus, but not if the warning, the advice or a
   // resize then moves it.
   task keep_focus_in_view {
     restart on @saves.has_failed, @advice
 
+    await next_draw()  // The same move may be sending the focus somewhere else.
     loop {
-      for (id, _) in Window.find("main [id]:focus-visible:not(.camera *)", "id") {
-        Window.scroll_into_view(id)
-      }
-
+      show_focus()
       await Window.wait_for(["resize"])
     }
   }
@@ -160,7 +165,8 @@ pub view Game(family: Family) {
   fn take_hint() {
     found = hint(@sitting)
     @out_of_reach = found.out_of_reach
-    press = found.press else return
+    if not @out_of_reach.is_empty() { Window.scroll_into_view("coach") }
+    press = found.press else return show_focus()
     while @sitting.now < press.second { @sitting.tick() }
 
     @sitting.note_hint()

@@ -42,7 +42,7 @@ pub view Help(par: Size, on.close) {
       </li>
       <li>
         <b>"Swap neighbors. "</b>
-        "The buttons under the cards have two people change places. You get two swaps before each exposure, and each takes one second. Swapping back counts, and the row stays for the next picture. People notice an act if they're next to it as it begins, so a reaction that's been set off still comes. A hint never swaps."
+        "The buttons under the cards have two people change places. You get two swaps before each exposure, and each takes one second. Swapping back counts, and the row stays for the next picture. People notice an act if they're next to it as it begins, so a reaction that's been set off still comes. A hint never swaps. It plans for a family that has settled, so if it calls a request out of reach, the ripples just after a swap or a run may still allow it."
       </li>
       <li>
         <b>"Know a good face. "</b>
