@@ -199,7 +199,8 @@ Nor do the proofs rule out an error that stops a move, or cover a sitting of mil
   (from before swaps or favorites too), damaged or full. A script checks Back to a page that
   Chromium has frozen.
 - Several tabs. Three of them make 600 moves at random, while one is never told of a save and the
-  storage is sometimes full. No save may take back what was kept.
+  storage is sometimes full. No save may take back what was kept. A script has two of Chromium's
+  own tabs move in the same millisecond.
 - A gap that has the focus is the picked one, after keys, clicks, drags and another tab's swaps.
 - Whatever Tab reaches is in view, which is measured at seven sizes of window.
 - With forced colors, the fog looks foggy, no icon loses its contrast, and no heart covers more. A

@@ -1,5 +1,6 @@
 """Drives Chromium itself, for the scripts that need what a page test's tab can't do."""
-import contextlib, functools, http.server, json, os, shutil, subprocess, sys, tempfile, threading, time
+import contextlib, copy, functools, http.server, itertools, json, os, shutil, subprocess, sys
+import tempfile, threading, time
 
 
 def skip(reason):
@@ -16,20 +17,29 @@ class Tab:
             ["sh", "-c", 'exec "$@" 3<&0 4>&1 >/dev/null 2>&1', "sh", chromium, "--headless",
              "--no-sandbox", "--mute-audio", "--remote-debugging-pipe", f"--user-data-dir={profile}"],
             stdin=subprocess.PIPE, stdout=subprocess.PIPE)
-        self.origin, self.calls, self.session = origin, 0, {}
-        target = self.call("Target.createTarget", url="about:blank")
+        self.origin, self.ids = origin, itertools.count()
+        self.attach()
+
+    def attach(self):
+        self.session = {}
+        target = self.call("Target.createTarget", url="about:blank", newWindow=True)
         self.session = self.call("Target.attachToTarget", flatten=True, **target)
 
+    def another(self):
+        """A second tab of the same browser, in a window of its own."""
+        other = copy.copy(self)
+        other.attach()
+        return other
+
     def call(self, method, **params):
-        self.calls += 1
-        request = {"id": self.calls, "method": method, "params": params, **self.session}
+        request = {"id": next(self.ids), "method": method, "params": params, **self.session}
         self.process.stdin.write(json.dumps(request).encode() + b"\0")
         self.process.stdin.flush()
         while True:
             message = bytearray()
             while (byte := self.process.stdout.read(1)) != b"\0":
                 message += byte or sys.exit("Chromium has gone")
-            if (reply := json.loads(message)).get("id") == self.calls:
+            if (reply := json.loads(message)).get("id") == request["id"]:
                 return reply.get("result", {})
 
     def run(self, script):
