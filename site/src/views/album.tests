@@ -84,7 +84,7 @@ test "an album that's longer than par gets two stars, which go to its own occasi
 
 test "tabs whose shutters fire together keep each other's stars" {
   set_time_limit(120s)
-  (hinted, plain, beach) = (open_tab("/"), open_tab("/"), open_tab("/?occasion=beach"))
+  (hinted, plain, beach) = (open_tab("/"), open_tab("/?family=5"), open_tab("/?occasion=beach"))
   for round in 0..2 {
     for tab in [hinted, beach] { tab.click("Hint") }
 
