@@ -99,8 +99,8 @@ hint, except "Try this family again".
 - When one tab changes a family's kept sitting, any other tab on that family brings it back, as a
   reload would. So a timer that was running there ends in its review, and a hint's moment is lost.
   An open question about starting again closes unanswered, and "How to play" stays open.
-- A tab that only opens, waits or catches up disturbs no other. The best stars are shared, though, so
-  a tab's header may show a picture's stars while its own timer is still running.
+- A tab that only opens, waits or catches up disturbs no other. The best stars are shared, though,
+  so a tab's header may show a picture's stars while its own timer is still running.
 - A tab that the browser hasn't told yet catches up at its next move. That move is dropped, since it
   was chosen for another sitting. A heart still counts, unless its picture or its heart has changed.
 - If the browser can't save, each tab plays on by itself. Once one of them does save, the others
@@ -204,7 +204,7 @@ Nor do the proofs rule out an error that stops a move, or cover a sitting of mil
 - A gap that has the focus is the picked one, after keys, clicks, drags and another tab's swaps.
 - Whatever Tab reaches is in view, which is measured at seven sizes of window.
 - With forced colors, the fog looks foggy, no icon loses its contrast, and no heart covers more. A
-  script reads Chromium's pixels on five screens, in both schemes. It hasn't been tried on Windows.
+  script reads Chromium's pixels on six screens, in both schemes. It hasn't been tried on Windows.
 - The heart buttons, by mouse, keyboard and finger, and that marking doesn't pause or delay the
   shutter. A favorite that's set apart is measured against the album's pages.
 - The Paused badge is above every bubble, on one crowded stage at five sizes of screen.
