@@ -323,3 +323,20 @@ test "only starting the timer changes the family that the header and Next lead t
   if each(true, false) { tab.click("Next: Birthday") } else { click_occasion(tab, "Birthday") }
   expect tab.address() == "/?occasion=birthday&family=7" and tab.is_visible("Wind the film on")
 }
+
+test "winding on, a heart and a swap don't change the family that the header leads to" {
+  set_time_limit(120s)
+  tab = open_tab("/")
+  for number in [9, 7] {
+    tab.visit("/?occasion=birthday&family={number}")
+    tab.click("Start the timer")
+  }
+
+  tab.visit("/?occasion=birthday&family=9")
+  for control in ["Wind the film on", "Favorite exposure 1", css("#swap-1")] { tab.click(control) }
+
+  expect swaps_left(tab) == "1 swap left"
+  tab.visit("/")
+  click_occasion(tab, "Birthday")
+  expect tab.address() == "/?occasion=birthday&family=7"
+}

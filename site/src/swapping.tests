@@ -204,6 +204,36 @@ test "a hint's word on the row outlasts its moment, but not a swap or starting a
   expect coach(tab).starts_with("Pick a gap")
 }
 
+test "a swap after a hint leaves the fog lifted, until the film is wound on" {
+  set_time_limit(120s)
+  tab = open_paused("/")
+  for control in ["Hint", "Swap Mimi and Grandpa"] { tab.click(control) }
+
+  expect tab.count(css(".fog")) == 0 and tab.is_checked("Between Waffles and Grandpa")
+  expect coach(tab).starts_with("Pick a gap to run to")
+  follow_the_hint(tab)
+  tab.click("Wind the film on")
+  expect standing(tab) == "3 exposures left, 3 of 5" and tab.count(css(".fog")) == 2
+}
+
+test "a hint that can win nothing doesn't pause, and isn't kept" {
+  set_time_limit(120s)
+  tab = open_paused("/")
+  shoot(tab, 0, "Between Waffles and Mimi")
+  for control in ["Wind the film on", "Swap Mimi and Grandpa"] { tab.click(control) }
+
+  (kept, poses) = (tab.stored(:local, "sitting/garden/1"), stage(tab))
+  tab.press("p")
+  expect not tab.is_visible("Paused")
+  tab.press("h")
+  expect coach(tab) == "Once the family settles, a hint can win nothing new in this row."
+  wait(3500ms)
+  expect stage(tab) != poses and not tab.is_visible("Paused")
+  expect kept is not none and tab.stored(:local, "sitting/garden/1") == kept
+  tab.press("p")
+  expect tab.is_visible("Paused")
+}
+
 test "a hint says so if the row gives someone no peace, and wins all the rest that it can" {
   set_time_limit(120s)
   tab = open_paused("/?occasion=wedding&family=115")

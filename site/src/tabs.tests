@@ -3,8 +3,8 @@ import json
 import random
 import test_tabs { BrowserTab, css, open_tab, wait }
 import ./player {
-  FakeSpeaker, stage, hearts, mark, on_the_roll, open_paused, places, row, shoot, standing, stars,
-  swaps_left,
+  FakeSpeaker, coach, stage, hearts, mark, on_the_roll, open_paused, places, row, shoot, standing,
+  stars, swaps_left,
 }
 import ./rules/kept { Kept, nothing_kept }
 import ./sound { Speaker }
@@ -85,6 +85,38 @@ test "a question about starting again closes unanswered when another tab moves" 
   expect second.has_text(css("dialog"), "Drop 2 pictures and start again?")
   second.click("Start again")
   for tab in [first, second] { expect standing(tab) == "4 exposures left, 0 of 5" }
+}
+
+test "a tab that catches up loses its hint, but keeps its help open" {
+  set_time_limit(120s)
+  first = open_paused("/")
+  first.click("Swap Waffles and Mimi")
+  second = open_tab("/")
+  for control in ["Hint", "How to play"] { second.click(control) }
+
+  first.click("Swap Waffles and Grandpa")
+  expect second.is_visible(css(".help"))
+  second.click("Got it")
+  expect second.is_visible("Paused") and row(second) == "Mimi, Grandpa, Waffles"
+  expect swaps_left(second) == "0 swaps left" and second.count(css(".fog")) == 2
+  expect second.is_checked("Right of Waffles") and coach(second).starts_with("Pick a gap to run to")
+}
+
+test "starting again keeps that tab's pause and gap, and another tab opens afresh" {
+  set_time_limit(120s)
+  first = open_paused("/")
+  shoot(first, 0, "Left of Waffles")
+  first.click("Wind the film on")
+  second = open_tab("/")
+  for control in ["Try this family again", "Start again"] { first.click(control) }
+
+  for tab in [first, second] { expect tab.is_visible("4 exposures left") }
+
+  expect first.is_visible("Paused") and first.is_checked("Left of Waffles")
+  expect not second.is_visible("Paused") and second.is_checked("Right of Grandpa")
+  poses = stage(first)
+  wait(2500ms)
+  expect stage(first) == poses and stage(second) != poses
 }
 
 test "a heart in an older tab doesn't wipe a finished album" {

@@ -230,6 +230,21 @@ test "an album from before there were favorites has none, and keeps one from the
   expect places(tab) == "1 3 | - | 2 4" and hearts(tab) == [3]
 }
 
+test "a save with swaps, a hint and a favorite opens as its album" {
+  tab = open_blank_tab()
+  tab.store(
+    :local,
+    "sitting/winter/5",
+    `{"presses":[{"second":37,"gap":7},{"second":49,"gap":7},{"second":61,"gap":0},{"second":71,"gap":3}],"is_wound_on":true,"had_hint":true,"swaps":[{"second":37,"gap":6},{"second":61,"gap":1}],"favorite":2}`,
+  )
+  tab.visit("/?occasion=winter&family=5")
+  expect places(tab) == "3 4 | - | 1 2" and hearts(tab) == [3]
+  expect stars(tab, ".album") == "0 of 3 stars"
+  expect tab.texts(css(".tally"))
+    == ["You met 7 of 10 requests. The album needs 2 of your 4 pictures to show it."]
+  expect tab.texts(css(".album footer > *")) == ["Try this family again"]
+}
+
 // The family's habits come round every twelve seconds.
 test "a sitting comes back and plays on, however long the wait before its press" {
   tab = open_blank_tab()
