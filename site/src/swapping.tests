@@ -234,6 +234,18 @@ test "a hint that can win nothing doesn't pause, and isn't kept" {
   expect tab.is_visible("Paused")
 }
 
+test "a hint that can win nothing leaves the fog as an earlier one left it" {
+  set_time_limit(120s)
+  tab = open_paused("/")
+  shoot(tab, 0, "Between Waffles and Mimi")
+  for control in ["Wind the film on", "Hint", "Swap Mimi and Grandpa", "Hint"] {
+    tab.click(control)
+  }
+
+  expect coach(tab) == "Once the family settles, a hint can win nothing new in this row."
+  expect tab.count(css(".fog")) == 0
+}
+
 test "a hint says so if the row gives someone no peace, and wins all the rest that it can" {
   set_time_limit(120s)
   tab = open_paused("/?occasion=wedding&family=115")

@@ -147,6 +147,25 @@ test "a tab that wasn't told of a save catches up, and drops a move that was mea
   expect standing(tab) == "3 exposures left, 4 of 7" and swaps_left(tab) == "1 swap left"
 }
 
+test "a tab that wasn't told catches up at any key or before it asks, but not at a gap or the help" {
+  tab = open_blank_tab()
+  tab.store(:local, beach_key, saved([(36, 5)], true))
+  tab.visit(beach_42)
+  theirs = saved([(36, 5)], true, swaps: [(47, 1)])
+  tab.store(:local, beach_key, theirs, is_heard: false)
+  for control in ["Left of Uncle Sal", "How to play", "Got it"] { tab.click(control) }
+
+  expect swaps_left(tab) == "2 swaps left" and tab.is_checked("Left of Uncle Sal")
+  match each("left", "right", "x", "p", "again") {
+    "again" => tab.click("Try this family again")
+    key => tab.press(key)
+  }
+
+  expect swaps_left(tab) == "1 swap left" and tab.is_checked("Right of Otis")
+  expect tab.is_visible("Paused") and tab.count(css("dialog")) == 0
+  expect tab.stored(:local, beach_key) == theirs
+}
+
 test "a heart in a tab that wasn't told of a save counts, unless its picture or heart has changed" {
   tab = open_blank_tab()
   tab.store(:local, beach_key, saved([(36, 5)], true))
@@ -293,6 +312,20 @@ test "once the browser can save again, the whole sitting is kept and the warning
   expect not tab.is_visible(warning)
   tab.reload()
   expect standing(tab) == "3 exposures left, 4 of 7"
+}
+
+test "waiting, pausing and picking save nothing, but a second hint saves what the first couldn't" {
+  tab = open_paused(beach_42)
+  tab.set_storage_full(true)
+  tab.click("Hint")
+  tab.set_storage_full(false)
+  tab.click("Left of Uncle Sal")
+  for key in ["x", "right", "left", "w", "p"] { tab.press(key) }
+
+  expect tab.is_visible(warning) and tab.stored(:local, beach_key) is none
+  tab.click("Hint")
+  expect not tab.is_visible(warning)
+  expect tab.stored(:local, beach_key) == saved([], true, had_hint: true)
 }
 
 test "if the browser can't save, each tab plays on by itself, until one of them can" {
