@@ -22,7 +22,7 @@ html, body { background: var(--paper) }
 .app { max-width: 88rem; margin: 0 auto; padding: 0 clamp(.4rem, 1.6vw, 1.25rem) 1rem; background: none; color: var(--ink) }
 
 /* The stage, the cards and the chart all have this width, so each relative has one column. */
-.lanes { width: min(100%, var(--frame-width) * var(--unit)); margin-inline: auto }
+.lanes { width: min(100%, var(--drawing-width) * var(--unit)); margin-inline: auto }
 
 /* An act has the same color in a bubble, on a card and in the chart. The good ones are yellow. */
 .act-bump { --act: #33261f }

@@ -1,8 +1,8 @@
 // Marking a favorite picture, on the roll and once the album is open.
 import test_tabs { BrowserTab, css, open_blank_tab, wait }
 import ./player {
-  FakeSpeaker, beach_42, hearts, mark, on_the_roll, open_paused, places, play_with_a_spare, shoot,
-  stage, standing, stars,
+  FakeSpeaker, beach_42, hearts, click_heart, on_the_roll, open_paused, places, play_with_a_spare,
+  shoot, stage, standing, stars,
 }
 import ./sound { Speaker }
 
@@ -22,11 +22,11 @@ test "each picture on the roll has a heart, and at most one is lit" {
   expect tab.count(css(".roll .heart")) == 2 and hearts(tab).is_empty()
   before = tab.screen()
   for exposure in [1, 2] {
-    mark(tab, exposure)
+    click_heart(tab, exposure)
     expect hearts(tab) == [exposure]
   }
 
-  mark(tab, 2)
+  click_heart(tab, 2)
   expect hearts(tab).is_empty() and tab.screen() == before
 }
 
@@ -36,12 +36,12 @@ test "marking takes no second, and doesn't pause, resume or hold up the clock" {
   shoot(tab, 0, "Between Waffles and Mimi")
   tab.click("Wind the film on")
   poses = stage(tab)
-  mark(tab, 1)
+  click_heart(tab, 1)
   wait(3s)
   expect stage(tab) == poses and tab.is_visible("Paused")
   tab.click("Resume")
   wait(900ms)
-  mark(tab, 1)
+  click_heart(tab, 1)
   expect stage(tab) == poses and not tab.is_visible("Paused")
   wait(200ms)
   expect stage(tab) != poses
@@ -54,7 +54,7 @@ test "a heart given while the timer runs is kept at once, along with the press" 
   tab.click("Wind the film on")
   tab.click("Start the timer")
   wait(3s)
-  mark(tab, 1)
+  click_heart(tab, 1)
   tab.reload()
   expect hearts(tab) == [1] and standing(tab).starts_with("2 exposures left")
 }
@@ -106,7 +106,7 @@ test "a picture that's marked in the shoebox takes the place of one that's as go
   expect places(tab) == "1 3 | - | 2" and hearts(tab).is_empty()
   expect tally(tab).starts_with("You met 5 of 5") and stars(tab, ".album") == "3 of 3 stars"
   before = tab.screen()
-  mark(tab, 2)
+  click_heart(tab, 2)
   expect places(tab) == "2 3 | - | 1" and hearts(tab) == [2]
   expect tab.count(css(".page:first-child [aria-label*='Grandpa is making a face']")) == 1
   expect stars(tab, ".album") == "3 of 3 stars"
@@ -132,7 +132,7 @@ test "a heart given under review outlasts a reload, but not starting again" {
   set_time_limit(120s)
   tab = open_paused("/")
   take_two_at_lunch(tab)
-  mark(tab, 2)
+  click_heart(tab, 2)
   tab.reload()
   expect tab.is_visible("Wind the film on") and hearts(tab) == [2]
   finish_at_lunch(tab)
@@ -158,16 +158,16 @@ test "the album is made up again each time that the heart moves" {
   }
 
   expect places(tab) == "1 2 | - | 3 4"
-  mark(tab, 3)
+  click_heart(tab, 3)
   expect places(tab) == "1 3 | - | 2 4"
-  mark(tab, 4)
+  click_heart(tab, 4)
   for _ in 0..2 {
     expect places(tab) == "3 4 | - | 1 2" and hearts(tab) == [4]
     expect tally(tab).starts_with("You met 5 of 7") and stars(tab, ".album") == "1 of 3 stars"
     tab.reload()
   }
 
-  mark(tab, 2)
+  click_heart(tab, 2)
   expect places(tab) == "1 2 | - | 3 4" and hearts(tab) == [2]
 }
 
@@ -193,14 +193,14 @@ test "marking doesn't delay the shutter, and the favorite keeps its own row in t
   tab.click("Between Uncle Sal and Grandpa")
   tab.click("Start the timer")
   wait(3700ms)
-  mark(tab, 2)
+  click_heart(tab, 2)
   wait(6200ms)
   expect tab.is_visible("1 exposure left")
   wait(200ms)
   tab.click("Open the album")
   expect places(tab) == "2 3 | - | 1 4" and leftmost(tab) == ["Waffles", "Waffles"]
   expect stars(tab, ".album") == "1 of 3 stars"
-  mark(tab, 2)
+  click_heart(tab, 2)
   expect places(tab) == "1 3 | - | 2 4" and leftmost(tab) == ["Uncle Sal", "Waffles"]
 }
 
@@ -210,7 +210,7 @@ test "an only picture can be the favorite, and keeps its ribbon" {
   tab.click("Swap Kai and Grandpa")
   shoot(tab, 8, "Right of Kai")
   tab.click("Open the album")
-  mark(tab, 1)
+  click_heart(tab, 1)
   expect hearts(tab) == [1] and places(tab) == "1 | - | -" and tab.count(css(".shoebox")) == 0
   expect tally(tab) == "You met 5 of 5 requests. Your one picture shows it."
   expect stars(tab, ".album") == "3 of 3 stars" and tab.is_visible("Under par")
@@ -220,7 +220,7 @@ test "a favorite that would make the album longer is shown apart from it, at ful
   set_time_limit(120s)
   tab = open_paused("/")
   play_with_a_spare(tab)
-  mark(tab, 1)
+  click_heart(tab, 1)
   poses = on_the_roll(tab, 1)
   tab.click("Open the album")
   expect places(tab) == "2 3 | 1 | -" and hearts(tab) == [1] and tab.count(css(".shoebox")) == 0
@@ -239,6 +239,6 @@ test "a favorite that would make the album longer is shown apart from it, at ful
     expect not tab.overflows_horizontally(css("html"))
   }
 
-  mark(tab, 1)
+  click_heart(tab, 1)
   expect places(tab) == "2 3 | - | 1" and not tab.is_visible("Your favorite")
 }

@@ -1,7 +1,7 @@
 // Whatever the keyboard reaches can be seen.
 import json
 import test_tabs { BoundingBox, BrowserTab, css, open_blank_tab, wait }
-import ./player { FakeSpeaker, mark, open_paused, shoot }
+import ./player { FakeSpeaker, click_heart, open_paused, shoot }
 import ./rules/kept { Kept }
 import ./rules/pictures { Press }
 import ./sound { Speaker }
@@ -24,9 +24,9 @@ fn open_snow_day(screen: Screen) -> BrowserTab {
   tab
 }
 
-// A gap is seen by its mark.
+// A gap is seen by its "You".
 fn focused_box(tab: BrowserTab) -> BoundingBox {
-  tab.bounding_box(css(":focus:not(input), input:focus + .mark"))
+  tab.bounding_box(css(":focus:not(input), input:focus + .you"))
 }
 
 // Goes through every control by Tab, and back by Shift+Tab.
@@ -92,7 +92,7 @@ fn expect_in_view(tab: BrowserTab, width: Int, height: Int) {
 fn open_unsaved(screen: Screen) -> BrowserTab {
   tab = open_snow_day(screen)
   tab.set_storage_full(true)
-  mark(tab, 1)
+  click_heart(tab, 1)
   expect tab.is_visible(css(".unsaved"))
   tab
 }
@@ -110,7 +110,7 @@ test "a control stays in view when the warning or the window's size moves it" {
   set_time_limit(120s)
   tab = open_paused("/")
 
-  // The gap's mark is then only just above the camera, and the page hasn't scrolled.
+  // The gap's "You" is then only just above the camera, and the page hasn't scrolled.
   (width, height) = (320, 440)
   tab.resize(width, height)
   tab.press("left")

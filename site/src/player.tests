@@ -46,7 +46,7 @@ pub fn on_the_roll(tab: BrowserTab, exposure: Int) -> Text {
   tab.attribute(css(".roll li:nth-child({exposure}) .print"), "aria-label") else ""
 }
 
-pub fn mark(tab: BrowserTab, exposure: Int) { tab.click("Favorite exposure {exposure}") }
+pub fn click_heart(tab: BrowserTab, exposure: Int) { tab.click("Favorite exposure {exposure}") }
 
 // The exposures whose hearts are lit.
 pub fn hearts(tab: BrowserTab) -> List<Int> {

@@ -26,7 +26,7 @@ fn check_stage(tab: BrowserTab, family: Family, sitting: Sitting) {
 }
 
 fn check_chart(tab: BrowserTab, family: Family, chart: Forecast) {
-  bars = chart.marks.filter(mark => mark.end() > 0)
+  bars = chart.bars.filter(bar => bar.end() > 0)
   expect tab.count(css(".bar")) == bars.size and tab.count(css(".chart line")) == chart.links.size
   for bar in bars {
     layer = if bar.is_from_run { ".from-run" } else { ".sliding" }
@@ -109,8 +109,8 @@ test "the page shows what the rules say, from the first second to the album" {
 
     check_chart(tab, family, Forecast(sitting.scene, press, 10))
     check_requests(tab, family, sitting)
-    sitting.go_on()
-    tab.click(if sitting.stage == :finished { "Open the album" } else { "Wind the film on" })
+    sitting.wind_on()
+    tab.click(if sitting.phase == :finished { "Open the album" } else { "Wind the film on" })
   }
 
   check_album(tab, family, sitting)
@@ -122,11 +122,11 @@ test "a player who finds a plan unaided gets three stars, at any occasion" {
   var sitting = Sitting(family.tempers(), family.requests)
   tab = open_tab("/?occasion={family.occasion.name}&family=42")
   tab.click("Mute")
-  while sitting.stage == :aiming {
+  while sitting.phase == :aiming {
     before = sitting.now
     shoot_on_a_hint(edit sitting)
     press = sitting.current_press() else panic("no picture")
-    sitting.go_on()
+    sitting.wind_on()
     wait(1s * (press.second - before) + 100ms)
     shoot(tab, 0, gap_name(family, sitting.row(), press.gap))
     tab.click(css("#shutter"))

@@ -23,7 +23,7 @@ pub fn toggle() { @muted.set(not @is_muted) }
 // Plays what happens in the sitting's current second.
 pub fn accompany(sitting: Sitting) {
   press = sitting.current_press() else return
-  if sitting.stage == :reviewing { return click() }
+  if sitting.phase == :reviewing { return click() }
   beep(press.shutter_second() - sitting.now)
   if sitting.now == press.landing().second { voice(:bump) }
   for who in 0..sitting.scene.tempers.size {

@@ -3,8 +3,8 @@ import json
 import random
 import test_tabs { BrowserTab, css, open_tab, wait }
 import ./player {
-  FakeSpeaker, coach, stage, hearts, mark, on_the_roll, open_paused, places, row, shoot, standing,
-  stars, swaps_left,
+  FakeSpeaker, coach, stage, hearts, click_heart, on_the_roll, open_paused, places, row, shoot,
+  standing, stars, swaps_left,
 }
 import ./rules/kept { Kept, nothing_kept }
 import ./sound { Speaker }
@@ -38,7 +38,7 @@ test "an older tab gets the finished album, and its heart reaches both" {
   expect second.count(css(".roll .print")) == 1
   take_two_more_and_finish(first)
   expect places(second) == "1 3 | - | 2"
-  mark(second, 2)
+  click_heart(second, 2)
   for reloaded in [first, second, first] {
     for tab in [first, second] {
       expect places(tab) == "2 3 | - | 1" and hearts(tab) == [2]
@@ -125,7 +125,7 @@ test "a heart in an older tab doesn't wipe a finished album" {
   take_one(first, 0)
   second = open_tab("/")
   take_two_more_and_finish(first)
-  mark(second, 1)
+  click_heart(second, 1)
   first.reload()
   expect places(first) == "1 3 | - | 2" and hearts(first) == [1]
 }

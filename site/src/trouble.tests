@@ -1,8 +1,8 @@
 // Kept sittings, when there are several tabs, or what's saved is old, damaged or refused.
 import test_tabs { BrowserTab, css, open_blank_tab, open_tab, wait }
 import ./player {
-  FakeSpeaker, beach_42, coach, hearts, mark, open_paused, places, row, shoot, standing, stars,
-  swaps_left,
+  FakeSpeaker, beach_42, coach, hearts, click_heart, open_paused, places, row, shoot, standing,
+  stars, swaps_left,
 }
 import ./sound { Speaker }
 
@@ -108,13 +108,13 @@ test "a heart in one tab keeps the press of another, whose timer ends as at a re
   second = open_tab(beach_42)
   second.click("Start the timer")
   wait(3s)
-  mark(first, 1)
+  click_heart(first, 1)
   expect first.stored(:local, beach_key) == with_favorite(saved([(36, 5), (46, 5)], false), 0)
   expect hearts(second) == [1] and second.is_visible("Wind the film on")
-  mark(second, 2)
+  click_heart(second, 2)
   expect first.stored(:local, beach_key) == with_favorite(saved([(36, 5), (46, 5)], false), 1)
   expect hearts(first) == [2]
-  mark(first, 2)
+  click_heart(first, 2)
   expect first.stored(:local, beach_key) == saved([(36, 5), (46, 5)], false)
 }
 
@@ -177,7 +177,7 @@ test "a heart in a tab that wasn't told of a save counts, unless its picture or 
     (saved([], true), []),
   )
   tab.store(:local, beach_key, theirs, is_heard: false)
-  mark(tab, 1)
+  click_heart(tab, 1)
   expect hearts(tab) == lit and hearts(open_tab(beach_42)) == lit
 }
 
@@ -242,7 +242,7 @@ test "an album from before there were favorites has none, and keeps one from the
   tab.store(:local, beach_key, saved([(36, 1), (46, 0), (56, 5), (66, 4)], true))
   tab.visit(beach_42)
   expect places(tab) == "1 2 | - | 3 4" and hearts(tab).is_empty()
-  mark(tab, 3)
+  click_heart(tab, 3)
   tab.click(css("nav a", showing: "Sunday Lunch"))
   expect standing(tab) == "4 exposures left, 0 of 5"
   tab.back()

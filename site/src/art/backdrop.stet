@@ -1,4 +1,4 @@
-// The scenery of each occasion. It's centered on x = 0, and runs well past any frame.
+// The scenery of each occasion. It's centered on x = 0, and runs well past any drawing's edge.
 import ../rules/occasions { Occasion }
 
 pub view Backdrop(occasion: Occasion, center_x: Int) {

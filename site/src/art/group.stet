@@ -6,17 +6,18 @@ import ./person { Person }
 import ./wardrobe { Outfit }
 
 pub const ground_y = 286
-pub const frame_height = 306
+pub const drawing_height = 306
 
 // A small family spreads out, which gives their cards and columns more room.
 fn lane_width(family: Family) -> Int {
   if family.relatives.size <= 4 { 170 } else { 140 }
 }
 
-pub fn frame_width(family: Family) -> Int { lane_width(family) * (family.relatives.size + 1) }
+pub fn drawing_width(family: Family) -> Int { lane_width(family) * (family.relatives.size + 1) }
 pub fn relative_x(family: Family, place: Size) -> Int { lane_width(family) * (place + 1) }
 pub fn gap_x(family: Family, gap: Size) -> Int { relative_x(family, gap) - lane_width(family) / 2 }
 
+// No two relatives have the same shirt, and each family starts at a different one from the last.
 pub fn outfit_of(family: Family, who: Size) -> Outfit {
   relative = family.relatives[who]
   Outfit(relative.role, relative.looks, family.number + who, family.occasion)

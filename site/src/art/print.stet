@@ -4,13 +4,13 @@ import ../rules/family { Family }
 import ../rules/pictures { Picture }
 import ../rules/words { describe }
 import ./backdrop { Backdrop }
-import ./group { Figure, Group, frame_width, gap_x, outfit_of }
+import ./group { Figure, Group, drawing_width, gap_x, outfit_of }
 import ./photographer { Photographer }
 import ./wardrobe
 
 // A print is drawn from the picture's own row and poses, which are the ones that it's judged on.
 pub view Print(family: Family, picture: Picture) {
-  live width = frame_width(family)
+  live width = drawing_width(family)
   live height = max(320, @width * 2 / 5)
 
   <svg

@@ -67,8 +67,8 @@ pub data Outfit {
   wool: Literal? = none,
 }
 
-// Relatives get different shirts, since `place` is where someone stood in the first row.
-pub fn Outfit.new(role: Role, looks: Size, place: Size, occasion: Occasion) -> Outfit {
+// Up to seven shirt numbers in a row all get different colors.
+pub fn Outfit.new(role: Role, looks: Size, shirt_number: Size, occasion: Occasion) -> Outfit {
   styles = hairstyles(role)
   Outfit {
     role,
@@ -79,8 +79,8 @@ pub fn Outfit.new(role: Role, looks: Size, place: Size, occasion: Occasion) -> O
     } else {
       hair_colors[looks / 49 % hair_colors.size]
     },
-    shirt: shirts[place % shirts.size],
+    shirt: shirts[shirt_number % shirts.size],
     trousers: trousers[looks / 343 % trousers.size],
-    wool: if is_cold(occasion) { some(shirts[(place + 2) % shirts.size]) } else { none },
+    wool: if is_cold(occasion) { some(shirts[(shirt_number + 2) % shirts.size]) } else { none },
   }
 }

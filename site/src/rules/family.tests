@@ -6,9 +6,9 @@ import ./sitting { Sitting }
 // Follows the hints in a real sitting, so that each press has the earlier runs behind it.
 fn follow_hints(family: Family) -> Sitting {
   var sitting = Sitting(family.tempers(), family.requests)
-  while sitting.stage == :aiming {
+  while sitting.phase == :aiming {
     helpers.shoot_on_a_hint(edit sitting)
-    sitting.go_on()
+    sitting.wind_on()
   }
 
   sitting
@@ -19,7 +19,7 @@ test "every family that the page can show is pleased in par by following the hin
   occasion = each(Occasion.all)
   for number in 1..=family_count {
     sitting = follow_hints(Family(occasion, number))
-    expect sitting.stage == :finished and sitting.unmet().is_empty()
+    expect sitting.phase == :finished and sitting.unmet().is_empty()
     expect sitting.pictures.size == occasion.par
   }
 }

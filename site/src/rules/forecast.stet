@@ -14,7 +14,7 @@ claim every act: Act { act.seconds - 1 <= lookback_seconds }
 
 // An act in a relative's column. Acts that overlap share the column, in `tracks` side by side.
 // `is_from_run` means that it only happens because of this press.
-pub data Mark {
+pub data Bar {
   who: Size,
   act: Act,
   second: Int,
@@ -23,44 +23,44 @@ pub data Mark {
   tracks: Size = 1,
 }
 
-pub fn Mark.end(self) -> Int { @second + @act.seconds }
+pub fn Bar.end(self) -> Int { @second + @act.seconds }
 
 // With no `from`, the cause is the photographer's landing.
-pub data Link { from: Mark?, to: Mark }
+pub data Link { from: Bar?, to: Bar }
 
-pub data Forecast { marks: List<Mark>, links: List<Link> }
+pub data Forecast { bars: List<Bar>, links: List<Link> }
 
 // Habits are shown for all ten seconds, and reactions only if they begin by `clear_until`.
 pub fn Forecast.new(scene: Scene, press: Press, clear_until: Size) -> Forecast {
   earlier = scene.landings.filter(landing => landing.second < press.second)
   without_run = Scene { ..scene, landings: earlier }
   with_run = Scene { ..scene, landings: earlier + [press.landing()] }
-  var marks = List<Mark>()
+  var bars = List<Bar>()
   for who, temper in scene.tempers {
-    var column = List<Mark>()
+    var column = List<Bar>()
     for second in -lookback_seconds..=timer_seconds {
       at = press.second + second
       for act in Act.all {
         is_habit = temper.habit.act == act and temper.habit.begins_at(at)
         if is_habit or (second <= clear_until and with_run.begins(who, act, at)) {
-          column.push(Mark { who, act, second, is_from_run: not without_run.begins(who, act, at) })
+          column.push(Bar { who, act, second, is_from_run: not without_run.begins(who, act, at) })
         }
       }
     }
 
     // What has already ended is only kept for the arrows that come from it.
-    marks.append(column.filter(mark => mark.end() <= 0))
-    column.retain(mark => mark.end() > 0)
+    bars.append(column.filter(bar => bar.end() <= 0))
+    column.retain(bar => bar.end() > 0)
     assign_tracks(edit column)
-    marks.append(column)
+    bars.append(column)
   }
 
-  reactions = marks.filter(mark => 0 <= mark.second <= clear_until)
-  Forecast { links: reactions.flat_map(mark => links_to(mark, marks, scene, press)), marks }
+  reactions = bars.filter(bar => 0 <= bar.second <= clear_until)
+  Forecast { links: reactions.flat_map(bar => links_to(bar, bars, scene, press)), bars }
 }
 
-// Lays out a column as a calendar does, where the marks are in order of when they begin.
-fn assign_tracks(edit column: [Mark]) {
+// Lays out a column as a calendar does, where the bars are in order of when they begin.
+fn assign_tracks(edit column: [Bar]) {
   var group_start = 0, track_ends = List<Int>()
   for at in 0..column.size {
     (second, end) = (column[at].second, column[at].end())
@@ -76,7 +76,7 @@ fn assign_tracks(edit column: [Mark]) {
   }
 }
 
-fn links_to(to: Mark, marks: [Mark], scene: Scene, press: Press) -> List<Link> {
+fn links_to(to: Bar, bars: [Bar], scene: Scene, press: Press) -> List<Link> {
   var links = List<Link>()
   for reaction in scene.tempers[to.who].reactions {
     if reaction.act != to.act { continue }
@@ -88,7 +88,7 @@ fn links_to(to: Mark, marks: [Mark], scene: Scene, press: Press) -> List<Link> {
       links.push(Link { from: none, to })
     }
 
-    for from in marks {
+    for from in bars {
       if from.act == reaction.cause
           and from.second == second
           and (scene.place_of(from.who, press.second + second) - place).abs() == 1 {

@@ -4,16 +4,16 @@ import ./occasions { FamilyNumber, Occasion }
 import ./row { Swap }
 import ./sitting { Sitting }
 
-fn label(mark: Mark) -> Text { "{mark.act.name}@{mark.second}" }
+fn label(bar: Bar) -> Text { "{bar.act.name}@{bar.second}" }
 
 fn forecast(gap: Size, clear_until: Size) -> Forecast {
   Forecast(Scene { tempers: three_tempers() }, Press { second: 36, gap }, clear_until)
 }
 
 test "the fog hides reactions, but not habits" {
-  expect forecast(3, 10).marks.map(label).join(" ")
+  expect forecast(3, 10).bars.map(label).join(" ")
     == "bark@0 wail@2 laugh@6 blink@8 clown@3 snore@6 laugh@8"
-  expect forecast(3, 5).marks.map(label).join(" ") == "bark@0 wail@2 blink@8 clown@3 snore@6"
+  expect forecast(3, 5).bars.map(label).join(" ") == "bark@0 wail@2 blink@8 clown@3 snore@6"
 }
 
 test "each reaction is linked to its cause" {
@@ -35,13 +35,13 @@ test "an arrow comes from whoever caused it, though they've since been swapped a
 }
 
 test "the run's own ripples are told from the rest" {
-  from_run = forecast(0, 10).marks.filter(mark => mark.is_from_run)
+  from_run = forecast(0, 10).bars.filter(bar => bar.is_from_run)
   expect from_run.map(label) == ["bark@6", "wail@8", "clown@9"]
 }
 
 test "acts that overlap get tracks of their own" {
-  toddler = forecast(0, 10).marks.filter(mark => mark.who == 1)
-  expect toddler.map(mark => "{label(mark)} {mark.track}/{mark.tracks}")
+  toddler = forecast(0, 10).bars.filter(bar => bar.who == 1)
+  expect toddler.map(bar => "{label(bar)} {bar.track}/{bar.tracks}")
     == ["wail@2 0/1", "laugh@6 0/3", "wail@8 1/3", "blink@8 2/3"]
 }
 
@@ -49,12 +49,12 @@ test "with no fog, the last row is what the camera gets, even with an earlier ru
   family = Family(:winter, each(1..4))
   var sitting = Sitting(family.tempers(), family.requests)
   shoot(edit sitting, each(0, 3, 7))
-  sitting.go_on()
+  sitting.wind_on()
   press = Press { second: sitting.now, gap: each(0..=7) }
-  marks = Forecast(sitting.scene, press, 10).marks
+  bars = Forecast(sitting.scene, press, 10).bars
   shoot(edit sitting, press.gap)
   for who in 0..7 {
-    shown = marks.filter(mark => mark.who == who and mark.end() > 10).map(mark => mark.act)
+    shown = bars.filter(bar => bar.who == who and bar.end() > 10).map(bar => bar.act)
     expect Set.of(shown) == Set.of(sitting.scene.acts(who, sitting.now))
   }
 }
@@ -72,7 +72,7 @@ fn moments(size: Size) -> List<(Size, Act, Int)> {
 }
 
 fn name(who: Int, act: Act, second: Int) -> Text { "{who}:{act.name}@{second}" }
-fn name_of(mark: Mark) -> Text { name(mark.who, mark.act, mark.second) }
+fn name_of(bar: Bar) -> Text { name(bar.who, bar.act, bar.second) }
 
 // This works forward from each cause, where the chart works back from each reaction.
 fn true_arrows(scene: Scene, press: Press, clear_until: Size) -> List<Text> {
@@ -115,7 +115,7 @@ fn Trial.set_up(self) -> (Sitting, Press) {
   family = Family(@occasion, @number)
   var sitting = Sitting(family.tempers(), family.requests)
   shoot(edit sitting, @gaps[0] % (@occasion.size + 1))
-  sitting.go_on()
+  sitting.wind_on()
   for _ in 0..@wait { sitting.tick() }
 
   for gap in @swaps { sitting.swap(gap % (@occasion.size + 1)) }
@@ -133,19 +133,19 @@ test "the chart has just the acts and causes that then happen, apart from the fo
   after.press(press.gap)
   expect Forecast(after.scene, press, trial.clear_until) == chart
 
-  var bars = List<Text>()
+  var true_bars = List<Text>()
   for (who, act, second) in moments(trial.occasion.size) {
     at = press.second + second
     habit = after.scene.tempers[who].habit
     is_shown =
       second <= trial.clear_until or (act == habit.act and at % habit.period == habit.first)
     if after.scene.begins(who, act, at) and second + act.seconds > 0 and is_shown {
-      bars.push("{name(who, act, second)} {not before.scene.begins(who, act, at)}")
+      true_bars.push("{name(who, act, second)} {not before.scene.begins(who, act, at)}")
     }
   }
 
-  shown = chart.marks.filter(mark => mark.end() > 0)
-  expect shown.map(mark => "{name_of(mark)} {mark.is_from_run}").sorted() == bars.sorted()
+  shown = chart.bars.filter(bar => bar.end() > 0)
+  expect shown.map(bar => "{name_of(bar)} {bar.is_from_run}").sorted() == true_bars.sorted()
 
   arrows = chart.links.map(link => "{link.from.map(name_of) else "you"}>{name_of(link.to)}")
   expect arrows.sorted() == true_arrows(after.scene, press, trial.clear_until).sorted()
@@ -153,7 +153,7 @@ test "the chart has just the acts and causes that then happen, apart from the fo
 
 test "no bar covers another, or leaves its column" (trial: Trial) {
   (sitting, press) = trial.set_up()
-  shown = Forecast(sitting.scene, press, trial.clear_until).marks.filter(mark => mark.end() > 0)
+  shown = Forecast(sitting.scene, press, trial.clear_until).bars.filter(bar => bar.end() > 0)
   for at, one in shown {
     expect one.track < one.tracks
     for other in shown[..at] {

@@ -21,7 +21,7 @@ pub Kept is Json
 
 pub const nothing_kept = Kept { presses: [], is_wound_on: true, had_hint: false }
 
-spec fn brought_back(left: Sitting) -> Sitting? {
+spec fn after_leaving(left: Sitting) -> Sitting? {
   Sitting.resume(left.scene.tempers, left.requests, left.kept())
 }
 
@@ -30,7 +30,7 @@ spec fn brought_back(left: Sitting) -> Sitting? {
 // the press.
 pub proof fn comes_back_the_same(left: Sitting) {
   require left.now <= end_of_time
-  claim brought_back(left) is some(back)
+  claim after_leaving(left) is some(back)
     and identical(back.scene, left.scene)
     and back.requests == left.requests
     and back.had_hint == left.had_hint
@@ -39,13 +39,13 @@ pub proof fn comes_back_the_same(left: Sitting) {
       if back.pictures.last() is some(last) { last.press.second + 10 } else { settling_seconds },
       left.scene.swaps.last()?.second else settling_seconds,
     )
-    and if left.stage is :counting(press) {
-      back.stage == :reviewing
+    and if left.phase is :counting(press) {
+      back.phase == :reviewing
         and back.pictures.size == left.pictures.size + 1
         and back.pictures[..left.pictures.size] == left.pictures
         and back.pictures[left.pictures.size].press == press
     } else {
-      back.stage == left.stage
+      back.phase == left.phase
         and back.pictures == left.pictures
         and back.swaps_left() == left.swaps_left()
     }
@@ -68,11 +68,11 @@ pub proof fn comes_back_in_the_same_row(left: Sitting, back: Sitting, place: Siz
 
 // Leaving never gives back an exposure or a swap, or takes back a hint.
 pub proof fn gains_nothing_by_leaving(left: Sitting) {
-  claim if brought_back(left) is some(back) {
+  claim if after_leaving(left) is some(back) {
     back.pictures.size >= left.scene.landings.size
       and (back.had_hint or not left.had_hint)
       and back.scene.swaps == left.scene.swaps
-      and (left.stage is :counting(_) or back.swaps_left() == left.swaps_left())
+      and (left.phase is :counting(_) or back.swaps_left() == left.swaps_left())
   }
 }
 

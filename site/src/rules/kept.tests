@@ -24,14 +24,14 @@ fn resume(
   Sitting.resume(three_tempers(), wanted, kept)
 }
 
-test "a sitting comes back at its last picture, at the stage that it had reached" {
+test "a sitting comes back at its last picture, in the phase that it had reached" {
   two: List<(Size, Size)> = [(36, 3), (46, 0)]
   expect resume([], true) == Sitting(three_tempers(), requests)
-  expect resume(two, false)?.stage == :reviewing and resume(two, false)?.now == 56
-  expect resume(two, true)?.stage == :aiming and resume(two, true)?.now == 56
-  expect resume(two + [(56, 0), (99, 1)], false)?.stage == :reviewing
-  expect resume(two + [(56, 0), (99, 1)], true)?.stage == :finished
-  expect resume([(36, 3)], true, wanted: requests[..3])?.stage == :finished
+  expect resume(two, false)?.phase == :reviewing and resume(two, false)?.now == 56
+  expect resume(two, true)?.phase == :aiming and resume(two, true)?.now == 56
+  expect resume(two + [(56, 0), (99, 1)], false)?.phase == :reviewing
+  expect resume(two + [(56, 0), (99, 1)], true)?.phase == :finished
+  expect resume([(36, 3)], true, wanted: requests[..3])?.phase == :finished
 }
 
 test "what couldn't have been played doesn't come back" {
@@ -115,7 +115,7 @@ data Exposure {
   wait: Wait,
   gap: Gap,
   takes_hint: Bool,
-  marks: Frame?,
+  heart: Frame?,
   leaves: List<Leaving>,
 }
 
@@ -130,7 +130,7 @@ test "a sitting that's left at any points is the one that's played straight thro
   family = each(garden, birthday)
   var straight = Sitting(family.tempers(), family.requests), left = copy straight
   for exposure in plan {
-    if straight.stage == :finished { break }
+    if straight.phase == :finished { break }
     for (wait, gap, leaves) in exposure.swaps {
       for _ in 0..wait { straight.tick() }
 
@@ -164,15 +164,15 @@ test "a sitting that's left at any points is the one that's played straight thro
       left.tick()
     }
 
-    if exposure.marks is some(frame) and frame < straight.pictures.size {
-      straight.mark(frame)
-      left.mark(frame)
+    if exposure.heart is some(frame) and frame < straight.pictures.size {
+      straight.toggle_favorite(frame)
+      left.toggle_favorite(frame)
     }
 
     if exposure.leaves.has(:reviewing) { come_back(edit left) }
     expect left == straight
-    straight.go_on()
-    left.go_on()
+    straight.wind_on()
+    left.wind_on()
     if exposure.leaves.has(:wound_on) { come_back(edit left) }
     expect left == straight
   }

@@ -89,7 +89,7 @@ pub data Hint { press: Press?, out_of_reach: List<Request> }
 // The most useful press of a shortest plan for what's still wanted, and within reach of the row as
 // it stands. If the film is too short for that plan, it's the press that saves the most.
 pub fn hint(sitting: Sitting) -> Hint {
-  require sitting.stage == :aiming
+  require sitting.phase == :aiming
 
   unmet = sitting.unmet()
   film = exposures - sitting.pictures.size

@@ -81,10 +81,10 @@ test "with one exposure left, a hint gets the most that any press would" (
     for _ in 0..pause { sitting.tick() }
 
     shoot(edit sitting, gap % (occasion.size + 1))
-    sitting.go_on()
+    sitting.wind_on()
   }
 
-  if sitting.stage == :finished { return }
+  if sitting.phase == :finished { return }
   choices = possible_pictures(family.tempers())
   best = best_outcome(sitting.pictures, choices, family.requests)
   shoot_on_a_hint(edit sitting)
@@ -108,7 +108,7 @@ test "a hint for the last exposure saves the first star, if only that can be won
     for _ in 0..pause { sitting.tick() }
 
     shoot(edit sitting, 5)
-    sitting.go_on()
+    sitting.wind_on()
   }
 
   // No picture has both pairs. One has Juno smiling with Mom, but Dad is fidgeting in it.
@@ -133,12 +133,12 @@ test "whenever a player turns to the hints, no other presses would have done bet
     for _ in 0..wait { sitting.tick() }
 
     shoot(edit sitting, gap % (occasion.size + 1))
-    sitting.go_on()
+    sitting.wind_on()
 
     var hinted = copy sitting
-    while hinted.stage == :aiming {
+    while hinted.phase == :aiming {
       shoot_on_a_hint(edit hinted)
-      hinted.go_on()
+      hinted.wind_on()
     }
 
     expect outcome(hinted.pictures, family.requests)
@@ -153,7 +153,7 @@ test "a hint names what the row puts out of reach, and wins the rest" {
   sitting.swap(1)
   expect hint(sitting).out_of_reach == [Request.together(1, 2)]
   shoot_on_a_hint(edit sitting)
-  sitting.go_on()
+  sitting.wind_on()
   expect sitting.unmet() == [Request.together(1, 2)]
   expect hint(sitting) == Hint { press: none, out_of_reach: sitting.unmet() }
 }
@@ -185,19 +185,19 @@ test "in any row, hints win all that any presses could, and say just what none c
   family = Family(occasion, number)
   var sitting = Sitting(family.tempers(), family.requests)
   for (one, other, wait, gap) in turns {
-    if sitting.stage == :finished { return }
+    if sitting.phase == :finished { return }
     for place in [one, other] { sitting.swap(1 + place % (occasion.size - 1)) }
 
     choices = settled_pictures(sitting)
     var hinted = copy sitting
-    while hinted.stage == :aiming {
+    while hinted.phase == :aiming {
       (found, unmet) = (hint(hinted), hinted.unmet())
       expect found.out_of_reach == unmet.filter(it => choices.all(choice => not choice.meets(it)))
       expect (found.press is none) == (found.out_of_reach == unmet)
       if found.press is none { break }
       shoot_on_a_hint(edit hinted)
       expect hinted.unmet().size < unmet.size
-      hinted.go_on()
+      hinted.wind_on()
     }
 
     expect outcome(hinted.pictures, family.requests)
@@ -206,7 +206,7 @@ test "in any row, hints win all that any presses could, and say just what none c
     for _ in 0..wait { sitting.tick() }
 
     shoot(edit sitting, gap % (occasion.size + 1))
-    sitting.go_on()
+    sitting.wind_on()
   }
 }
 
@@ -221,12 +221,12 @@ test "hints make the most of three exposures, in a row that needs four" {
   while sitting.now < worst.press.second { sitting.tick() }
 
   shoot(edit sitting, worst.press.gap)
-  sitting.go_on()
+  sitting.wind_on()
   expect shortest_plan(choices, sitting.unmet())?.size == 4
   best = best_outcome(sitting.pictures, choices, family.requests)
   for _ in 0..3 {
     shoot_on_a_hint(edit sitting)
-    sitting.go_on()
+    sitting.wind_on()
   }
 
   expect outcome(sitting.pictures, family.requests) == best

@@ -2,7 +2,7 @@
 // past or the future follows from the relatives' tempers and swaps, and the photographer's
 // landings.
 import ./acts { Act, Look, Pose, look_of }
-import ./row { Swap, has_one_each, stands_still }
+import ./row { Swap, has_one_each }
 import ./temper { Delay, Reaction, Temper, cycle_seconds }
 
 // The longest chain of reactions has played out this long after it began. It's a whole number of

@@ -13,13 +13,13 @@ pub const swaps_per_exposure = 2
 pub const end_of_time = 1 << 48
 
 // The clock stands still while a picture is reviewed, and once the sitting has finished.
-pub type Stage = aiming | counting(Press) | reviewing | finished
+pub type Phase = aiming | counting(Press) | reviewing | finished
 
 pub type Sitting {
   pub readonly scene: Scene,
   pub readonly requests: List<Request>,
   pub readonly now: Size,
-  pub readonly stage: Stage = :aiming,
+  pub readonly phase: Phase = :aiming,
   pub readonly pictures: List<Picture> = [],
   pub readonly had_hint: Bool = false,
   pub readonly favorite: Size? = none,  // This is a picture's position on the roll.
@@ -33,30 +33,30 @@ pub type Sitting {
   }
   // The film never runs over, and a timer that's running always has an exposure to use.
   claim @pictures.size <= 4
-  claim if @stage is :aiming | :counting(_) { @pictures.size < 4 }
-  claim if @stage is :counting(press) { press.second <= @now < press.second + timer_seconds }
+  claim if @phase is :aiming | :counting(_) { @pictures.size < 4 }
+  claim if @phase is :counting(press) { press.second <= @now < press.second + timer_seconds }
   // The picture under review is the one that has just been taken.
-  claim if @stage == :reviewing {
+  claim if @phase == :reviewing {
     @pictures.last() is some(picture) and @now == picture.press.second + 10
   }
   // The player is never sent to the album with both film and a request left.
-  claim if @stage == :finished { @pictures.size == 4 or meets_all(@pictures, @requests) }
+  claim if @phase == :finished { @pictures.size == 4 or meets_all(@pictures, @requests) }
   // No press is lost: each run of the photographer's has its picture, or is being counted down.
-  claim @scene.landings.size == @pictures.size + (if @stage is :counting(_) { 1 } else { 0 })
+  claim @scene.landings.size == @pictures.size + (if @phase is :counting(_) { 1 } else { 0 })
   claim every at, picture in @pictures { lands(picture.press, @scene.landings[at]) }
-  claim if @stage is :counting(press) { lands(press, @scene.landings[@pictures.size]) }
+  claim if @phase is :counting(press) { lands(press, @scene.landings[@pictures.size]) }
   // Every press was for a gap that the family has, and came after the picture before it.
   claim @now >= settling_seconds
   claim every at, picture in @pictures { follows(picture.press, @pictures[..at], @scene) }
-  claim if @stage is :counting(press) { follows(press, @pictures, @scene) }
+  claim if @phase is :counting(press) { follows(press, @pictures, @scene) }
   // No exposure is offered once every request is met, and the album opens on the last one.
-  claim if @stage is :aiming | :counting(_) {
+  claim if @phase is :aiming | :counting(_) {
     @pictures.is_empty() or not meets_all(@pictures, @requests)
   } else {
     @pictures.size == 1
       or (@pictures.size > 1 and not meets_all(@pictures[..@pictures.size - 1], @requests))
   }
-  claim if @stage == :finished {
+  claim if @phase == :finished {
     @pictures.last() is some(picture) and @now == picture.press.second + 10
   }
   // Each swap took a second of its own, and none was made while a timer ran.
@@ -69,7 +69,7 @@ pub type Sitting {
       not (picture.press.second < swap.second <= picture.press.second + 10)
     }
   }
-  claim if @stage is :counting(press) {
+  claim if @phase is :counting(press) {
     every swap in @scene.swaps { swap.second <= press.second }
   }
   // The family never has to put up with three swaps without a picture in between.
@@ -100,7 +100,7 @@ spec fn meets_all(pictures: [Picture], requests: [Request]) -> Bool {
 // The family has been standing there for a while, so its fidgets are already in full swing.
 pub fn Sitting.new(tempers: [Temper], requests: [Request]) -> Sitting {
   claim identical(result.scene.tempers, tempers) and result.requests == requests
-  claim result.stage == :aiming and result.pictures.is_empty() and not result.had_hint
+  claim result.phase == :aiming and result.pictures.is_empty() and not result.had_hint
   claim result.row() == List.filled_by(tempers.size, who => Size(who)) and result.swaps_left() == 2
   claim result.favorite is none
 
@@ -109,10 +109,10 @@ pub fn Sitting.new(tempers: [Temper], requests: [Request]) -> Sitting {
 
 // Starts the timer and sends the photographer off. Any other press does nothing.
 pub fn Sitting.press(edit self, gap: Size) {
-  spec is_allowed = old @stage == :aiming and gap <= (old @scene).tempers.size
+  spec is_allowed = old @phase == :aiming and gap <= (old @scene).tempers.size
   claim if not is_allowed { identical(self, old self) }
   claim if is_allowed {
-    @stage is :counting(press)
+    @phase is :counting(press)
       and press.second == @now
       and press.gap == gap
       and @scene.landings == old @scene.landings + [Landing { second: @now + 5, gap }]
@@ -122,10 +122,10 @@ pub fn Sitting.press(edit self, gap: Size) {
   claim identical(@scene.tempers, old @scene.tempers) and @had_hint == old @had_hint
   claim @scene.swaps == old @scene.swaps and @favorite == old @favorite
 
-  if @stage != :aiming or gap > @scene.tempers.size { return }
+  if @phase != :aiming or gap > @scene.tempers.size { return }
   press = Press { second: @now, gap }
   @scene.landings.push(press.landing())
-  @stage = :counting(press)
+  @phase = :counting(press)
   prove every picture in @pictures {
     picture.poses == @scene.poses(picture.press.shutter_second())
       and picture.row == @scene.row(picture.press.shutter_second())
@@ -143,14 +143,14 @@ pub fn Sitting.swaps_left(self) -> Int {
 }
 
 pub fn Sitting.can_swap(self, gap: Size) -> Bool {
-  @stage == :aiming and 0 < gap < @scene.tempers.size and @swaps_left() > 0
+  @phase == :aiming and 0 < gap < @scene.tempers.size and @swaps_left() > 0
 }
 
 // Takes one second, after which the two beside this gap have changed places. A swap that isn't
 // allowed does nothing.
 pub fn Sitting.swap(edit self, gap: Size) {
   spec size = (old @scene).tempers.size
-  spec is_allowed = old @stage == :aiming and 0 < gap < size and old @swaps_left() > 0
+  spec is_allowed = old @phase == :aiming and 0 < gap < size and old @swaps_left() > 0
   claim if not is_allowed { identical(self, old self) }
   claim if is_allowed {
     @now == old @now + 1 and @swaps_left() == old @swaps_left() - 1
@@ -167,7 +167,7 @@ pub fn Sitting.swap(edit self, gap: Size) {
   // Nobody's habit or reactions change, and nor does anything else that the stars depend on.
   claim identical(@scene.tempers, old @scene.tempers) and @scene.landings == old @scene.landings
   claim @pictures == old @pictures and @requests == old @requests
-  claim @stage == old @stage and @had_hint == old @had_hint and @favorite == old @favorite
+  claim @phase == old @phase and @had_hint == old @had_hint and @favorite == old @favorite
 
   // The past stays as it was, down to who stood where.
   claim every second in 0..=old @now { @scene.row(second) == (old @scene).row(second) }
@@ -201,41 +201,41 @@ pub fn Sitting.swap(edit self, gap: Size) {
 
 // Lets one second pass, and takes the picture if that ends the countdown.
 pub fn Sitting.tick(edit self) {
-  claim if old @stage is :counting(press) and @now == press.second + 10 {
+  claim if old @phase is :counting(press) and @now == press.second + 10 {
     @pictures.size == old @pictures.size + 1
       and @pictures[..old @pictures.size] == old @pictures
       and @pictures[old @pictures.size].press == press
-      and @stage == :reviewing
+      and @phase == :reviewing
       and @swaps_left() == 2
   } else {
-    @pictures == old @pictures and @stage == old @stage
+    @pictures == old @pictures and @phase == old @phase
   }
 
-  claim @now == old @now + (if old @stage is :aiming | :counting(_) { 1 } else { 0 })
+  claim @now == old @now + (if old @phase is :aiming | :counting(_) { 1 } else { 0 })
   claim identical(@scene, old @scene) and @requests == old @requests and @had_hint == old @had_hint
   claim @favorite == old @favorite
 
-  if @stage is :reviewing | :finished { return }
+  if @phase is :reviewing | :finished { return }
   @now += 1
-  if @stage is :counting(press) and @now == press.shutter_second() {
+  if @phase is :counting(press) and @now == press.shutter_second() {
     @pictures.push(Picture(@scene, press))
-    @stage = :reviewing
+    @phase = :reviewing
   }
 }
 
 // Leaves the review, for another exposure if there's film and a request left.
-pub fn Sitting.go_on(edit self) {
-  claim identical(self, Sitting { ..old self, stage: @stage })
-  claim if old @stage != :reviewing {
-    @stage == old @stage
+pub fn Sitting.wind_on(edit self) {
+  claim identical(self, Sitting { ..old self, phase: @phase })
+  claim if old @phase != :reviewing {
+    @phase == old @phase
   } else if @pictures.size == 4 or meets_all(@pictures, @requests) {
-    @stage == :finished
+    @phase == :finished
   } else {
-    @stage == :aiming
+    @phase == :aiming
   }
 
-  if @stage != :reviewing { return }
-  @stage = if @is_over() { :finished } else { :aiming }
+  if @phase != :reviewing { return }
+  @phase = if @is_over() { :finished } else { :aiming }
 }
 
 pub fn Sitting.note_hint(edit self) {
@@ -245,7 +245,7 @@ pub fn Sitting.note_hint(edit self) {
 }
 
 // Moves the heart to this picture, or clears it if it's there already.
-pub fn Sitting.mark(edit self, frame: Size) {
+pub fn Sitting.toggle_favorite(edit self, frame: Size) {
   require frame < @pictures.size
   claim if old @favorite == frame { @favorite is none } else { @favorite == frame }
 
@@ -275,7 +275,7 @@ pub fn Sitting.unmet(self) -> List<Request> {
 
 // The press that's being counted down or reviewed.
 pub fn Sitting.current_press(self) -> Press? {
-  match @stage {
+  match @phase {
     :counting(press) => press
     :reviewing => @pictures.last()?.press
     else => none
@@ -285,13 +285,13 @@ pub fn Sitting.current_press(self) -> Press? {
 // Every press so far, including one whose timer is still running.
 pub fn Sitting.presses(self) -> List<Press> {
   taken = @pictures.map(picture => picture.press)
-  if @stage is :counting(press) { taken + [press] } else { taken }
+  if @phase is :counting(press) { taken + [press] } else { taken }
 }
 
 pub fn Sitting.kept(self) -> Kept {
   Kept {
     presses: @presses(),
-    is_wound_on: @stage is :aiming | :finished,
+    is_wound_on: @phase is :aiming | :finished,
     had_hint: @had_hint,
     swaps: @scene.swaps,
     favorite: @favorite,
@@ -325,7 +325,7 @@ pub fn Sitting.resume(tempers: [Temper], requests: [Request], kept: Kept) -> Sit
   // The album would have opened before the last press.
   if last > 0 and requests.all(request => is_met(request, pictures[..last])) { return none }
   is_over = pictures.size == exposures or requests.all(request => is_met(request, pictures))
-  stage: Stage = if not kept.is_wound_on {
+  phase: Phase = if not kept.is_wound_on {
     :reviewing
   } else if is_over {
     :finished
@@ -334,9 +334,9 @@ pub fn Sitting.resume(tempers: [Temper], requests: [Request], kept: Kept) -> Sit
   }
 
   clicked_at = presses[last].shutter_second()
-  if swapped_at > clicked_at and stage != :aiming { return none }
+  if swapped_at > clicked_at and phase != :aiming { return none }
   now = max(clicked_at, swapped_at)
-  Sitting { scene, requests, now, stage, pictures, had_hint: kept.had_hint, favorite }
+  Sitting { scene, requests, now, phase, pictures, had_hint: kept.had_hint, favorite }
 }
 
 pub spec fn is_in_turn(presses: [Press], at: Int, family_size: Size) -> Bool {

@@ -27,7 +27,7 @@ test "the shutter fires ten seconds after the press, and not before" {
 test "a pair has to smile in the same picture" {
   var sitting = sitting_after(0)
   shoot(edit sitting, 3)
-  sitting.go_on()
+  sitting.wind_on()
   for _ in 0..10 { sitting.tick() }
 
   shoot(edit sitting, 2)
@@ -48,31 +48,31 @@ test "winding on does nothing while the timer counts" {
   var sitting = sitting_after(0)
   sitting.press(3)
   for _ in 0..10 {
-    sitting.go_on()
+    sitting.wind_on()
     sitting.tick()
   }
 
-  expect sitting.stage == :reviewing and sitting.pictures.size == 1
+  expect sitting.phase == :reviewing and sitting.pictures.size == 1
 }
 
 test "the sitting ends with the fourth exposure" {
   var sitting = sitting_after(0)
   for _ in 0..4 {
-    expect sitting.stage == :aiming
+    expect sitting.phase == :aiming
     shoot(edit sitting, 0)
-    sitting.go_on()
+    sitting.wind_on()
   }
 
   shoot(edit sitting, 0)
-  expect sitting.stage == :finished and sitting.pictures.size == 4
+  expect sitting.phase == :finished and sitting.pictures.size == 4
 }
 
 test "the sitting ends early once every request is met" {
   var sitting = Sitting(three_tempers(), requests[..3])
   shoot(edit sitting, 3)
-  expect sitting.stage == :reviewing
-  sitting.go_on()
-  expect sitting.stage == :finished
+  expect sitting.phase == :reviewing
+  sitting.wind_on()
+  expect sitting.phase == :finished
 }
 
 test "a swap takes a second, and there are two before each exposure" {
@@ -92,7 +92,7 @@ test "the row carries over to the next exposure, but an unused swap doesn't" {
   var sitting = sitting_after(0)
   sitting.swap(2)
   shoot(edit sitting, 0)
-  sitting.go_on()
+  sitting.wind_on()
   expect sitting.row() == [0, 2, 1] and sitting.swaps_left() == 2
 }
 
@@ -115,7 +115,7 @@ test "a picture keeps the row that it was taken in, even if a swap follows at on
   sitting.swap(1)
   for gap in [2, 1] {
     shoot(edit sitting, 0)
-    sitting.go_on()
+    sitting.wind_on()
     sitting.swap(gap)
   }
 
@@ -127,15 +127,15 @@ test "marking moves the one heart or clears it, and changes nothing else, even a
   var sitting = sitting_after(0)
   for _ in 0..2 {
     shoot(edit sitting, 0)
-    sitting.go_on()
+    sitting.wind_on()
   }
 
   sitting.press(0)
   before = sitting
-  sitting.mark(0)
+  sitting.toggle_favorite(0)
   expect sitting.favorite == 0
-  sitting.mark(1)
+  sitting.toggle_favorite(1)
   expect sitting == Sitting { ..before, favorite: 1 }
-  sitting.mark(1)
+  sitting.toggle_favorite(1)
   expect sitting == before and sitting.favorite is none
 }

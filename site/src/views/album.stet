@@ -11,13 +11,13 @@ import ../rules/words { summary }
 import ./heart { Heart }
 import ./star_row { StarRow }
 
-pub view Album(family: Family, sitting: Sitting, stars: Stars, on.mark: Size, on.replay) {
+pub view Album(family: Family, sitting: Sitting, stars: Stars, on.heart: Size, on.replay) {
   live layout = lay_out(sitting.pictures, sitting.requests, sitting.favorite)
   live unmet = sitting.unmet()
 
   // The picture may move into the shoebox or out of it, and the focus follows.
-  fn mark(frame: Size) {
-    on.mark(frame)
+  fn use_heart(frame: Size) {
+    on.heart(frame)
     Window.focus("heart-{frame}")
   }
 
@@ -40,7 +40,7 @@ pub view Album(family: Family, sitting: Sitting, stars: Stars, on.mark: Size, on
     </header>
     <div class="pages">
       for frame in @layout.pages {
-        <AlbumPage family={family} sitting={sitting} frame={frame} on.mark={mark(value)}/>
+        <AlbumPage family={family} sitting={sitting} frame={frame} on.heart={use_heart(value)}/>
       }
     </div>
     if @layout.apart is some(frame) {
@@ -52,7 +52,7 @@ pub view Album(family: Family, sitting: Sitting, stars: Stars, on.mark: Size, on
           family={family}
           sitting={sitting}
           frame={frame}
-          on.mark={mark(value)}
+          on.heart={use_heart(value)}
         />
       </section>
     }
@@ -67,7 +67,12 @@ pub view Album(family: Family, sitting: Sitting, stars: Stars, on.mark: Size, on
       }
     </footer>
     if not @layout.shoebox.is_empty() {
-      <Shoebox family={family} sitting={sitting} frames={@layout.shoebox} on.mark={mark(value)}/>
+      <Shoebox
+        family={family}
+        sitting={sitting}
+        frames={@layout.shoebox}
+        on.heart={use_heart(value)}
+      />
     }
   </main>
 }
@@ -79,7 +84,7 @@ table headline(stars: Stars) -> Str {
   3 => "one for the mantelpiece"
 }
 
-fn tally(sitting: Sitting, kept: Size) -> Text {
+fn tally(sitting: Sitting, page_count: Size) -> Text {
   asked = sitting.requests.size
   met = asked - sitting.unmet().size
   if met == 0 {
@@ -88,16 +93,16 @@ fn tally(sitting: Sitting, kept: Size) -> Text {
 
   score = "You met {met} of {asked} requests."
   if sitting.pictures.size == 1 { return "{score} Your one picture shows it." }
-  "{score} The album needs {kept} of your {sitting.pictures.size} pictures to show it."
+  "{score} The album needs {page_count} of your {sitting.pictures.size} pictures to show it."
 }
 
-view AlbumPage(family: Family, sitting: Sitting, frame: Size, on.mark: Size) {
+view AlbumPage(family: Family, sitting: Sitting, frame: Size, on.heart: Size) {
   live picture = sitting.pictures[frame]
   live met = @picture.credits(family.requests)
 
   <figure class="page">
     <Print family={family} picture={@picture}/>
-    <Heart frame={frame} favorite={sitting.favorite} on.mark={on.mark(value)}/>
+    <Heart frame={frame} favorite={sitting.favorite} on.heart={on.heart(value)}/>
     <figcaption>
       <p class="caption">{caption(family, @picture, frame)}</p>
       <p class="credit">
@@ -108,7 +113,7 @@ view AlbumPage(family: Family, sitting: Sitting, frame: Size, on.mark: Size) {
   </figure>
 }
 
-view Shoebox(family: Family, sitting: Sitting, frames: [Size], on.mark: Size) {
+view Shoebox(family: Family, sitting: Sitting, frames: [Size], on.heart: Size) {
   <section class="shoebox">
     <h3>"Left in the shoebox"</h3>
     <div>
@@ -116,7 +121,7 @@ view Shoebox(family: Family, sitting: Sitting, frames: [Size], on.mark: Size) {
         picture = sitting.pictures[frame]
         <figure>
           <Print family={family} picture={picture}/>
-          <Heart frame={frame} favorite={sitting.favorite} on.mark={on.mark(value)}/>
+          <Heart frame={frame} favorite={sitting.favorite} on.heart={on.heart(value)}/>
           <figcaption>"Exposure {frame + 1}. {aside(family, picture, frame)}"</figcaption>
         </figure>
       }

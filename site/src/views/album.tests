@@ -1,6 +1,7 @@
 import test_tabs { BrowserTab, css, open_tab, wait }
 import ../player {
-  beach_42, mark, on_the_roll, open_paused, places, play_with_a_spare, shoot, standing, stars,
+  beach_42, click_heart, on_the_roll, open_paused, places, play_with_a_spare, shoot, standing,
+  stars,
 }
 
 with test_tabs
@@ -129,7 +130,7 @@ test "if no request is met, the album is empty and says why" {
   expect tab.count(css(".page")) == 0 and tab.count(css(".shoebox figure")) == 4
 
   // A favorite is still shown, with nothing to its credit.
-  mark(tab, 3)
+  click_heart(tab, 3)
   expect places(tab) == "- | 3 | 1 2 4" and tab.texts(css(".credit")) == ["Exposure 3"]
   expect tab.has_text(css(".caption"), "The one we don't talk about.")
   expect tab.has_text(css(".tally"), "so the album is empty.")

@@ -6,9 +6,9 @@ import ./help { Move }
 
 pub view Camera(sitting: Sitting, is_paused: Bool, on.move: Move) {
   live film = exposures - sitting.pictures.size
-  live frame = sitting.pictures.size - (if sitting.stage == :reviewing { 1 } else { 0 })
-  live is_aiming = sitting.stage == :aiming
-  live is_counting = sitting.stage is :counting(_)
+  live frame = sitting.pictures.size - (if sitting.phase == :reviewing { 1 } else { 0 })
+  live is_aiming = sitting.phase == :aiming
+  live is_counting = sitting.phase is :counting(_)
   live seconds_left = if sitting.current_press() is some(press) {
     press.shutter_second() - sitting.now
   } else {
@@ -69,7 +69,7 @@ pub view Camera(sitting: Sitting, is_paused: Bool, on.move: Move) {
 }
 
 fn shutter_label(sitting: Sitting) -> Str {
-  match sitting.stage {
+  match sitting.phase {
     :aiming => "Start the timer"
     :counting(_) => "Say cheese…"
     else => if sitting.is_over() { "Open the album" } else { "Wind the film on" }

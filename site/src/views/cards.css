@@ -1,6 +1,6 @@
 /* The notes show only where a small family leaves room beside the cards. */
 .shelf { position: relative }
-.margin { container: margin / inline-size; position: absolute; inset-block: 0; display: flex; align-items: center; width: calc((100% - var(--frame-width) * var(--unit) * (1 - 1 / var(--lanes))) / 2) }
+.margin { container: margin / inline-size; position: absolute; inset-block: 0; display: flex; align-items: center; width: calc((100% - var(--drawing-width) * var(--unit) * (1 - 1 / var(--lanes))) / 2) }
 .margin:last-child { right: 0; text-align: right }
 .margin p { display: none; margin: 0; padding-inline: .9rem; color: var(--faded-ink); font-size: .78rem; line-height: 1.35 }
 

@@ -1,7 +1,7 @@
 // The next ten seconds, running down the page in a column under each relative.
 import icons { Icon }
 import ../rules/family { Family }
-import ../rules/forecast { Forecast, Link, Mark }
+import ../rules/forecast { Bar, Forecast, Link }
 import ../rules/pictures { Press, run_seconds, timer_seconds }
 import ../rules/sitting { Sitting }
 import ../rules/words { doing }
@@ -10,7 +10,7 @@ import ./chip { ActIcon }
 // There's a row for the press, and one for each second after it.
 const rows = timer_seconds + 1
 
-// The share of a lane that its marks fill. The rest is for arrows.
+// The share of a lane that its bars fill. The rest is for arrows.
 const column_width = 0.68
 
 // Until the button is pressed, this shows what would happen if it were pressed now.
@@ -70,10 +70,10 @@ view Rows(elapsed: Int, clear_until: Int) {
 }
 
 view Layer(family: Family, row: [Size], forecast: Forecast, gap: Size, is_from_run: Bool) {
-  for mark in forecast.marks
-      if mark.is_from_run == is_from_run and mark.end() > 0
-      key (mark.who, mark.act, mark.second) {
-    <Bar family={family} row={row} mark={mark}/>
+  for bar in forecast.bars
+      if bar.is_from_run == is_from_run and bar.end() > 0
+      key (bar.who, bar.act, bar.second) {
+    <LabeledBar family={family} row={row} bar={bar}/>
   }
   <svg aria-hidden="true">
     <marker
@@ -93,21 +93,21 @@ view Layer(family: Family, row: [Size], forecast: Forecast, gap: Size, is_from_r
   </svg>
 }
 
-view Bar(family: Family, row: [Size], mark: Mark) {
-  live top = down(F64(max(mark.second, 0)))
+view LabeledBar(family: Family, row: [Size], bar: Bar) {
+  live top = down(F64(max(bar.second, 0)))
 
   <div
-    class="bar act-{mark.act.name}"
+    class="bar act-{bar.act.name}"
     role="img"
-    aria-label="{family.name(mark.who)} is {doing(mark.act)} from {mark.second} to {mark.end() - 1}"
-    style.left="{across(family, edge(row, mark, false))}%"
-    style.width="{across(family, column_width / F64(mark.tracks))}%"
+    aria-label="{family.name(bar.who)} is {doing(bar.act)} from {bar.second} to {bar.end() - 1}"
+    style.left="{across(family, edge(row, bar, false))}%"
+    style.width="{across(family, column_width / F64(bar.tracks))}%"
     style.top="{@top}%"
-    style.height="{down(F64(min(mark.end(), rows))) - @top}%"
+    style.height="{down(F64(min(bar.end(), rows))) - @top}%"
   >
     <div class="over-arrows">
-      <span class="label" class.one-row={mark.end() == 1 or mark.second == timer_seconds}>
-        <ActIcon act={mark.act}/><span class="word">{mark.act.word}</span>
+      <span class="label" class.one-row={bar.end() == 1 or bar.second == timer_seconds}>
+        <ActIcon act={bar.act}/><span class="word">{bar.act.word}</span>
       </span>
     </div>
   </div>
@@ -139,12 +139,12 @@ view Arrow(family: Family, row: [Size], link: Link, gap: Size) {
   />
 }
 
-fn column(row: [Size], mark: Mark) -> Size { row.find(mark.who) else panic("everyone has a place") }
+fn column(row: [Size], bar: Bar) -> Size { row.find(bar.who) else panic("everyone has a place") }
 
-// Where a mark's left or right edge is, in lanes.
-fn edge(row: [Size], mark: Mark, is_right: Bool) -> F64 {
-  track = mark.track + if is_right { 1 } else { 0 }
-  F64(column(row, mark) + 1) + column_width * (F64(track) / F64(mark.tracks) - 0.5)
+// Where a bar's left or right edge is, in lanes.
+fn edge(row: [Size], bar: Bar, is_right: Bool) -> F64 {
+  track = bar.track + if is_right { 1 } else { 0 }
+  F64(column(row, bar) + 1) + column_width * (F64(track) / F64(bar.tracks) - 0.5)
 }
 
 // These give a percentage of the plot.

@@ -3,7 +3,9 @@ import ../rules/scene { Scene }
 
 with test_tabs
 
-fn bars(tab: BrowserTab, who: Str) -> Size { tab.count(css(`.bar[aria-label^="` + who + `"]`)) }
+fn count_bars(tab: BrowserTab, who: Str) -> Size {
+  tab.count(css(`.bar[aria-label^="` + who + `"]`))
+}
 
 test "the cards give each habit and reaction" {
   tab = open_tab("/")
@@ -14,15 +16,16 @@ test "the cards give each habit and reaction" {
 
 test "the chart follows the gap, and the fog only lifts as the seconds pass" {
   tab = open_tab("/")
-  expect bars(tab, "Grandpa is laughing from 6 to 8") == 1 and bars(tab, "Waffles is sneezing") == 0
+  expect count_bars(tab, "Grandpa is laughing from 6 to 8") == 1
+    and count_bars(tab, "Waffles is sneezing") == 0
   tab.click("Left of Waffles")
-  expect bars(tab, "Grandpa is laughing from 6 to 8") == 0
-  expect bars(tab, "Waffles is sneezing from 7 to 8") == 1 and tab.count(css(".fog")) == 2
+  expect count_bars(tab, "Grandpa is laughing from 6 to 8") == 0
+  expect count_bars(tab, "Waffles is sneezing from 7 to 8") == 1 and tab.count(css(".fog")) == 2
   tab.click("Start the timer")
   wait(9500ms)
-  expect bars(tab, "Mimi is laughing") == 0 and tab.count(css(".fog")) == 1
+  expect count_bars(tab, "Mimi is laughing") == 0 and tab.count(css(".fog")) == 1
   wait(1s)
-  expect bars(tab, "Mimi is laughing from 10 to 12") == 1 and tab.count(css(".fog")) == 0
+  expect count_bars(tab, "Mimi is laughing from 10 to 12") == 1 and tab.count(css(".fog")) == 0
 }
 
 test "a bar is drawn in its relative's column, and in the rows of its seconds" {
@@ -74,9 +77,9 @@ fn Layout.point(self, tab: BrowserTab, line: Str, end: Int) -> (F64, F64) {
   (@plot.x + shares[0] * @plot.width, @plot.y + shares[1] * @plot.height)
 }
 
-fn bar_box(tab: BrowserTab, family: Family, mark: Mark) -> BoundingBox {
+fn bar_box(tab: BrowserTab, family: Family, bar: Bar) -> BoundingBox {
   tab.bounding_box(
-    css(".bar[aria-label^='{family.name(mark.who)} is {doing(mark.act)} from {mark.second} ']")
+    css(".bar[aria-label^='{family.name(bar.who)} is {doing(bar.act)} from {bar.second} ']")
   )
 }
 
@@ -93,8 +96,8 @@ test "on a crowded chart, each bar has its own place, and each arrow joins the r
   tab.click("Start the timer")
   wait(10100ms)
   chart = Forecast(Scene { tempers: family.tempers() }, Press { second: 37, gap }, 10)
-  expect chart.marks.any(mark => mark.tracks > 1) and chart.links.any(link => link.from is none)
-  expect chart.marks.any(mark => mark.second < 0 < mark.end())
+  expect chart.bars.any(bar => bar.tracks > 1) and chart.links.any(link => link.from is none)
+  expect chart.bars.any(bar => bar.second < 0 < bar.end())
 
   layout = Layout {
     plot: tab.bounding_box(css(".plot")),
@@ -109,11 +112,11 @@ test "on a crowded chart, each bar has its own place, and each arrow joins the r
   expect layout.is_in_gap(gap, tab.bounding_box(css(".run")).x + 1.0)
 
   var boxes = List<BoundingBox>()
-  for mark in chart.marks.filter(mark => mark.end() > 0) {
-    box = bar_box(tab, family, mark)
-    expect is_near(box.y, layout.row_top(max(mark.second, 0)))
-    expect is_near(box.y + box.height, layout.row_top(min(mark.end(), 11)))
-    expect layout.is_in_column(mark.who, box.x) and layout.is_in_column(mark.who, side(box, true))
+  for bar in chart.bars.filter(bar => bar.end() > 0) {
+    box = bar_box(tab, family, bar)
+    expect is_near(box.y, layout.row_top(max(bar.second, 0)))
+    expect is_near(box.y + box.height, layout.row_top(min(bar.end(), 11)))
+    expect layout.is_in_column(bar.who, box.x) and layout.is_in_column(bar.who, side(box, true))
     inside = BoundingBox {
       x: box.x + 1.0,
       y: box.y + 1.0,

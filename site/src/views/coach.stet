@@ -17,7 +17,7 @@ pub fn advice_for(
   is_on_cue: Bool,
   out_of_reach: [Request],
 ) -> Text {
-  match sitting.stage {
+  match sitting.phase {
     :aiming if out_of_reach == sitting.unmet() =>
       "{settled} a hint can win nothing new in this row."
     :aiming if not out_of_reach.is_empty() => "{settled} {beyond_this_row(family, out_of_reach)}"

@@ -19,11 +19,11 @@ test "advice calls nothing out of reach without first saying that it's for a set
     for _ in 0..wait { sitting.tick() }
 
     shoot(edit sitting, gap)
-    sitting.go_on()
+    sitting.wind_on()
   }
 
   for gap in swaps {
-    if sitting.stage != :aiming { return }
+    if sitting.phase != :aiming { return }
     sitting.swap(gap)
     out_of_reach = hint(sitting).out_of_reach
     advice = advice_for(family, sitting, is_on_cue, out_of_reach)

@@ -3,7 +3,7 @@ import icons { Icon }
 import widgets/dialog
 import widgets/shortcuts
 import widgets/tooltips
-import ../art/group { frame_width }
+import ../art/group { drawing_width }
 import ../keeper { keeper }
 import ../progress
 import ../rules/family { Family }
@@ -52,10 +52,10 @@ pub view Game(family: Family) {
   live advice = advice_for(family, @sitting, @is_on_cue, @out_of_reach)
 
   live can_start_again =
-    @sitting.stage is not :counting(_) and (@sitting.had_hint or @sitting.has_begun())
+    @sitting.phase is not :counting(_) and (@sitting.had_hint or @sitting.has_begun())
 
   // A pause is for thinking before a press, and doesn't hold up the timer.
-  live is_clock_running = match @sitting.stage {
+  live is_clock_running = match @sitting.phase {
     :aiming => not @is_paused and not @is_reading_help and not start_again.running
     :counting(_) => true
     else => false
@@ -63,7 +63,7 @@ pub view Game(family: Family) {
 
   task run_clock {
     run while @is_clock_running
-    restart on @sitting.stage  // A press starts a fresh second, so the timer takes ten whole ones.
+    restart on @sitting.phase  // A press starts a fresh second, so the timer takes ten whole ones.
 
     loop {
       await sleep(1s)
@@ -121,7 +121,7 @@ pub view Game(family: Family) {
   fn keep() { @saves.keep(@sitting.kept()) }
 
   fn use_shutter_button() {
-    match @sitting.stage {
+    match @sitting.phase {
       :aiming => {
         @sitting.press(@gap)
         keep()
@@ -129,7 +129,7 @@ pub view Game(family: Family) {
         sound.accompany(@sitting)
       }
       :reviewing => {
-        @sitting.go_on()
+        @sitting.wind_on()
         keep()
         @hinted = none
         @out_of_reach = []
@@ -198,14 +198,14 @@ pub view Game(family: Family) {
   }
 
   // A heart is about one picture, so it's only dropped if another tab has changed that one.
-  fn mark(frame: Size) {
+  fn use_heart(frame: Size) {
     (picture, is_favorite) = (@sitting.pictures[frame], @sitting.favorite == frame)
     _ = @saves.catch_up()
     if @sitting.pictures.get(frame) != picture or (@sitting.favorite == frame) != is_favorite {
       return
     }
 
-    @sitting.mark(frame)
+    @sitting.toggle_favorite(frame)
     keep()
   }
 
@@ -219,7 +219,7 @@ pub view Game(family: Family) {
       :help => @is_reading_help = true
       _ if @saves.catch_up() => return
       :shutter => use_shutter_button()
-      _ if @sitting.stage != :aiming => return
+      _ if @sitting.phase != :aiming => return
       :left => if @gap > 0 { pick(@gap - 1) }
       :right => if @gap < family.relatives.size { pick(@gap + 1) }
       :swap => swap(@gap)
@@ -236,19 +236,19 @@ pub view Game(family: Family) {
         "This browser can't save, so your pictures won't be kept when you leave."
       </p>
     }
-    if @sitting.stage == :finished {
+    if @sitting.phase == :finished {
       <Album
         family={family}
         sitting={@sitting}
         stars={@stars}
-        on.mark={mark(value)}
+        on.heart={use_heart(value)}
         on.replay={start_again()}
       />
     } else {
       <main
         class="game"
         style.--lanes={family.relatives.size + 1}
-        style.--frame-width={frame_width(family)}
+        style.--drawing-width={drawing_width(family)}
       >
         <section class="board" aria-label="The family">
           <Stage family={family} sitting={@sitting} is_moving={@is_clock_running} gap={edit @gap}/>
@@ -269,7 +269,7 @@ pub view Game(family: Family) {
             family={family}
             pictures={@sitting.pictures}
             favorite={@sitting.favorite}
-            on.mark={mark(value)}
+            on.heart={use_heart(value)}
           />
           if @can_start_again {
             <button id="again" class="again" on.click={start_again()}>

@@ -47,13 +47,13 @@ view Wish(family: Family, request: Request, is_met: Bool, children: view()) {
   </li>
 }
 
-pub view Roll(family: Family, pictures: [Picture], favorite: Size?, on.mark: Size) {
+pub view Roll(family: Family, pictures: [Picture], favorite: Size?, on.heart: Size) {
   <ol class="roll" aria-label="The roll of film">
     for frame in 0..exposures {
       <li>
         if pictures.get(frame) is some(picture) {
           <Print family={family} picture={picture}/>
-          <Heart frame={frame} favorite={favorite} on.mark={on.mark(value)}/>
+          <Heart frame={frame} favorite={favorite} on.heart={on.heart(value)}/>
         } else {
           "{frame + 1}"
         }

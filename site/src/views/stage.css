@@ -14,20 +14,20 @@
 .gaps input { position: absolute; inset: 0; z-index: 1; width: 100%; height: 100%; margin: 0; opacity: 0; cursor: inherit }
 .gaps:disabled label { cursor: default }
 
-/* It's the mark that has to be scrolled into view, since a short window can't show the whole stage. */
+/* It's "You" that has to be scrolled into view, since a short window can't show the whole stage. */
 .gaps input:focus-visible { top: auto; height: 2.25rem }
 
-.mark {
+.you {
   display: flex; align-items: center; gap: .2rem; padding: .3rem;
   border: 2px dashed #33261f99; border-radius: 2rem; background: #ffffffb0;
   color: var(--ink); font-size: .8rem; line-height: 1; transition: translate .15s, opacity .2s;
 }
-.mark b { display: none }
-input:hover + .mark { translate: 0 -3px; background: #fff }
-input:checked + .mark { padding-inline: .5rem; border: 2px solid #fff; background: var(--primary); color: #fff; box-shadow: 0 2px 6px #0005 }
-input:checked + .mark b { display: inline }
-input:focus-visible + .mark { outline: 3px solid var(--ink); outline-offset: 1px }
-.gaps:disabled input:not(:checked) + .mark { opacity: 0 }
+.you b { display: none }
+input:hover + .you { translate: 0 -3px; background: #fff }
+input:checked + .you { padding-inline: .5rem; border: 2px solid #fff; background: var(--primary); color: #fff; box-shadow: 0 2px 6px #0005 }
+input:checked + .you b { display: inline }
+input:focus-visible + .you { outline: 3px solid var(--ink); outline-offset: 1px }
+.gaps:disabled input:not(:checked) + .you { opacity: 0 }
 
 .paused {
   position: absolute; top: 0; left: 0; display: flex; align-items: center; gap: .25rem; height: var(--sky); margin: 0; padding: 0 .7rem;
@@ -42,13 +42,13 @@ input:focus-visible + .mark { outline: 3px solid var(--ink); outline-offset: 1px
 @keyframes flash { from { opacity: 1 } }
 
 @media (width < 40rem) {
-  .mark { padding: .15rem; border-width: 1px; font-size: .65rem }
-  input:checked + .mark { padding-inline: .15rem; border-width: 1px }
-  input:checked + .mark b { display: none }
-  input:focus-visible + .mark { translate: 0 -3px }
+  .you { padding: .15rem; border-width: 1px; font-size: .65rem }
+  input:checked + .you { padding-inline: .15rem; border-width: 1px }
+  input:checked + .you b { display: none }
+  input:focus-visible + .you { translate: 0 -3px }
   .gaps label { padding-bottom: .1rem }
   .border { border-width: .25rem }
 }
 
-/* The drawing keeps its colors, so a mark and its focus ring need their own to be seen against it. */
-@media (forced-colors: active) { .mark { forced-color-adjust: none } }
+/* The drawing keeps its colors, so "You" and its focus ring need their own to be seen against it. */
+@media (forced-colors: active) { .you { forced-color-adjust: none } }

@@ -1,7 +1,7 @@
 // The view through the lens.
 import icons { Icon }
 import ../art/backdrop { Backdrop }
-import ../art/group { Group, frame_height, frame_width, gap_x, ground_y, relative_x }
+import ../art/group { Group, drawing_height, drawing_width, gap_x, ground_y, relative_x }
 import ../art/wardrobe
 import ../rules/acts { Act, Pose }
 import ../rules/family { Family }
@@ -19,11 +19,11 @@ pub view Stage(family: Family, sitting: Sitting, is_moving: Bool, edit gap: Size
   <div class="stage" class.moving={is_moving}>
     <svg
       class="lanes"
-      viewBox="0 0 {frame_width(family)} {frame_height}"
+      viewBox="0 0 {drawing_width(family)} {drawing_height}"
       role="img"
       aria-label={describe(family, @row, @poses)}
     >
-      <Backdrop occasion={family.occasion} center_x={frame_width(family) / 2}/>
+      <Backdrop occasion={family.occasion} center_x={drawing_width(family) / 2}/>
       if @elapsed >= run_seconds {
         <Photographer
           occasion={family.occasion}
@@ -43,17 +43,17 @@ pub view Stage(family: Family, sitting: Sitting, is_moving: Bool, edit gap: Size
         // A transition takes a second to get the runner there, so this is the next second's place.
         <Runner
           occasion={family.occasion}
-          from_x={frame_width(family) / 2}
+          from_x={drawing_width(family) / 2}
           to_x={gap_x(family, @gap)}
           seconds={if @press is none { 0 } else { @elapsed + 1 }}
         />
       }
     </svg>
-    <Gaps family={family} row={@row} is_open={sitting.stage == :aiming} gap={edit @gap}/>
-    if sitting.stage == :aiming and not is_moving {
+    <Gaps family={family} row={@row} is_open={sitting.phase == :aiming} gap={edit @gap}/>
+    if sitting.phase == :aiming and not is_moving {
       <p class="paused"><Icon name={icons.pause}/>"Paused"</p>
     }
-    if sitting.stage == :reviewing { <div class="flash"></div><div class="border"></div> }
+    if sitting.phase == :reviewing { <div class="flash"></div><div class="border"></div> }
   </div>
 }
 
@@ -72,7 +72,7 @@ view Gaps(family: Family, row: [Size], is_open: Bool, edit gap: Size) {
           on.change={@gap = choice}
           on.focus={@gap = choice}
         />
-        <span class="mark"><Icon name={icons.footprints}/><b>"You"</b></span>
+        <span class="you"><Icon name={icons.footprints}/><b>"You"</b></span>
       </label>
     }
   </fieldset>

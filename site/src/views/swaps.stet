@@ -24,7 +24,7 @@ pub view Swaps(family: Family, sitting: Sitting, on.swap: Size) {
       </button>
     }
     <p class="swaps-left" role="status">
-      if sitting.stage == :aiming { "{sitting.swaps_left().with_noun("swap", "swaps")} left" }
+      if sitting.phase == :aiming { "{sitting.swaps_left().with_noun("swap", "swaps")} left" }
     </p>
   </div>
 }
