@@ -1,7 +1,5 @@
 import ./family { Family }
 import ./helpers { shoot, three_tempers }
-import ./pictures { Request }
-import ./sitting { Sitting, end_of_time }
 
 // Nobody can smile with the dog, so these are never all met.
 const requests: List<Request> = [:well(0), :well(1), :well(2), :together(0, 1)]

@@ -1,16 +1,13 @@
 // One game: a family, a roll of film and a clock that counts whole seconds.
 import ./acts { Act }
 import ./kept { Kept }
-import ./pictures { Picture, Press, Request, is_met, run_seconds, timer_seconds }
+import ./pictures { Picture, Press, Request, is_met, timer_seconds }
 import ./row { Swap, stands_still }
 import ./scene { Landing, Scene, agree_before, keeps_acts, keeps_picture, settling_seconds }
 import ./temper { Temper }
 
 pub const exposures = 4
 pub const swaps_per_exposure = 2
-
-// No sitting lasts these nine million years, and a kept one that did could overflow the clock.
-pub const end_of_time = 1 << 48
 
 // The clock stands still while a picture is reviewed, and once the sitting has finished.
 pub type Phase = aiming | counting(Press) | reviewing | finished
@@ -299,7 +296,7 @@ pub fn Sitting.kept(self) -> Kept {
 }
 
 // Brings a sitting back at the second of its last picture or swap. Gives none if it couldn't have
-// been played with this family.
+// been played with this family. kept.stet judges that, but only this file can build a Sitting.
 pub fn Sitting.resume(tempers: [Temper], requests: [Request], kept: Kept) -> Sitting? {
   claim if result is some(sitting) {
     identical(sitting.scene.tempers, tempers)
@@ -307,90 +304,18 @@ pub fn Sitting.resume(tempers: [Temper], requests: [Request], kept: Kept) -> Sit
       and sitting.kept() == kept
   }
 
-  (presses, swaps, favorite) = (kept.presses, kept.swaps, kept.favorite)
-  if presses.size > exposures or not are_possible(presses, tempers.size) { return none }
-  if not could_be_made(swaps, presses, tempers.size) { return none }
-  if favorite is some(frame) and frame >= presses.size { return none }
-  scene = Scene { tempers, landings: presses.map(press => press.landing()), swaps }
-  swapped_at = swaps.last()?.second else settling_seconds
-  if presses.is_empty() {
-    if not kept.is_wound_on { return none }
-    return Sitting { scene, requests, now: swapped_at, had_hint: kept.had_hint }
+  if not kept.has_possible_moves(tempers.size) { return none }
+  scene = Scene { tempers, landings: kept.presses.map(press => press.landing()), swaps: kept.swaps }
+  pictures = kept.presses.map(press => Picture(scene, press))
+  prove every at in 0..pictures.size { pictures[at].press == kept.presses[at] }
+
+  Sitting {
+    scene,
+    requests,
+    now: max(kept.last_click(), kept.last_swap()),
+    phase: try kept.phase(pictures, requests),
+    pictures,
+    had_hint: kept.had_hint,
+    favorite: kept.favorite,
   }
-
-  pictures = presses.map(press => Picture(scene, press))
-  last = presses.size - 1
-  prove every at in 0..presses.size { pictures[at].press == presses[at] }
-
-  // The album would have opened before the last press.
-  if last > 0 and requests.all(request => is_met(request, pictures[..last])) { return none }
-  is_over = pictures.size == exposures or requests.all(request => is_met(request, pictures))
-  phase: Phase = if not kept.is_wound_on {
-    :reviewing
-  } else if is_over {
-    :finished
-  } else {
-    :aiming
-  }
-
-  clicked_at = presses[last].shutter_second()
-  if swapped_at > clicked_at and phase != :aiming { return none }
-  now = max(clicked_at, swapped_at)
-  Sitting { scene, requests, now, phase, pictures, had_hint: kept.had_hint, favorite }
-}
-
-pub spec fn is_in_turn(presses: [Press], at: Int, family_size: Size) -> Bool {
-  require 0 <= at < presses.size
-
-  presses[at].gap <= family_size
-    and settling_seconds <= presses[at].second <= end_of_time
-    and every earlier in 0..at { presses[earlier].second + 10 <= presses[at].second }
-}
-
-// Each press is for a gap that the family has, and comes once the camera is ready for it.
-pub fn are_possible(presses: [Press], family_size: Size) -> Bool {
-  claim result == every at in 0..presses.size { is_in_turn(presses, at, family_size) }
-
-  for at, press in presses {
-    ready = if at == 0 { settling_seconds } else { presses[at - 1].shutter_second() }
-    if press.gap > family_size or press.second < ready or press.second > end_of_time {
-      return false
-    }
-  }
-
-  true
-}
-
-pub spec fn fits(swaps: [Swap], at: Int, presses: [Press], family_size: Size) -> Bool {
-  require 0 <= at < swaps.size
-
-  second = swaps[at].second
-  swaps[at].gap < family_size
-    and settling_seconds < second <= end_of_time
-    and (every earlier in 0..at { swaps[earlier].second < second })
-    and (every press in presses { not (press.second < second <= press.second + 10) })
-    and (at < 2 or any press in presses { swaps[at - 2].second <= press.second < second })
-}
-
-// Each swap is of two relatives, takes a second of its own while no timer runs, and has a press
-// between it and the last swap but one.
-pub fn could_be_made(swaps: [Swap], presses: [Press], family_size: Size) -> Bool {
-  claim result == every at in 0..swaps.size { fits(swaps, at, presses, family_size) }
-
-  for at, swap in swaps {
-    previous = if at == 0 { settling_seconds } else { swaps[at - 1].second }
-    if swap.gap >= family_size or swap.second <= previous or swap.second > end_of_time {
-      return false
-    }
-
-    if presses.any(press => press.second < swap.second <= press.shutter_second()) { return false }
-    if at >= swaps_per_exposure
-        and not presses.any(
-          press => swaps[at - swaps_per_exposure].second <= press.second < swap.second
-        ) {
-      return false
-    }
-  }
-
-  true
 }
