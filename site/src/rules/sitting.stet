@@ -1,4 +1,7 @@
 // One game: a family, a roll of film and a clock that counts whole seconds.
+//
+// The claims write out the numbers that the player is promised: 4 exposures, 2 swaps, a landing at
+// 5 and a click at 10. If they used the code's constants, a slip in one would still be proved.
 import ./acts { Act }
 import ./kept { Kept }
 import ./pictures { Picture, Press, Request, is_met, timer_seconds }
@@ -21,41 +24,55 @@ pub type Sitting {
   pub readonly had_hint: Bool = false,
   pub readonly favorite: Size? = none,  // This is a picture's position on the roll.
 }
+  // The pictures
+  //
   // Each picture has exactly the poses and the row that were there when its shutter fired, and
   // nothing that has happened since has changed that.
   claim every picture in @pictures {
-    picture.press.second + timer_seconds <= @now
+    picture.press.second + 10 <= @now
       and picture.poses == @scene.poses(picture.press.shutter_second())
       and picture.row == @scene.row(picture.press.shutter_second())
   }
+  // The favorite is a picture that has been taken.
+  claim if @favorite is some(frame) { frame < @pictures.size }
+
+  // The film
+  //
   // The film never runs over, and a timer that's running always has an exposure to use.
   claim @pictures.size <= 4
   claim if @phase is :aiming | :counting(_) { @pictures.size < 4 }
-  claim if @phase is :counting(press) { press.second <= @now < press.second + timer_seconds }
-  // The picture under review is the one that has just been taken.
-  claim if @phase == :reviewing {
-    @pictures.last() is some(picture) and @now == picture.press.second + 10
-  }
-  // The player is never sent to the album with both film and a request left.
-  claim if @phase == :finished { @pictures.size == 4 or meets_all(@pictures, @requests) }
-  // No press is lost: each run of the photographer's has its picture, or is being counted down.
-  claim @scene.landings.size == @pictures.size + (if @phase is :counting(_) { 1 } else { 0 })
-  claim every at, picture in @pictures { lands(picture.press, @scene.landings[at]) }
-  claim if @phase is :counting(press) { lands(press, @scene.landings[@pictures.size]) }
-  // Every press was for a gap that the family has, and came after the picture before it.
-  claim @now >= settling_seconds
-  claim every at, picture in @pictures { follows(picture.press, @pictures[..at], @scene) }
-  claim if @phase is :counting(press) { follows(press, @pictures, @scene) }
-  // No exposure is offered once every request is met, and the album opens on the last one.
+  // No exposure is offered once every request is met.
   claim if @phase is :aiming | :counting(_) {
     @pictures.is_empty() or not meets_all(@pictures, @requests)
   } else {
     @pictures.size == 1
       or (@pictures.size > 1 and not meets_all(@pictures[..@pictures.size - 1], @requests))
   }
-  claim if @phase == :finished {
+  // The player is never sent to the album with both film and a request left.
+  claim if @phase == :finished { @pictures.size == 4 or meets_all(@pictures, @requests) }
+
+  // The clock
+  //
+  // It starts once the family has settled, and a countdown never runs past its click.
+  claim @now >= settling_seconds
+  claim if @phase is :counting(press) { press.second <= @now < press.second + 10 }
+  // It stands at the last picture's click during the review, and once the album is open.
+  claim if @phase is :reviewing | :finished {
     @pictures.last() is some(picture) and @now == picture.press.second + 10
   }
+
+  // The presses
+  //
+  // No press is lost: each run of the photographer's has its picture, or is being counted down.
+  claim @scene.landings.size == @pictures.size + (if @phase is :counting(_) { 1 } else { 0 })
+  claim every at, picture in @pictures { lands(picture.press, @scene.landings[at]) }
+  claim if @phase is :counting(press) { lands(press, @scene.landings[@pictures.size]) }
+  // Every press was for a gap that the family has, and came after the picture before it.
+  claim every at, picture in @pictures { follows(picture.press, @pictures[..at], @scene) }
+  claim if @phase is :counting(press) { follows(press, @pictures, @scene) }
+
+  // The swaps
+  //
   // Each swap took a second of its own, and none was made while a timer ran.
   claim every swap in @scene.swaps { settling_seconds < swap.second <= @now }
   claim every later, swap in @scene.swaps {
@@ -75,8 +92,6 @@ pub type Sitting {
       @scene.swaps[at - 2].second <= picture.press.second < @scene.swaps[at].second
     }
   }
-  // The favorite is a picture that has been taken.
-  claim if @favorite is some(frame) { frame < @pictures.size }
 
 spec fn lands(press: Press, landing: Landing) -> Bool {
   landing.second == press.second + 5 and landing.gap == press.gap
