@@ -1,8 +1,8 @@
 // The camera's display and buttons.
 import icons { Icon }
 import ../rules/pictures { timer_seconds }
+import ../rules/play { Move }
 import ../rules/sitting { Sitting, exposures }
-import ./help { Move }
 
 pub view Camera(sitting: Sitting, is_paused: Bool, on.move: Move) {
   live film = exposures - sitting.pictures.size

@@ -10,7 +10,7 @@ import ../rules/words { describe, gap_name }
 import ../rules/pictures { run_seconds }
 import ../art/photographer { Photographer, Runner }
 
-pub view Stage(family: Family, sitting: Sitting, is_moving: Bool, edit gap: Size) {
+pub view Stage(family: Family, sitting: Sitting, is_moving: Bool, gap: Size, on.pick: Size) {
   live row = sitting.row()
   live poses = sitting.scene.poses(sitting.now)
   live press = sitting.current_press()
@@ -27,7 +27,7 @@ pub view Stage(family: Family, sitting: Sitting, is_moving: Bool, edit gap: Size
       if @elapsed >= run_seconds {
         <Photographer
           occasion={family.occasion}
-          x={gap_x(family, @gap)}
+          x={gap_x(family, gap)}
           is_bumping={@elapsed == run_seconds}
         />
       }
@@ -44,12 +44,18 @@ pub view Stage(family: Family, sitting: Sitting, is_moving: Bool, edit gap: Size
         <Runner
           occasion={family.occasion}
           from_x={drawing_width(family) / 2}
-          to_x={gap_x(family, @gap)}
+          to_x={gap_x(family, gap)}
           seconds={if @press is none { 0 } else { @elapsed + 1 }}
         />
       }
     </svg>
-    <Gaps family={family} row={@row} is_open={sitting.phase == :aiming} gap={edit @gap}/>
+    <Gaps
+      family={family}
+      row={@row}
+      is_open={sitting.phase == :aiming}
+      gap={gap}
+      on.pick={on.pick(value)}
+    />
     if sitting.phase == :aiming and not is_moving {
       <p class="paused"><Icon name={icons.pause}/>"Paused"</p>
     }
@@ -59,7 +65,7 @@ pub view Stage(family: Family, sitting: Sitting, is_moving: Bool, edit gap: Size
 
 // Each choice is as tall as the stage, so a click anywhere picks the nearest gap. One that gets the
 // focus without a click is picked too, so that the focus is never on any other.
-view Gaps(family: Family, row: [Size], is_open: Bool, edit gap: Size) {
+view Gaps(family: Family, row: [Size], is_open: Bool, gap: Size, on.pick: Size) {
   <fieldset class="lanes gaps" aria-label="Where to run" disabled={not is_open}>
     for choice in 0..=family.relatives.size {
       <label>
@@ -68,9 +74,9 @@ view Gaps(family: Family, row: [Size], is_open: Bool, edit gap: Size) {
           type="radio"
           name="gap"
           aria-label={gap_name(family, row, choice)}
-          checked={@gap == choice}
-          on.change={@gap = choice}
-          on.focus={@gap = choice}
+          checked={gap == choice}
+          on.change={on.pick(choice)}
+          on.focus={on.pick(choice)}
         />
         <span class="you"><Icon name={icons.footprints}/><b>"You"</b></span>
       </label>
