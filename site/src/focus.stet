@@ -28,8 +28,22 @@ pub fn focus_on_pick(gap: Size) {
   }
 }
 
+// The browser scrolls to a control as it gets the focus, but not if the warning, the advice or a
+// resize then moves it.
+pub helper focus_in_view(has_warning: Bool, advice: Str) {
+  task keep_in_view {
+    restart on has_warning, advice
+
+    await next_draw()  // The same move may be sending the focus somewhere else.
+    loop {
+      show_focus()
+      await Window.wait_for(["resize"])
+    }
+  }
+}
+
 // Scrolls to the control that the keyboard has reached, unless that's on the camera.
-pub fn show_focus() {
+fn show_focus() {
   for (id, _) in Window.find("main [id]:focus-visible:not(.camera *)", "id") {
     Window.scroll_into_view(id)
   }

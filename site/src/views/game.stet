@@ -1,11 +1,12 @@
-// One sitting, with the clock that drives it and all that the player can do.
+// Lays out one family's page, and joins its controls to the keeper, the clock and the keys.
 import icons { Icon }
 import widgets/dialog
-import widgets/shortcuts
 import widgets/tooltips
 import ../art/group { drawing_width }
-import ../focus { focus_after, focus_on_pick, show_focus }
+import ../clock { clock }
+import ../focus { focus_after, focus_in_view, focus_on_pick }
 import ../keeper { keeper }
+import ../keys { keyboard }
 import ../progress
 import ../rules/family { Family }
 import ../rules/pictures { timer_seconds }
@@ -34,25 +35,12 @@ pub view Game(family: Family) {
   live stars = stars_for(@sitting.pictures, family.requests, family.occasion.par, @sitting.had_hint)
   live advice = advice_for(family, @sitting, @play.is_on_cue(), @play.hint.out_of_reach)
   var is_reading_help = false
-  var keys = shortcuts.Listener()
 
-  // A pause is for thinking before a press, and doesn't hold up the timer.
-  live is_clock_running = match @sitting.phase {
-    :aiming => not @play.is_paused and not @is_reading_help and not start_again.running
-    :counting(_) => true
-    else => false
-  }
-
-  task run_clock {
-    run while @is_clock_running
-    restart on @sitting.phase  // A press starts a fresh second, so the timer takes ten whole ones.
-
-    loop {
-      await sleep(1s)
-      @game.tick()
-      sound.accompany(@sitting)
-    }
-  }
+  // The family also holds still behind the help, and behind the question about starting again.
+  live holds_still = @play.is_paused or @is_reading_help or start_again.running
+  live time = clock(@sitting.phase, @holds_still, on.second: pass_a_second())
+  live keys = keyboard(on.move: make(value), on.help: @is_reading_help = true)
+  live focus = focus_in_view(@game.save_has_failed, @advice)
 
   // This also runs as the family is opened, for a picture whose timer was left running.
   task record_stars {
@@ -61,16 +49,9 @@ pub view Game(family: Family) {
     progress.record(family.occasion, @stars)
   }
 
-  // The browser scrolls to a control as it gets the focus, but not if the warning, the advice or a
-  // resize then moves it.
-  task keep_focus_in_view {
-    restart on @game.save_has_failed, @advice
-
-    await next_draw()  // The same move may be sending the focus somewhere else.
-    loop {
-      show_focus()
-      await Window.wait_for(["resize"])
-    }
+  fn pass_a_second() {
+    @game.tick()
+    sound.accompany(@sitting)
   }
 
   fn make(move: Move) {
@@ -94,15 +75,7 @@ pub view Game(family: Family) {
     make(:start_again)
   }
 
-  fn use_key(event: KeyEvent) {
-    key = @keys.press(event, help.commands) else return
-    match key {
-      :help => @is_reading_help = true
-      :move(move) => if not (event.repeat and move is :shutter | :swap_at_pick) { make(move) }
-    }
-  }
-
-  <div class="app light" on.keydown={use_key(event)}>
+  <div class="app light" on.keydown={@keys.press(event)}>
     <Masthead family={family} on.help={@is_reading_help = true}/>
     if @game.save_has_failed {
       <p class="unsaved" role="alert">
@@ -127,7 +100,7 @@ pub view Game(family: Family) {
           <Stage
             family={family}
             sitting={@sitting}
-            is_moving={@is_clock_running}
+            is_moving={@time.is_running}
             gap={@play.gap}
             on.pick={@game.pick(value)}
           />

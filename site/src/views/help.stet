@@ -1,22 +1,9 @@
 // The rules, and the keys.
 import widgets/dialog
-import widgets/shortcuts { Command }
+import widgets/shortcuts
+import ../keys { commands }
 import ../rules/acts { Act }
-import ../rules/play { Move }
 import ./chip { Chip }
-
-pub type Key = move(Move) | help
-
-pub const commands: List<Command<Key>> = [
-  Command { id: :move(:shutter), label: "Press the camera's button", keys: "s" },
-  Command { id: :move(:left), label: "One gap to the left", keys: "left" },
-  Command { id: :move(:right), label: "One gap to the right", keys: "right" },
-  Command { id: :move(:swap_at_pick), label: "Swap the two beside the gap", keys: "x" },
-  Command { id: :move(:pause), label: "Pause or resume", keys: "p" },
-  Command { id: :move(:step), label: "Wait one second", keys: "w" },
-  Command { id: :move(:hint), label: "Take a hint", keys: "h" },
-  Command { id: :help, label: "How to play", keys: "?" },
-]
 
 pub view Help(par: Size, on.close) {
   <dialog.Dialog class="help" aria-label="How to play" on.close={on.close()}>
