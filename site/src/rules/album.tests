@@ -48,18 +48,9 @@ fn frames_of(choice: Int) -> List<Size> {
   List.filled_by(4, frame => Size(frame)).filter(frame => ((choice >> frame) & 1) == 1)
 }
 
-test "on every roll of four pictures of three people, a tie goes against the later picture" {
-  sketches = ["...", "..x", ".x.", ".xx", "x..", "x.x", "xx.", "xxx"]
-  for number in 0..8.pow(4) {
-    roll = List.filled_by(4, frame => picture(sketches[number / 8.pow(frame) % 8]))
-    met = everyone(3).filter(request => roll.any(it => it.meets(request)))
-    albums = List.filled_by(16, frames_of)
-      .filter(frames => met.all(request => frames.any(frame => roll[frame].meets(request))))
-    expect albums.min_by(frames => frames.size) == choose_frames(roll, everyone(3))
-  }
-}
-
-test "on every such roll, the album is the shortest, then has the favorite, then ties as ever" {
+// These are all the rolls of four pictures of three people. Of albums that are as short, `min_by`
+// takes the first, which is the one that does without the later picture.
+test "an album is the shortest, then has the favorite, and then does without the later picture" {
   set_time_limit(120s)
   sketches = ["...", "..x", ".x.", ".xx", "x..", "x.x", "xx.", "xxx"]
   favorites: List<Size?> = [none, 0, 1, 2, 3]
@@ -68,6 +59,7 @@ test "on every such roll, the album is the shortest, then has the favorite, then
     met = everyone(3).filter(request => roll.any(it => it.meets(request)))
     albums = List.filled_by(16, frames_of)
       .filter(frames => met.all(request => frames.any(frame => roll[frame].meets(request))))
+    expect albums.min_by(frames => frames.size) == choose_frames(roll, everyone(3))
     for favorite in favorites {
       layout = lay_out(roll, everyone(3), favorite)
       expect albums.min_by(frames => (frames.size, not frames.any(frame => favorite == frame)))
