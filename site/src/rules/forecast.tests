@@ -1,5 +1,5 @@
 import ./family { Family }
-import ./helpers { shoot, three_tempers }
+import ./helpers { shoot, three_tempers, tick_for }
 import ./occasions { FamilyNumber, Occasion }
 import ./row { Swap }
 import ./sitting { Sitting }
@@ -116,12 +116,10 @@ fn Trial.set_up(self) -> (Sitting, Press) {
   var sitting = Sitting(family.tempers(), family.requests)
   shoot(edit sitting, @gaps[0] % (@occasion.size + 1))
   sitting.wind_on()
-  for _ in 0..@wait { sitting.tick() }
-
+  tick_for(edit sitting, @wait)
   for gap in @swaps { sitting.swap(gap % (@occasion.size + 1)) }
 
-  for _ in 0..@wait_after_swaps { sitting.tick() }
-
+  tick_for(edit sitting, @wait_after_swaps)
   press = Press { second: sitting.now, gap: @gaps[1] % (@occasion.size + 1) }
   (sitting, press)
 }

@@ -36,17 +36,24 @@ pub fn three_tempers() -> List<Temper> {
   ]
 }
 
+pub fn tick_for(edit sitting: Sitting, seconds: Int) {
+  for _ in 0..seconds { sitting.tick() }
+}
+
+pub fn tick_until(edit sitting: Sitting, second: Size) {
+  tick_for(edit sitting, second - sitting.now)
+}
+
 // Presses the button at once, and waits for the picture.
 pub fn shoot(edit sitting: Sitting, gap: Size) {
   sitting.press(gap)
-  for _ in 0..10 { sitting.tick() }
+  tick_for(edit sitting, 10)
 }
 
 // Waits for the press that a hint offers, and takes that picture.
 pub fn shoot_on_a_hint(edit sitting: Sitting) {
   press = hint(sitting).press else panic("the hint can win nothing")
-  while sitting.now < press.second { sitting.tick() }
-
+  tick_until(edit sitting, press.second)
   shoot(edit sitting, press.gap)
 }
 

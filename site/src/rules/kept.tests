@@ -1,5 +1,5 @@
 import ./family { Family }
-import ./helpers { shoot, three_tempers }
+import ./helpers { shoot, three_tempers, tick_for, tick_until }
 
 // Nobody can smile with the dog, so these are never all met.
 const requests: List<Request> = [:well(0), :well(1), :well(2), :together(0, 1)]
@@ -130,31 +130,26 @@ test "a sitting that's left at any points is the one that's played straight thro
   for exposure in plan {
     if straight.phase == :finished { break }
     for (wait, gap, leaves) in exposure.swaps {
-      for _ in 0..wait { straight.tick() }
-
-      while left.now < straight.now { left.tick() }
-
+      tick_for(edit straight, wait)
+      tick_until(edit left, straight.now)
       straight.swap(gap)
       left.swap(gap)
       if leaves { come_back(edit left) }
       expect left.row() == straight.row() and left.swaps_left() == straight.swaps_left()
     }
 
-    for _ in 0..exposure.wait { straight.tick() }
-
+    tick_for(edit straight, exposure.wait)
     if exposure.takes_hint {
       straight.note_hint()
       left.note_hint()
     }
 
     if exposure.leaves.has(:aiming) {
-      for _ in 0..exposure.wait { left.tick() }
-
+      tick_for(edit left, exposure.wait)
       come_back(edit left)
     }
 
-    while left.now < straight.now { left.tick() }
-
+    tick_until(edit left, straight.now)
     shoot(edit straight, exposure.gap)
     left.press(exposure.gap)
     for second in 0..10 {

@@ -1,6 +1,6 @@
 import ./album { choose_frames }
 import ./family { Family }
-import ./helpers { everyone, shoot, shoot_on_a_hint, three_tempers }
+import ./helpers { everyone, shoot, shoot_on_a_hint, three_tempers, tick_for, tick_until }
 import ./occasions { FamilyNumber, Occasion }
 import ./pictures { is_met }
 import ./stars { stars_for }
@@ -78,8 +78,7 @@ test "with one exposure left, a hint gets the most that any press would" (
 
   // Three pictures at the same second of the cycle leave much to do, and fresh ripples.
   for pause in [wait, 2, 2] {
-    for _ in 0..pause { sitting.tick() }
-
+    tick_for(edit sitting, pause)
     shoot(edit sitting, gap % (occasion.size + 1))
     sitting.wind_on()
   }
@@ -105,8 +104,7 @@ test "a hint for the last exposure saves the first star, if only that can be won
   family = Family(:beach, 1)
   var sitting = Sitting(family.tempers(), family.requests)
   for pause in [0, 2, 2] {
-    for _ in 0..pause { sitting.tick() }
-
+    tick_for(edit sitting, pause)
     shoot(edit sitting, 5)
     sitting.wind_on()
   }
@@ -130,8 +128,7 @@ test "whenever a player turns to the hints, no other presses would have done bet
   choices = possible_pictures(family.tempers())
   var sitting = Sitting(family.tempers(), family.requests)
   for (wait, gap) in presses {
-    for _ in 0..wait { sitting.tick() }
-
+    tick_for(edit sitting, wait)
     shoot(edit sitting, gap % (occasion.size + 1))
     sitting.wind_on()
 
@@ -203,8 +200,7 @@ test "in any row, hints win all that any presses could, and say just what none c
     expect outcome(hinted.pictures, family.requests)
       == best_outcome(sitting.pictures, choices, family.requests)
 
-    for _ in 0..wait { sitting.tick() }
-
+    tick_for(edit sitting, wait)
     shoot(edit sitting, gap % (occasion.size + 1))
     sitting.wind_on()
   }
@@ -218,8 +214,7 @@ test "hints make the most of three exposures, in a row that needs four" {
   choices = settled_pictures(sitting)
   worst = choices.min_by(it => family.requests.count(request => it.meets(request)))
     else panic("no choices")
-  while sitting.now < worst.press.second { sitting.tick() }
-
+  tick_until(edit sitting, worst.press.second)
   shoot(edit sitting, worst.press.gap)
   sitting.wind_on()
   expect shortest_plan(choices, sitting.unmet())?.size == 4

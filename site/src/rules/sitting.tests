@@ -1,20 +1,18 @@
 import ./acts { Act, Pose }
-import ./helpers { shoot, three_tempers }
+import ./helpers { shoot, three_tempers, tick_for }
 
 const requests: List<Request> = [:well(0), :well(1), :well(2), :together(1, 2)]
 
 fn sitting_after(wait: Int) -> Sitting {
   var sitting = Sitting(three_tempers(), requests)
-  for _ in 0..wait { sitting.tick() }
-
+  tick_for(edit sitting, wait)
   sitting
 }
 
 test "the shutter fires ten seconds after the press, and not before" {
   var sitting = sitting_after(0)
   sitting.press(3)
-  for _ in 0..9 { sitting.tick() }
-
+  tick_for(edit sitting, 9)
   expect sitting.pictures.is_empty()
   sitting.tick()
 
@@ -28,8 +26,7 @@ test "a pair has to smile in the same picture" {
   var sitting = sitting_after(0)
   shoot(edit sitting, 3)
   sitting.wind_on()
-  for _ in 0..10 { sitting.tick() }
-
+  tick_for(edit sitting, 10)
   shoot(edit sitting, 2)
   expect sitting.pictures[0].look(2) == :smiling and sitting.pictures[1].look(1) == :smiling
   expect sitting.unmet() == [Request.together(1, 2)]

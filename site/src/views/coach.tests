@@ -1,4 +1,4 @@
-import ../rules/helpers { shoot }
+import ../rules/helpers { shoot, tick_for }
 import ../rules/occasions { FamilyNumber }
 import ../rules/planner { hint }
 
@@ -16,8 +16,7 @@ test "advice calls nothing out of reach without first saying that it's for a set
   family = Family(:garden, number)
   var sitting = Sitting(family.tempers(), family.requests)
   if first is some((wait, gap)) {
-    for _ in 0..wait { sitting.tick() }
-
+    tick_for(edit sitting, wait)
     shoot(edit sitting, gap)
     sitting.wind_on()
   }
