@@ -1,18 +1,13 @@
 // Marking a favorite picture, on the roll and once the album is open.
 import test_tabs { BrowserTab, css, open_blank_tab, wait }
 import ./player {
-  FakeSpeaker, beach_42, hearts, click_heart, on_the_roll, open_paused, places, play_with_a_spare,
-  shoot, stage, standing, stars,
+  FakeSpeaker, beach_42, click_heart, finish_at_lunch, hearts, on_the_roll, open_paused, places,
+  play_with_a_spare, shoot, shoot_and_wind_on, stage, standing, stars, take_first_at_lunch,
+  take_two_at_lunch,
 }
 import ./sound { Speaker }
 
 with test_tabs, Speaker = FakeSpeaker {}
-
-fn take_two_at_lunch(tab: BrowserTab) {
-  shoot(tab, 0, "Between Waffles and Mimi")
-  tab.click("Wind the film on")
-  shoot(tab, 3, "Between Waffles and Mimi")
-}
 
 test "each picture on the roll has a heart, and at most one is lit" {
   set_time_limit(120s)
@@ -33,8 +28,7 @@ test "each picture on the roll has a heart, and at most one is lit" {
 test "marking takes no second, and doesn't pause, resume or hold up the clock" {
   set_time_limit(120s)
   tab = open_paused("/")
-  shoot(tab, 0, "Between Waffles and Mimi")
-  tab.click("Wind the film on")
+  take_first_at_lunch(tab)
   poses = stage(tab)
   click_heart(tab, 1)
   wait(3s)
@@ -50,8 +44,7 @@ test "marking takes no second, and doesn't pause, resume or hold up the clock" {
 test "a heart given while the timer runs is kept at once, along with the press" {
   set_time_limit(120s)
   tab = open_paused("/")
-  shoot(tab, 0, "Between Waffles and Mimi")
-  tab.click("Wind the film on")
+  take_first_at_lunch(tab)
   tab.click("Start the timer")
   wait(3s)
   click_heart(tab, 1)
@@ -88,12 +81,6 @@ test "on a phone, a heart is a finger wide and takes a tap" {
 
   tab.tap("Favorite exposure 2")
   expect hearts(tab) == [2]
-}
-
-fn finish_at_lunch(tab: BrowserTab) {
-  tab.click("Wind the film on")
-  shoot(tab, 8, "Left of Waffles")
-  tab.click("Open the album")
 }
 
 fn tally(tab: BrowserTab) -> Text { tab.texts(css(".tally")).join("") }
@@ -182,13 +169,9 @@ fn leftmost(tab: BrowserTab) -> List<Text> {
 test "marking doesn't delay the shutter, and the favorite keeps its own row in the album" {
   set_time_limit(120s)
   tab = open_paused(beach_42)
-  shoot(tab, 0, "Right of Otis")
-  tab.click("Wind the film on")
+  shoot_and_wind_on(tab, 0, "Right of Otis")
   tab.click("Swap Uncle Sal and Waffles")
-  for gap in ["Between Uncle Sal and Grandpa", "Left of Waffles"] {
-    shoot(tab, 0, gap)
-    tab.click("Wind the film on")
-  }
+  for gap in ["Between Uncle Sal and Grandpa", "Left of Waffles"] { shoot_and_wind_on(tab, 0, gap) }
 
   tab.click("Between Uncle Sal and Grandpa")
   tab.click("Start the timer")

@@ -1,31 +1,27 @@
 // Leaving a family and coming back to it.
 import test_tabs { BrowserTab, css, open_tab, wait }
 import ./player {
-  FakeSpeaker, beach_42, coach, on_the_roll, open_paused, row, shoot, stage, standing, stars,
-  swaps_left, wait_for,
+  FakeSpeaker, beach_42, coach, on_the_roll, open_paused, row, shoot, shoot_and_wind_on, stage,
+  standing, stars, swaps_left, wait_for,
 }
 import ./sound { Speaker }
 
 with test_tabs, Speaker = FakeSpeaker {}
 
 fn take_two_at_the_beach(tab: BrowserTab) {
-  shoot(tab, 0, "Right of Otis")
-  tab.click("Wind the film on")
-  shoot(tab, 3, "Between Waffles and Grandpa")
-  tab.click("Wind the film on")
+  shoot_and_wind_on(tab, 0, "Right of Otis")
+  shoot_and_wind_on(tab, 3, "Between Waffles and Grandpa")
 }
 
 fn finish_at_the_beach(tab: BrowserTab) {
-  shoot(tab, 0, "Left of Uncle Sal")
-  tab.click("Wind the film on")
+  shoot_and_wind_on(tab, 0, "Left of Uncle Sal")
   shoot(tab, 0, "Between Grandpa and Dad")
   tab.click("Open the album")
 }
 
 // These two pictures meet every request of Sunday Lunch 1.
 fn win_at_lunch(tab: BrowserTab) {
-  shoot(tab, 7, "Left of Waffles")
-  tab.click("Wind the film on")
+  shoot_and_wind_on(tab, 7, "Left of Waffles")
   shoot(tab, 1, "Between Waffles and Mimi")
   tab.click("Open the album")
 }
@@ -35,8 +31,7 @@ test "a film that was wound on comes back paused at its last picture, ripples an
   tab = open_paused(beach_42)
   take_two_at_the_beach(tab)
   before = tab.screen()
-  for _ in 0..2 { tab.click("Wait 1 s") }
-
+  wait_for(tab, 2)
   expect tab.screen() != before
   tab.reload()
   wait(5s)
@@ -97,8 +92,7 @@ test "a timer that was left running comes back as the review of its picture, in 
 test "the stars count for a picture whose timer was left running" {
   set_time_limit(120s)
   tab = open_paused("/")
-  shoot(tab, 7, "Left of Waffles")
-  tab.click("Wind the film on")
+  shoot_and_wind_on(tab, 7, "Left of Waffles")
   tab.reload()
   tab.click("Wait 1 s")
   tab.click("Between Waffles and Mimi")
@@ -134,8 +128,7 @@ test "a hint before any press outlasts a reload, but not starting again" {
 test "a hint after a picture keeps its cost, but not its moment or its lifted fog" {
   set_time_limit(120s)
   tab = open_paused("/")
-  shoot(tab, 7, "Left of Waffles")
-  tab.click("Wind the film on")
+  shoot_and_wind_on(tab, 7, "Left of Waffles")
   tab.click("Hint")
   expect tab.count(css(".fog")) == 0
   tab.reload()
@@ -148,8 +141,7 @@ test "a hint after a picture keeps its cost, but not its moment or its lifted fo
 test "a swap comes back paused at its own second, and starting again restores the first row" {
   set_time_limit(120s)
   tab = open_paused(beach_42)
-  shoot(tab, 0, "Right of Otis")
-  tab.click("Wind the film on")
+  shoot_and_wind_on(tab, 0, "Right of Otis")
   tab.click("Swap Uncle Sal and Waffles")
   swapped = tab.screen()
   wait_for(tab, 4)
@@ -187,13 +179,11 @@ test "a shoebox that's brought back has each picture in its own row" {
   tab = open_paused("/")
   for swap in ["Swap Mimi and Grandpa", "Swap Grandpa and Mimi"] {
     tab.click(swap)
-    shoot(tab, 0, "Left of Waffles")
-    tab.click("Wind the film on")
+    shoot_and_wind_on(tab, 0, "Left of Waffles")
   }
 
   // These are at the same seconds of the cycle as in `win_at_lunch`.
-  shoot(tab, 9, "Left of Waffles")
-  tab.click("Wind the film on")
+  shoot_and_wind_on(tab, 9, "Left of Waffles")
   shoot(tab, 1, "Between Waffles and Mimi")
   first = on_the_roll(tab, 1)
   tab.click("Open the album")
@@ -256,8 +246,7 @@ test "with only a hint to drop, starting again doesn't ask, and brings back the 
 test "the clock stands still while the question is asked, and the keys do nothing" {
   set_time_limit(120s)
   tab = open_tab("/")
-  shoot(tab, 0, "Left of Waffles")
-  tab.click("Wind the film on")
+  shoot_and_wind_on(tab, 0, "Left of Waffles")
   before = tab.screen()
   tab.click("Try this family again")
   expect tab.has_text(css("dialog"), "Drop 1 picture and")

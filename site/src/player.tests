@@ -34,12 +34,22 @@ pub fn wait_for(tab: BrowserTab, seconds: Int) {
   for _ in 0..seconds { tab.click("Wait 1 s") }
 }
 
+// Presses the button, and stays for the click.
+pub fn run_the_timer(tab: BrowserTab) {
+  tab.click("Start the timer")
+  wait(10100ms)
+}
+
 // Waits a number of seconds, runs for the gap and stays for the click.
 pub fn shoot(tab: BrowserTab, seconds: Int, gap: Str) {
   wait_for(tab, seconds)
   tab.click(gap)
-  tab.click("Start the timer")
-  wait(10100ms)
+  run_the_timer(tab)
+}
+
+pub fn shoot_and_wind_on(tab: BrowserTab, seconds: Int, gap: Str) {
+  shoot(tab, seconds, gap)
+  tab.click("Wind the film on")
 }
 
 pub fn on_the_roll(tab: BrowserTab, exposure: Int) -> Text {
@@ -76,9 +86,26 @@ pub fn stars(tab: BrowserTab, place: Str) -> Text {
 // The first picture is made needless by the second. The third has Grandpa laughing at Mimi's face
 // of 2, while she laughs at the sneeze that the run draws from Waffles.
 pub fn play_with_a_spare(tab: BrowserTab) {
-  shoot(tab, 1, "Right of Grandpa")
-  tab.click("Wind the film on")
-  shoot(tab, 1, "Between Waffles and Mimi")
-  tab.click("Wind the film on")
+  shoot_and_wind_on(tab, 1, "Right of Grandpa")
+  shoot_and_wind_on(tab, 1, "Between Waffles and Mimi")
   shoot(tab, 9, "Left of Waffles")
+}
+
+// These take three pictures of Sunday Lunch 1. The album needs the third, and either of the first
+// two. The second is left under review.
+pub fn take_first_at_lunch(tab: BrowserTab) {
+  shoot_and_wind_on(tab, 0, "Between Waffles and Mimi")
+}
+
+pub fn take_second_at_lunch(tab: BrowserTab) { shoot(tab, 3, "Between Waffles and Mimi") }
+
+pub fn take_two_at_lunch(tab: BrowserTab) {
+  take_first_at_lunch(tab)
+  take_second_at_lunch(tab)
+}
+
+pub fn finish_at_lunch(tab: BrowserTab) {
+  tab.click("Wind the film on")
+  shoot(tab, 8, "Left of Waffles")
+  tab.click("Open the album")
 }

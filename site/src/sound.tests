@@ -1,5 +1,5 @@
 import test_tabs { open_tab, wait }
-import ./player { FakeSpeaker }
+import ./player { FakeSpeaker, run_the_timer }
 
 with test_tabs, Speaker = FakeSpeaker {}
 
@@ -31,8 +31,7 @@ test "Mute silences a timer that's running, and every tab, until it's pressed ag
   tab.click("Mute")
   heard = Speaker.play.calls.size
   other = open_tab("/?occasion=winter")
-  other.click("Start the timer")
-  wait(10100ms)
+  run_the_timer(other)
   expect Speaker.play.calls.size == heard
   other.click("Mute")
   tab.click("Wind the film on")

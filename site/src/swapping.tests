@@ -1,7 +1,8 @@
 // Having two neighbors change places, on the page.
 import test_tabs { BrowserTab, css, open_blank_tab, wait }
 import ./player {
-  FakeSpeaker, coach, open_paused, row, shoot, stage, standing, stars, swaps_left, wait_for,
+  FakeSpeaker, coach, open_paused, row, run_the_timer, shoot, shoot_and_wind_on, stage, standing,
+  stars, swaps_left, wait_for,
 }
 import ./sound { Speaker }
 
@@ -115,8 +116,7 @@ fn looks(tab: BrowserTab, drawing: Str, x: Int) -> Text? {
 test "people take their looks and bubbles with them, and an earlier print stays as it was" {
   tab = open_paused("/")
   (mimi, grandpa) = (looks(tab, ".stage", 340), looks(tab, ".stage", 510))
-  shoot(tab, 0, "Right of Grandpa")
-  tab.click("Wind the film on")
+  shoot_and_wind_on(tab, 0, "Right of Grandpa")
   tab.click("Swap Mimi and Grandpa")
   expect mimi != grandpa
   expect looks(tab, ".stage", 340) == grandpa and looks(tab, ".stage", 510) == mimi
@@ -140,11 +140,6 @@ test "on a phone, each swap of seven relatives is a finger wide, and well away f
   }
 }
 
-fn follow_the_hint(tab: BrowserTab) {
-  tab.click("Start the timer")
-  wait(10100ms)
-}
-
 test "a hint says what the row puts out of reach, wins the rest, and never swaps" {
   set_time_limit(120s)
   tab = open_paused("/")
@@ -152,7 +147,7 @@ test "a hint says what the row puts out of reach, wins the rest, and never swaps
   tab.click("Hint")
   expect coach(tab)
     == "Once the family settles, Mimi and Grandpa can't be caught smiling together in this row. This is your moment for the rest, and your gap is picked."
-  follow_the_hint(tab)
+  run_the_timer(tab)
   expect standing(tab) == "3 exposures left, 4 of 5"
   tab.click("Wind the film on")
   expect row(tab) == "Mimi, Waffles, Grandpa" and swaps_left(tab) == "2 swaps left"
@@ -160,7 +155,7 @@ test "a hint says what the row puts out of reach, wins the rest, and never swaps
   tab.click("Swap Mimi and Waffles")
   tab.click("Hint")
   expect coach(tab).starts_with("This is your moment, and")
-  follow_the_hint(tab)
+  run_the_timer(tab)
   expect standing(tab) == "2 exposures left, 5 of 5"
   tab.click("Open the album")
   expect stars(tab, ".album") == "2 of 3 stars"
@@ -211,7 +206,7 @@ test "a swap after a hint leaves the fog lifted, until the film is wound on" {
 
   expect tab.count(css(".fog")) == 0 and tab.is_checked("Between Waffles and Grandpa")
   expect coach(tab).starts_with("Pick a gap to run to")
-  follow_the_hint(tab)
+  run_the_timer(tab)
   tab.click("Wind the film on")
   expect standing(tab) == "3 exposures left, 3 of 5" and tab.count(css(".fog")) == 2
 }
@@ -255,15 +250,14 @@ test "a hint says so if the row gives someone no peace, and wins all the rest th
   expect coach(tab).starts_with(
     "Once the family settles, Uncle Ike and Otis can't be caught smiling together in this row. Nor can Otis and Grandpa. Nor can Remy and Grandma. Grandma can't be caught looking well in this row. This is your moment"
   )
-  follow_the_hint(tab)
+  run_the_timer(tab)
   expect standing(tab) == "3 exposures left, 5 of 9"
 }
 
 test "a hint that can win nothing says that it's for a settled family, since ripples still may" {
   set_time_limit(120s)
   tab = open_paused("/?family=191")
-  shoot(tab, 5, "Between Biscuit and Juno")
-  tab.click("Wind the film on")
+  shoot_and_wind_on(tab, 5, "Between Biscuit and Juno")
   tab.click("Swap Juno and Grandpa")
   poses = stage(tab)
   tab.click("Hint")

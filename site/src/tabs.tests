@@ -3,24 +3,13 @@ import json
 import random
 import test_tabs { BrowserTab, css, open_tab, wait }
 import ./player {
-  FakeSpeaker, coach, stage, hearts, click_heart, on_the_roll, open_paused, places, row, shoot,
-  standing, stars, swaps_left,
+  FakeSpeaker, click_heart, coach, finish_at_lunch, hearts, on_the_roll, open_paused, places, row,
+  shoot_and_wind_on, stage, standing, stars, swaps_left, take_first_at_lunch, take_second_at_lunch,
 }
 import ./rules/kept { Kept, nothing_kept }
 import ./sound { Speaker }
 
 with test_tabs, Speaker = FakeSpeaker {}
-
-fn take_one(tab: BrowserTab, seconds: Int) {
-  shoot(tab, seconds, "Between Waffles and Mimi")
-  tab.click("Wind the film on")
-}
-
-fn take_two_more_and_finish(tab: BrowserTab) {
-  take_one(tab, 3)
-  shoot(tab, 8, "Left of Waffles")
-  tab.click("Open the album")
-}
 
 // What a tab shows of its sitting. The best stars in the header are no part of that.
 fn shown(tab: BrowserTab) -> Text {
@@ -33,10 +22,11 @@ fn shown(tab: BrowserTab) -> Text {
 test "an older tab gets the finished album, and its heart reaches both" {
   set_time_limit(120s)
   first = open_paused("/")
-  take_one(first, 0)
+  take_first_at_lunch(first)
   second = open_tab("/")
   expect second.count(css(".roll .print")) == 1
-  take_two_more_and_finish(first)
+  take_second_at_lunch(first)
+  finish_at_lunch(first)
   expect places(second) == "1 3 | - | 2"
   click_heart(second, 2)
   for reloaded in [first, second, first] {
@@ -73,11 +63,12 @@ test "tabs share their swaps and presses, and only the one that pressed counts d
 test "a question about starting again closes unanswered when another tab moves" {
   set_time_limit(120s)
   first = open_paused("/")
-  take_one(first, 0)
+  take_first_at_lunch(first)
   second = open_tab("/")
   second.click("Try this family again")
   expect second.has_text(css("dialog"), "Drop 1 picture and start again?")
-  take_one(first, 3)
+  take_second_at_lunch(first)
+  first.click("Wind the film on")
   expect second.count(css("dialog")) == 0
   for tab in [first, second] { expect tab.count(css(".roll .print")) == 2 }
 
@@ -105,8 +96,7 @@ test "a tab that catches up loses its hint, but keeps its help open" {
 test "starting again keeps that tab's pause and gap, and another tab opens afresh" {
   set_time_limit(120s)
   first = open_paused("/")
-  shoot(first, 0, "Left of Waffles")
-  first.click("Wind the film on")
+  shoot_and_wind_on(first, 0, "Left of Waffles")
   second = open_tab("/")
   for control in ["Try this family again", "Start again"] { first.click(control) }
 
@@ -122,9 +112,10 @@ test "starting again keeps that tab's pause and gap, and another tab opens afres
 test "a heart in an older tab doesn't wipe a finished album" {
   set_time_limit(120s)
   first = open_paused("/")
-  take_one(first, 0)
+  take_first_at_lunch(first)
   second = open_tab("/")
-  take_two_more_and_finish(first)
+  take_second_at_lunch(first)
+  finish_at_lunch(first)
   click_heart(second, 1)
   first.reload()
   expect places(first) == "1 3 | - | 2" and hearts(first) == [1]

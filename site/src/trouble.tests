@@ -1,8 +1,8 @@
 // Kept sittings, when there are several tabs, or what's saved is old, damaged or refused.
 import test_tabs { BrowserTab, css, open_blank_tab, open_tab, wait }
 import ./player {
-  FakeSpeaker, beach_42, coach, hearts, click_heart, open_paused, places, row, shoot, standing,
-  stars, swaps_left,
+  FakeSpeaker, beach_42, click_heart, coach, hearts, open_paused, places, row, shoot,
+  shoot_and_wind_on, standing, stars, swaps_left, take_first_at_lunch, wait_for,
 }
 import ./sound { Speaker }
 
@@ -30,8 +30,7 @@ const saved_before_swaps = `{"presses":[{"second":36,"gap":5}],"is_wound_on":tru
 // Both timers run at once.
 fn shoot_two_families() -> (BrowserTab, BrowserTab) {
   (beach, lunch) = (open_paused(beach_42), open_paused("/"))
-  for _ in 0..7 { lunch.click("Wait 1 s") }
-
+  wait_for(lunch, 7)
   lunch.click("Left of Waffles")
   for tab in [beach, lunch] { tab.click("Start the timer") }
 
@@ -66,8 +65,7 @@ test "all that's done with a family leaves its neighbors' sittings as they were"
 test "with two tabs on one family, each move is kept along with the other tab's" {
   set_time_limit(120s)
   (first, second) = (open_paused(beach_42), open_paused(beach_42))
-  shoot(first, 0, "Right of Otis")
-  first.click("Wind the film on")
+  shoot_and_wind_on(first, 0, "Right of Otis")
   second.click("Hint")
   expect second.stored(:local, beach_key) == saved([(36, 5)], true, had_hint: true)
   expect standing(first) == "3 exposures left, 4 of 7"
@@ -82,8 +80,7 @@ test "with two tabs on one family, each move is kept along with the other tab's"
 test "with two tabs, a swap reaches the other, but a refused one or a futile hint doesn't" {
   set_time_limit(120s)
   (first, second) = (open_paused("/"), open_paused("/"))
-  shoot(first, 0, "Between Waffles and Mimi")
-  first.click("Wind the film on")
+  take_first_at_lunch(first)
   first.click("Swap Mimi and Grandpa")
   expect first.stored(:local, "sitting/garden/1") == saved([(36, 1)], true, swaps: [(47, 2)])
   expect row(second) == "Waffles, Grandpa, Mimi" and swaps_left(second) == "1 swap left"
@@ -103,8 +100,7 @@ fn with_favorite(sitting: Str, frame: Int) -> Text {
 test "a heart in one tab keeps the press of another, whose timer ends as at a reload" {
   set_time_limit(120s)
   first = open_paused(beach_42)
-  shoot(first, 0, "Right of Otis")
-  first.click("Wind the film on")
+  shoot_and_wind_on(first, 0, "Right of Otis")
   second = open_tab(beach_42)
   second.click("Start the timer")
   wait(3s)

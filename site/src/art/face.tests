@@ -1,7 +1,7 @@
 // A picture has to show the poses that it's judged on. These tests go by the shapes that are drawn,
 // and not by a figure's label or class.
 import test_tabs { BrowserTab, css, open_tab }
-import ../player { shoot }
+import ../player { shoot_and_wind_on }
 import ../rules/family { Family }
 import ../rules/sitting { Sitting }
 import ./group { relative_x }
@@ -98,8 +98,7 @@ test "the print shows the blink that it's judged on, after the family has moved 
   set_time_limit(120s)
   family = Family(:winter, 75)
   tab = open_tab("/?occasion=winter&family=75")
-  shoot(tab, 1, "Right of Ash")
-  tab.click("Wind the film on")
+  shoot_and_wind_on(tab, 1, "Right of Ash")
   tab.click("Wait 1 s")
   expect features(tab, ".roll", family, 1) == dog_features(:smile)
   expect features(tab, ".roll", family, 2) == person_features(none)

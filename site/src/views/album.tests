@@ -1,7 +1,7 @@
 import test_tabs { BrowserTab, css, open_tab, wait }
 import ../player {
-  beach_42, click_heart, on_the_roll, open_paused, places, play_with_a_spare, shoot, standing,
-  stars,
+  beach_42, click_heart, on_the_roll, open_paused, places, play_with_a_spare, run_the_timer, shoot,
+  shoot_and_wind_on, standing, stars,
 }
 
 with test_tabs
@@ -69,10 +69,8 @@ test "an album that's longer than par gets two stars, which go to its own occasi
   tab = open_tab("/?occasion=beach")
 
   // Only the first has Waffles looking well, and each of the others has one of the pairs.
-  shoot(tab, 0, "Left of Juno")
-  tab.click("Wind the film on")
-  shoot(tab, 3, "Between Waffles and Dad")
-  tab.click("Wind the film on")
+  shoot_and_wind_on(tab, 0, "Left of Juno")
+  shoot_and_wind_on(tab, 3, "Between Waffles and Dad")
   shoot(tab, 7, "Between Dad and Mom")
   tab.click("Open the album")
   expect tab.texts(css(".tally"))
@@ -152,9 +150,9 @@ test "a clever row beats par, and gets a ribbon" {
 test "a hint that finds the one picture gets no ribbon" {
   set_time_limit(120s)
   tab = open_paused("/?family=4")
-  for control in ["Swap Kai and Grandpa", "Hint", "Start the timer"] { tab.click(control) }
+  for control in ["Swap Kai and Grandpa", "Hint"] { tab.click(control) }
 
-  wait(10100ms)
+  run_the_timer(tab)
   tab.click("Open the album")
   expect tab.count(css(".page")) == 1 and stars(tab, ".album") == "2 of 3 stars"
   expect not tab.is_visible("Under par")
@@ -168,8 +166,7 @@ fn has_dog_first(tab: BrowserTab, drawing: Str) -> Bool {
 test "each picture in the album has its own row, and is credited with people and not places" {
   set_time_limit(120s)
   tab = open_paused(beach_42)
-  shoot(tab, 0, "Right of Otis")
-  tab.click("Wind the film on")
+  shoot_and_wind_on(tab, 0, "Right of Otis")
   tab.click("Swap Uncle Sal and Waffles")
   shoot(tab, 4, "Between Dad and Otis")
   second = "Waffles is barking. Uncle Sal is posing nicely. Grandpa is laughing. Dad is smiling. Otis is laughing."

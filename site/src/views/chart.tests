@@ -1,4 +1,5 @@
 import test_tabs { BoundingBox, BrowserTab, css, open_blank_tab, open_tab, wait }
+import ../player { run_the_timer }
 import ../rules/scene { Scene }
 
 with test_tabs
@@ -93,8 +94,7 @@ test "on a crowded chart, each bar has its own place, and each arrow joins the r
   tab = open_tab("/?occasion=winter")
   tab.click("Wait 1 s")
   tab.click("Between Grandma and Lulu")
-  tab.click("Start the timer")
-  wait(10100ms)
+  run_the_timer(tab)
   chart = Forecast(Scene { tempers: family.tempers() }, Press { second: 37, gap }, 10)
   expect chart.bars.any(bar => bar.tracks > 1) and chart.links.any(link => link.from is none)
   expect chart.bars.any(bar => bar.second < 0 < bar.end())
@@ -171,8 +171,7 @@ test "bars follow the row, and an arrow starts at its cause, though a swap has m
 test "the words and icons on the bars lie over the arrows" {
   set_time_limit(120s)
   tab = open_tab("/?occasion=winter&family=5")
-  tab.click("Start the timer")
-  wait(10100ms)
+  run_the_timer(tab)
   for control in ["Wind the film on", "Wait 1 s"] {
     expect tab.texts(css(".bar .word")).size > 10 and tab.count(css(".chart line")) > 5
     for layer in [".sliding", ".from-run"] {

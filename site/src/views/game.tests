@@ -1,5 +1,5 @@
 import test_tabs { BrowserTab, css, open_blank_tab, open_tab, wait }
-import ../player { coach, play_with_a_spare, shoot, stage, stars }
+import ../player { coach, play_with_a_spare, run_the_timer, shoot, stage, stars, wait_for }
 
 with test_tabs
 
@@ -41,8 +41,7 @@ test "once the timer has started, nothing can move the photographer or hold it u
 
 test "the family holds still while paused, and can be stepped along" {
   tab = open_tab("/")
-  for _ in 0..2 { tab.click("Wait 1 s") }
-
+  wait_for(tab, 2)
   wait(30500ms)
   expect stage(tab) == "Waffles is posing nicely. Mimi is making a face. Grandpa is posing nicely."
   tab.click("Resume")
@@ -58,8 +57,7 @@ test "hints win a sitting, but not its third star" {
     tab.click("Hint")
     wait(3s)
     expect coach(tab).starts_with("This is your moment") and tab.count(css(".fog")) == 0
-    tab.click("Start the timer")
-    wait(10100ms)
+    run_the_timer(tab)
     tab.click(next)
   }
 
@@ -75,8 +73,7 @@ test "one hint costs the third star, even if the other picture is the player's o
   set_time_limit(120s)
   tab = open_tab("/")
   tab.click("Hint")
-  tab.click("Start the timer")
-  wait(10100ms)
+  run_the_timer(tab)
   tab.click("Wind the film on")
 
   // The hint's click was at 7, and a press at 8 gets the other pair.

@@ -1,5 +1,5 @@
 import test_tabs { BrowserTab, css, open_tab, wait }
-import ../player { coach, shoot, stage }
+import ../player { coach, shoot, shoot_and_wind_on, stage }
 
 with test_tabs
 
@@ -37,8 +37,7 @@ test "the picture stays on the stage until the film is wound on, and on the roll
 
 test "a picture that repeats another has nothing new" {
   tab = open_tab("/")
-  shoot(tab, 1, "Right of Grandpa")
-  tab.click("Wind the film on")
+  shoot_and_wind_on(tab, 1, "Right of Grandpa")
   shoot(tab, 2, "Right of Grandpa")
   expect coach(tab) == "Nothing new in that one. The chart shows what happened."
   expect tab.count(css(".roll .print")) == 2 and tab.is_visible("2 exposures left")

@@ -1,5 +1,5 @@
 import test_tabs { BrowserTab, css, open_tab, wait }
-import ../player { open_paused, wait_for }
+import ../player { open_paused, run_the_timer, wait_for }
 
 with test_tabs
 
@@ -16,8 +16,7 @@ fn check_bubbles_are_apart(tab: BrowserTab, hidden: Size) {
 test "a hidden act's bubble is clear of the main one, as over Jules in Snow Day 5" {
   set_time_limit(120s)
   tab = open_tab("/?occasion=winter&family=5")
-  tab.click("Start the timer")
-  wait(10100ms)
+  run_the_timer(tab)
   check_bubbles_are_apart(tab, 1)
 }
 
