@@ -1,9 +1,6 @@
 // Whatever the keyboard reaches can be seen.
-import json
-import test_tabs { BoundingBox, BrowserTab, css, open_blank_tab, wait }
-import ./player { FakeSpeaker, click_heart, open_paused, shoot }
-import ./rules/kept { Kept }
-import ./rules/pictures { Press }
+import test_tabs { BoundingBox, BrowserTab, css, wait }
+import ./player { FakeSpeaker, click_heart, open_paused, open_saved, saved, shoot }
 import ./sound { Speaker }
 
 with test_tabs, Speaker = FakeSpeaker {}
@@ -15,11 +12,8 @@ table Screen | pictures: Size | is_wound_on: Bool {
 }
 
 fn open_snow_day(screen: Screen) -> BrowserTab {
-  presses = List.filled_by(screen.pictures, at => Press { second: 36 + 12 * at, gap: 7 })
-  kept = Kept { presses, is_wound_on: screen.is_wound_on, had_hint: false }
-  tab = open_blank_tab()
-  tab.store(:local, "sitting/winter/5", json.encode(kept))
-  tab.visit("/?occasion=winter&family=5")
+  presses = List.filled_by(screen.pictures, at => (36 + 12 * at, 7))
+  tab = open_saved("winter", 5, saved(presses, screen.is_wound_on))
   expect tab.count(css(".print")) == screen.pictures
   tab
 }

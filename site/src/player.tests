@@ -3,7 +3,7 @@
 //     Waffles  Woof at 5 of 12   Bump +2 Achoo   Bleh +3 Smile   Haha +2 Smile
 //     Mimi     Bleh at 2 of 12   Bump +2 Haha    Achoo +3 Haha   Woof +3 Waah
 //     Grandpa  Snore at 3 of 12  Bump +1 Haha    Waah +3 Bleh    Bleh +2 Haha
-import test_tabs { BrowserTab, css, open_tab, wait }
+import test_tabs { BrowserTab, css, open_blank_tab, open_tab, wait }
 import ./sound { Note, Speaker }
 
 pub data FakeSpeaker {}
@@ -108,4 +108,33 @@ pub fn finish_at_lunch(tab: BrowserTab) {
   tab.click("Wind the film on")
   shoot(tab, 8, "Left of Waffles")
   tab.click("Open the album")
+}
+
+// The keys and the saved text are written out here, and not made by the page's own code, since
+// browsers will hold them long after that has changed.
+pub const lunch_key = "sitting/garden/1"
+pub const beach_key = "sitting/beach/42"
+
+// Each press and each swap is a second and a gap.
+pub fn saved(
+  presses: [(Int, Int)],
+  is_wound_on: Bool,
+  had_hint: Bool = false,
+  swaps: [(Int, Int)] = [],
+  favorite: Int? = none,
+) -> Text {
+  heart = if favorite is some(frame) { ",\"favorite\":{frame}" } else { "" }
+  "\{\"presses\":{saved_moves(presses)},\"is_wound_on\":{is_wound_on},\"had_hint\":{had_hint},\"swaps\":{saved_moves(swaps)}{heart}}"
+}
+
+fn saved_moves(moves: [(Int, Int)]) -> Text {
+  "[{moves.map(((second, gap)) => "\{\"second\":{second},\"gap\":{gap}}").join(",")}]"
+}
+
+// Opens a family in a browser that has kept this text for it.
+pub fn open_saved(occasion: Str, family: Int, text: Str) -> BrowserTab {
+  tab = open_blank_tab()
+  tab.store(:local, "sitting/{occasion}/{family}", text)
+  tab.visit("/?occasion={occasion}&family={family}")
+  tab
 }

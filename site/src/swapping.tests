@@ -1,8 +1,8 @@
 // Having two neighbors change places, on the page.
 import test_tabs { BrowserTab, css, open_blank_tab, wait }
 import ./player {
-  FakeSpeaker, coach, open_paused, row, run_the_timer, shoot, shoot_and_wind_on, stage, standing,
-  stars, swaps_left, wait_for,
+  FakeSpeaker, coach, lunch_key, open_paused, row, run_the_timer, shoot, shoot_and_wind_on, stage,
+  standing, stars, swaps_left, wait_for,
 }
 import ./sound { Speaker }
 
@@ -217,14 +217,14 @@ test "a hint that can win nothing doesn't pause, and isn't kept" {
   shoot(tab, 0, "Between Waffles and Mimi")
   for control in ["Wind the film on", "Swap Mimi and Grandpa"] { tab.click(control) }
 
-  (kept, poses) = (tab.stored(:local, "sitting/garden/1"), stage(tab))
+  (kept, poses) = (tab.stored(:local, lunch_key), stage(tab))
   tab.press("p")
   expect not tab.is_visible("Paused")
   tab.press("h")
   expect coach(tab) == "Once the family settles, a hint can win nothing new in this row."
   wait(3500ms)
   expect stage(tab) != poses and not tab.is_visible("Paused")
-  expect kept is not none and tab.stored(:local, "sitting/garden/1") == kept
+  expect kept is not none and tab.stored(:local, lunch_key) == kept
   tab.press("p")
   expect tab.is_visible("Paused")
 }

@@ -3,8 +3,9 @@ import json
 import random
 import test_tabs { BrowserTab, css, open_tab, wait }
 import ./player {
-  FakeSpeaker, click_heart, coach, finish_at_lunch, hearts, on_the_roll, open_paused, places, row,
-  shoot_and_wind_on, stage, standing, stars, swaps_left, take_first_at_lunch, take_second_at_lunch,
+  FakeSpeaker, click_heart, coach, finish_at_lunch, hearts, lunch_key, on_the_roll, open_paused,
+  places, row, shoot_and_wind_on, stage, standing, stars, swaps_left, take_first_at_lunch,
+  take_second_at_lunch,
 }
 import ./rules/kept { Kept, nothing_kept }
 import ./sound { Speaker }
@@ -133,10 +134,8 @@ test "a tab that catches up with a press makes no sound, and the one that presse
   expect second.is_visible("Wind the film on")
 }
 
-const key = "sitting/garden/1"
-
 fn kept_by(tab: BrowserTab) -> Kept {
-  json.decode<Kept>(tab.stored(:local, key) else return nothing_kept)
+  json.decode<Kept>(tab.stored(:local, lunch_key) else return nothing_kept)
 }
 
 type Who = first | second | frozen
@@ -207,7 +206,7 @@ test "no move in any tab takes back what's kept, and the other tabs show what a 
     restarted.clear()
     is_frozen = who == :frozen
     far_side = tabs[if is_frozen { 0 } else { 2 }]
-    far_side.store(:local, key, tab.stored(:local, key), is_heard: is_frozen)
+    far_side.store(:local, lunch_key, tab.stored(:local, lunch_key), is_heard: is_frozen)
     reloaded.reload()
     for other in tabs[..2] { expect other == tab or shown(other) == shown(reloaded) }
   }

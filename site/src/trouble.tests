@@ -1,28 +1,13 @@
 // Kept sittings, when there are several tabs, or what's saved is old, damaged or refused.
 import test_tabs { BrowserTab, css, open_blank_tab, open_tab, wait }
 import ./player {
-  FakeSpeaker, beach_42, click_heart, coach, hearts, open_paused, places, row, shoot,
-  shoot_and_wind_on, standing, stars, swaps_left, take_first_at_lunch, wait_for,
+  FakeSpeaker, beach_42, beach_key, click_heart, coach, hearts, lunch_key, open_paused, open_saved,
+  places, row, saved, shoot, shoot_and_wind_on, standing, stars, swaps_left, take_first_at_lunch,
+  wait_for,
 }
 import ./sound { Speaker }
 
 with test_tabs, Speaker = FakeSpeaker {}
-
-const beach_key = "sitting/beach/42"
-
-// The saved text is written out here, since browsers will hold it long after the code has changed.
-fn saved(
-  presses: [(Int, Int)],
-  is_wound_on: Bool,
-  had_hint: Bool = false,
-  swaps: [(Int, Int)] = [],
-) -> Text {
-  "\{\"presses\":{moves(presses)},\"is_wound_on\":{is_wound_on},\"had_hint\":{had_hint},\"swaps\":{moves(swaps)}}"
-}
-
-fn moves(list: [(Int, Int)]) -> Text {
-  "[{list.map(((second, gap)) => "\{\"second\":{second},\"gap\":{gap}}").join(",")}]"
-}
 
 // This is what the version before swaps kept of one picture, run right of Otis at once.
 const saved_before_swaps = `{"presses":[{"second":36,"gap":5}],"is_wound_on":true,"had_hint":false}`
@@ -82,7 +67,7 @@ test "with two tabs, a swap reaches the other, but a refused one or a futile hin
   (first, second) = (open_paused("/"), open_paused("/"))
   take_first_at_lunch(first)
   first.click("Swap Mimi and Grandpa")
-  expect first.stored(:local, "sitting/garden/1") == saved([(36, 1)], true, swaps: [(47, 2)])
+  expect first.stored(:local, lunch_key) == saved([(36, 1)], true, swaps: [(47, 2)])
   expect row(second) == "Waffles, Grandpa, Mimi" and swaps_left(second) == "1 swap left"
   second.click("Left of Waffles")
   first.click("Hint")
@@ -90,11 +75,6 @@ test "with two tabs, a swap reaches the other, but a refused one or a futile hin
   first.click("Left of Waffles")
   first.press("x")
   expect second.is_checked("Left of Waffles")
-}
-
-// Adds a favorite to a saved sitting.
-fn with_favorite(sitting: Str, frame: Int) -> Text {
-  "{sitting.first_bytes(sitting.size - 1)},\"favorite\":{frame}}"
 }
 
 test "a heart in one tab keeps the press of another, whose timer ends as at a reload" {
@@ -105,10 +85,10 @@ test "a heart in one tab keeps the press of another, whose timer ends as at a re
   second.click("Start the timer")
   wait(3s)
   click_heart(first, 1)
-  expect first.stored(:local, beach_key) == with_favorite(saved([(36, 5), (46, 5)], false), 0)
+  expect first.stored(:local, beach_key) == saved([(36, 5), (46, 5)], false, favorite: 0)
   expect hearts(second) == [1] and second.is_visible("Wind the film on")
   click_heart(second, 2)
-  expect first.stored(:local, beach_key) == with_favorite(saved([(36, 5), (46, 5)], false), 1)
+  expect first.stored(:local, beach_key) == saved([(36, 5), (46, 5)], false, favorite: 1)
   expect hearts(first) == [2]
   click_heart(first, 2)
   expect first.stored(:local, beach_key) == saved([(36, 5), (46, 5)], false)
@@ -144,9 +124,7 @@ test "a tab that wasn't told of a save catches up, and drops a move that was mea
 }
 
 test "a tab that wasn't told catches up at any key or before it asks, but not at a gap or the help" {
-  tab = open_blank_tab()
-  tab.store(:local, beach_key, saved([(36, 5)], true))
-  tab.visit(beach_42)
+  tab = open_saved("beach", 42, saved([(36, 5)], true))
   theirs = saved([(36, 5)], true, swaps: [(47, 1)])
   tab.store(:local, beach_key, theirs, is_heard: false)
   for control in ["Left of Uncle Sal", "How to play", "Got it"] { tab.click(control) }
@@ -163,12 +141,10 @@ test "a tab that wasn't told catches up at any key or before it asks, but not at
 }
 
 test "a heart in a tab that wasn't told of a save counts, unless its picture or heart has changed" {
-  tab = open_blank_tab()
-  tab.store(:local, beach_key, saved([(36, 5)], true))
-  tab.visit(beach_42)
+  tab = open_saved("beach", 42, saved([(36, 5)], true))
   (theirs, lit): (Text, List<Int>) = each(
     (saved([(36, 5), (46, 5)], true), [1]),
-    (with_favorite(saved([(36, 5), (46, 5)], true), 0), [1]),
+    (saved([(36, 5), (46, 5)], true, favorite: 0), [1]),
     (saved([(37, 5)], true), []),
     (saved([], true), []),
   )
@@ -192,8 +168,8 @@ test "a sitting that can't be read, or couldn't have been played, costs only its
     saved([(36, 5)], true, swaps: [(47, 5)]),
     saved([(36, 5)], true, swaps: [(40, 1)]),
     saved([(36, 5)], true, swaps: [(47, 1), (48, 1), (49, 1)]),
-    with_favorite(saved([(36, 5)], true), 1),
-    with_favorite(saved([(36, 5)], true), -1),
+    saved([(36, 5)], true, favorite: 1),
+    saved([(36, 5)], true, favorite: -1),
     `{"presses":[{"second":36,"gap":5}]}`,
     `{"presses":[{"sec`,
     "",
@@ -216,9 +192,7 @@ const first_row = "Uncle Sal, Waffles, Grandpa, Dad, Otis"
 
 test "a sitting from before there were swaps plays on, but not with three before an exposure" {
   set_time_limit(120s)
-  tab = open_blank_tab()
-  tab.store(:local, beach_key, saved_before_swaps)
-  tab.visit(beach_42)
+  tab = open_saved("beach", 42, saved_before_swaps)
   expect standing(tab) == "3 exposures left, 4 of 7" and tab.count(css(".roll .print")) == 1
   expect row(tab) == first_row and swaps_left(tab) == "2 swaps left"
   tab.click("Swap Uncle Sal and Waffles")
@@ -234,9 +208,7 @@ test "a sitting from before there were swaps plays on, but not with three before
 
 test "an album from before there were favorites has none, and keeps one from then on" {
   set_time_limit(120s)
-  tab = open_blank_tab()
-  tab.store(:local, beach_key, saved([(36, 1), (46, 0), (56, 5), (66, 4)], true))
-  tab.visit(beach_42)
+  tab = open_saved("beach", 42, saved([(36, 1), (46, 0), (56, 5), (66, 4)], true))
   expect places(tab) == "1 2 | - | 3 4" and hearts(tab).is_empty()
   click_heart(tab, 3)
   tab.click(css("nav a", showing: "Sunday Lunch"))
@@ -246,13 +218,8 @@ test "an album from before there were favorites has none, and keeps one from the
 }
 
 test "a save with swaps, a hint and a favorite opens as its album" {
-  tab = open_blank_tab()
-  tab.store(
-    :local,
-    "sitting/winter/5",
-    `{"presses":[{"second":37,"gap":7},{"second":49,"gap":7},{"second":61,"gap":0},{"second":71,"gap":3}],"is_wound_on":true,"had_hint":true,"swaps":[{"second":37,"gap":6},{"second":61,"gap":1}],"favorite":2}`,
-  )
-  tab.visit("/?occasion=winter&family=5")
+  text = `{"presses":[{"second":37,"gap":7},{"second":49,"gap":7},{"second":61,"gap":0},{"second":71,"gap":3}],"is_wound_on":true,"had_hint":true,"swaps":[{"second":37,"gap":6},{"second":61,"gap":1}],"favorite":2}`
+  tab = open_saved("winter", 5, text)
   expect places(tab) == "3 4 | - | 1 2" and hearts(tab) == [3]
   expect stars(tab, ".album") == "0 of 3 stars"
   expect tab.texts(css(".tally"))
@@ -262,9 +229,7 @@ test "a save with swaps, a hint and a favorite opens as its album" {
 
 // The family's habits come round every twelve seconds.
 test "a sitting comes back and plays on, however long the wait before its press" {
-  tab = open_blank_tab()
-  tab.store(:local, beach_key, saved([(12 << 44, 5)], true))
-  tab.visit(beach_42)
+  tab = open_saved("beach", 42, saved([(12 << 44, 5)], true))
   expect standing(tab) == "3 exposures left, 4 of 7"
   shoot(tab, 3, "Between Waffles and Grandpa")
   expect standing(tab) == "2 exposures left, 5 of 7"

@@ -1,5 +1,5 @@
-import test_tabs { BoundingBox, BrowserTab, css, open_blank_tab, open_tab, wait }
-import ../player { run_the_timer }
+import test_tabs { BoundingBox, BrowserTab, css, open_tab, wait }
+import ../player { open_saved, run_the_timer, saved }
 import ../rules/scene { Scene }
 
 with test_tabs
@@ -146,10 +146,7 @@ test "on a crowded chart, each bar has its own place, and each arrow joins the r
 
 test "bars follow the row, and an arrow starts at its cause, though a swap has moved them apart" {
   // Waffles barked at 5 beside Mimi, who has now changed places with Grandpa.
-  tab = open_blank_tab()
-  swapped = `{"presses":[],"is_wound_on":true,"had_hint":false,"swaps":[{"second":42,"gap":2}]}`
-  tab.store(:local, "sitting/garden/1", swapped)
-  tab.visit("/")
+  tab = open_saved("garden", 1, saved([], true, swaps: [(42, 2)]))
   tab.click("Between Waffles and Grandpa")
   wait(1s)
   expect tab.texts(css(".traits h2")) == ["Waffles", "Grandpa", "Mimi"]
