@@ -9,6 +9,15 @@ def skip(reason):
     sys.exit(0)
 
 
+def wait_until(is_done, fault):
+    """Ends the script with `fault()` if this takes over 30 seconds."""
+    deadline = time.time() + 30
+    while not is_done():
+        if time.time() > deadline:
+            sys.exit(fault())
+        time.sleep(0.1)
+
+
 class Tab:
     """Speaks the DevTools protocol, which Chromium reads from descriptor 3 and writes to 4."""
 
@@ -48,12 +57,9 @@ class Tab:
 
     def expect(self, query, label):
         """Waits for the page at this query to have this label on its camera's button."""
-        deadline = time.time() + 30
         script = "location.search + ' ' + document.querySelector('#shutter')?.textContent"
-        while (seen := self.run(script)) != f"{query} {label}":
-            if time.time() > deadline:
-                sys.exit(f"expected {query} {label}, but saw {seen}")
-            time.sleep(0.1)
+        wait_until(lambda: self.run(script) == f"{query} {label}",
+                   lambda: f"expected {query} {label}, but saw {self.run(script)}")
 
     def open(self, query):
         self.call("Page.navigate", url=f"{self.origin}/{query}")

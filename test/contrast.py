@@ -3,8 +3,8 @@
 
 A page test's tab can't force its colors, so this drives Chromium itself, and reads its pixels.
 """
-import json, sys, time
-from chromium import open_tab
+import json, sys
+from chromium import open_tab, wait_until
 
 
 def show(tab, occasion, family, presses, width, height=1500):
@@ -17,11 +17,8 @@ def show(tab, occasion, family, presses, width, height=1500):
     query = f"?occasion={occasion}&family={family}"
     tab.run("window.is_old = true")
     tab.call("Page.navigate", url=f"{tab.origin}/{query}")
-    deadline = time.time() + 30
-    while not tab.run("!window.is_old && !!document.querySelector('.heart')"):
-        if time.time() > deadline:
-            sys.exit(f"{query} didn't open")
-        time.sleep(0.1)
+    wait_until(lambda: tab.run("!window.is_old && !!document.querySelector('.heart')"),
+               lambda: f"{query} didn't open")
 
 
 def force(tab, scheme):

@@ -3,8 +3,8 @@
 
 A page test's tabs take turns, so this drives Chromium itself.
 """
-import json, sys, time
-from chromium import open_tab
+import json
+from chromium import open_tab, wait_until
 
 FIRST_PRESS = {"second": 36, "gap": 1}
 ONE_PICTURE = {"presses": [FIRST_PRESS], "is_wound_on": True, "had_hint": False}
@@ -13,14 +13,6 @@ SHOWN = "[...document.querySelectorAll('.traits h2, .swaps-left')].map(it => it.
 # What's shown after each list of swaps that the two moves may leave.
 ROWS = {(1,): "Mimi, Waffles, Grandpa, 1 swap left", (2,): "Waffles, Grandpa, Mimi, 1 swap left",
         (1, 2): "Mimi, Grandpa, Waffles, 0 swaps left", (2, 1): "Grandpa, Waffles, Mimi, 0 swaps left"}
-
-
-def wait_until(is_done, fault):
-    deadline = time.time() + 30
-    while not is_done():
-        if time.time() > deadline:
-            sys.exit(fault)
-        time.sleep(0.1)
 
 
 def agree(tabs):
@@ -38,9 +30,9 @@ with open_tab() as first:
         first.run(f"localStorage.setItem('sitting/garden/1', '{json.dumps(ONE_PICTURE)}')")
         first.run("window.is_old = true")
         first.call("Page.reload")
-        wait_until(lambda: not first.run("window.is_old"), "the tab didn't reload")
+        wait_until(lambda: not first.run("window.is_old"), lambda: "the tab didn't reload")
         wait_until(lambda: all(tab.run(SHOWN) == "Waffles, Mimi, Grandpa, 2 swaps left" for tab in tabs),
-                   "the tabs didn't both bring back the picture")
+                   lambda: "the tabs didn't both bring back the picture")
         instant = first.run("Date.now() + 700")
         for gap, tab in enumerate(tabs, 1):
             tab.run(f"""window.has_moved = false; void setTimeout(() => {{
@@ -49,4 +41,4 @@ with open_tab() as first:
               window.has_moved = true
             }})""")
         wait_until(lambda: all(tab.run("window.has_moved") for tab in tabs) and agree(tabs),
-                   "the tabs don't both show the kept sitting, with its picture")
+                   lambda: "the tabs don't both show the kept sitting, with its picture")
