@@ -12,15 +12,13 @@ pub FakeSpeaker is Speaker {
   fn play(self, _note: Note) {}
 }
 
-pub fn stage(tab: BrowserTab) -> Text { tab.attribute(css(".stage > svg"), "aria-label") else "" }
-
 pub const beach_42 = "/?occasion=beach&family=42"
+pub const first_beach_row = "Uncle Sal, Waffles, Grandpa, Dad, Otis"
+pub const warning = "This browser can't save, so your pictures won't be kept when you leave."
 
-pub fn open_paused(address: Str) -> BrowserTab {
-  tab = open_tab(address)
-  tab.click("Pause")
-  tab
-}
+// Reading the page
+
+pub fn stage(tab: BrowserTab) -> Text { tab.attribute(css(".stage > svg"), "aria-label") else "" }
 
 // How many exposures are left, and how many requests are met.
 pub fn standing(tab: BrowserTab) -> Text { tab.texts(css(".film, .requests small")).join(", ") }
@@ -29,6 +27,56 @@ pub fn standing(tab: BrowserTab) -> Text { tab.texts(css(".film, .requests small
 pub fn row(tab: BrowserTab) -> Text { tab.texts(css(".traits h2")).join(", ") }
 
 pub fn swaps_left(tab: BrowserTab) -> Text { tab.texts(css(".swaps-left")).join("") }
+
+pub fn coach(tab: BrowserTab) -> Text { tab.texts(css(".coach")).join("") }
+
+pub fn on_the_roll(tab: BrowserTab, exposure: Int) -> Text {
+  tab.attribute(css(".roll li:nth-child({exposure}) .print"), "aria-label") else ""
+}
+
+// The exposures whose hearts are lit.
+pub fn hearts(tab: BrowserTab) -> List<Int> {
+  [1, 2, 3, 4].filter(
+    exposure => tab.count(css("[aria-label='Favorite exposure {exposure}'][aria-pressed=true]")) > 0
+  )
+}
+
+fn exposures_in(tab: BrowserTab, labels: Str) -> Text {
+  tab.texts(css(labels)).map(label => Text(label["Exposure ".size.."Exposure 1".size])).join(" ")
+}
+
+// The exposures on the album's pages, apart from them and in the shoebox, as in "1 3 | 4 | 2".
+pub fn places(tab: BrowserTab) -> Text {
+  [".pages .credit", ".apart .credit", ".shoebox figcaption"]
+    .map(labels => exposures_in(tab, labels))
+    .map(exposures => if exposures.is_empty() { Text("-") } else { exposures })
+    .join(" | ")
+}
+
+pub fn stars(tab: BrowserTab, place: Str) -> Text {
+  tab.attribute(css(place + " .stars"), "aria-label") else ""
+}
+
+// The gold stars beside each occasion's name.
+pub fn saved_stars(tab: BrowserTab) -> List<Int> {
+  List.filled_by(5, at => tab.count(css("nav a:nth-child({at + 1}) .won")))
+}
+
+// What a tab shows of its sitting. The best stars in the header are no part of that.
+pub fn shown(tab: BrowserTab) -> Text {
+  words = tab.texts(css(".paused, .swaps-left, .coach, #shutter, .film, .credit, .unsaved, dialog"))
+  counts = [".print", ".fog", ".gaps :last-child > :checked"].map(it => tab.count(css(it)))
+  poses = if tab.count(css(".stage")) == 1 { stage(tab) } else { "" }
+  "{poses} {words.join(" | ")} {counts} {hearts(tab)}"
+}
+
+// Moves
+
+pub fn open_paused(address: Str) -> BrowserTab {
+  tab = open_tab(address)
+  tab.click("Pause")
+  tab
+}
 
 pub fn wait_for(tab: BrowserTab, seconds: Int) {
   for _ in 0..seconds { tab.click("Wait 1 s") }
@@ -52,36 +100,9 @@ pub fn shoot_and_wind_on(tab: BrowserTab, seconds: Int, gap: Str) {
   tab.click("Wind the film on")
 }
 
-pub fn on_the_roll(tab: BrowserTab, exposure: Int) -> Text {
-  tab.attribute(css(".roll li:nth-child({exposure}) .print"), "aria-label") else ""
-}
-
 pub fn click_heart(tab: BrowserTab, exposure: Int) { tab.click("Favorite exposure {exposure}") }
 
-// The exposures whose hearts are lit.
-pub fn hearts(tab: BrowserTab) -> List<Int> {
-  [1, 2, 3, 4].filter(
-    exposure => tab.count(css("[aria-label='Favorite exposure {exposure}'][aria-pressed=true]")) > 0
-  )
-}
-
-fn exposures_in(tab: BrowserTab, labels: Str) -> Text {
-  tab.texts(css(labels)).map(label => Text(label["Exposure ".size.."Exposure 1".size])).join(" ")
-}
-
-// The exposures on the album's pages, apart from them and in the shoebox, as in "1 3 | 4 | 2".
-pub fn places(tab: BrowserTab) -> Text {
-  [".pages .credit", ".apart .credit", ".shoebox figcaption"]
-    .map(labels => exposures_in(tab, labels))
-    .map(exposures => if exposures.is_empty() { Text("-") } else { exposures })
-    .join(" | ")
-}
-
-pub fn coach(tab: BrowserTab) -> Text { tab.texts(css(".coach")).join("") }
-
-pub fn stars(tab: BrowserTab, place: Str) -> Text {
-  tab.attribute(css(place + " .stars"), "aria-label") else ""
-}
+// Pictures that several files take
 
 // The first picture is made needless by the second. The third has Grandpa laughing at Mimi's face
 // of 2, while she laughs at the sneeze that the run draws from Waffles.
@@ -109,6 +130,19 @@ pub fn finish_at_lunch(tab: BrowserTab) {
   shoot(tab, 8, "Left of Waffles")
   tab.click("Open the album")
 }
+
+// Both timers run at once.
+pub fn shoot_two_families() -> (BrowserTab, BrowserTab) {
+  (beach, lunch) = (open_paused(beach_42), open_paused("/"))
+  wait_for(lunch, 7)
+  lunch.click("Left of Waffles")
+  for tab in [beach, lunch] { tab.click("Start the timer") }
+
+  wait(10100ms)
+  (beach, lunch)
+}
+
+// Saves
 
 // The keys and the saved text are written out here, and not made by the page's own code, since
 // browsers will hold them long after that has changed.

@@ -1,24 +1,14 @@
-// Several tabs on one family.
-import json
-import random
-import test_tabs { BrowserTab, css, open_tab, wait }
+// Several tabs, which share what the browser keeps.
+import test_tabs { css, open_tab, wait }
 import ./player {
-  FakeSpeaker, click_heart, coach, finish_at_lunch, hearts, lunch_key, on_the_roll, open_paused,
-  places, row, shoot_and_wind_on, stage, standing, stars, swaps_left, take_first_at_lunch,
-  take_second_at_lunch,
+  FakeSpeaker, beach_42, beach_key, click_heart, coach, finish_at_lunch, first_beach_row, hearts,
+  lunch_key, on_the_roll, open_paused, open_saved, places, row, saved, saved_stars, shoot,
+  shoot_and_wind_on, shoot_two_families, shown, stage, standing, stars, swaps_left,
+  take_first_at_lunch, take_second_at_lunch, warning,
 }
-import ./rules/kept { Kept, nothing_kept }
 import ./sound { Speaker }
 
 with test_tabs, Speaker = FakeSpeaker {}
-
-// What a tab shows of its sitting. The best stars in the header are no part of that.
-fn shown(tab: BrowserTab) -> Text {
-  words = tab.texts(css(".paused, .swaps-left, .coach, #shutter, .film, .credit, .unsaved, dialog"))
-  counts = [".print", ".fog", ".gaps :last-child > :checked"].map(it => tab.count(css(it)))
-  poses = if tab.count(css(".stage")) == 1 { stage(tab) } else { "" }
-  "{poses} {words.join(" | ")} {counts} {hearts(tab)}"
-}
 
 test "an older tab gets the finished album, and its heart reaches both" {
   set_time_limit(120s)
@@ -134,80 +124,154 @@ test "a tab that catches up with a press makes no sound, and the one that presse
   expect second.is_visible("Wind the film on")
 }
 
-fn kept_by(tab: BrowserTab) -> Kept {
-  json.decode<Kept>(tab.stored(:local, lunch_key) else return nothing_kept)
-}
-
-type Who = first | second | frozen
-type Move = shutter | swap | hint | heart | start_again | agree | let_time_pass
-
-const again = ".again, .album footer button"
-
-fn click_if_there(tab: BrowserTab, selector: Str) {
-  if tab.count(css(selector)) == 1 { tab.click(css(selector)) }
-}
-
-fn make(tab: BrowserTab, move: Move) {
-  if tab.count(css("dialog")) == 1 {
-    if move == :agree { tab.click("Start again") }
-    return
-  }
-
-  match move {
-    :shutter => tab.press("s")
-    :swap => click_if_there(tab, "#swap-1:enabled")
-    :hint => tab.press("h")
-    :heart => click_if_there(tab, "#heart-0")
-    :start_again | :agree => click_if_there(tab, again)
-    :let_time_pass => wait(10s)
-  }
-}
-
-// Fails if a move took back anything that was kept, other than what the player agreed to drop.
-fn expect_no_loss(before: Kept, after: Kept, move: Move, question: Str) {
-  if move is :start_again | :agree {
-    // A tab may have more pictures than are kept, if it couldn't save them.
-    offered = [1, 2, 3, 4].first_where(count => question.contains("Drop {count} picture")) else 0
-    expect offered >= before.presses.size
-  } else {
-    expect after.presses[..min(before.presses.size, after.presses.size)] == before.presses
-    expect after.swaps[..min(before.swaps.size, after.swaps.size)] == before.swaps
-    expect after.had_hint or not before.had_hint
-  }
-}
-
-// The frozen tab is a browser of its own, which is given each save and isn't told of it. The moves
-// come from a few seeds, since 200 generated runs of four tabs take minutes.
-test "no move in any tab takes back what's kept, and the other tabs show what a reload would" {
+test "with two tabs on one family, each move is kept along with the other tab's" {
   set_time_limit(120s)
-  var dice = random.new(each(0..12))
-  tabs = [open_tab("/"), open_tab("/"), open_tab("/", browser: "frozen")]
-  reloaded = open_tab("/")
+  (first, second) = (open_paused(beach_42), open_paused(beach_42))
+  shoot_and_wind_on(first, 0, "Right of Otis")
+  second.click("Hint")
+  expect second.stored(:local, beach_key) == saved([(36, 5)], true, had_hint: true)
+  expect standing(first) == "3 exposures left, 4 of 7"
+  shoot(first, 3, "Left of Uncle Sal")
+  expect first.stored(:local, beach_key) == saved([(36, 5), (49, 0)], false, had_hint: true)
+  second.click("Wind the film on")
+  expect first.stored(:local, beach_key) == saved([(36, 5), (49, 0)], true, had_hint: true)
+  expect first.is_visible("Start the timer") and first.count(css(".fog")) == 3
+  expect second.count(css(".fog")) == 3
+}
 
-  // These have started again while the storage was full, so their next save does the dropping.
-  var restarted = List<Who>()
-  for _ in 0..50 {
-    (who, move) = (Who.all[dice.below(Who.all.size)], Move.all[dice.below(Move.all.size)])
-    tab = tabs[Int(who)]
-    (before, question) = (kept_by(tab), tab.texts(css("dialog")).join(""))
-    had_begun = tab.count(css(again)) == 1
-    tab.set_storage_full(dice.below(6) == 0)
-    make(tab, move)
-    tab.set_storage_full(false)
-    if kept_by(tab) == before {
-      if move is :start_again | :agree and had_begun and tab.count(css(again)) == 0 {
-        restarted.push(who)
-      }
+test "with two tabs, a swap reaches the other, but a refused one or a futile hint doesn't" {
+  set_time_limit(120s)
+  (first, second) = (open_paused("/"), open_paused("/"))
+  take_first_at_lunch(first)
+  first.click("Swap Mimi and Grandpa")
+  expect first.stored(:local, lunch_key) == saved([(36, 1)], true, swaps: [(47, 2)])
+  expect row(second) == "Waffles, Grandpa, Mimi" and swaps_left(second) == "1 swap left"
+  second.click("Left of Waffles")
+  first.click("Hint")
+  expect coach(first) == "Once the family settles, a hint can win nothing new in this row."
+  first.click("Left of Waffles")
+  first.press("x")
+  expect second.is_checked("Left of Waffles")
+}
 
-      continue
+test "a heart in one tab keeps the press of another, whose timer ends as at a reload" {
+  set_time_limit(120s)
+  first = open_paused(beach_42)
+  shoot_and_wind_on(first, 0, "Right of Otis")
+  second = open_tab(beach_42)
+  second.click("Start the timer")
+  wait(3s)
+  click_heart(first, 1)
+  expect first.stored(:local, beach_key) == saved([(36, 5), (46, 5)], false, favorite: 0)
+  expect hearts(second) == [1] and second.is_visible("Wind the film on")
+  click_heart(second, 2)
+  expect first.stored(:local, beach_key) == saved([(36, 5), (46, 5)], false, favorite: 1)
+  expect hearts(first) == [2]
+  click_heart(first, 2)
+  expect first.stored(:local, beach_key) == saved([(36, 5), (46, 5)], false)
+}
+
+test "a tab that only opens, waits, says no or closes leaves another tab's hint alone" {
+  set_time_limit(120s)
+  first = open_paused(beach_42)
+  shoot(first, 0, "Right of Otis")
+  for control in ["Wind the film on", "Hint"] { first.click(control) }
+
+  before = first.screen()
+  second = open_tab(beach_42)
+  for control in ["Wait 1 s", "Left of Uncle Sal", "Try this family again", "Keep my pictures"] {
+    second.click(control)
+  }
+
+  // A second hint changes nothing that's kept.
+  second.click("Hint")
+  second.reload()
+  second.close()
+  expect first.screen() == before and first.count(css(".fog")) == 0
+  expect first.stored(:local, beach_key) == saved([(36, 5)], true, had_hint: true)
+}
+
+test "a tab that wasn't told of a save catches up, and drops a move that was meant for the old one" {
+  tab = open_paused(beach_42)
+  theirs = saved([(36, 5)], true, swaps: [(47, 1)])
+  tab.store(:local, beach_key, theirs, is_heard: false)
+  tab.click(each("Start the timer", "Swap Dad and Otis", "Hint", "Wait 1 s"))
+  expect tab.stored(:local, beach_key) == theirs
+  expect standing(tab) == "3 exposures left, 4 of 7" and swaps_left(tab) == "1 swap left"
+}
+
+test "a tab that wasn't told catches up at any key or before it asks, but not at a gap or the help" {
+  tab = open_saved("beach", 42, saved([(36, 5)], true))
+  theirs = saved([(36, 5)], true, swaps: [(47, 1)])
+  tab.store(:local, beach_key, theirs, is_heard: false)
+  for control in ["Left of Uncle Sal", "How to play", "Got it"] { tab.click(control) }
+
+  expect swaps_left(tab) == "2 swaps left" and tab.is_checked("Left of Uncle Sal")
+  match each("left", "right", "x", "p", "again") {
+    "again" => tab.click("Try this family again")
+    key => tab.press(key)
+  }
+
+  expect swaps_left(tab) == "1 swap left" and tab.is_checked("Right of Otis")
+  expect tab.is_visible("Paused") and tab.count(css("dialog")) == 0
+  expect tab.stored(:local, beach_key) == theirs
+}
+
+test "a heart in a tab that wasn't told of a save counts, unless its picture or heart has changed" {
+  tab = open_saved("beach", 42, saved([(36, 5)], true))
+  (theirs, lit): (Text, List<Int>) = each(
+    (saved([(36, 5), (46, 5)], true), [1]),
+    (saved([(36, 5), (46, 5)], true, favorite: 0), [1]),
+    (saved([(37, 5)], true), []),
+    (saved([], true), []),
+  )
+  tab.store(:local, beach_key, theirs, is_heard: false)
+  click_heart(tab, 1)
+  expect hearts(tab) == lit and hearts(open_tab(beach_42)) == lit
+}
+
+test "if the browser can't save, each tab plays on by itself, until one of them can" {
+  set_time_limit(120s)
+  (first, second) = (open_paused(beach_42), open_paused(beach_42))
+  for tab in [first, second] { tab.set_storage_full(true) }
+
+  shoot(first, 0, "Right of Otis")
+  second.click("Swap Uncle Sal and Waffles")
+  first.click("Wind the film on")
+  expect standing(first) == "3 exposures left, 4 of 7" and row(first) == first_beach_row
+  expect standing(second) == "4 exposures left, 0 of 7" and swaps_left(second) == "1 swap left"
+  for tab in [first, second] { tab.set_storage_full(false) }
+
+  first.click("Start the timer")
+  expect second.count(css(".roll .print")) == 2 and row(second) == first_beach_row
+  expect not second.is_visible(warning)
+}
+
+test "tabs on different families don't disturb each other" {
+  (beach, lunch) = shoot_two_families()
+  for tab in [beach, lunch] { tab.reload() }
+
+  expect standing(beach) == "3 exposures left, 4 of 7"
+  expect standing(lunch) == "3 exposures left, 3 of 5"
+}
+
+test "tabs whose shutters fire together keep each other's stars" {
+  set_time_limit(120s)
+  (hinted, plain, beach) = (open_tab("/"), open_tab("/?family=5"), open_tab("/?occasion=beach"))
+  for round in 0..2 {
+    for tab in [hinted, beach] { tab.click("Hint") }
+
+    // The plain tab never has more than one star to save, and is the last to save it.
+    for tab in [beach, hinted, plain] { tab.click("Start the timer") }
+
+    wait(10100ms)
+    for tab in [hinted, beach] {
+      tab.click(if round == 0 { "Wind the film on" } else { "Open the album" })
     }
 
-    if not restarted.has(who) { expect_no_loss(before, kept_by(tab), move, question) }
-    restarted.clear()
-    is_frozen = who == :frozen
-    far_side = tabs[if is_frozen { 0 } else { 2 }]
-    far_side.store(:local, lunch_key, tab.stored(:local, lunch_key), is_heard: is_frozen)
-    reloaded.reload()
-    for other in tabs[..2] { expect other == tab or shown(other) == shown(reloaded) }
+    plain.click("Wind the film on")
   }
+
+  plain.reload()
+  for tab in [hinted, plain, beach] { expect saved_stars(tab) == [2, 0, 2, 0, 0] }
 }

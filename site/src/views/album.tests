@@ -1,7 +1,7 @@
-import test_tabs { BrowserTab, css, open_tab, wait }
+import test_tabs { BrowserTab, css, open_tab }
 import ../player {
-  beach_42, click_heart, on_the_roll, open_paused, places, play_with_a_spare, run_the_timer, shoot,
-  shoot_and_wind_on, standing, stars,
+  beach_42, click_heart, on_the_roll, open_paused, places, play_with_a_spare, run_the_timer,
+  saved_stars, shoot, shoot_and_wind_on, standing, stars,
 }
 
 with test_tabs
@@ -59,11 +59,6 @@ test "with everyone looking well and no pair caught, there's one star" {
   expect stars(tab, ".album") == "1 of 3 stars" and tab.count(css(".album .stars .won")) == 1
 }
 
-// The gold stars beside each occasion's name.
-fn saved_stars(tab: BrowserTab) -> List<Int> {
-  List.filled_by(5, at => tab.count(css("nav a:nth-child({at + 1}) .won")))
-}
-
 test "an album that's longer than par gets two stars, which go to its own occasion" {
   set_time_limit(120s)
   tab = open_tab("/?occasion=beach")
@@ -79,27 +74,6 @@ test "an album that's longer than par gets two stars, which go to its own occasi
   tab.click("Next: Wedding")
   expect tab.count(css(".traits")) == 6
   expect saved_stars(tab) == [0, 0, 2, 0, 0]
-}
-
-test "tabs whose shutters fire together keep each other's stars" {
-  set_time_limit(120s)
-  (hinted, plain, beach) = (open_tab("/"), open_tab("/?family=5"), open_tab("/?occasion=beach"))
-  for round in 0..2 {
-    for tab in [hinted, beach] { tab.click("Hint") }
-
-    // The plain tab never has more than one star to save, and is the last to save it.
-    for tab in [beach, hinted, plain] { tab.click("Start the timer") }
-
-    wait(10100ms)
-    for tab in [hinted, beach] {
-      tab.click(if round == 0 { "Wind the film on" } else { "Open the album" })
-    }
-
-    plain.click("Wind the film on")
-  }
-
-  plain.reload()
-  for tab in [hinted, plain, beach] { expect saved_stars(tab) == [2, 0, 2, 0, 0] }
 }
 
 test "stars outlast a reload and a worse sitting, even if the album was never opened" {

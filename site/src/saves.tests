@@ -1,9 +1,8 @@
-// Kept sittings, when there are several tabs, or what's saved is old, damaged or refused.
-import test_tabs { BrowserTab, css, open_blank_tab, open_tab, wait }
+// What the browser keeps, when it's old or damaged, or can't be saved.
+import test_tabs { css, open_blank_tab }
 import ./player {
-  FakeSpeaker, beach_42, beach_key, click_heart, coach, hearts, lunch_key, open_paused, open_saved,
-  places, row, saved, shoot, shoot_and_wind_on, standing, stars, swaps_left, take_first_at_lunch,
-  wait_for,
+  FakeSpeaker, beach_42, beach_key, click_heart, first_beach_row, hearts, open_paused, open_saved,
+  places, row, saved, shoot, shoot_two_families, standing, stars, swaps_left, warning,
 }
 import ./sound { Speaker }
 
@@ -11,25 +10,6 @@ with test_tabs, Speaker = FakeSpeaker {}
 
 // This is what the version before swaps kept of one picture, run right of Otis at once.
 const saved_before_swaps = `{"presses":[{"second":36,"gap":5}],"is_wound_on":true,"had_hint":false}`
-
-// Both timers run at once.
-fn shoot_two_families() -> (BrowserTab, BrowserTab) {
-  (beach, lunch) = (open_paused(beach_42), open_paused("/"))
-  wait_for(lunch, 7)
-  lunch.click("Left of Waffles")
-  for tab in [beach, lunch] { tab.click("Start the timer") }
-
-  wait(10100ms)
-  (beach, lunch)
-}
-
-test "tabs on different families don't disturb each other" {
-  (beach, lunch) = shoot_two_families()
-  for tab in [beach, lunch] { tab.reload() }
-
-  expect standing(beach) == "3 exposures left, 4 of 7"
-  expect standing(lunch) == "3 exposures left, 3 of 5"
-}
 
 test "all that's done with a family leaves its neighbors' sittings as they were" {
   set_time_limit(120s)
@@ -45,112 +25,6 @@ test "all that's done with a family leaves its neighbors' sittings as they were"
   for control in ["Wind the film on", "Try this family again", "Start again"] { tab.click(control) }
 
   for key in others { expect tab.stored(:local, key) == theirs }
-}
-
-test "with two tabs on one family, each move is kept along with the other tab's" {
-  set_time_limit(120s)
-  (first, second) = (open_paused(beach_42), open_paused(beach_42))
-  shoot_and_wind_on(first, 0, "Right of Otis")
-  second.click("Hint")
-  expect second.stored(:local, beach_key) == saved([(36, 5)], true, had_hint: true)
-  expect standing(first) == "3 exposures left, 4 of 7"
-  shoot(first, 3, "Left of Uncle Sal")
-  expect first.stored(:local, beach_key) == saved([(36, 5), (49, 0)], false, had_hint: true)
-  second.click("Wind the film on")
-  expect first.stored(:local, beach_key) == saved([(36, 5), (49, 0)], true, had_hint: true)
-  expect first.is_visible("Start the timer") and first.count(css(".fog")) == 3
-  expect second.count(css(".fog")) == 3
-}
-
-test "with two tabs, a swap reaches the other, but a refused one or a futile hint doesn't" {
-  set_time_limit(120s)
-  (first, second) = (open_paused("/"), open_paused("/"))
-  take_first_at_lunch(first)
-  first.click("Swap Mimi and Grandpa")
-  expect first.stored(:local, lunch_key) == saved([(36, 1)], true, swaps: [(47, 2)])
-  expect row(second) == "Waffles, Grandpa, Mimi" and swaps_left(second) == "1 swap left"
-  second.click("Left of Waffles")
-  first.click("Hint")
-  expect coach(first) == "Once the family settles, a hint can win nothing new in this row."
-  first.click("Left of Waffles")
-  first.press("x")
-  expect second.is_checked("Left of Waffles")
-}
-
-test "a heart in one tab keeps the press of another, whose timer ends as at a reload" {
-  set_time_limit(120s)
-  first = open_paused(beach_42)
-  shoot_and_wind_on(first, 0, "Right of Otis")
-  second = open_tab(beach_42)
-  second.click("Start the timer")
-  wait(3s)
-  click_heart(first, 1)
-  expect first.stored(:local, beach_key) == saved([(36, 5), (46, 5)], false, favorite: 0)
-  expect hearts(second) == [1] and second.is_visible("Wind the film on")
-  click_heart(second, 2)
-  expect first.stored(:local, beach_key) == saved([(36, 5), (46, 5)], false, favorite: 1)
-  expect hearts(first) == [2]
-  click_heart(first, 2)
-  expect first.stored(:local, beach_key) == saved([(36, 5), (46, 5)], false)
-}
-
-test "a tab that only opens, waits, says no or closes leaves another tab's hint alone" {
-  set_time_limit(120s)
-  first = open_paused(beach_42)
-  shoot(first, 0, "Right of Otis")
-  for control in ["Wind the film on", "Hint"] { first.click(control) }
-
-  before = first.screen()
-  second = open_tab(beach_42)
-  for control in ["Wait 1 s", "Left of Uncle Sal", "Try this family again", "Keep my pictures"] {
-    second.click(control)
-  }
-
-  // A second hint changes nothing that's kept.
-  second.click("Hint")
-  second.reload()
-  second.close()
-  expect first.screen() == before and first.count(css(".fog")) == 0
-  expect first.stored(:local, beach_key) == saved([(36, 5)], true, had_hint: true)
-}
-
-test "a tab that wasn't told of a save catches up, and drops a move that was meant for the old one" {
-  tab = open_paused(beach_42)
-  theirs = saved([(36, 5)], true, swaps: [(47, 1)])
-  tab.store(:local, beach_key, theirs, is_heard: false)
-  tab.click(each("Start the timer", "Swap Dad and Otis", "Hint", "Wait 1 s"))
-  expect tab.stored(:local, beach_key) == theirs
-  expect standing(tab) == "3 exposures left, 4 of 7" and swaps_left(tab) == "1 swap left"
-}
-
-test "a tab that wasn't told catches up at any key or before it asks, but not at a gap or the help" {
-  tab = open_saved("beach", 42, saved([(36, 5)], true))
-  theirs = saved([(36, 5)], true, swaps: [(47, 1)])
-  tab.store(:local, beach_key, theirs, is_heard: false)
-  for control in ["Left of Uncle Sal", "How to play", "Got it"] { tab.click(control) }
-
-  expect swaps_left(tab) == "2 swaps left" and tab.is_checked("Left of Uncle Sal")
-  match each("left", "right", "x", "p", "again") {
-    "again" => tab.click("Try this family again")
-    key => tab.press(key)
-  }
-
-  expect swaps_left(tab) == "1 swap left" and tab.is_checked("Right of Otis")
-  expect tab.is_visible("Paused") and tab.count(css("dialog")) == 0
-  expect tab.stored(:local, beach_key) == theirs
-}
-
-test "a heart in a tab that wasn't told of a save counts, unless its picture or heart has changed" {
-  tab = open_saved("beach", 42, saved([(36, 5)], true))
-  (theirs, lit): (Text, List<Int>) = each(
-    (saved([(36, 5), (46, 5)], true), [1]),
-    (saved([(36, 5), (46, 5)], true, favorite: 0), [1]),
-    (saved([(37, 5)], true), []),
-    (saved([], true), []),
-  )
-  tab.store(:local, beach_key, theirs, is_heard: false)
-  click_heart(tab, 1)
-  expect hearts(tab) == lit and hearts(open_tab(beach_42)) == lit
 }
 
 test "a sitting that can't be read, or couldn't have been played, costs only itself" {
@@ -188,13 +62,11 @@ test "a sitting that can't be read, or couldn't have been played, costs only its
   expect standing(lunch) == "3 exposures left, 3 of 5"
 }
 
-const first_row = "Uncle Sal, Waffles, Grandpa, Dad, Otis"
-
 test "a sitting from before there were swaps plays on, but not with three before an exposure" {
   set_time_limit(120s)
   tab = open_saved("beach", 42, saved_before_swaps)
   expect standing(tab) == "3 exposures left, 4 of 7" and tab.count(css(".roll .print")) == 1
-  expect row(tab) == first_row and swaps_left(tab) == "2 swaps left"
+  expect row(tab) == first_beach_row and swaps_left(tab) == "2 swaps left"
   tab.click("Swap Uncle Sal and Waffles")
   shoot(tab, 4, "Between Dad and Otis")
   tab.click("Open the album")
@@ -203,7 +75,7 @@ test "a sitting from before there were swaps plays on, but not with three before
 
   tab.store(:local, beach_key, saved([(36, 5), (51, 4)], true, swaps: [(47, 1), (48, 2), (49, 2)]))
   tab.reload()
-  expect standing(tab) == "4 exposures left, 0 of 7" and row(tab) == first_row
+  expect standing(tab) == "4 exposures left, 0 of 7" and row(tab) == first_beach_row
 }
 
 test "an album from before there were favorites has none, and keeps one from then on" {
@@ -248,8 +120,6 @@ test "stars and Mute from before sittings were kept still load, even beside a da
   expect stars(tab, "nav [aria-current]") == "1 of 3 stars"
 }
 
-const warning = "This browser can't save, so your pictures won't be kept when you leave."
-
 test "if the browser can't save, the game plays on to the album, and says so" {
   set_time_limit(120s)
   tab = open_paused("/")
@@ -287,23 +157,6 @@ test "waiting, pausing and picking save nothing, but a second hint saves what th
   tab.click("Hint")
   expect not tab.is_visible(warning)
   expect tab.stored(:local, beach_key) == saved([], true, had_hint: true)
-}
-
-test "if the browser can't save, each tab plays on by itself, until one of them can" {
-  set_time_limit(120s)
-  (first, second) = (open_paused(beach_42), open_paused(beach_42))
-  for tab in [first, second] { tab.set_storage_full(true) }
-
-  shoot(first, 0, "Right of Otis")
-  second.click("Swap Uncle Sal and Waffles")
-  first.click("Wind the film on")
-  expect standing(first) == "3 exposures left, 4 of 7" and row(first) == first_row
-  expect standing(second) == "4 exposures left, 0 of 7" and swaps_left(second) == "1 swap left"
-  for tab in [first, second] { tab.set_storage_full(false) }
-
-  first.click("Start the timer")
-  expect second.count(css(".roll .print")) == 2 and row(second) == first_row
-  expect not second.is_visible(warning)
 }
 
 test "a tab plays on if what's kept is erased or damaged, and its next move keeps it again" {
