@@ -149,14 +149,3 @@ test "nothing that a player does at random breaks the page" {
   set_time_limit(120s)
   open_tab("/").run_random_steps(60)
 }
-
-test "no card spills into its neighbor, at any width" {
-  set_time_limit(120s)
-  tab = open_tab("/?occasion={each("garden", "beach", "winter")}")
-  for width in [360, 600, 768, 1024, 1280] {
-    tab.resize(width, 800)
-    for place in 1..=tab.count(css(".traits")) {
-      expect not tab.overflows_horizontally(css(".traits:nth-child({place})"))
-    }
-  }
-}

@@ -28,6 +28,8 @@ pub fn row(tab: BrowserTab) -> Text { tab.texts(css(".traits h2")).join(", ") }
 
 pub fn swaps_left(tab: BrowserTab) -> Text { tab.texts(css(".swaps-left")).join("") }
 
+pub fn seconds_left(tab: BrowserTab) -> Text { tab.texts(css(".seconds")).join("") }
+
 pub fn coach(tab: BrowserTab) -> Text { tab.texts(css(".coach")).join("") }
 
 pub fn on_the_roll(tab: BrowserTab, exposure: Int) -> Text {

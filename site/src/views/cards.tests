@@ -1,4 +1,5 @@
 import codec
+import test_tabs { css, open_tab }
 import ../rules/acts { Act }
 
 const styles: [u8] = embed "../../style.css"
@@ -14,4 +15,22 @@ fn is_yellow(act: Act) -> Bool {
 test "yellow is a smile, and any other color is a fidget, as the note by the cards says" {
   act = each(Act.all)
   expect is_yellow(act) == (act.look == :smiling)
+}
+
+test "the cards give each habit and reaction" with test_tabs {
+  tab = open_tab("/")
+  expect tab.texts(css(".habit")) == ["Woof every 12s", "Bleh every 12s", "Snore every 12s"]
+  expect tab.texts(css("[aria-label=Mimi] li"))
+    == ["Bump 2s later, Haha", "Achoo 3s later, Haha", "Woof 3s later, Waah"]
+}
+
+test "no card spills into its neighbor, at any width" with test_tabs {
+  set_time_limit(120s)
+  tab = open_tab("/?occasion={each("garden", "beach", "winter")}")
+  for width in [360, 600, 768, 1024, 1280] {
+    tab.resize(width, 800)
+    for place in 1..=tab.count(css(".traits")) {
+      expect not tab.overflows_horizontally(css(".traits:nth-child({place})"))
+    }
+  }
 }

@@ -8,13 +8,6 @@ fn count_bars(tab: BrowserTab, who: Str) -> Size {
   tab.count(css(`.bar[aria-label^="` + who + `"]`))
 }
 
-test "the cards give each habit and reaction" {
-  tab = open_tab("/")
-  expect tab.texts(css(".habit")) == ["Woof every 12s", "Bleh every 12s", "Snore every 12s"]
-  expect tab.texts(css("[aria-label=Mimi] li"))
-    == ["Bump 2s later, Haha", "Achoo 3s later, Haha", "Woof 3s later, Waah"]
-}
-
 test "the chart follows the gap, and the fog only lifts as the seconds pass" {
   tab = open_tab("/")
   expect count_bars(tab, "Grandpa is laughing from 6 to 8") == 1

@@ -1,4 +1,5 @@
-import test_tabs { css, open_tab }
+import test_tabs { css, open_tab, wait }
+import ../player { stage }
 import ../rules/acts { Act }
 
 with test_tabs
@@ -29,4 +30,39 @@ test "the help says that ripples may allow what a hint calls out of reach" {
   tab = open_tab("/")
   tab.click("How to play")
   expect tab.has_text(css(".help"), "the ripples just after a swap or a run may still allow")
+}
+
+test "the help gives the numbers that the rules are proved to keep" {
+  tab = open_tab("/")
+  tab.click("How to play")
+  for promise in [
+    "You have four exposures",
+    "You land in it five seconds after you press",
+    "row 10 is the picture",
+    "are smiles, and last three seconds",
+    "a fidget, which lasts two",
+    "two swaps before each exposure, and each takes one second",
+  ] {
+    expect tab.has_text(css(".help"), promise)
+  }
+}
+
+test "the family waits while the rules are read" {
+  tab = open_tab("/")
+  tab.click("How to play")
+  poses = stage(tab)
+  wait(5500ms)
+  tab.click("Got it")
+  expect stage(tab) == poses
+  wait(1500ms)
+  expect stage(tab) != poses
+}
+
+test "the keys spend no hint or exposure while the rules are read" {
+  tab = open_tab("/")
+  tab.click("How to play")
+  for key in ["h", "s"] { tab.press(key) }
+
+  tab.click("Got it")
+  expect tab.is_visible("Start the timer") and tab.count(css(".fog")) == 2
 }
