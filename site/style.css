@@ -10,6 +10,9 @@
   --rule: #e6d8c1;
   --gold: #ffcf3f;
   --good: #22794a;
+  --red: #c8402a; /* The title and the hearts. @palette, above, takes no variable, so keep the two alike. */
+  --bright-red: #d8432a; /* The camera's button, and the run that it starts. */
+  --dark-red: #86220f; /* That button's shadow and its pressed face, and the warning. */
 
   /* The size of one unit of the stage's drawing. A short window gets a smaller stage. */
   --unit: clamp(.053rem, (100dvh - 26rem) / 306, .066rem);

@@ -1,6 +1,6 @@
 .album {
   display: grid; gap: 1.7rem; padding: 1.5rem clamp(.9rem, 3vw, 2.5rem) 1.8rem; border-left: .9rem solid #7d2c1c; border-radius: 8px 18px 18px 8px;
-  background: linear-gradient(90deg, #0005, #0000 2rem), #2f2723; color: #f6ecdb; text-align: center;
+  background: linear-gradient(90deg, #0005, #0000 2rem), #2f2723; color: var(--paper); text-align: center;
 }
 
 header { display: grid; justify-items: center; gap: .3rem }

@@ -13,14 +13,14 @@
 .film { margin-left: auto; font-size: .9rem }
 
 .shutter {
-  display: block; padding: .8rem .5rem; border-radius: 2rem; background: #d8432a; color: #fff;
+  display: block; padding: .8rem .5rem; border-radius: 2rem; background: var(--bright-red); color: #fff;
   font-size: 1.15rem; font-weight: 700; text-align: center; cursor: pointer;
-  box-shadow: inset 0 2px #ffffff40, 0 4px 0 #86220f; transition: translate .08s, box-shadow .08s;
+  box-shadow: inset 0 2px #ffffff40, 0 4px 0 var(--dark-red); transition: translate .08s, box-shadow .08s;
 }
 .shutter:hover { background: #c73a22 }
 .shutter:focus-visible { outline: 2px solid var(--gold); outline-offset: 3px }
-.shutter:active, .counting .shutter { translate: 0 3px; box-shadow: 0 1px 0 #86220f }
-.counting .shutter { background: #86220f; opacity: 1; cursor: default }
+.shutter:active, .counting .shutter { translate: 0 3px; box-shadow: 0 1px 0 var(--dark-red) }
+.counting .shutter { background: var(--dark-red); opacity: 1; cursor: default }
 
 .tools { display: flex; gap: .4rem; margin-top: .25rem }
 .tools button { flex: auto; gap: .3rem; padding-inline: .3rem; border-color: #ffffff30; background: #ffffff14; color: inherit; font-size: .85rem; white-space: nowrap }
@@ -29,6 +29,8 @@
 @keyframes lamp { 0%, 35% { background: #ff5a3c; box-shadow: 0 0 12px 3px #ff5a3c } }
 
 @media (width < 60rem) {
+  /* This is how tall the rules below make the camera. game.css keeps the focus clear of it. */
+  :global(.game) { --camera-height: 6.6rem }
   .camera { grid-template-columns: auto 1fr; gap: .4rem .6rem; padding: .55rem .55rem .8rem; border-radius: 16px 16px 0 0 }
   .display { gap: .4rem; padding: .2rem .55rem }
   .seconds { min-width: 2.5rem; font-size: 1.5rem }

@@ -12,8 +12,8 @@
 
 .plot, .layer, .layer > svg { position: absolute; inset: 0 }
 .layer > svg { z-index: 1; width: 100%; height: 100%; overflow: visible }
-.sliding { color: #6f5e52; animation: slide .3s ease-out }
-.from-run { color: #d8432a }
+.sliding { color: var(--faded-ink); animation: slide .3s ease-out }
+.from-run { color: var(--bright-red) }
 
 line { stroke: currentColor; stroke-width: 1.5; marker-end: url(#tip-habit) }
 .from-run line { stroke-width: 2; marker-end: url(#tip-run) }
@@ -23,7 +23,7 @@ marker { fill: currentColor }
   position: absolute; border: 1.5px solid var(--print); border-radius: 7px;
   background: var(--act); color: var(--on-act, #fff);
 }
-.from-run .bar { outline: 2px solid #d8432a; outline-offset: -2px; box-shadow: inset 0 0 0 2px var(--print) }
+.from-run .bar { outline: 2px solid var(--bright-red); outline-offset: -2px; box-shadow: inset 0 0 0 2px var(--print) }
 
 /* Arrows cross over a bar, but under its icon and word. For that, neither a bar nor a layer may be
    a stacking context, as a container or a translated element can be. */
@@ -38,7 +38,7 @@ marker { fill: currentColor }
 }
 @container bar (width < 1.9rem) { .word { display: none } }
 
-.run { position: absolute; top: 0; margin-left: -1px; border-left: 2px dashed #d8432a; transition: left .15s }
+.run { position: absolute; top: 0; margin-left: -1px; border-left: 2px dashed var(--bright-red); transition: left .15s }
 .run span {
   position: absolute; bottom: 0; left: -1px; z-index: 2; display: grid; place-items: center; width: 1.5rem; height: 1.5rem;
   border-radius: 50%; background: var(--ink); color: #fff; font-size: .8rem; translate: -50% 50%;

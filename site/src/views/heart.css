@@ -5,8 +5,8 @@ span {
   display: grid; place-items: center; width: 1.6em; height: 1.6em; border-radius: 50%; background: var(--print); color: var(--faded-ink);
   font-size: var(--heart-size, .8rem); box-shadow: 0 1px 3px #0006;
 }
-.heart:hover span { color: #c8402a }
-.heart[aria-pressed="true"] span { background: #c8402a; color: #fff }
+.heart:hover span { color: var(--red) }
+.heart[aria-pressed="true"] span { background: var(--red); color: #fff }
 .heart[aria-pressed="true"] :global(svg) { fill: currentColor }
 .heart:focus-visible span { outline: 2px solid var(--ink); box-shadow: 0 0 0 4px var(--gold) }
 

@@ -1,6 +1,6 @@
 .masthead { display: flex; flex-wrap: wrap; align-items: center; gap: .3rem 1.5rem; padding-block: .45rem }
 h1 { margin: 0; font-size: 1.6rem; white-space: nowrap }
-h1 em { color: #c8402a }
+h1 em { color: var(--red) }
 
 nav { display: flex; flex: 1; gap: .2rem }
 nav a {
