@@ -26,6 +26,9 @@
 .tools button { flex: auto; gap: .3rem; padding-inline: .3rem; border-color: #ffffff30; background: #ffffff14; color: inherit; font-size: .85rem; white-space: nowrap }
 .tools button:hover:enabled { background: #ffffff2a }
 
+/* Each build warns that this is painted on every frame. It stays, since the glow draws in around a
+   lamp that keeps its size, and a layer that's only faded or scaled doesn't look the same. The cost
+   is one small dot, for the ten seconds of a countdown. */
 @keyframes lamp { 0%, 35% { background: #ff5a3c; box-shadow: 0 0 12px 3px #ff5a3c } }
 
 @media (width < 60rem) {
