@@ -1,7 +1,7 @@
 // What's written under a picture. Every caption is true of the picture that it's for.
 import ./acts { Pose }
 import ./family { Family }
-import ./pictures { Picture, Request }
+import ./pictures { Picture }
 import ./words { listed }
 
 // The best thing in the picture, and then the worst. The frame's number varies the wording.

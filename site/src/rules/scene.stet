@@ -1,7 +1,7 @@
 // Who does what, and when. Nothing here is random, and nothing is stepped along: any second of the
 // past or the future follows from the relatives' tempers and swaps, and the photographer's
 // landings.
-import ./acts { Act, Look, Pose, look_of }
+import ./acts { Act, Pose, look_of }
 import ./row { Swap, has_one_each }
 import ./temper { Delay, Reaction, Temper, cycle_seconds }
 

@@ -4,7 +4,7 @@
 // 5 and a click at 10. If they used the code's constants, a slip in one would still be proved.
 import ./acts { Act }
 import ./kept { Kept }
-import ./pictures { Picture, Press, Request, is_met, timer_seconds }
+import ./pictures { Picture, Press, Request, is_met }
 import ./row { Swap, stands_still }
 import ./scene { Landing, Scene, agree_before, keeps_acts, keeps_picture, settling_seconds }
 import ./temper { Temper }
