@@ -249,6 +249,7 @@ swaps, and eight of those roughly double the size of a sitting.
 ## Where the brief was silent
 
 - Time moves in whole seconds. A press starts a fresh one, so the timer takes ten full seconds.
+- In a hidden tab the timer may run slow, and the picture is the same.
 - A relative who is busy still reacts, so acts can overlap. A fidget then hides a smile, and the
   hidden act gets a small bubble of its own, above the main one.
 - The photographer is in each picture but isn't judged, and doesn't block a ripple.
