@@ -1,291 +1,301 @@
 # Ten Seconds to Smile
 
-A puzzle about taking a family photograph. The dog sets off the toddler, who sets off Grandpa, and
-the self-timer takes ten seconds. You have four exposures to catch everyone looking well, and
-certain pairs smiling together. Then you get a captioned album.
+This is a puzzle about taking a family photograph. The dog sets off the toddler, who sets off
+Grandpa, and you predict how those fidgets will spread before you start the camera's self-timer. You
+try to catch everyone looking well and certain pairs smiling together, and then you get a captioned
+album.
 
-It's a web page of HTML and SVG, written in Stet. Stet's pages are experimental, and this one has
-only been tried in Chromium.
+## Running it
+
+The game is a web page of HTML and SVG, written in Stet. Stet's pages are experimental, and this one
+has only been tried in Chromium.
 
     stet run --watch    # serves it at http://127.0.0.1:8080, with Node 22.15 or later
     stet test           # runs the tests, some of them in Chromium; --scripts adds those in test/
     stet prove          # proves the claims
     stet release        # writes the site to site/dist
 
-## How to play
+## Playing a sitting
 
-1. **Read the cards.** Each relative has a habit, and delayed reactions to their two neighbors.
-2. **Pick a gap.** You land there five seconds after you press, and bump whoever is beside it.
+A sitting is one roll of film with one family. Press `?` for the help and the keys.
+
+1. **Read the cards.** Each relative has a habit, and delayed reactions to their neighbors.
+2. **Pick a gap** to run to. You bump whoever is beside it when you land.
 3. **Choose your moment.** The chart shows what would happen if you pressed now, and row 10 is the
-   picture. Fog hides the reactions that start in the last rows, so those are yours to predict.
-   You can pause, step a second at a time, or take a hint.
-4. **Swap two neighbors,** if someone is badly placed. You get two swaps before each exposure.
-5. **Pick a favorite,** if you grow fond of a picture. Its heart keeps it out of the shoebox.
+   picture. Fog hides the reactions that start in the last rows, so those are yours to predict. You
+   can pause, wait a second at a time, swap two neighbors or take a hint.
+4. **Start the timer,** review the picture, and wind the film on.
+5. **Open the album** at the end. You can give your favorite picture a heart.
 
-There are five occasions, from three relatives to seven, and from two rows of fog to five. Each has
-999 families, and the address names the one that's posing, so a link shares the puzzle. Press `?`
-for the keys. The browser remembers your stars, the mute button and each family's pictures.
+### A worked Sunday Lunch 1
 
-## Swapping
+The page opens on this family. If you've played it before, first choose "Try this family again".
 
-While you choose a moment, the buttons under the cards have two neighbors change places. The X key
-swaps the two beside the picked gap, and does nothing at either end.
+1. The clock is running as the page opens, so pause it. Then choose "Wait 1 s" until Waffles's Woof
+   is in rows 5 and 6 of the chart.
+2. Pick the gap between Waffles and Mimi, and start the timer. Your bump makes Waffles sneeze and
+   Mimi laugh at 7. He smiles at her laugh, and she laughs again at his sneeze, while Grandpa poses
+   nicely. That meets 4 of the 5 requests.
+3. Wind the film on. The family is still paused, so choose "Wait 1 s" nine times.
+4. Pick the gap left of Waffles, and start the timer. Mimi laughs at his sneeze, and Grandpa laughs
+   at the face that she made. Waffles is barking, but he already has a good picture.
+5. Open the album. It has both pictures, and three stars.
 
-- The family puts up with two swaps before each exposure, and swapping back counts. Unused swaps
-  don't carry over, but the row does.
-- A swap pauses and takes one second. The two stand in their new places from that new second on.
-  It never changes the past: every act begun and every picture taken stays as it was.
-- Everyone is in the row exactly once, and their habit and reactions go with them. An act is noticed
-  by those next to it in the second when it begins. So a reaction that was already set off still
-  comes, and nobody reacts to an act that was under way when they arrived. A swap disturbs nobody.
-- The stage, the cards, the chart and the gaps' names follow the row. An arrow starts at the
-  relative who caused it, wherever they now stand. The picked gap keeps its place in the row.
+## What is proved, and what is only tested
+
+Each subject below says which of its rules are which. A proved rule holds for any family and any
+order of moves. The proofs cover the game's rules, and not the page. It's only tested that the page
+draws what the rules say, saves when they ask, and gives them the right family, gap, row, par, fog
+and hints. Those tests use answers worked out by hand, and a whole sitting at each occasion. Nor do
+the proofs rule out an error that stops a move, or cover a sitting of millions of years.
+
+Nobody has listened to the notes, and no test checks that the browser plays them. No test judges the
+scenery, the animations or any color that isn't named below.
+
+## The rules
+
+### The brief's three
+
+All three are proved.
+
+1. A picture has exactly the poses and the row present when the shutter fires, and is judged on
+   those poses. Nothing done later can alter it.
+2. The same disturbance always draws the same reaction from a relative, after the same delay,
+   whatever else is going on.
+3. The album uses the fewest exposures that cover all the requests met, whichever picture is the
+   favorite.
+
+### The family
+
+These are proved.
+
+- Nobody skips their habit, has two reactions to one disturbance, or does anything but that habit
+  and their reactions.
+- A relative is disturbed exactly when a neighbor begins an act, or the photographer lands beside
+  them. So a swap disturbs nobody, and the photographer blocks no ripple. A reaction that was set
+  off before a swap still comes, and nobody reacts to an act that was under way when they arrived.
+- Every fidget lasts two seconds, and every smile or laugh three. Acts can overlap, and a fidget
+  then hides a smile.
+- Each occasion has one more relative than the one before, and no less fog. Its fog is set to begin
+  after the landing's row, and to cover the picture's row.
+
+These are only tested.
+
+- There are five occasions, from three relatives to seven, and from two rows of fog to five.
+- Each has 999 families, and the address names the one that's posing. A link always brings up the
+  same family, and an address without a number means family 1.
+- All 4,995 families can be pleased with no swap in par, which is two or three pictures.
+
+### The timer and the pictures
+
+These are proved.
+
+- The photographer lands five seconds after the press, and the shutter fires at ten. A second press
+  can't restart the timer, and winding on can't cancel it.
+- A relative looks well unless they're fidgeting. A pair counts only if both are smiling or laughing
+  in the same picture.
+- A sitting has four pictures at most, and its requests never change. Winding on ends it exactly
+  when the film is used up or every request is met.
+
+These are only tested.
+
+- Time moves in whole seconds, and a press starts a fresh one.
+- The photographer is in each picture, but isn't judged.
+- Each caption fits its picture.
+
+In a hidden tab the timer may run slow, and the picture is the same. That was seen by hand.
+
+### Swaps
+
+These are proved.
+
+- You can swap two neighbors exactly when you're choosing a moment and have a swap left. You have
+  two at the start and after each picture, so unused ones don't carry over. Swapping back counts,
+  and you can never make three swaps without a picture between.
+- A swap takes one second, and moves those two and nobody else from that new second on. Everyone is
+  still in the row exactly once, with their own habit and reactions.
+- A swap never changes the past: every act begun, earlier row and picture stays as it was.
+
+These are only tested.
+
+- You swap with the buttons under the cards, which on a phone are a finger wide and well away from
+  the gaps. The X key swaps the two beside the picked gap, and does nothing at either end.
+- A swap pauses. A double tap or a held key makes one swap, and doesn't swap back.
+- The row carries over to the next exposure. The stage, the cards, the chart and the gaps' names
+  follow it, and the picked gap keeps its place.
 - Requests are about people, wherever they stand. A picture is drawn and described in the order in
   which they stood for it.
-- Swaps cost no star, and par stays as it is. A three-star album that's shorter than par gets an
-  "Under par" ribbon.
-- A hint never swaps. It plans for the row as it stands, once the family has settled. It names any
-  unmet request that the row puts out of reach, and wins what it can of the rest, stars first. If it
-  can win nothing new, it only says so: no time passes, no fog lifts, and it isn't counted.
-- The ripples just after a swap or a run may still allow such a request. So what a hint says of it
-  begins "Once the family settles,", and is scrolled into view.
 
-## The favorite
+### Hints
 
-Every picture has a heart button, on the roll, in the album and in the shoebox.
+It's proved that a hint counts for the rest of its sitting, and that the planner picks the most
+useful press from a list. The rest is only tested, with the planning tried on generated sittings.
 
-- There's one favorite at most. Marking another picture moves the heart, and marking the favorite
-  again clears it. That works at any time, takes no second and doesn't pause.
-- The album still uses the fewest exposures. Of the albums that are as short, it takes one with the
-  favorite if there is one, and it's made up again as soon as the heart moves. Its pages stay in the
-  order taken, and a picture that it no longer needs goes to the shoebox.
-- If no album that short has the favorite, the album is as it would be without one. The favorite is
-  then shown after it, under "Your favorite", and isn't counted among the pictures that it needs.
-- So once the album is open, every picture is shown exactly once. The favorite is at full size, with
-  its heart and its caption, and never in the shoebox.
-- A favorite changes no picture, request met, star or ribbon.
+- A hint skips to a good moment, picks the gap and pauses. It lifts the fog until the next exposure,
+  even if you then swap.
+- It never swaps. It plans for the row as it stands, once the family has settled.
+- While there's film enough, it's the most useful press of a shortest plan, and the picture comes
+  out as planned.
+- Hints win as many stars, short of the third, as the film that's left allows in a settled family,
+  and then as many requests. So everyone looking well comes before the pairs, unless the row puts
+  that out of reach.
+- A hint names any unmet request that the row puts out of reach, until a swap or the next exposure.
+  The ripples just after a swap or a run may still allow it, so those words begin "Once the family
+  settles,". They're scrolled into view.
+- A hint that can win nothing new only says so. It doesn't pause, no time passes, no fog lifts, and
+  it isn't counted or kept.
 
-## Leaving and coming back
+### The album and the favorite
 
-The browser keeps one sitting for each family of each occasion. Opening the family in any way brings
-back its pictures, the requests met, the exposures left, the row, the swaps left, the favorite and
-whether a hint was taken.
+These are proved.
 
-- A picture that was under review is under review again, and an open album is open again.
-- If the film was wound on, you come back paused at the second of the last picture, with the ripples
-  of earlier runs. Seconds waited since, the gap picked and a hint's lifted fog aren't kept.
-- A swap is final, and is kept at once. If you've swapped since the last picture, or before the
-  first, you come back paused at the second of the last swap.
-- A press is final. If the timer was running, you come back to the review of the picture that
-  staying would have given, and its stars count. Coming back plays no sound.
-- The favorite is kept as soon as it's marked or cleared.
-- A hint costs the third star of that sitting and of no other, even if it came before any press.
+- The album's pages are in the order taken. It has the favorite if any album that short does, and
+  is otherwise the same as with no favorite.
+- Every picture gets exactly one place: the album, the shoebox or, for the favorite alone, a frame
+  of its own. The favorite is never in the shoebox.
+- There's one favorite at most, which is a picture that has been taken, and a new sitting has none.
+  Giving the heart to another picture moves it, and giving it to the favorite clears it. No other
+  move changes it.
+- Giving the heart takes no second, and changes no picture, request met, star or ribbon.
+
+These are only tested.
+
+- If two albums are as short, and the favorite doesn't settle it, the one that does without the
+  later picture wins.
+- Every picture has a heart button, on the roll, in the album and in the shoebox. It works at any
+  time by mouse, keyboard or finger, and doesn't pause or delay the shutter. A held key counts once.
+- The album is made up again as soon as the heart moves.
+- A favorite that isn't in the album is shown after it, under "Your favorite", at full size with its
+  heart and its caption. It isn't counted among the pictures that the album needs.
+- A favorite that meets no request is credited with its exposure's number alone.
+
+### Stars
+
+These are proved.
+
+- You get the first star exactly when every request to look well is met, and the second when every
+  request is. The third also needs an album no longer than par, and no hint. So swaps cost no star.
+- You get the "Under par" ribbon exactly when a three-star album is shorter than par.
+
+It's only tested that swaps leave par as it is, and that a hint costs the third star of no other
+sitting. It costs this one's even if it came before any press.
+
+### Leaving and coming back
+
+These are proved.
+
+- A move that changes what's kept always asks for a save.
+- A sitting comes back with the same pictures, ripples, swaps, row, favorite and record of a hint.
+  It never gets back an exposure or a swap.
+- A review or an album is open again. A timer that was running gives the review of the picture that
+  staying would have given.
+- The clock goes back to the last picture or swap, so any seconds waited since are lost, and so is
+  the moment that a hint found.
+- Even a damaged save can't bring back more than four pictures, or a press or swap that the rules
+  wouldn't have allowed.
+
+Coming back the same needs the save to be the sitting's latest, which it isn't if saving failed or
+another tab has moved since. It also needs the link to bring up the same family.
+
+These are only tested.
+
+- The browser remembers your best stars, the mute button and one sitting for each family. Nothing
+  done with one family changes what's kept for another.
+- A press, a swap, a hint and a heart are each kept at once, so a press or a swap is final.
+- Opening the family in any way brings its sitting back, in silence, and the stars count for a timer
+  that was left running. If there's a picture or a swap, the family is paused, or will be once you
+  wind on.
+- The picked gap and a hint's lifted fog aren't kept, but a review shows the gap of its press.
 - An occasion's link, and "Next" in the album, lead to the family there whose timer was last
-  started, or else to family 1. An address without a number always means family 1.
+  started, or else to family 1. No other move changes that. The occasion that's being played is a
+  label and not a link, even if its last press was with another family.
+- If a save can't be read, or couldn't have been played, that family alone starts afresh. That
+  includes a favorite that isn't one of its pictures. A save with no field for swaps or for a
+  favorite comes back with none.
+- If a save is erased or made unreadable while it's open, the tab plays on and saves again.
+- If the browser can't save, the game plays on, and warns that the pictures won't be kept. The
+  warning stays until a save works, in any tab on that family.
+
+A browser that crashes may lose its last minute of saves and stars. As measured by hand, all 4,995
+sittings without swaps take about 0.9 of the 5 MB that a site has. Eight swaps roughly double the
+size of a sitting.
+
+### Starting again
+
+These are only tested.
+
 - Only "Try this family again" drops a sitting. It's offered once there's a picture, a swap or a
-  hint, except while the timer runs. If it would drop pictures it asks first and says how many, and
-  the clock stands still meanwhile. The first row comes back, the favorite is cleared, and the best
-  stars stay.
-- If a kept sitting can't be read, or couldn't have been played, that family alone starts afresh.
-  That includes a swap that couldn't have been made, and a favorite that isn't one of its pictures.
-  A sitting from before swaps or favorites still comes back, with none.
-- If the browser can't save, the game plays on, and says that the pictures won't be kept.
+  hint, except while the timer runs.
+- It asks first only if it would drop pictures. It says how many, and the clock stands still
+  meanwhile.
+- The first row comes back, and the favorite is cleared. The best stars, the pause and the picked
+  gap stay.
 
-## Several tabs
+### Several tabs
 
-However many tabs are open, no move drops a kept picture or gives back an exposure, a swap or a
-hint, except "Try this family again".
+These are only tested, which includes 600 random moves in three tabs.
 
+- However many tabs are open, no move but starting again drops a kept picture, or gives back an
+  exposure, a swap or a hint.
 - When one tab changes a family's kept sitting, any other tab on that family brings it back, as a
-  reload would. So a timer that was running there ends in its review, and a hint's moment is lost.
-  An open question about starting again closes unanswered, and "How to play" stays open.
+  reload would. An open question about starting again closes unanswered, and "How to play" stays
+  open.
 - A tab that only opens, waits or catches up disturbs no other. The best stars are shared, though,
   so a tab's header may show a picture's stars while its own timer is still running.
 - A tab that the browser hasn't told yet catches up at its next move. That move is dropped, since it
   was chosen for another sitting. A heart still counts, unless its picture or its heart has changed.
 - If the browser can't save, each tab plays on by itself. Once one of them does save, the others
   bring back its sitting, in place of the moves that they couldn't save.
-- **The limit:** a browser has no lock on its storage. If two tabs move within a few milliseconds,
-  only one of the two moves may be kept, and both tabs then show that one. What was kept before them
-  stays, unless the move that's kept starts again.
+- A browser has no lock on its storage. If two tabs move within a few milliseconds, only one move
+  may be kept, and both tabs then show that one. What was kept before them stays, unless that move
+  starts again.
 
-## The keyboard
+### The keyboard
+
+These are only tested.
 
 - When a gap has the focus, it's the picked gap. Left and Right then move the focus along with the
-  pick. From anywhere else they only pick. They stop at the ends.
+  pick, and from anywhere else they only pick. They stop at the ends.
+- When a heart moves its picture into the shoebox or out of it, the focus follows.
 - Whatever the keyboard reaches comes into view with its focus ring, clear of the camera and of the
-  warning about saving. For a gap, that's its "You" mark. It's brought back if the warning, the
-  advice or a resize moves it, but you can still scroll away from it.
+  warning about saving. For a gap, that's its "You". It's brought back if the warning, the advice or
+  a resize moves it, but you can still scroll away from it. That's measured at seven sizes of
+  window.
 
-## High contrast
+### What you see and hear
 
-With forced colors, dark or light, the fog is hatched and the camera is solid. The stage and its
-marks, the prints and their hearts, and the acts' icons in the chart keep their ordinary colors.
+It's proved that no fidget is assigned the eyes of a good face. The rest is only tested, and the
+layouts are measured on just a few crowded stages and charts.
 
-## The rules that it keeps
-
-### Proved
-
-These hold for any family and any order of moves. The files are in site/src/rules.
-
-The proofs cover the rules, and not the page. It's only tested that the page draws what the rules
-say, saves at the right moments, and gives the rules the right family, gap, row, par, fog and hints.
-Nor do the proofs rule out an error that stops a move, or cover a sitting of millions of years.
-
-**The family** (acts.stet, temper.stet, scene.stet, occasions.stet)
-
-- The same disturbance always draws the same reaction from a relative, after the same delay,
-  whatever else is going on. Nobody has two reactions to one disturbance.
-- Nobody skips their habit, or does anything but that habit and their reactions.
-- A relative is disturbed only when a neighbor begins an act, or the photographer lands beside them.
-- Every fidget lasts two seconds, and every smile or laugh three.
-- Each occasion has one more relative than the one before, and no less fog. Its fog is set to begin
-  after the landing's row, and to cover the picture's row.
-
-**Pictures** (sitting.stet, scene.stet, pictures.stet)
-
-- The photographer lands five seconds after the press, and the shutter fires at ten. A second press
-  can't restart the timer, and winding on can't cancel it.
-- A picture has exactly the poses and the row present when the shutter fires, and is judged on those
-  poses. Nothing done later can alter it.
-- A relative looks well unless they're fidgeting. A pair counts only if both are smiling or laughing
-  in the same picture.
-- A sitting has four pictures at most, and its requests never change. Winding on ends it exactly
-  when the film is used up or every request is met.
-
-**Swaps** (sitting.stet, scene.stet)
-
-- You can swap two neighbors exactly when you're choosing a moment and have a swap left. You have
-  two at the start and after each picture, and can never make three without a picture between.
-- A swap takes one second, uses one swap, and moves those two and nobody else. It changes nobody's
-  habit or reactions, and everyone is still in the row exactly once.
-- A swap never changes the past: every act begun, earlier row and picture stays as it was.
-
-**The album and the favorite** (album.stet, sitting.stet)
-
-- The album uses the fewest exposures that cover all the requests met, whichever picture is the
-  favorite. Its pages are in the order taken.
-- It has the favorite if any album that short does. Otherwise it's the same as with no favorite.
-- Every picture gets exactly one place: the album, the shoebox or, for the favorite alone, a frame
-  of its own. The favorite is never in the shoebox.
-- Marking moves or clears the heart and does nothing else. It takes no second, and changes no
-  picture, request met, star or ribbon.
-- The favorite is always a picture that has been taken. A new sitting has none, and no move but
-  marking changes it.
-
-**Stars** (stars.stet)
-
-- You get the first star exactly when every request to look well is met, and the second when every
-  request is. The third also needs an album no longer than par, and no hint.
-- You get the ribbon exactly when a three-star album is shorter than par.
-
-**Leaving and coming back** (kept.stet, sitting.stet)
-
-- A sitting comes back from its own save with the same pictures, ripples, swaps, row and favorite.
-  A review or an album is open again, and a timer that was running gives the review of its picture.
-- Its clock goes back to the last picture or swap, so the moment that a hint found is lost too.
-- Coming back never returns an exposure or a swap. A hint counts for the rest of its sitting.
-- Those three rules need the save to be the sitting's latest, which it isn't if saving failed or
-  another tab has moved since. They also need the link to bring up the same family, which is only
-  tested.
-- Even a damaged save can't bring back more than four pictures, or a press or swap that the rules
-  wouldn't have allowed.
-
-### Only tested
-
-- Nothing done with one family changes what's kept for another. Each has its own key in the
-  browser's storage.
-- The page's side of leaving and coming back: the links, starting again, and storage that's old
-  (from before swaps or favorites too), damaged or full. A script checks Back to a page that
-  Chromium has frozen.
-- Several tabs. Three of them make 600 moves at random, while one is never told of a save and the
-  storage is sometimes full. No save may take back what was kept. A script has two of Chromium's
-  own tabs move in the same millisecond.
-- A gap that has the focus is the picked one, after keys, clicks, drags and another tab's swaps.
-- Whatever Tab reaches is in view, which is measured at seven sizes of window.
-- With forced colors, the fog looks foggy, no icon loses its contrast, and no heart covers more. A
-  script reads Chromium's pixels on six screens, in both schemes. It hasn't been tried on Windows.
-- The heart buttons, by mouse, keyboard and finger, and that marking doesn't pause or delay the
-  shutter. A favorite that's set apart is measured against the album's pages.
-- The Paused badge is above every bubble, on one crowded stage at five sizes of screen.
-- The swap buttons and the key, and that the stage, cards, chart, prints and captions follow the
-  row. The buttons' size and their distance from the gaps are measured on a phone's screen.
-- Bubbles don't overlap, on three crowded stages. Everyone on Snow Day has a scarf and a hat or
-  earmuffs, and a person's are drawn before their face, hands and phone.
-- Smiles are yellow and no fidget is, and the words on the bars lie over the arrows on one crowded
-  chart.
-- Every one of the 4,995 families can be pleased in par with no swap, which is two or three
-  pictures. A test plays each of them by following its hints.
-- A link always brings up the same family. A fingerprint of each occasion's 999 families is kept in
-  family.tests, so any change to the generator that alters one fails there.
-- Hints win as many stars, short of the third, as the film that's left allows, and then as many
-  requests. That's tested on generated sittings, against every other way to fill the roll. Both
-  sides wait for the ripples of earlier runs to die down, so neither makes use of those. It's tested
-  in swapped rows too, along with which requests a hint calls out of reach.
-- While there's film enough, a hint is the most useful press of a shortest plan. Picking the most
-  useful from a list is proved. That the plan is shortest, and that the picture comes out as
-  planned, are tested on generated cases.
-- The chart has just the acts and arrows that then happen, apart from those in the fog. That's
-  tested on generated families, and one crowded chart is measured on the screen.
-- The captions fit their pictures. Each wording is checked by hand, and the names on generated
-  pictures.
-- Which of two equally short albums wins, on every roll of four pictures of three people, with each
-  favorite and with none.
-- Each pose is drawn as what it is. The tests look for its shapes, such as shut eyes or a phone, on
-  a person and on the dog. It's proved only that no fidget is assigned the eyes of a good face.
-- Notes are played only from the press to the click, and none is begun while Mute is on. A fake
-  speaker counts them.
-- The rest of what the page draws and does, including that a tick is one second and that the best
-  stars are saved. The page tests compare it with answers worked out by hand, and with the rules
-  through a whole sitting at each occasion.
-
-### Not checked
-
-No test checks what a note sounds like, or that the browser plays it, and nobody has checked by ear.
-Nor does any test judge the other colors, the scenery or the animations. All 4,995 sittings were
-once saved by hand in Chromium, and took about 0.9 of the 5 MB that a site has. That was before
-swaps, and eight of those roughly double the size of a sitting.
-
-## Where the brief was silent
-
-- Time moves in whole seconds. A press starts a fresh one, so the timer takes ten full seconds.
-- In a hidden tab the timer may run slow, and the picture is the same.
-- A relative who is busy still reacts, so acts can overlap. A fidget then hides a smile, and the
-  hidden act gets a small bubble of its own, above the main one.
-- The photographer is in each picture but isn't judged, and doesn't block a ripple.
-- A sitting ends when the film runs out or every request is met.
-- If the film is too short for every request, a hint puts everyone looking well before the pairs,
-  since that's the first star. If the row puts that star out of reach, it wins the most requests.
-- What a hint says about the row stays until a swap, or the next exposure. A swap after a hint
-  leaves the fog lifted. A hint that can win nothing doesn't pause, and isn't kept.
-- A double tap or a held key makes one swap, and doesn't swap back.
-- An arrow from someone who has been swapped away starts at the top edge of their column.
-- A swap doesn't change the family that an occasion's link leads to, and starting again doesn't ask
-  before it drops swaps alone.
-- If two albums would be as short, and the favorite doesn't settle it, the one that does without the
-  later picture wins. The other pictures that aren't needed are shown apart from it, in a shoebox.
-- When a heart moves its picture into the shoebox or out of it, the focus follows. A held key marks
-  once. Marking doesn't change the family that an occasion's link leads to.
-- A favorite that meets no request is credited with its exposure's number alone.
-- A review that's brought back shows the gap of its press, and the family is paused once you wind
-  on.
-- Starting again leaves the pause and the gap as they were.
-- The occasion that's being played is a label and not a link, even if its last press was with
-  another family.
-- The warning that pictures won't be kept shows from a save that fails until one works, in any tab
-  on that family.
-- If a kept sitting is erased or made unreadable while it's open, the tab plays on and saves again.
-- A browser that crashes may lose its last minute of saves, as it may with the stars.
+- Each pose is drawn as what it is, on a person and on the dog.
+- A hidden act gets a small bubble above the main one. Bubbles don't overlap, and the Paused badge
+  is above them all.
+- The chart has just the acts and arrows that then happen, apart from those in the fog. The words on
+  its bars lie over the arrows.
+- An arrow starts at the relative who caused it, wherever they now stand. If they've been swapped
+  away, it starts at the top edge of their column.
+- Smiles are yellow, and no fidget is.
+- Everyone on Snow Day has a scarf, and a hat or earmuffs. They cover no person's face, hands or
+  phone.
+- With forced colors, dark or light, the fog is hatched and the camera is solid. The stage and its
+  gaps, the prints and their hearts, and the chart's icons keep their ordinary colors. No icon loses
+  its contrast, and no heart covers more. That hasn't been tried on Windows.
+- Notes are played only from the press to the click, and none is begun while Mute is on.
 
 ## The code
 
 | In site/src | What's there |
 |-|-|
-| rules/ | The game, with no vars or views. Start with acts, temper, row, scene and sitting. |
-| art/ | The people, the dog and the scenery, in SVG. |
-| views/ | The parts of the page. game.stet holds the state and the clock. |
-| keeper.stet | Saves the sitting, and notices when another tab has changed it. |
-| progress.stet, sound.stet | The saved stars and last families played, and the beeps and noises. |
+| rules/ | These are the rules and their claims. Start with acts, scene, sitting and play. |
+| keeper.stet | It makes every move: it catches up with other tabs, moves, and then saves. |
+| clock.stet, keys.stet, focus.stet | These count the seconds, read the keys and move the focus. |
+| progress.stet, sound.stet | These keep the stars and last families played, and play the notes. |
+| views/ | These are the parts of the page, which game.stet joins together. |
+| art/ | These draw the people, the dog and the scenery, in SVG. |
+
+Tests are filed by subject, and share the helpers in player.tests and rules/helpers.tests. The
+scripts in test/ drive Chromium itself, for Back to a frozen page, forced colors, and two tabs that
+move in the same millisecond.
 
 The page uses Stet's look, icons, dialog, tooltips and shortcuts. It leaves out widgets/tabs, since
 the occasions are links to addresses, and extra/data_table, since the chart is a drawing with no
